@@ -1,0 +1,57 @@
+// What the geologist has written down about the core: rock types, zones to sample and lost core.
+import ./depth { Depth, Span, max_depth }
+
+pub table Layer | title: Str {
+  rock          | "rock"
+  zone          | "zone"
+  lost          | "lost core"
+}
+
+// For a rock, the note is its name.
+pub data Entry { span: Span, note: Text = "" }
+
+pub data Overlap { existing: Entry }
+
+// The entries of one layer, from the top of the hole down. No two of them overlap.
+pub type Track { pub readonly entries: List<Entry> = [] }
+  claim every i in 1..@entries.size { @entries[i - 1].span.to <= @entries[i].span.from }
+
+pub fn Track.new() -> Track { Track {} }
+
+// Returns the position of the first entry that reaches below this depth.
+fn Track.first_below(self, depth: Int) -> Size {
+  @entries.partition_point(entry => entry.span.to <= depth)
+}
+
+// Returns the entry that has the centimeter which starts at this depth.
+pub fn Track.entry_at(self, depth: Depth) -> read Entry? {
+  at = @first_below(depth)
+  if at < @entries.size and @entries[at].span.from <= depth { @entries[at] } else { none }
+}
+
+// Returns the next depth at which an entry starts or ends, or the greatest depth if there's none.
+pub fn Track.edge_below(self, depth: Depth) -> Depth {
+  entry = @entries.get(@first_below(depth)) else return max_depth
+  if entry.span.from > depth { entry.span.from } else { entry.span.to }
+}
+
+pub fn Track.add(edit self, take entry: Entry) {
+  at = @first_below(entry.span.from)
+  if @entries.get(at) is some(next) and next.span.from < entry.span.to {
+    fail Overlap { existing: next }
+  }
+
+  @entries.insert(at, entry)
+}
+
+pub fn Track.remove(edit self, span: Span) { @entries.retain(entry => entry.span != span) }
+
+pub data Log { rocks: Track = Track.new(), zones: Track = Track.new(), lost: Track = Track.new() }
+
+pub fn Log.track(self, layer: Layer) -> edit Track {
+  match layer {
+    :rock => @rocks
+    :zone => @zones
+    :lost => @lost
+  }
+}
