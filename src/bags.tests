@@ -1,0 +1,74 @@
+type SampleCount = Int where 1 <= it <= 60
+type SmallBlock = Int where 4 <= it <= 25
+
+fn meter_samples(count: Int) -> List<Span> {
+  List.filled_by(count, at => Span { from: at * 100, to: at * 100 + 100 })
+}
+
+test "no samples need no bags" { expect number_bags([], [], Numbering { seed: 1 }) == [] }
+
+test "samples are numbered in order, and every block has one check of each kind" (
+  count: SampleCount,
+  block_size: SmallBlock,
+  first: FirstNumber,
+  seed: u32,
+) {
+  bags = number_bags(meter_samples(count), [], Numbering { first, block_size, seed })
+  expect bags.filter_map(bag => bag.sample()) == meter_samples(count)
+  for at, bag in bags { expect bag.number == first + at }
+  for block in bags.chunks(block_size) {
+    for kind in check_kinds { expect block.count(bag => bag.kind() == kind) == 1 }
+  }
+}
+
+test "a duplicate repeats the sample before it in its block, or else the one after" (seed: u32) {
+  bags = number_bags(meter_samples(12), [], Numbering { block_size: 6, seed })
+  for block in bags.chunks(6) {
+    at = block.find_where(bag => bag.kind() is :duplicate) else panic("there's no duplicate")
+    original = block[..at].last_where(bag => bag.kind() is :core)
+      else block[at..].first_where(bag => bag.kind() is :core)
+      else panic("there's no sample")
+    expect block[at].contents is :duplicate(number, span)
+      and number == original.number
+      and original.sample() == span
+  }
+}
+
+test "a check is about as likely at one place in a block as at any other" {
+  bags = number_bags(meter_samples(7 * 2000), [], Numbering { block_size: 10, seed: each(0, 77) })
+  for kind in check_kinds {
+    for place in 0..10 {
+      expect 140 < bags.count(bag => bag.kind() == kind and bag.number % 10 == place) < 260
+    }
+  }
+}
+
+test "another sheet has its checks in other places" {
+  samples = meter_samples(40)
+  expect number_bags(samples, [], Numbering { seed: 1 })
+    != number_bags(samples, [], Numbering { seed: 2 })
+}
+
+test "new samples take the numbers that sealed bags leave free" {
+  sealed = [
+    Bag { number: 1002, contents: :core(Span { from: 900, to: 1000 }) },
+    Bag { number: 1003, contents: :blank },
+  ]
+
+  bags = number_bags(meter_samples(2), sealed, Numbering { seed: 1 })
+  expect bags.map(bag => bag.number) == [1001, 1002, 1003, 1004, 1005, 1006]
+  expect bags[1..3] == sealed and bags.count(bag => bag.kind() is :blank) == 1
+}
+
+test "a sealed sample far ahead keeps its number, and its block still gets checks" {
+  sealed = [Bag { number: 900_000_000_001, contents: :core(Span { from: 0, to: 100 }) }]
+  bags = number_bags([], sealed, Numbering { seed: 1 })
+  expect bags.size == 4 and bags[0] == sealed[0]
+}
+
+test "a block with no room for a sample gets no duplicate" {
+  sealed = [Bag { number: 1001, contents: :blank }, Bag { number: 1002, contents: :blank }]
+  bags = number_bags(meter_samples(1), sealed, Numbering { block_size: 4, seed: 1 })
+  expect bags.filter_map(bag => bag.sample()) == meter_samples(1)
+  expect bags.all(bag => bag.number > 1004 or bag.kind() is :blank | :reference)
+}
