@@ -55,3 +55,14 @@ pub fn Log.track(self, layer: Layer) -> edit Track {
     :lost => @lost
   }
 }
+
+// What would spoil a sample that had it inside.
+pub type Obstacle = rock_boundary | lost_core
+
+pub fn Log.obstacle_in(self, span: Span) -> Obstacle? {
+  if @lost.entry_at(span.from) is not none or @lost.edge_below(span.from) < span.to {
+    return :lost_core
+  }
+
+  if @rocks.edge_below(span.from) < span.to { :rock_boundary } else { none }
+}

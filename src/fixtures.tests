@@ -1,0 +1,29 @@
+// Sheets for the other tests to start from.
+import ./bags { Numbering }
+import ./depth { Depth, Span }
+import ./log { Entry, Layer }
+import ./sheet { Change, Record, Sheet }
+
+pub fn new_entry(layer: Layer, from: Depth, to: Depth, note: Str = "") -> Change {
+  :put_entry(layer, none, Entry { span: Span { from, to }, note })
+}
+
+pub fn empty_sheet() -> Sheet {
+  Sheet.new(Record { hole: "DH-7", numbering: Numbering { seed: 5 } })
+}
+
+// Has five samples, a vein that's too thin to sample, and some lost core.
+pub fn logged_sheet() -> Sheet {
+  var logged = empty_sheet()
+  for change in [
+    new_entry(:rock, 0, 300, "Basalt"),
+    new_entry(:rock, 300, 320, "Quartz vein"),
+    new_entry(:rock, 320, 900, "Schist"),
+    new_entry(:zone, 100, 700, "Pyrite"),
+    new_entry(:lost, 420, 500, "Washed out"),
+  ] {
+    logged = logged.after(change)
+  }
+
+  logged
+}

@@ -1,0 +1,149 @@
+// The sample sheet of one hole: what the geologist has entered, and the plan that follows from it.
+import ./bags { Bag, BlockSize, FirstNumber, Number, Numbering }
+import ./cuts { Piece }
+import ./depth { Span }
+import ./log { Entry, Layer, Log, Obstacle, Track }
+import ./stretch { Limits }
+
+// All that's entered. `sealed` is in order of number.
+pub data Record {
+  hole: Text,
+  limits: Limits = Limits {},
+  numbering: Numbering,
+  log: Log = Log {},
+  sealed: List<Bag> = [],
+}
+
+pub data Setup { hole: Text, limits: Limits, first: FirstNumber, block_size: BlockSize }
+
+pub type Change =
+  | put_entry(layer: Layer, replaced: Span?, entry: Entry)
+  | remove_entry(layer: Layer, span: Span)
+  | set_up(Setup)
+  | seal(first: Number, last: Number)
+  | reopen(Number)
+
+pub type Refusal =
+  | overlap(layer: Layer, existing: Span)
+  | spoils_sealed(bag: Number, span: Span, obstacle: Obstacle)
+  | numbering_is_fixed
+  // Only a file that was edited by hand has these.
+  | out_of_order(bag: Number)
+  | sampled_twice(Span)
+  | no_original(bag: Number)
+
+pub fn Refusal.message(self) -> Text {
+  match self {
+    :overlap(layer, existing) => "That overlaps the {layer.title} at {existing.text()}."
+    :spoils_sealed(bag, span, :rock_boundary) =>
+      "Sealed bag {bag}, {span.text()}, would cross a rock boundary."
+    :spoils_sealed(bag, span, :lost_core) =>
+      "Sealed bag {bag}, {span.text()}, would include lost core."
+    :numbering_is_fixed => "The numbering can't change while a bag is sealed."
+    :out_of_order(bag) => "Sealed bag {bag} is out of order."
+    :sampled_twice(span) => "The core at {span.text()} overlaps another sealed sample."
+    :no_original(bag) => "Sealed bag {bag} isn't a duplicate of a sealed sample."
+  }
+}
+
+// `pieces` is in order of depth. `bags` has every bag, sealed or not, in order of number.
+pub type Sheet {
+  pub readonly record: Record,
+  pub readonly pieces: List<Piece>,
+  pub readonly bags: List<Bag>,
+}
+
+// `sorted` has to be in order of number.
+fn find_bag(sorted: [Bag], number: Number) -> Bag? {
+  bag = try sorted.get(sorted.partition_point(each => each.number < number))
+  if bag.number == number { bag } else { none }
+}
+
+fn check_sealed(record: Record) {
+  var next: Int = record.numbering.first
+  for bag in record.sealed {
+    if bag.number < next { fail Refusal.out_of_order(bag.number) }
+    next = bag.number + 1
+  }
+
+  for bag in record.sealed {
+    span = bag.source() else continue
+    if record.log.obstacle_in(span) is some(obstacle) {
+      fail Refusal.spoils_sealed(bag.number, span, obstacle)
+    }
+
+    if bag.contents is :duplicate(original, _)
+        and find_bag(record.sealed, original)?.contents != :core(span) {
+      fail Refusal.no_original(bag.number)
+    }
+  }
+}
+
+fn sealed_samples(sealed: [Bag]) -> Track {
+  var track = Track.new()
+  for span in sealed.filter_map(bag => bag.sample()).sorted_by(each => each.from) {
+    track.add(Entry { span }) catch _ { fail Refusal.sampled_twice(span) }
+  }
+
+  track
+}
+
+// Works out the plan. Every sheet is made here, whether it's new, changed or read from a file.
+pub fn Sheet.new(take record: Record) -> Sheet {
+  check_sealed(record)
+  pieces = cuts.plan(record.log, sealed_samples(record.sealed), record.limits)
+  samples = pieces.filter(piece => piece.fate is :sample).map(piece => piece.span)
+  numbered = bags.number_bags(samples, record.sealed, record.numbering)
+  Sheet { record, pieces, bags: numbered }
+}
+
+pub fn Sheet.is_sealed(self, number: Number) -> Bool {
+  find_bag(@record.sealed, number) is not none
+}
+
+// Returns the bags from `first` to `last` that aren't sealed yet. A duplicate brings its original
+// with it, or a later edit could move the sample that it repeats.
+pub fn Sheet.bags_to_seal(self, first: Number, last: Number) -> List<Bag> {
+  var originals = Set<Number>()
+  for bag in @bags {
+    if first <= bag.number <= last and bag.contents is :duplicate(original, _) {
+      originals.add(original)
+    }
+  }
+
+  @bags.filter(bag => {
+    (first <= bag.number <= last or originals.has(bag.number)) and not @is_sealed(bag.number)
+  })
+}
+
+// Reopening a sample reopens its duplicate too.
+pub fn is_reopened_with(bag: Bag, number: Number) -> Bool {
+  bag.number == number or (bag.contents is :duplicate(original, _) and original == number)
+}
+
+fn Record.set_up(edit self, setup: Setup) {
+  numbering = Numbering { ..@numbering, first: setup.first, block_size: setup.block_size }
+  if numbering != @numbering and not @sealed.is_empty() { fail Refusal.numbering_is_fixed }
+  (@hole, @limits, @numbering) = (setup.hole, setup.limits, numbering)
+}
+
+// Returns the sheet as it is after this change, or fails with a Refusal.
+pub fn Sheet.after(self, change: Change) -> Sheet {
+  var record = copy @record
+  match change {
+    :put_entry(layer, replaced, entry) => {
+      edit track = record.log.track(layer)
+      if replaced is some(span) { track.remove(span) }
+      track.add(entry) catch e { fail Refusal.overlap(layer, e.existing.span) }
+    }
+    :remove_entry(layer, span) => record.log.track(layer).remove(span)
+    :set_up(setup) => record.set_up(setup)
+    :seal(first, last) => {
+      record.sealed.append(@bags_to_seal(first, last))
+      record.sealed.sort_by_int(bag => bag.number)
+    }
+    :reopen(number) => record.sealed.retain(bag => not is_reopened_with(bag, number))
+  }
+
+  Sheet.new(record)
+}

@@ -1,0 +1,77 @@
+import ./fixtures { logged_sheet, new_entry }
+
+fn Sheet.bag_from(self, depth: Int) -> Bag {
+  @bags.first_where(bag => bag.sample()?.from == depth) else panic("no sample starts there")
+}
+
+fn Sheet.with_sealed(self, bag: Bag) -> Sheet { @after(:seal(bag.number, bag.number)) }
+
+test "a log gives samples and checks" {
+  logged = logged_sheet()
+  expect logged.bags.filter_map(bag => bag.sample()?.from) == [100, 200, 320, 500, 600]
+  expect logged.bags.size == 8
+}
+
+test "a zone added higher up renumbers open bags, and not a sealed one" {
+  logged = logged_sheet()
+  bag = logged.bag_from(200)
+  edited = logged.with_sealed(bag).after(new_entry(:zone, 0, 100))
+  expect edited.bag_from(200) == bag
+  expect edited.bag_from(100).number != logged.bag_from(100).number
+}
+
+test "a sealed bag outlasts its zone and the limits that it was cut to" {
+  bag = logged_sheet().bag_from(200)
+  sealed = logged_sheet().with_sealed(bag)
+  limits = Limits { shortest: 10, preferred: 20, longest: 30 }
+  expect sealed.after(:remove_entry(:zone, Span { from: 100, to: 700 })).bags.has(bag)
+  expect sealed.after(:set_up(Setup { hole: "", limits, first: 1001, block_size: 20 })).bags
+    .has(bag)
+}
+
+test "an edit that would spoil a sealed sample is refused until the bag is reopened" {
+  bag = logged_sheet().bag_from(200)
+  sealed = logged_sheet().with_sealed(bag)
+  shorter = Entry { span: Span { from: 0, to: 250 } }
+  contact = Change.put_entry(:rock, Span { from: 0, to: 300 }, shorter)
+  expect sealed.after(contact) fails :spoils_sealed(_, _, :rock_boundary)
+  expect sealed.after(new_entry(:lost, 299, 310)) fails :spoils_sealed(_, _, :lost_core)
+  expect sealed.after(new_entry(:lost, 300, 310)).bags.has(bag)
+  expect sealed.after(:reopen(bag.number)).after(contact).record.log.rocks.entries[0] == shorter
+}
+
+test "an overlap is refused" {
+  expect logged_sheet().after(new_entry(:rock, 850, 950)) fails :overlap(:rock, Span {
+    from: 320,
+    to: 900,
+  })
+}
+
+test "the numbering is fixed once a bag is sealed" {
+  (first, block_size) = each((2001, 20), (1001, 10))
+  change = Change.set_up(Setup { hole: "DH-7", limits: Limits {}, first, block_size })
+  expect logged_sheet().after(change).bags[0].number == first
+  expect logged_sheet().after(:seal(1001, 1001)).after(change) fails :numbering_is_fixed
+}
+
+test "a duplicate is sealed with its original, and reopened with it" {
+  logged = logged_sheet()
+  duplicate = logged.bags.first_where(bag => bag.kind() is :duplicate) else panic("there's none")
+  :duplicate(original, _) = duplicate.contents else panic("it's a duplicate")
+  sealed = logged.with_sealed(duplicate)
+  expect sealed.record.sealed.size == 2 and sealed.is_sealed(original)
+  expect sealed.after(:reopen(original)).record.sealed == []
+  expect sealed.after(:reopen(duplicate.number)).record.sealed.map(bag => bag.number) == [original]
+}
+
+test "a record whose sealed bags contradict each other is refused" {
+  record = logged_sheet().record
+  span = Span { from: 100, to: 200 }
+  core = Bag { number: 1001, contents: :core(span) }
+  again = Bag { ..core, number: 1002 }
+  orphan = Bag { number: 1002, contents: :duplicate(1001, span) }
+  expect Sheet.new(Record { ..record, sealed: [core, core] }) fails :out_of_order(1001)
+  expect Sheet.new(Record { ..record, sealed: [Bag { ..core, number: 7 }] }) fails :out_of_order(7)
+  expect Sheet.new(Record { ..record, sealed: [core, again] }) fails :sampled_twice(_)
+  expect Sheet.new(Record { ..record, sealed: [orphan] }) fails :no_original(1002)
+}
