@@ -12,12 +12,7 @@ pub type BlockSize = Int where 4 <= it <= 999_999_999
 // they go, and never leaves the geologist's own file.
 pub data Numbering { first: FirstNumber = 1001, block_size: BlockSize = 20, seed: u32 }
 
-pub table Kind | title: Str {
-  core         | "core"
-  duplicate    | "duplicate"
-  blank        | "blank"
-  reference    | "reference"
-}
+pub type Kind = core | duplicate | blank | reference
 
 const check_kinds: [Kind; 3] = [:duplicate, :blank, :reference]
 
@@ -33,6 +28,10 @@ pub fn Bag.kind(self) -> Kind {
     :blank => :blank
     :reference => :reference
   }
+}
+
+pub fn Bag.description(self) -> Text {
+  if @contents is :duplicate(original, _) { "duplicate of {original}" } else { @kind().name }
 }
 
 // Returns the core that this bag is the one sample of. A check has none.

@@ -8,6 +8,15 @@ pub type Fate = sample | sealed | too_short | lost
 
 pub data Piece { span: Span, fate: Fate }
 
+// Says why this piece of a zone isn't in any bag, or returns none if it's in one.
+pub fn Piece.reason_left_out(self) -> Str? {
+  match @fate {
+    :sample | :sealed => none
+    :too_short => "too short to sample"
+    :lost => "lost core"
+  }
+}
+
 // Returns the core from this depth down to the next place where anything starts or ends.
 fn stretch_from(from: Depth, log: Log, sealed: Track) -> Span {
   require from < max_depth

@@ -56,6 +56,11 @@ pub fn Log.track(self, layer: Layer) -> edit Track {
   }
 }
 
+// Names the rock at the top of this span.
+pub fn Log.rock_name(self, span: Span) -> Text {
+  if @rocks.entry_at(span.from) is some(rock) { rock.note } else { "rock not logged" }
+}
+
 // What would spoil a sample that had it inside.
 pub type Obstacle = rock_boundary | lost_core
 
