@@ -1,4 +1,5 @@
 // Depths and lengths along the core. They're kept in whole centimeters, and shown in meters.
+import json { Json }
 
 // 20 km, which is deeper than any hole ever drilled.
 pub const max_depth = 2_000_000
@@ -10,6 +11,11 @@ type Meters = Decimal(2)
 
 // The core from one depth down to another. The centimeter that starts at `to` isn't part of it.
 pub data Span { from: Depth, to: Depth } where from < to
+
+pub Span is Json {
+  from as "from_cm"
+  to as "to_cm"
+}
 
 pub fn Span.length(self) -> Length { @to - @from }
 

@@ -1,4 +1,5 @@
 // What the geologist has written down about the core: rock types, zones to sample and lost core.
+import json { Json }
 import ./depth { Depth, Span, max_depth }
 
 pub table Layer | title: Str {
@@ -15,6 +16,8 @@ pub data Overlap { existing: Entry }
 // The entries of one layer, from the top of the hole down. No two of them overlap.
 pub type Track { pub readonly entries: List<Entry> = [] }
   claim every i in 1..@entries.size { @entries[i - 1].span.to <= @entries[i].span.from }
+
+pub Track is Json
 
 pub fn Track.new() -> Track { Track {} }
 

@@ -1,4 +1,5 @@
 // The sample sheet of one hole: what the geologist has entered, and the plan that follows from it.
+import json { Json }
 import ./bags { Bag, BlockSize, FirstNumber, Number, Numbering }
 import ./cuts { Piece }
 import ./depth { Span }
@@ -13,6 +14,8 @@ pub data Record {
   log: Log = Log {},
   sealed: List<Bag> = [],
 }
+
+pub Record is Json { is_saved = true }
 
 pub data Setup { hole: Text, limits: Limits, first: FirstNumber, block_size: BlockSize }
 

@@ -1,0 +1,50 @@
+import system { FakeDisk }
+import ./fixtures { logged_sheet, new_entry }
+
+with Fs, Disk, FileInfo, FileControl = FakeDisk.new()
+
+fn sealed_sheet() -> Sheet { logged_sheet().after(:seal(1001, 1006)) }
+
+test "a saved sheet comes back with the same plan" {
+  expect load(".") is none
+  save(".", sealed_sheet())
+  expect load(".") == sealed_sheet()
+}
+
+test "a file that breaks the rules isn't loaded" {
+  save(".", sealed_sheet())
+  saved = io.read_text("sheet.json")
+  (good, bad) = each(
+    (`"to_cm": 300`, `"to_cm": 310`),    // Two rocks overlap.
+    (`"from_cm": 0`, `"from_cm": 150`),  // A sealed sample crosses a boundary.
+    (`"from_cm": 0`, `"from_cm": 300`),
+    (`"number": 1002`, `"number": 1001`),
+    (`"shortest": 30`, `"shortest": 300`),
+    (`"block_size": 20`, `"block_size": 3`),
+    (`"sealed"`, `"seeled"`),
+  )
+  io.save("sheet.json", saved.replace(good, bad))
+  expect load(".") fails _
+}
+
+test "a power cut while saving leaves the old sheet or the new one" {
+  save(".", logged_sheet())
+  Disk.power_loss_after = each(0..10)
+  was_saved = {
+    save(".", sealed_sheet())
+    true
+  } catch _ {
+    false
+  }
+
+  Disk.restart(each(0..10))
+  loaded = load(".")
+  expect loaded == sealed_sheet() or (not was_saved and loaded == logged_sheet())
+}
+
+test "the lists are current until the plan changes" {
+  expect not has_current_lists(".", sealed_sheet())
+  write_lists(".", sealed_sheet())
+  expect has_current_lists(".", sealed_sheet())
+  expect not has_current_lists(".", sealed_sheet().after(new_entry(:zone, 700, 800)))
+}
