@@ -90,10 +90,11 @@ fn fill_block(
 
   var bags = List<Bag>()
   for at, number in numbers { bags.push(Bag { number, contents: :core(waiting[at]) }) }
+  block = sealed + bags
   for (number, kind) in checks {
     contents: Contents = match kind {
       // Only a file that was edited by hand can crowd every sample out of a block.
-      :duplicate => duplicate_at(number, sealed + bags) else continue
+      :duplicate => duplicate_at(number, block) else continue
       :blank => :blank
       :reference => :reference
       :core => panic("a sample isn't a check")

@@ -1,0 +1,121 @@
+// The three tables: the log, the bags and what's left out.
+import extra/term_ui as ui
+import extra/tui { Style }
+import ./app { App, Contents, Page }
+import ./depth { Span, meters }
+import ./log { Layer }
+
+const from_column = ui.TableColumn { title: "From", width: :fixed(8), align: :right }
+const to_column = ui.TableColumn { title: "To", width: :fixed(8), align: :right }
+const length_column = ui.TableColumn { title: "Length", width: :fixed(8), align: :right }
+
+const log_columns = [
+  ui.TableColumn { title: "Entry", width: :fixed(9) },
+  from_column,
+  to_column,
+  length_column,
+  ui.TableColumn { title: "Rock or note" },
+]
+
+const bag_columns = [
+  ui.TableColumn { title: "Bag", width: :fit },
+  ui.TableColumn { title: "State", width: :fixed(6) },
+  ui.TableColumn { title: "Contents", width: :fit },
+  from_column,
+  to_column,
+  length_column,
+  ui.TableColumn { title: "Rock" },
+]
+
+const left_out_columns = [
+  ui.TableColumn { title: "Reason", width: :fixed(19) },
+  from_column,
+  to_column,
+  length_column,
+  ui.TableColumn { title: "Rock" },
+]
+
+table empty_message(page: Page) -> Str {
+  :log      => "Nothing is logged yet. Press r to log a rock, and z to mark a zone for sampling."
+  :bags     => "There are no bags yet. Press z to mark a zone, and it will be cut into samples."
+  :left_out => "Nothing is left out. Parts of a zone that are lost or too short will be listed here."
+}
+
+table layer_color(layer: Layer) -> tui.Color {
+  :rock => :usual
+  :zone => :yellow
+  :lost => :red
+}
+
+data Row { cells: List<Text>, color: tui.Color }
+
+fn span_cells(span: Span) -> List<Text> {
+  [meters(span.from), meters(span.to), meters(span.length())]
+}
+
+fn log_row(contents: Contents, at: Size) -> Row {
+  row = contents.log_rows[at]
+  label: List<Text> = [row.layer.title]
+  Row {
+    cells: label + span_cells(row.entry.span) + [row.entry.note],
+    color: layer_color(row.layer),
+  }
+}
+
+fn bag_row(contents: Contents, at: Size) -> Row {
+  current = contents.sheet
+  bag = current.bags[at]
+  is_sealed = current.is_sealed(bag.number)
+  label: List<Text> = ["{bag.number}", if is_sealed { "sealed" } else { "open" }, bag.description()]
+  place: List<Text> = if bag.source() is some(span) {
+    span_cells(span) + [current.record.log.rock_name(span)]
+  } else {
+    ["", "", "", ""]
+  }
+
+  color: tui.Color = if is_sealed {
+    :green
+  } else if bag.kind() is :core {
+    :usual
+  } else {
+    :magenta
+  }
+
+  Row { cells: label + place, color }
+}
+
+fn left_out_row(contents: Contents, at: Size) -> Row {
+  piece = contents.left_out[at]
+  label: List<Text> = [piece.reason_left_out() else panic("only pieces with a reason are listed")]
+  Row {
+    cells: label + span_cells(piece.span) + [contents.sheet.record.log.rock_name(piece.span)],
+    color: if piece.fate is :lost { :red } else { :yellow },
+  }
+}
+
+fn draw_table(state: App, columns: [ui.TableColumn], row_at: fn(Contents, Size) -> Row) -> Size {
+  ui.table_list(
+    state.page.name,
+    columns,
+    state.row_count(state.page),
+    state.selected(),
+    (at, column) => {
+      row = row_at(state.contents.value, at)
+      ui.label(row.cells[column], style: Style { color: row.color }, align: columns[column].align)
+    },
+  )
+}
+
+pub fn show(edit state: App) {
+  if state.row_count(state.page) == 0 {
+    return ui.column(height: :fill, padding: (1, 1), () => ui.text(empty_message(state.page)))
+  }
+
+  selected = match state.page {
+    :log => draw_table(state, log_columns, log_row)
+    :bags => draw_table(state, bag_columns, bag_row)
+    :left_out => draw_table(state, left_out_columns, left_out_row)
+  }
+
+  state.select(selected)
+}
