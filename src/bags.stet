@@ -2,11 +2,15 @@
 import random
 import ./depth { Span }
 
-pub type Number = Int where 1 <= it <= 999_999_999_999
-pub type FirstNumber = Int where 1 <= it <= 999_999_999
+pub const max_typed_number = 999_999_999
 
 // A block needs room for the three checks and a sample.
-pub type BlockSize = Int where 4 <= it <= 999_999_999
+pub const min_block_size = 4
+
+pub type Number = Int where 1 <= it <= 999_999_999_999
+pub type FirstNumber = Int where 1 <= it <= max_typed_number
+
+pub type BlockSize = Int where min_block_size <= it <= max_typed_number
 
 // The numbers are taken in blocks, and each block has one check of each kind. `seed` decides where
 // they go, and never leaves the geologist's own file.

@@ -1,0 +1,35 @@
+import ./fixtures { logged_sheet, new_entry }
+
+fn filled(take form: Form, field: Size, value: Str) -> Form {
+  var changed = form
+  changed.fields[field].value = value
+  changed
+}
+
+fn wrong_field(form: Form) -> Size? {
+  _ = form.change() catch mistake { return mistake.field }
+  none
+}
+
+fn rock_form() -> Form {
+  filled(filled(Form.new_entry(:rock, logged_sheet().record), 1, "12.5"), 2, " Gabbro ")
+}
+
+test "a new rock starts where the deepest one ends" {
+  expect rock_form().change() == new_entry(:rock, 900, 1250, "Gabbro")
+}
+
+test "a mistake in an entry names its field" {
+  (field, value) = each((0, ""), (0, "-1"), (1, "9"), (1, "8"), (1, "12.505"), (2, " "))
+  expect wrong_field(filled(rock_form(), field, value)) == field
+}
+
+test "preferences that aren't edited change nothing" {
+  logged = logged_sheet()
+  expect logged.after(Form.setup(logged.record).change()) == logged
+}
+
+test "a mistake in the preferences names its field" {
+  (field, value) = each((0, ""), (1, "0"), (2, "0.2"), (2, "2"), (4, "0"), (4, "A1"), (5, "3"))
+  expect wrong_field(filled(Form.setup(logged_sheet().record), field, value)) == field
+}
