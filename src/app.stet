@@ -1,7 +1,9 @@
 // The state of the interface, and what the user can do to it.
 import ./cuts { Piece }
+import ./files
+import ./form { Form }
 import ./log { Entry, Layer }
-import ./sheet { Sheet }
+import ./sheet { Change, Sheet }
 
 pub table Page | title: Str {
   log          | "Log"
@@ -29,6 +31,16 @@ fn Contents.new(take current: Sheet) -> Contents {
   Contents { sheet: current, log_rows, left_out, sample_count }
 }
 
+// A change that's hard to take back waits for a yes.
+pub data Question { title: Text, text: Text, change: Change }
+
+pub type Dialog = closed | form(Form) | question(Question)
+
+pub data Notice { text: Text, is_problem: Bool = false }
+
+// Why a change wasn't made, in words for the user.
+type NotChanged { message: Text }
+
 pub type App {
   folder: Path,
   // The whole App is copied at every key, so this is shared.
@@ -36,6 +48,8 @@ pub type App {
   pub page: Page = :log,
   // The selected row of each page.
   selections: [Size; 3] = [0; 3],
+  pub dialog: Dialog = :closed,
+  pub notice: Notice? = none,
 }
 
 pub fn App.new(take folder: Path, take current: Sheet) -> App {
@@ -56,4 +70,55 @@ pub fn App.select(edit self, row: Size) { @selections[Int(@page)] = row }
 
 pub fn App.turn_page(edit self, step: Int) {
   @page = Page.all[(Int(@page) + step).floor_mod(Page.all.size)]
+}
+
+pub fn App.selected_entry(self) -> LogRow? {
+  if @page is :log { @contents.log_rows.get(@selected()) } else { none }
+}
+
+// The sheet on the screen is replaced only once the new one is on the disk.
+fn App.commit(edit self, change: Change) {
+  changed = @contents.sheet.after(change) catch refusal {
+    fail NotChanged { message: refusal.message() }
+  }
+
+  files.save(@folder, changed) catch e { fail NotChanged { message: "Can't save: {e}" } }
+  @contents = Frozen.of(Contents.new(changed))
+}
+
+fn App.go_to_entry(edit self, row: LogRow) {
+  @page = :log
+  @select(@contents.log_rows.find(row) else panic("the entry has just been added"))
+}
+
+// Closes the form if it's accepted. Otherwise it stays open with the reason, and this returns the
+// position of the field to correct.
+pub fn App.submit_form(edit self) -> Size? {
+  :form(filled) = copy @dialog else panic("a form is open")
+  change = filled.change() catch mistake {
+    @dialog = :form(Form { ..filled, problem: mistake.message })
+    return mistake.field
+  }
+
+  @commit(change) catch e {
+    @dialog = :form(Form { ..filled, problem: e.message })
+    return 0
+  }
+
+  @dialog = :closed
+  if change is :put_entry(layer, _, entry) { @go_to_entry(LogRow { layer, entry }) }
+  none
+}
+
+pub fn App.ask_to_delete(edit self, row: LogRow) {
+  @dialog = :question(Question {
+    title: "Delete this {row.layer.title}?",
+    text: "{row.entry.span.text()}  {row.entry.note}",
+    change: :remove_entry(row.layer, row.entry.span),
+  })
+}
+
+pub fn App.answer_yes(edit self) {
+  :question(question) = replace(edit @dialog, :closed) else panic("a question is open")
+  @commit(question.change) catch e { @notice = Notice { text: e.message, is_problem: true } }
 }

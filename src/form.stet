@@ -7,7 +7,8 @@ import ./stretch { Limits }
 
 pub type Purpose = entry(layer: Layer, replaced: Span?) | setup
 
-pub data Field { label: Text, value: Text = "" }
+// `suggestion` is used if nothing is typed.
+pub data Field { label: Text, value: Text = "", suggestion: Text = "" }
 
 // `problem` says why the form was last refused.
 pub data Form { title: Text, purpose: Purpose, fields: List<Field>, problem: Text = "" }
@@ -25,12 +26,12 @@ fn entry_fields(layer: Layer, from: Str, to: Str, note: Str) -> List<Field> {
 
 // Rocks are logged one below another, so a new one starts where the deepest ends.
 pub fn Form.new_entry(layer: Layer, record: Record) -> Form {
-  from = if layer is :rock { meters(record.log.rocks.entries.last()?.span.to else 0) } else { "" }
-  Form {
-    title: "New {layer.title}",
-    purpose: :entry(layer, none),
-    fields: entry_fields(layer, from, "", ""),
+  var fields = entry_fields(layer, "", "", "")
+  if layer is :rock {
+    fields[0].suggestion = meters(record.log.rocks.entries.last()?.span.to else 0)
   }
+
+  Form { title: "New {layer.title}", purpose: :entry(layer, none), fields }
 }
 
 pub fn Form.edit_entry(layer: Layer, entry: Entry) -> Form {
@@ -54,7 +55,10 @@ pub fn Form.setup(record: Record) -> Form {
   Form { title: "Preferences", purpose: :setup, fields }
 }
 
-fn Form.text(self, field: Size) -> Str { @fields[field].value.trim() }
+fn Form.text(self, field: Size) -> Str {
+  typed = @fields[field].value.trim()
+  if typed.is_empty() { @fields[field].suggestion } else { typed }
+}
 
 fn Form.depth(self, field: Size) -> Depth {
   parse_depth(@text(field)) else fail Mistake {

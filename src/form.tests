@@ -20,7 +20,7 @@ test "a new rock starts where the deepest one ends" {
 }
 
 test "a mistake in an entry names its field" {
-  (field, value) = each((0, ""), (0, "-1"), (1, "9"), (1, "8"), (1, "12.505"), (2, " "))
+  (field, value) = each((1, ""), (0, "-1"), (1, "9"), (1, "8"), (1, "12.505"), (2, " "))
   expect wrong_field(filled(rock_form(), field, value)) == field
 }
 

@@ -2,16 +2,27 @@
 import extra/term_ui as ui
 import extra/tui { Run, Style }
 import ./app { App, Page }
+import ./dialogs
+import ./form { Form }
 import ./pages
 
 // This runs again after every key, so the state changes only inside a handler.
 pub fn show(edit state: App) {
+  // A notice stays until the next key.
+  ui.intercept_keys(_event => {
+    state.notice = none
+    false
+  })
+
   title_line(state)
   page_tabs(state)
   ui.panel("", height: :fill, () => pages.show(edit state))
+  notice_line(state)
   page_keys(edit state)
+  log_keys(edit state)
   if ui.is_pressed(:char('q'), help: "quit") { ui.quit() }
   ui.key_help()
+  dialogs.show(edit state)
 }
 
 fn title_line(state: App) {
@@ -38,6 +49,11 @@ fn page_tabs(state: App) {
   ui.styled_text(runs, wraps: false)
 }
 
+fn notice_line(state: App) {
+  notice = state.notice else return ui.label("")
+  ui.text(notice.text, style: Style { color: if notice.is_problem { :red } else { :green } })
+}
+
 fn page_keys(edit state: App) {
   for at, digit in ['1', '2', '3'] {
     if ui.is_pressed(:char(digit)) { state.page = Page.all[at] }
@@ -45,4 +61,21 @@ fn page_keys(edit state: App) {
 
   if ui.is_pressed(:tab) or ui.is_pressed(:right) { state.turn_page(1) }
   if ui.is_pressed(:tab, mods: :shift) or ui.is_pressed(:left) { state.turn_page(-1) }
+}
+
+fn log_keys(edit state: App) {
+  record = state.contents.sheet.record
+  if ui.is_pressed(:char('r'), help: "rock") { state.dialog = :form(Form.new_entry(:rock, record)) }
+  if ui.is_pressed(:char('z'), help: "zone") { state.dialog = :form(Form.new_entry(:zone, record)) }
+  if ui.is_pressed(:char('l'), help: "lost") { state.dialog = :form(Form.new_entry(:lost, record)) }
+  if ui.is_pressed(:char('p'), help: "prefs") { state.dialog = :form(Form.setup(record)) }
+
+  row = state.selected_entry() else return
+  if ui.is_pressed(:char('e'), help: "edit") or ui.is_pressed(:enter) {
+    state.dialog = :form(Form.edit_entry(row.layer, row.entry))
+  }
+
+  if ui.is_pressed(:char('d'), help: "delete") or ui.is_pressed(:delete) {
+    state.ask_to_delete(row)
+  }
 }

@@ -1,11 +1,14 @@
 // A Session runs the view with no terminal.
 import system { FakeDisk }
+import ./files
 import ./fixtures { empty_sheet, logged_sheet }
 import ./sheet { Sheet }
 
 with Fs, Disk, FileInfo, FileControl = FakeDisk.new()
 
 const down = "\x1b[B"
+const escape = "\x1b"
+const clear_field = "\x15"
 const left = "\x1b[D"
 
 type Window { state: App, session: ui.Session }
@@ -47,4 +50,53 @@ test "each page keeps its selection" {
 test "a screen of any size can be drawn" (columns: u8, rows: u8) {
   var window = Window.new(logged_sheet(), (Int(columns), Int(rows)))
   for keys in ["1", "2", "3"] { _ = window.press(keys) }
+}
+
+fn Window.sheet(self) -> Sheet { @state.contents.sheet }
+
+test "a log that's typed in is planned and saved" {
+  var window = Window.new(empty_sheet())
+  _ = window.press("r\r3\rBasalt\rr\r3.2\rQuartz vein\rr3.2\r9\rSchist\r")
+  _ = window.press("z1\r7\rPyrite\rl4.2\r5\rWashed out\r")
+  expect window.sheet() == logged_sheet() and files.load(".") == logged_sheet()
+  expect ui.highlighted_text(window.render()).contains("Washed out")
+}
+
+test "a mistake keeps the form open at the field to correct" {
+  var window = Window.new(empty_sheet())
+  expect window.press("z5\r4\r\r").contains("To has to be deeper than From.")
+  expect window.press("0\r\r").contains("zone 5.00 40.00 35.00")
+}
+
+test "an overlap is explained, and Esc leaves the sheet as it was" {
+  var window = Window.new(logged_sheet())
+  expect window.press("z6\r8\r\r").contains("That overlaps the zone at 1.00 to 7.00 m.")
+  expect not window.press(escape).contains("New zone") and window.sheet() == logged_sheet()
+}
+
+test "an entry can be edited" {
+  var window = Window.new(logged_sheet())
+  expect window.press("{down}\r\r{clear_field}9\r\r").contains("zone 1.00 9.00 8.00 Pyrite")
+}
+
+test "an entry is deleted only after y" {
+  var window = Window.new(logged_sheet())
+  expect window.press("d").contains("Delete this rock?")
+  expect window.press("n").contains("rock 0.00 3.00")
+  expect not window.press("dy").contains("rock 0.00 3.00")
+  expect window.press("dydydydy").contains("Nothing is logged yet")
+}
+
+test "new limits cut the samples again" {
+  var window = Window.new(logged_sheet())
+  expect window.press("p\r{clear_field}.2\r{clear_field}.5\r\r\r\r").contains("11 samples")
+}
+
+test "a change that can't be saved isn't made, and can be tried again" {
+  var window = Window.new(logged_sheet())
+  Fs.free_bytes = 0
+  expect window.press("dy").contains("Can't save")
+  expect window.press("z8\r9\r\r").contains("Can't save") and window.sheet() == logged_sheet()
+  Fs.free_bytes = 1 << 20
+  expect window.press("\r\r\r").contains("zone 8.00 9.00") and files.load(".") == window.sheet()
 }
