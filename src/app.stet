@@ -1,4 +1,5 @@
 // The state of the interface, and what the user can do to it.
+import ./bags { Bag }
 import ./cuts { Piece }
 import ./files
 import ./form { Form }
@@ -118,7 +119,63 @@ pub fn App.ask_to_delete(edit self, row: LogRow) {
   })
 }
 
+// Returns false, and tells the user why, if the change wasn't made.
+fn App.try_commit(edit self, change: Change) -> Bool {
+  @commit(change) catch e {
+    @notice = Notice { text: e.message, is_problem: true }
+    return false
+  }
+
+  true
+}
+
 pub fn App.answer_yes(edit self) {
   :question(question) = replace(edit @dialog, :closed) else panic("a question is open")
-  @commit(question.change) catch e { @notice = Notice { text: e.message, is_problem: true } }
+  _ = @try_commit(question.change)
+}
+
+pub fn App.selected_bag(self) -> Bag? {
+  if @page is :bags { @contents.sheet.bags.get(@selected()) } else { none }
+}
+
+// Seals one bag and moves on, so that a row of bags takes one key each.
+pub fn App.seal(edit self, bag: Bag) {
+  to_seal = @contents.sheet.bags_to_seal(bag.number, bag.number)
+  if to_seal.is_empty() {
+    @notice = Notice { text: "Bag {bag.number} is already sealed." }
+  } else {
+    if not @try_commit(:seal(bag.number, bag.number)) { return }
+    @notice = Notice { text: "Sealed {to_seal.map(each => "{each.number}").join(" and ")}." }
+  }
+
+  if @selected() + 1 < @row_count(:bags) { @select(@selected() + 1) }
+}
+
+pub fn App.ask_to_seal_through(edit self, last: Bag) {
+  to_seal = @contents.sheet.bags_to_seal(1, last.number)
+  if to_seal.is_empty() {
+    @notice = Notice { text: "Every bag up to {last.number} is already sealed." }
+    return
+  }
+
+  (lowest, highest) = (to_seal[0].number, to_seal[to_seal.size - 1].number)
+  @dialog = :question(Question {
+    title: "Seal {to_seal.size.with_noun("bag", "bags")}?",
+    text: "The first is {lowest}, and the last is {highest}.",
+    change: :seal(1, last.number),
+  })
+}
+
+pub fn App.ask_to_reopen(edit self, bag: Bag) {
+  reopened = @contents.sheet.record.sealed.filter(each => sheet.is_reopened_with(each, bag.number))
+  if reopened.is_empty() {
+    @notice = Notice { text: "Bag {bag.number} isn't sealed." }
+    return
+  }
+
+  @dialog = :question(Question {
+    title: "Reopen {reopened.map(each => "{each.number}").join(" and ")}?",
+    text: "An open bag's number can go to another sample. Don't reopen one that has been sent.",
+    change: :reopen(bag.number),
+  })
 }

@@ -20,6 +20,7 @@ pub fn show(edit state: App) {
   notice_line(state)
   page_keys(edit state)
   log_keys(edit state)
+  bag_keys(edit state)
   if ui.is_pressed(:char('q'), help: "quit") { ui.quit() }
   ui.key_help()
   dialogs.show(edit state)
@@ -78,4 +79,11 @@ fn log_keys(edit state: App) {
   if ui.is_pressed(:char('d'), help: "delete") or ui.is_pressed(:delete) {
     state.ask_to_delete(row)
   }
+}
+
+fn bag_keys(edit state: App) {
+  bag = state.selected_bag() else return
+  if ui.is_pressed(:char('s'), help: "seal") { state.seal(bag) }
+  if ui.is_pressed(:char('a'), help: "seal all to here") { state.ask_to_seal_through(bag) }
+  if ui.is_pressed(:char('o'), help: "reopen") { state.ask_to_reopen(bag) }
 }

@@ -7,6 +7,7 @@ import ./sheet { Sheet }
 with Fs, Disk, FileInfo, FileControl = FakeDisk.new()
 
 const down = "\x1b[B"
+const up = "\x1b[A"
 const escape = "\x1b"
 const clear_field = "\x15"
 const left = "\x1b[D"
@@ -99,4 +100,48 @@ test "a change that can't be saved isn't made, and can be tried again" {
   expect window.press("z8\r9\r\r").contains("Can't save") and window.sheet() == logged_sheet()
   Fs.free_bytes = 1 << 20
   expect window.press("\r\r\r").contains("zone 8.00 9.00") and files.load(".") == window.sheet()
+}
+
+test "s seals a bag and moves to the next" {
+  var window = Window.new(logged_sheet())
+  screen = window.press("2ss")
+  expect screen.contains("1002 sealed core") and screen.contains("1003 open core")
+  expect window.press("{down}{down}{down}s").contains("Sealed 1003 and 1006.")
+  expect files.load(".")?.record.sealed.size == 4
+}
+
+test "a seals every bag down to the selected one, after y" {
+  var window = Window.new(logged_sheet())
+  expect window.press("2{down}{down}a").contains("Seal 3 bags?")
+  expect window.press("y").contains("3 of 8 sealed")
+  expect window.press("a").contains("already sealed")
+}
+
+test "an edit inside a sealed sample names the bag, and is accepted once that's reopened" {
+  var window = Window.new(logged_sheet())
+  lose_core = "l1.5\r1.6\r\r"
+  expect window.press("2s{lose_core}").contains("Sealed bag 1001, 1.00 to 2.00 m, would include")
+  expect window.press("{escape}o").contains("Bag 1002 isn't sealed.")
+  expect window.press("{up}o").contains("Reopen 1001?")
+  expect window.press("y{lose_core}").contains("lost core 1.50 1.60")
+}
+
+test "a seal that can't be saved isn't shown" {
+  var window = Window.new(logged_sheet())
+  Fs.free_bytes = 0
+  screen = window.press("2s")
+  expect screen.contains("Can't save") and screen.contains("0 of 8 sealed")
+}
+
+test "whatever is pressed or clicked, the screen shows the sheet that's saved" (choices: List<u8>) {
+  var window = Window.new(logged_sheet().after(:seal(1001, 1002)))
+  files.save(".", window.sheet())
+  _ = window.render()
+  for choice in choices.first_items(40) {
+    events = window.session.active_events()
+    window.session.send_event(events[choice % events.size])
+    _ = window.render()
+  }
+
+  expect files.load(".") == window.sheet()
 }
