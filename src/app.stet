@@ -46,6 +46,7 @@ pub type App {
   folder: Path,
   // The whole App is copied at every key, so this is shared.
   pub readonly contents: Frozen<Contents>,
+  pub readonly has_current_lists: Bool,
   pub page: Page = :log,
   // The selected row of each page.
   selections: [Size; 3] = [0; 3],
@@ -54,7 +55,8 @@ pub type App {
 }
 
 pub fn App.new(take folder: Path, take current: Sheet) -> App {
-  App { folder, contents: Frozen.of(Contents.new(current)) }
+  has_current_lists = files.has_current_lists(folder, current)
+  App { folder, contents: Frozen.of(Contents.new(current)), has_current_lists }
 }
 
 pub fn App.row_count(self, page: Page) -> Size {
@@ -84,6 +86,7 @@ fn App.commit(edit self, change: Change) {
   }
 
   files.save(@folder, changed) catch e { fail NotChanged { message: "Can't save: {e}" } }
+  if changed.record != @contents.sheet.record { @has_current_lists = false }
   @contents = Frozen.of(Contents.new(changed))
 }
 
@@ -178,4 +181,19 @@ pub fn App.ask_to_reopen(edit self, bag: Bag) {
     text: "An open bag's number can go to another sample. Don't reopen one that has been sent.",
     change: :reopen(bag.number),
   })
+}
+
+pub fn App.write_lists(edit self) {
+  current = @contents.sheet
+  files.write_lists(@folder, current) catch e {
+    @notice = Notice { text: "Can't write the lists: {e}", is_problem: true }
+    return
+  }
+
+  @has_current_lists = true
+  sealed_count = current.record.sealed.size
+  @notice = Notice {
+    text: "Wrote {files.cutting_name} ({current.bags.size.with_noun("bag", "bags")}) "
+      + "and {files.dispatch_name} (the {sealed_count} sealed).",
+  }
 }

@@ -56,3 +56,21 @@ test "it says so if there's no terminal" with scenarios {
     expect process.wait_for_exit(1s) == 1 and process.stderr().contains("can't use the terminal")
   })
 }
+
+test "sealed numbers outlast a kill and a later edit, and reach the dispatch list" with scenarios {
+  scenarios.run(main, autostart: false, () => {
+    first = open_hole()
+    press(first, "r\r9\rBasalt\rz5\r6\r\r2ssss", "4 of 4 sealed")
+    press(first, "w", "lists are up to date")
+    cutting = read_file("holes/DH-7/cutting-list.csv") else panic("there's no cutting list")
+    first.signal(:kill)
+    _ = first.wait_for_exit(1s)
+
+    second = open_hole()
+    press(second, "", "lists are up to date")
+    press(second, "z0\r2\r\r", "4 of 6 sealed")
+    press(second, "w", "lists are up to date")
+    expect read_file("holes/DH-7/cutting-list.csv") is some(later) and later.starts_with(cutting)
+    expect read_file("holes/DH-7/dispatch-list.csv") == "Sample\r\n1001\r\n1002\r\n1003\r\n1004\r\n"
+  })
+}

@@ -21,6 +21,7 @@ pub fn show(edit state: App) {
   page_keys(edit state)
   log_keys(edit state)
   bag_keys(edit state)
+  if ui.is_pressed(:char('w'), help: "write lists") { state.write_lists() }
   if ui.is_pressed(:char('q'), help: "quit") { ui.quit() }
   ui.key_help()
   dialogs.show(edit state)
@@ -47,7 +48,14 @@ fn page_tabs(state: App) {
     style: Style { reverse: page == state.page },
   })
 
-  ui.styled_text(runs, wraps: false)
+  ui.row(() => {
+    ui.styled_text(runs, wraps: false, width: :fill)
+    if state.has_current_lists {
+      ui.label("lists are up to date ", style: Style { color: :green })
+    } else if not state.contents.log_rows.is_empty() or state.row_count(:bags) > 0 {
+      ui.label("lists need writing ", style: Style { color: :yellow })
+    }
+  })
 }
 
 fn notice_line(state: App) {

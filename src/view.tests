@@ -145,3 +145,15 @@ test "whatever is pressed or clicked, the screen shows the sheet that's saved" (
 
   expect files.load(".") == window.sheet()
 }
+
+test "the screen says when the lists need writing" {
+  var window = Window.new(logged_sheet())
+  expect window.press("").contains("lists need writing")
+  expect window.press("w")
+    .contains("cutting-list.csv (8 bags) and dispatch-list.csv (the 0 sealed)")
+  expect window.press("2").contains("lists are up to date")
+  expect window.press("s").contains("lists need writing")
+  Fs.free_bytes = 0
+  screen = window.press("w")
+  expect screen.contains("Can't write the lists") and screen.contains("lists need writing")
+}
