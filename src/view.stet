@@ -5,6 +5,7 @@ import ./app { App, Page }
 import ./dialogs
 import ./form { Form }
 import ./pages
+import ./strip
 
 // This runs again after every key, so the state changes only inside a handler.
 pub fn show(edit state: App) {
@@ -17,11 +18,12 @@ pub fn show(edit state: App) {
   title_line(state)
   page_tabs(state)
   ui.panel("", height: :fill, () => pages.show(edit state))
+  strip.show(state)
   notice_line(state)
   page_keys(edit state)
   log_keys(edit state)
   bag_keys(edit state)
-  if ui.is_pressed(:char('w'), help: "write lists") { state.write_lists() }
+  if ui.is_pressed(:char('w'), help: "write") { state.write_lists() }
   if ui.is_pressed(:char('q'), help: "quit") { ui.quit() }
   ui.key_help()
   dialogs.show(edit state)
@@ -92,6 +94,6 @@ fn log_keys(edit state: App) {
 fn bag_keys(edit state: App) {
   bag = state.selected_bag() else return
   if ui.is_pressed(:char('s'), help: "seal") { state.seal(bag) }
-  if ui.is_pressed(:char('a'), help: "seal all to here") { state.ask_to_seal_through(bag) }
+  if ui.is_pressed(:char('a'), help: "all above") { state.ask_to_seal_through(bag) }
   if ui.is_pressed(:char('o'), help: "reopen") { state.ask_to_reopen(bag) }
 }

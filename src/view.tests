@@ -157,3 +157,21 @@ test "the screen says when the lists need writing" {
   screen = window.press("w")
   expect screen.contains("Can't write the lists") and screen.contains("lists need writing")
 }
+
+test "the picture shows the rocks, the zone and the cuts to scale" {
+  var window = Window.new(logged_sheet())
+  lines = window.render().text().lines().map(line => "{line.trim_end()}")
+  expect lines[18..22] == [
+    "      ▏0 m      ▏1 m      ▏2 m      ▏3 m      ▏4 m      ▏5 m      ▏6 m      ▏7 m",
+    " Rock ▏Basalt                       ▏Q▏Schist   xxxxxxxx",
+    " Zone           ▏Pyrite ░░░░░░░░░░░░░░░░░░░░░░░░░░░░░░░░░░░░░░░░░░░░░░░░░░░░",
+    " Cuts           ▏1.00     ▏1.00     !!▏1.00     xxxxxxxx▏1.00     ▏1.00",
+  ]
+}
+
+test "the picture follows the selection, and the keys fit on one line" {
+  var window = Window.new(logged_sheet())
+  screen = window.press("2{down.repeat(7)}")
+  expect screen.contains("▏9 m") and not screen.contains("▏0 m")
+  expect screen.contains("r rock z zone l lost p prefs s seal a all above o reopen w write q quit")
+}
