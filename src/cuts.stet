@@ -17,9 +17,38 @@ pub fn Piece.reason_left_out(self) -> Str? {
   }
 }
 
+// Whether a piece's fate is a true account of it.
+pub spec fn is_justified(piece: Piece, log: Log, sealed: Track, limits: Limits) -> Bool {
+  (from, to) = (piece.span.from, piece.span.to)
+  is_available = log.is_sound(piece.span) and sealed.is_clear(from, to)
+  is_within(log.zones, piece.span) and match piece.fate {
+    :sample => is_available and limits.shortest <= to - from <= limits.longest
+    :too_short => is_available and to - from < limits.shortest
+    :sealed => is_within(sealed, piece.span)
+    :lost => is_within(log.lost, piece.span)
+  }
+}
+
+pub spec fn is_within(track: Track, span: Span) -> Bool {
+  any entry in track.entries { entry.span.from <= span.from and span.to <= entry.span.to }
+}
+
+pub spec fn are_in_order(pieces: [Piece]) -> Bool {
+  every j in 0..pieces.size {
+    every i in 0..j { pieces[i].span.to <= pieces[j].span.from }
+  }
+}
+
+pub spec fn covers(pieces: [Piece], depth: Int) -> Bool {
+  any piece in pieces { piece.span.from <= depth < piece.span.to }
+}
+
 // Returns the core from this depth down to the next place where anything starts or ends.
 fn stretch_from(from: Depth, log: Log, sealed: Track) -> Span {
   require from < max_depth
+  claim result.from == from
+  claim log.rocks.is_unbroken(from, result.to) and log.lost.is_unbroken(from, result.to)
+  claim log.zones.is_unbroken(from, result.to) and sealed.is_unbroken(from, result.to)
 
   logged = min(log.rocks.edge_below(from), log.lost.edge_below(from))
   chosen = min(log.zones.edge_below(from), sealed.edge_below(from))
@@ -27,9 +56,18 @@ fn stretch_from(from: Depth, log: Log, sealed: Track) -> Span {
 }
 
 fn cut_stretch(whole: Span, limits: Limits) -> List<Piece> {
+  claim are_in_order(result) and every depth in whole.from..whole.to { covers(result, depth) }
+  claim every piece in result {
+    length = piece.span.to - piece.span.from
+    whole.from <= piece.span.from
+      and piece.span.to <= whole.to
+      and ((piece.fate is :sample and limits.shortest <= length <= limits.longest)
+        or (piece.fate is :too_short and length < limits.shortest))
+  }
+
   samples = stretch.divide(whole, limits)
   var pieces = samples.map(span => Piece { span, fate: :sample })
-  end = samples.last()?.to else whole.from
+  end = stretch.end_of(samples, whole)
   if end < whole.to {
     pieces.push(Piece { span: Span { from: end, to: whole.to }, fate: :too_short })
   }
@@ -37,22 +75,42 @@ fn cut_stretch(whole: Span, limits: Limits) -> List<Piece> {
   pieces
 }
 
+// Returns the pieces of a stretch inside which nothing starts or ends.
+fn pieces_of(span: Span, log: Log, sealed: Track, limits: Limits) -> List<Piece> {
+  proved require log.rocks.is_unbroken(span.from, span.to), log.lost.is_unbroken(span.from, span.to)
+  proved require log.zones.is_unbroken(span.from, span.to), sealed.is_unbroken(span.from, span.to)
+  claim are_in_order(result)
+  claim every piece in result { span.from <= piece.span.from and piece.span.to <= span.to }
+  claim every piece in result { is_justified(piece, log, sealed, limits) }
+  claim every depth in span.from..span.to {
+    if log.zones.covers(depth) { covers(result, depth) }
+  }
+
+  if log.zones.entry_at(span.from) is none { return [] }
+  if log.lost.entry_at(span.from) is not none { return [Piece { span, fate: :lost }] }
+  if sealed.entry_at(span.from) is not none { return [Piece { span, fate: :sealed }] }
+  cut_stretch(span, limits)
+}
+
 // Returns the pieces that the zones are divided into, from the top of the hole down. `sealed` has
 // the samples that are in sealed bags, and the new ones are fitted around them.
 pub fn plan(log: Log, sealed: Track, limits: Limits) -> List<Piece> {
+  claim are_in_order(result)
+  claim every piece in result { is_justified(piece, log, sealed, limits) }
+  claim every depth in 0..max_depth {
+    if log.zones.covers(depth) { covers(result, depth) }
+  }
+
   var pieces = List<Piece>(), from: Depth = 0
   while from < max_depth {
-    span = stretch_from(from, log, sealed)
-    if log.zones.entry_at(from) is not none {
-      if log.lost.entry_at(from) is not none {
-        pieces.push(Piece { span, fate: :lost })
-      } else if sealed.entry_at(from) is not none {
-        pieces.push(Piece { span, fate: :sealed })
-      } else {
-        pieces.append(cut_stretch(span, limits))
-      }
+    invariant are_in_order(pieces) and every piece in pieces { piece.span.to <= from }
+    invariant every piece in pieces { is_justified(piece, log, sealed, limits) }
+    invariant every depth in 0..from {
+      if log.zones.covers(depth) { covers(pieces, depth) }
     }
 
+    span = stretch_from(from, log, sealed)
+    pieces.append(pieces_of(span, log, sealed, limits))
     from = span.to
   }
 

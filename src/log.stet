@@ -21,24 +21,69 @@ pub Track is Json
 
 pub fn Track.new() -> Track { Track {} }
 
+// Whether some entry has the centimeter that starts at this depth.
+pub spec fn Track.covers(self, depth: Int) -> Bool {
+  any entry in @entries { entry.span.from <= depth < entry.span.to }
+}
+
+// Whether no entry starts or ends strictly between these depths.
+pub spec fn Track.is_unbroken(self, from: Int, to: Int) -> Bool {
+  every entry in @entries {
+    not (from < entry.span.from < to) and not (from < entry.span.to < to)
+  }
+}
+
+// Whether no entry has any of the core between these depths.
+pub spec fn Track.is_clear(self, from: Int, to: Int) -> Bool {
+  every entry in @entries { entry.span.to <= from or to <= entry.span.from }
+}
+
+// The type's claim compares only neighbors, so that it's quick to test when a file is read.
+pub proof fn all_in_order(entries: [Entry]) {
+  require every i in 1..entries.size { entries[i - 1].span.to <= entries[i].span.from }
+  claim every j in 0..entries.size {
+    every i in 0..j { entries[i].span.to <= entries[j].span.from }
+  }
+
+  if entries.size > 1 { all_in_order(entries[..entries.size - 1]) }
+}
+
 // Returns the position of the first entry that reaches below this depth.
 fn Track.first_below(self, depth: Int) -> Size {
+  claim result <= @entries.size
+  claim every i in 0..result { @entries[i].span.to <= depth }
+  claim every i in result..@entries.size { @entries[i].span.to > depth }
+
+  proof all_in_order(@entries)
   @entries.partition_point(entry => entry.span.to <= depth)
 }
 
 // Returns the entry that has the centimeter which starts at this depth.
 pub fn Track.entry_at(self, depth: Depth) -> read Entry? {
+  claim (result is not none) == @covers(depth)
+
+  proof all_in_order(@entries)
   at = @first_below(depth)
   if at < @entries.size and @entries[at].span.from <= depth { @entries[at] } else { none }
 }
 
 // Returns the next depth at which an entry starts or ends, or the greatest depth if there's none.
 pub fn Track.edge_below(self, depth: Depth) -> Depth {
+  claim result > depth or result == max_depth
+  claim @is_unbroken(depth, result)
+
+  proof all_in_order(@entries)
   entry = @entries.get(@first_below(depth)) else return max_depth
   if entry.span.from > depth { entry.span.from } else { entry.span.to }
 }
 
 pub fn Track.add(edit self, take entry: Entry) {
+  claim succeeds == (old self).is_clear(entry.span.from, entry.span.to)
+  claim if succeeds {
+    @entries.has(entry) and every kept in old @entries { @entries.has(kept) }
+  }
+
+  proof all_in_order(@entries)
   at = @first_below(entry.span.from)
   if @entries.get(at) is some(next) and next.span.from < entry.span.to {
     fail Overlap { existing: next }
@@ -47,7 +92,10 @@ pub fn Track.add(edit self, take entry: Entry) {
   @entries.insert(at, entry)
 }
 
-pub fn Track.remove(edit self, span: Span) { @entries.retain(entry => entry.span != span) }
+pub fn Track.remove(edit self, span: Span) {
+  proof all_in_order(@entries)
+  @entries.retain(entry => entry.span != span)
+}
 
 pub data Log { rocks: Track = Track.new(), zones: Track = Track.new(), lost: Track = Track.new() }
 
@@ -67,7 +115,14 @@ pub fn Log.rock_name(self, span: Span) -> Text {
 // What would spoil a sample that had it inside.
 pub type Obstacle = rock_boundary | lost_core
 
+// Whether this span crosses no rock boundary and includes no lost core.
+pub spec fn Log.is_sound(self, span: Span) -> Bool {
+  @rocks.is_unbroken(span.from, span.to) and @lost.is_clear(span.from, span.to)
+}
+
 pub fn Log.obstacle_in(self, span: Span) -> Obstacle? {
+  claim if result is none { @is_sound(span) }
+
   if @lost.entry_at(span.from) is not none or @lost.edge_below(span.from) < span.to {
     return :lost_core
   }
