@@ -55,10 +55,61 @@ fn Numbering.lot(self, number: Number, kind: Kind) -> Int {
   rng.below(1 << 62)
 }
 
+pub spec fn is_ascending(bags: [Bag]) -> Bool {
+  every j in 0..bags.size {
+    every i in 0..j { bags[i].number < bags[j].number }
+  }
+}
+
+pub spec fn count_numbered(bags: [Bag], number: Int) -> Int {
+  bags.count(bag => bag.number == number)
+}
+
+// How many bags have this centimeter as part of their sample. A duplicate doesn't count.
+pub spec fn times_bagged(bags: [Bag], depth: Int) -> Int {
+  bags.count(bag => bag.contents is :core(span) and span.from <= depth < span.to)
+}
+
+pub spec fn times_cut(samples: [Span], depth: Int) -> Int {
+  samples.count(span => span.from <= depth < span.to)
+}
+
+// Whether any rock in this bag is one of these samples, or the sample of one of these other bags.
+pub spec fn is_drawn_from(bag: Bag, samples: [Span], others: [Bag]) -> Bool {
+  match bag.contents {
+    :core(span) => samples.has(span)
+    :duplicate(_, span) => samples.has(span)
+      or any other in others { other.contents is :core(same) and same == span }
+    :blank | :reference => true
+  }
+}
+
+proof fn ascending_has_no_repeats(bags: [Bag]) {
+  require is_ascending(bags)
+  claim every number: Int { count_numbered(bags, number) <= 1 }
+
+  if bags.size > 0 { ascending_has_no_repeats(bags[..bags.size - 1]) }
+}
+
 // Returns up to `count` numbers of the block, passing over the sealed ones.
 fn free_numbers(start: Int, end: Int, sealed: [Bag], count: Size) -> List<Number> {
+  proved require is_ascending(sealed), every bag in sealed { bag.number >= start }
+  claim every free in result {
+    start <= free < end and every bag in sealed { bag.number != free }
+  }
+
+  claim every free: Int { result.count(each => each == free) <= 1 }
+
   var numbers = List<Number>(), passed = 0
   for number in start..end {
+    invariant 0 <= passed <= sealed.size
+    invariant every i in 0..sealed.size { (i < passed) == (sealed[i].number < number) }
+    invariant every free in numbers {
+      start <= free < number and every bag in sealed { bag.number != free }
+    }
+
+    invariant every free: Int { numbers.count(each => each == free) <= 1 }
+
     if numbers.size == count { break }
     if sealed.get(passed)?.number == number { passed += 1 } else { numbers.push(number) }
   }
@@ -68,34 +119,85 @@ fn free_numbers(start: Int, end: Int, sealed: [Bag], count: Size) -> List<Number
 
 // Duplicates the nearest sample before this number, or else the first one after it.
 fn duplicate_at(number: Number, block: [Bag]) -> Contents? {
+  claim if result is some(contents) {
+    contents is :duplicate(_, span)
+      and any bag in block { bag.contents is :core(same) and same == span }
+  }
+
   samples = block.filter(bag => bag.sample() is not none)
   original = try samples.min_by(bag => (bag.number > number, (bag.number - number).abs()))
   :duplicate(original.number, try original.sample())
 }
 
-// Fills the block that begins at `start` with the checks that it lacks and the first of `waiting`.
-// `sealed` has its sealed bags. Returns the new bags, and how many samples they took.
-fn fill_block(
-  start: Int,
-  sealed: [Bag],
-  waiting: [Span],
+// Takes a number out of `numbers` for each kind of check, as far as they go.
+fn place_checks(
+  edit numbers: List<Number>,
+  kinds: [Kind],
   numbering: Numbering,
-) -> (List<Bag>, Size) {
-  if waiting.is_empty() and sealed.all(bag => bag.sample() is none) { return ([], 0) }
+) -> List<(Number, Kind)> {
+  claim every number: Int {
+    numbers.count(each => each == number) + result.count(check => check.0 == number)
+      == (old numbers).count(each => each == number)
+  }
 
-  lacking = check_kinds.filter(kind => not sealed.any(bag => bag.kind() == kind))
-  end = start + numbering.block_size
-  var numbers = free_numbers(start, end, sealed, waiting.size + lacking.size)
   var checks = List<(Number, Kind)>()
-  for kind in lacking {
+  for kind in kinds {
+    invariant every number: Int {
+      numbers.count(each => each == number) + checks.count(check => check.0 == number)
+        == (old numbers).count(each => each == number)
+    }
+
     at = numbers.find_min_by(number => numbering.lot(number, kind)) else break
     checks.push((numbers.remove(at), kind))
   }
 
+  checks
+}
+
+fn sample_bags(numbers: [Number], samples: [Span]) -> List<Bag> {
+  require numbers.size == samples.size
+  claim every number: Int {
+    count_numbered(result, number) == numbers.count(each => each == number)
+  }
+
+  claim every depth: Int { times_bagged(result, depth) == times_cut(samples, depth) }
+  claim every bag in result { bag.contents is :core(span) and samples.has(span) }
+
   var bags = List<Bag>()
-  for at, number in numbers { bags.push(Bag { number, contents: :core(waiting[at]) }) }
-  block = sealed + bags
-  for (number, kind) in checks {
+  for at, number in numbers {
+    invariant every n: Int {
+      count_numbered(bags, n) == numbers[..at].count(each => each == n)
+    }
+
+    invariant every depth: Int { times_bagged(bags, depth) == times_cut(samples[..at], depth) }
+    invariant every bag in bags { bag.contents is :core(span) and samples.has(span) }
+
+    bags.push(Bag { number, contents: :core(samples[at]) })
+  }
+
+  bags
+}
+
+// `block` has the block's other bags.
+fn check_bags(checks: [(Number, Kind)], block: [Bag]) -> List<Bag> {
+  claim every number: Int {
+    count_numbered(result, number) <= checks.count(check => check.0 == number)
+  }
+
+  claim every bag in result {
+    bag.contents is not :core(_) and is_drawn_from(bag, [], block)
+  }
+
+  var bags = List<Bag>()
+  for at, (number, kind) in checks {
+    invariant every n: Int {
+      count_numbered(bags, n) <= checks[..at].count(check => check.0 == n)
+    }
+
+    invariant every bag in bags {
+      bag.contents is not :core(_) and is_drawn_from(bag, [], block)
+    }
+
     contents: Contents = match kind {
       // Only a file that was edited by hand can crowd every sample out of a block.
       :duplicate => duplicate_at(number, block) else continue
@@ -107,27 +209,80 @@ fn fill_block(
     bags.push(Bag { number, contents })
   }
 
-  (bags, numbers.size)
+  bags
+}
+
+// Fills the block that begins at `start` with the checks that it lacks and the first of `waiting`.
+// `sealed` has its sealed bags. Returns the new bags, and how many samples they took.
+fn fill_block(
+  start: Int,
+  sealed: [Bag],
+  waiting: [Span],
+  numbering: Numbering,
+) -> (List<Bag>, Size) {
+  proved require is_ascending(sealed), every bag in sealed { bag.number >= start }
+  claim result.1 <= waiting.size
+  claim every depth: Int {
+    times_bagged(result.0, depth) == times_cut(waiting[..result.1], depth)
+  }
+
+  claim every bag in result.0 { is_drawn_from(bag, waiting, sealed) }
+  claim every number: Int { count_numbered(result.0, number) <= 1 }
+  claim every bag in result.0 {
+    start <= bag.number < start + numbering.block_size
+      and every other in sealed { other.number != bag.number }
+  }
+
+  if waiting.is_empty() and sealed.all(bag => bag.sample() is none) { return ([], 0) }
+
+  lacking = check_kinds.filter(kind => not sealed.any(bag => bag.kind() == kind))
+  end = start + numbering.block_size
+  var numbers = free_numbers(start, end, sealed, waiting.size + lacking.size)
+  checks = place_checks(edit numbers, lacking, numbering)
+  filled = sample_bags(numbers, waiting[..numbers.size])
+  (filled + check_bags(checks, sealed + filled), numbers.size)
 }
 
 // Returns every bag in order of number: the sealed ones as they are, and new ones for `samples` and
-// the checks. `sealed` has to be in order of number, with none before the first.
+// the checks.
 pub fn number_bags(samples: [Span], sealed: [Bag], numbering: Numbering) -> List<Bag> {
-  var bags = copy sealed, start: Int = numbering.first, samples_done = 0, sealed_done = 0
+  proved require is_ascending(sealed), every bag in sealed { bag.number >= numbering.first }
+  claim every bag in sealed { result.has(bag) }
+  claim every bag in result { sealed.has(bag) or is_drawn_from(bag, samples, sealed) }
+  claim every number: Int { count_numbered(result, number) <= 1 }
+  claim every depth: Int {
+    times_bagged(result, depth) == times_bagged(sealed, depth) + times_cut(samples, depth)
+  }
+
+  var added = List<Bag>(), start: Int = numbering.first, samples_done = 0, sealed_done = 0
   while samples_done < samples.size or sealed_done < sealed.size {
+    invariant 0 <= samples_done <= samples.size and 0 <= sealed_done <= sealed.size
+    invariant every i in 0..sealed.size { (i < sealed_done) == (sealed[i].number < start) }
+    invariant every bag in added { is_drawn_from(bag, samples, sealed) }
+    invariant every bag in added {
+      bag.number < start and every other in sealed { other.number != bag.number }
+    }
+
+    invariant every number: Int { count_numbered(added, number) <= 1 }
+    invariant every depth: Int {
+      times_bagged(added, depth) == times_cut(samples[..samples_done], depth)
+    }
+
     if samples_done == samples.size {
       // Skip the blocks that have nothing in them.
       start += (sealed[sealed_done].number - start) / numbering.block_size * numbering.block_size
     }
 
     end = start + numbering.block_size
-    sealed_end = sealed_done + sealed[sealed_done..].partition_point(bag => bag.number < end)
+    sealed_end = sealed.partition_point(bag => bag.number < end)
     (new_bags, taken) =
       fill_block(start, sealed[sealed_done..sealed_end], samples[samples_done..], numbering)
-    bags.append(new_bags)
+    added.append(new_bags)
     (start, samples_done, sealed_done) = (end, samples_done + taken, sealed_end)
   }
 
-  bags.sort_by_int(bag => bag.number)
-  bags
+  proof ascending_has_no_repeats(sealed)
+  added.extend(sealed)
+  added.sort_by_int(bag => bag.number)
+  added
 }

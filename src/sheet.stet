@@ -62,13 +62,22 @@ fn find_bag(sorted: [Bag], number: Number) -> Bag? {
   if bag.number == number { bag } else { none }
 }
 
-fn check_sealed(record: Record) {
-  var next: Int = record.numbering.first
-  for bag in record.sealed {
+fn check_order(sealed: [Bag], first: FirstNumber) {
+  claim if succeeds {
+    bags.is_ascending(sealed) and every bag in sealed { bag.number >= first }
+  }
+
+  var next: Int = first
+  for at, bag in sealed {
+    invariant next >= first and bags.is_ascending(sealed[..at])
+    invariant every earlier in sealed[..at] { first <= earlier.number < next }
+
     if bag.number < next { fail Refusal.out_of_order(bag.number) }
     next = bag.number + 1
   }
+}
 
+fn check_sealed(record: Record) {
   for bag in record.sealed {
     span = bag.source() else continue
     if record.log.obstacle_in(span) is some(obstacle) {
@@ -93,6 +102,7 @@ fn sealed_samples(sealed: [Bag]) -> Track {
 
 // Works out the plan. Every sheet is made here, whether it's new, changed or read from a file.
 pub fn Sheet.new(take record: Record) -> Sheet {
+  check_order(record.sealed, record.numbering.first)
   check_sealed(record)
   pieces = cuts.plan(record.log, sealed_samples(record.sealed), record.limits)
   samples = pieces.filter(piece => piece.fate is :sample).map(piece => piece.span)
