@@ -43,6 +43,19 @@ pub spec fn covers(pieces: [Piece], depth: Int) -> Bool {
   any piece in pieces { piece.span.from <= depth < piece.span.to }
 }
 
+// How many pieces with this fate have this centimeter.
+pub spec fn times(fate: Fate, pieces: [Piece], depth: Int) -> Int {
+  pieces.count(piece => piece.fate == fate and piece.span.from <= depth < piece.span.to)
+}
+
+// Pieces that are in order don't overlap, so a centimeter has one fate at most.
+pub proof fn one_fate(pieces: [Piece], depth: Int) {
+  require are_in_order(pieces)
+  claim times(:sample, pieces, depth) + times(:too_short, pieces, depth) <= 1
+
+  if pieces.size > 0 { one_fate(pieces[..pieces.size - 1], depth) }
+}
+
 // Returns the core from this depth down to the next place where anything starts or ends.
 fn stretch_from(from: Depth, log: Log, sealed: Track) -> Span {
   require from < max_depth
@@ -115,4 +128,17 @@ pub fn plan(log: Log, sealed: Track, limits: Limits) -> List<Piece> {
   }
 
   pieces
+}
+
+// Returns the samples that are still to be cut.
+pub fn samples_in(pieces: [Piece]) -> List<Span> {
+  claim every span in result {
+    any piece in pieces { piece.fate is :sample and piece.span == span }
+  }
+
+  claim every depth: Int {
+    result.count(span => span.from <= depth < span.to) == times(:sample, pieces, depth)
+  }
+
+  pieces.filter(piece => piece.fate is :sample).map(piece => piece.span)
 }

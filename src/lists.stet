@@ -48,3 +48,10 @@ fn number_column(numbers: [Number]) -> Text {
   for number in numbers { text.add("{number}\r\n") }
   text
 }
+
+// Two sheets that have sealed the same numbers give the laboratory the same list, whatever is in
+// the bags.
+pub proof fn dispatch_hides_contents(one: Sheet, other: Sheet) {
+  require one.record.sealed.map(bag => bag.number) == other.record.sealed.map(bag => bag.number)
+  claim dispatch_list(one) == dispatch_list(other)
+}

@@ -80,7 +80,9 @@ pub fn Track.edge_below(self, depth: Depth) -> Depth {
 pub fn Track.add(edit self, take entry: Entry) {
   claim succeeds == (old self).is_clear(entry.span.from, entry.span.to)
   claim if succeeds {
-    @entries.has(entry) and every kept in old @entries { @entries.has(kept) }
+    every depth: Int {
+      @covers(depth) == ((old self).covers(depth) or entry.span.from <= depth < entry.span.to)
+    }
   }
 
   proof all_in_order(@entries)

@@ -1,6 +1,6 @@
 // The sample sheet of one hole: what the geologist has entered, and the plan that follows from it.
 import json { Json }
-import ./bags { Bag, BlockSize, FirstNumber, Number, Numbering }
+import ./bags { Bag, BlockSize, FirstNumber, Number, Numbering, count_numbered, times_bagged }
 import ./cuts { Piece }
 import ./depth { Span }
 import ./log { Entry, Layer, Log, Obstacle, Track }
@@ -55,6 +55,39 @@ pub type Sheet {
   pub readonly pieces: List<Piece>,
   pub readonly bags: List<Bag>,
 }
+  // No sample or duplicate crosses a rock boundary or includes lost core.
+  claim every bag in @bags { is_sound(bag, @record.log) }
+  // No centimeter is in two samples.
+  claim every depth: Int { times_bagged(@bags, depth) <= 1 }
+  // Every selected centimeter that wasn't lost is sampled once, or reported as too short.
+  claim every depth: Int {
+    if @record.log.zones.covers(depth) and not @record.log.lost.covers(depth) {
+      times_bagged(@bags, depth) + cuts.times(:too_short, @pieces, depth) == 1
+    }
+  }
+  claim every piece in @pieces {
+    if piece.fate is :too_short { piece.span.to - piece.span.from < @record.limits.shortest }
+  }
+  // A sample that isn't sealed yet is within a zone, and within the limits.
+  claim every bag in @bags { @record.sealed.has(bag) or is_as_ordered(bag, @record) }
+  // The order of the sealed bags says nothing but their numbers.
+  claim bags.is_ascending(@record.sealed)
+  // Every sealed bag is there as it was sealed, and no other bag has its number.
+  claim every bag in @record.sealed { @bags.has(bag) }
+  claim every number: Int { count_numbered(@bags, number) <= 1 }
+
+spec fn is_sound(bag: Bag, log: Log) -> Bool {
+  match bag.contents {
+    :core(span) | :duplicate(_, span) => log.is_sound(span)
+    :blank | :reference => true
+  }
+}
+
+spec fn is_as_ordered(bag: Bag, record: Record) -> Bool {
+  :core(span) = bag.contents else return true
+  cuts.is_within(record.log.zones, span)
+    and record.limits.shortest <= span.to - span.from <= record.limits.longest
+}
 
 // `sorted` has to be in order of number.
 fn find_bag(sorted: [Bag], number: Number) -> Bag? {
@@ -78,6 +111,10 @@ fn check_order(sealed: [Bag], first: FirstNumber) {
 }
 
 fn check_sealed(record: Record) {
+  claim if succeeds {
+    every bag in record.sealed { is_sound(bag, record.log) }
+  }
+
   for bag in record.sealed {
     span = bag.source() else continue
     if record.log.obstacle_in(span) is some(obstacle) {
@@ -92,8 +129,21 @@ fn check_sealed(record: Record) {
 }
 
 fn sealed_samples(sealed: [Bag]) -> Track {
+  claim if succeeds {
+    every depth: Int {
+      times_bagged(sealed, depth) == if result.covers(depth) { 1 } else { 0 }
+    }
+  }
+
+  // In order of depth, each one is added at the end.
+  by_depth = sealed.sorted_by(bag => bag.sample()?.from else 0)
   var track = Track.new()
-  for span in sealed.filter_map(bag => bag.sample()).sorted_by(each => each.from) {
+  for at, bag in by_depth {
+    invariant every depth: Int {
+      times_bagged(by_depth[..at], depth) == if track.covers(depth) { 1 } else { 0 }
+    }
+
+    span = bag.sample() else continue
     track.add(Entry { span }) catch _ { fail Refusal.sampled_twice(span) }
   }
 
@@ -102,10 +152,18 @@ fn sealed_samples(sealed: [Bag]) -> Track {
 
 // Works out the plan. Every sheet is made here, whether it's new, changed or read from a file.
 pub fn Sheet.new(take record: Record) -> Sheet {
+  claim if succeeds { result.record == record }
+
   check_order(record.sealed, record.numbering.first)
   check_sealed(record)
   pieces = cuts.plan(record.log, sealed_samples(record.sealed), record.limits)
-  samples = pieces.filter(piece => piece.fate is :sample).map(piece => piece.span)
+  prove every depth: Int {
+    cuts.times(:sample, pieces, depth) + cuts.times(:too_short, pieces, depth) <= 1
+  } by {
+    cuts.one_fate(pieces, depth)
+  }
+
+  samples = cuts.samples_in(pieces)
   numbered = bags.number_bags(samples, record.sealed, record.numbering)
   Sheet { record, pieces, bags: numbered }
 }
@@ -142,6 +200,16 @@ fn Record.set_up(edit self, setup: Setup) {
 
 // Returns the sheet as it is after this change, or fails with a Refusal.
 pub fn Sheet.after(self, change: Change) -> Sheet {
+  // A sealed bag keeps its number and its contents, and stays sealed, unless it's reopened.
+  claim if succeeds {
+    every bag in @record.sealed {
+      (result.record.sealed.has(bag) and result.bags.has(bag))
+        or (change is :reopen(number)
+          and (bag.number == number
+            or (bag.contents is :duplicate(original, _) and original == number)))
+    }
+  }
+
   var record = copy @record
   match change {
     :put_entry(layer, replaced, entry) => {
