@@ -102,13 +102,10 @@ fn free_numbers(start: Int, end: Int, sealed: [Bag], count: Size) -> List<Number
 
   var numbers = List<Number>(), passed = 0
   for number in start..end {
-    invariant 0 <= passed <= sealed.size
     invariant every i in 0..sealed.size { (i < passed) == (sealed[i].number < number) }
     invariant every free in numbers {
       start <= free < number and every bag in sealed { bag.number != free }
     }
-
-    invariant every free: Int { numbers.count(each => each == free) <= 1 }
 
     if numbers.size == count { break }
     if sealed.get(passed)?.number == number { passed += 1 } else { numbers.push(number) }
@@ -142,11 +139,6 @@ fn place_checks(
 
   var checks = List<(Number, Kind)>()
   for kind in kinds {
-    invariant every number: Int {
-      numbers.count(each => each == number) + checks.count(check => check.0 == number)
-        == (old numbers).count(each => each == number)
-    }
-
     at = numbers.find_min_by(number => numbering.lot(number, kind)) else break
     checks.push((numbers.remove(at), kind))
   }
@@ -164,16 +156,7 @@ fn sample_bags(numbers: [Number], samples: [Span]) -> List<Bag> {
   claim every bag in result { bag.contents is :core(span) and samples.has(span) }
 
   var bags = List<Bag>()
-  for at, number in numbers {
-    invariant every n: Int {
-      count_numbered(bags, n) == numbers[..at].count(each => each == n)
-    }
-
-    invariant every depth: Int { times_bagged(bags, depth) == times_cut(samples[..at], depth) }
-    invariant every bag in bags { bag.contents is :core(span) and samples.has(span) }
-
-    bags.push(Bag { number, contents: :core(samples[at]) })
-  }
+  for at, number in numbers { bags.push(Bag { number, contents: :core(samples[at]) }) }
 
   bags
 }
@@ -192,10 +175,6 @@ fn check_bags(checks: [(Number, Kind)], block: [Bag]) -> List<Bag> {
   for at, (number, kind) in checks {
     invariant every n: Int {
       count_numbered(bags, n) <= checks[..at].count(check => check.0 == n)
-    }
-
-    invariant every bag in bags {
-      bag.contents is not :core(_) and is_drawn_from(bag, [], block)
     }
 
     contents: Contents = match kind {

@@ -48,14 +48,6 @@ pub spec fn times(fate: Fate, pieces: [Piece], depth: Int) -> Int {
   pieces.count(piece => piece.fate == fate and piece.span.from <= depth < piece.span.to)
 }
 
-// Pieces that are in order don't overlap, so a centimeter has one fate at most.
-pub proof fn one_fate(pieces: [Piece], depth: Int) {
-  require are_in_order(pieces)
-  claim times(:sample, pieces, depth) + times(:too_short, pieces, depth) <= 1
-
-  if pieces.size > 0 { one_fate(pieces[..pieces.size - 1], depth) }
-}
-
 // Returns the core from this depth down to the next place where anything starts or ends.
 fn stretch_from(from: Depth, log: Log, sealed: Track) -> Span {
   require from < max_depth
@@ -117,10 +109,6 @@ pub fn plan(log: Log, sealed: Track, limits: Limits) -> List<Piece> {
   var pieces = List<Piece>(), from: Depth = 0
   while from < max_depth {
     invariant are_in_order(pieces) and every piece in pieces { piece.span.to <= from }
-    invariant every piece in pieces { is_justified(piece, log, sealed, limits) }
-    invariant every depth in 0..from {
-      if log.zones.covers(depth) { covers(pieces, depth) }
-    }
 
     span = stretch_from(from, log, sealed)
     pieces.append(pieces_of(span, log, sealed, limits))

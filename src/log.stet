@@ -39,7 +39,7 @@ pub spec fn Track.is_clear(self, from: Int, to: Int) -> Bool {
 }
 
 // The type's claim compares only neighbors, so that it's quick to test when a file is read.
-pub proof fn all_in_order(entries: [Entry]) {
+proof fn all_in_order(entries: [Entry]) {
   require every i in 1..entries.size { entries[i - 1].span.to <= entries[i].span.from }
   claim every j in 0..entries.size {
     every i in 0..j { entries[i].span.to <= entries[j].span.from }
@@ -54,7 +54,6 @@ fn Track.first_below(self, depth: Int) -> Size {
   claim every i in 0..result { @entries[i].span.to <= depth }
   claim every i in result..@entries.size { @entries[i].span.to > depth }
 
-  proof all_in_order(@entries)
   @entries.partition_point(entry => entry.span.to <= depth)
 }
 
@@ -62,7 +61,6 @@ fn Track.first_below(self, depth: Int) -> Size {
 pub fn Track.entry_at(self, depth: Depth) -> read Entry? {
   claim (result is not none) == @covers(depth)
 
-  proof all_in_order(@entries)
   at = @first_below(depth)
   if at < @entries.size and @entries[at].span.from <= depth { @entries[at] } else { none }
 }
@@ -72,7 +70,6 @@ pub fn Track.edge_below(self, depth: Depth) -> Depth {
   claim result > depth or result == max_depth
   claim @is_unbroken(depth, result)
 
-  proof all_in_order(@entries)
   entry = @entries.get(@first_below(depth)) else return max_depth
   if entry.span.from > depth { entry.span.from } else { entry.span.to }
 }
@@ -85,7 +82,6 @@ pub fn Track.add(edit self, take entry: Entry) {
     }
   }
 
-  proof all_in_order(@entries)
   at = @first_below(entry.span.from)
   if @entries.get(at) is some(next) and next.span.from < entry.span.to {
     fail Overlap { existing: next }

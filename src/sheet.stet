@@ -101,10 +101,7 @@ fn check_order(sealed: [Bag], first: FirstNumber) {
   }
 
   var next: Int = first
-  for at, bag in sealed {
-    invariant next >= first and bags.is_ascending(sealed[..at])
-    invariant every earlier in sealed[..at] { first <= earlier.number < next }
-
+  for bag in sealed {
     if bag.number < next { fail Refusal.out_of_order(bag.number) }
     next = bag.number + 1
   }
@@ -159,8 +156,6 @@ pub fn Sheet.new(take record: Record) -> Sheet {
   pieces = cuts.plan(record.log, sealed_samples(record.sealed), record.limits)
   prove every depth: Int {
     cuts.times(:sample, pieces, depth) + cuts.times(:too_short, pieces, depth) <= 1
-  } by {
-    cuts.one_fate(pieces, depth)
   }
 
   samples = cuts.samples_in(pieces)

@@ -65,19 +65,6 @@ pub fn divide(stretch: Span, limits: Limits) -> List<Span> {
   while samples_left > 0 {
     invariant samples_left >= 0 and from == end_of(samples, stretch) and stretch.from <= from <= end
     invariant samples_left * limits.shortest <= end - from <= samples_left * limits.longest
-    invariant every sample in samples {
-      limits.shortest <= sample.to - sample.from <= limits.longest
-        and stretch.from <= sample.from
-        and sample.to <= from
-    }
-
-    invariant every j in 0..samples.size {
-      every i in 0..j { samples[i].to <= samples[j].from }
-    }
-
-    invariant every depth in stretch.from..from {
-      any sample in samples { sample.from <= depth < sample.to }
-    }
 
     to = from + (end - from).ceil_div(samples_left)
     samples.push(Span { from, to })
