@@ -74,3 +74,14 @@ test "sealed numbers outlast a kill and a later edit, and reach the dispatch lis
     expect read_file("holes/DH-7/dispatch-list.csv") == "Sample\r\n1001\r\n1002\r\n1003\r\n1004\r\n"
   })
 }
+
+test "after SIGTERM the terminal is put back, and the hole can be opened again" with scenarios {
+  scenarios.run(main, autostart: false, () => {
+    first = open_hole()
+    press(first, "z0\r2\r\r", "2 samples")
+    first.signal(:term)
+    expect becomes_true(1s, () => first.terminal_output().contains("\x1b[?1049l"))
+    _ = first.wait_for_exit(1s)
+    press(open_hole(), "", "2 samples")
+  })
+}

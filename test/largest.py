@@ -1,0 +1,71 @@
+#!/usr/bin/env python3
+"""Logs the deepest hole on a pseudo-terminal, seals it, and checks the lists from the outside.
+
+With no arguments the samples are 1 m long. `largest.py 1 4` cuts every centimeter and has the most
+checks, which is the largest sheet that there can be.
+"""
+import csv
+import fcntl
+import os
+import pty
+import select
+import struct
+import subprocess
+import sys
+import termios
+import time
+
+DEPTH_CM = 2_000_000
+length_cm, block_size = map(int, sys.argv[1:] or (100, 20))
+sample_count = DEPTH_CM // length_cm
+bag_count = sample_count + 3 * -(-sample_count // (block_size - 3))
+
+
+class Window:
+    def __init__(self):
+        self.keyboard, terminal = pty.openpty()
+        fcntl.ioctl(terminal, termios.TIOCSWINSZ, struct.pack("4H", 24, 120, 0, 0))
+        command = [os.environ["PROGRAM"], "deep"]
+        self.program = subprocess.Popen(command, stdin=terminal, stdout=terminal)
+        os.close(terminal)
+        self.press("", "Hole")
+
+    def press(self, keys, expected):
+        began, output = time.monotonic(), b""
+        os.write(self.keyboard, keys.encode())
+        while expected.encode() not in output:
+            assert select.select([self.keyboard], [], [], 120)[0], (expected, output)
+            output += os.read(self.keyboard, 65536)
+        print(f"{time.monotonic() - began:6.2f} s  {expected}")
+
+    def quit(self):
+        os.write(self.keyboard, b"q")
+        try:
+            while os.read(self.keyboard, 65536):
+                pass
+        except OSError:
+            pass  # On Linux, this is how a read says that the program has closed the terminal.
+        assert self.program.wait() == 0
+
+
+def rows(name):
+    with open(f"deep/{name}", encoding="utf-8-sig", newline="") as file:
+        yield from csv.DictReader(file)
+
+
+clear, end, length = "\x15", "\x1b[F", f"{length_cm / 100:.2f}"
+window = Window()
+preferences = "p\r" + f"{clear}{length}\r" * 3 + f"\r{clear}{block_size}\r"
+window.press(preferences + "r\r20000\rGranite\rz0\r20000\r\r", f"0 of {bag_count} sealed")
+window.press(f"2{end}ay", f"{bag_count} of {bag_count} sealed")
+window.press("w", "Wrote")
+window.quit()
+Window().quit()
+
+reached = "0.00"
+for at, (bag, sent) in enumerate(zip(rows("cutting-list.csv"), rows("dispatch-list.csv"))):
+    assert sent == {"Sample": bag["Bag"]} and int(bag["Bag"]) == 1001 + at, (bag, sent)
+    if bag["Contents"] == "core":
+        assert bag["From (m)"] == reached and bag["Length (m)"] == length, bag
+        reached = bag["To (m)"]
+assert reached == "20000.00" and at + 1 == bag_count
