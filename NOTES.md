@@ -19,3 +19,26 @@
 5. No two bags have the same number.
 6. The laboratory can't tell from the dispatch list which bags are checks.
 7. A change that I can see on the screen has been saved.
+
+## Other rules
+- Entries of one kind can touch but not overlap. Entries of different kinds can overlap.
+- Both ends of every rock and zone are cuts, even where two rocks with the same name meet.
+- A stretch between two cuts is divided evenly, with the longer samples first. It gets the number of
+  samples with the least squared distance from the preferred length, and the fewer in a tie.
+- If the limits can't use a whole stretch, its samples have the longest length, and the sliver at
+  its bottom is reported as too short.
+- A depth finer than a centimeter is refused, and not rounded.
+- Bags that aren't sealed take the lowest free numbers in order of depth. So after an edit, the
+  numbers may be out of order of depth around sealed bags, or have gaps.
+- Numbers are taken in blocks from the first one. Every block that has a sample has a blank, a
+  duplicate and a reference, even a short last block. Each sheet draws its own places for them.
+- A duplicate repeats the nearest sample before it in its block, or else the first one after it.
+- Sealing a duplicate seals its original, and reopening a sample reopens its duplicate.
+- Sealing a bag changes no other bag, so a cutting list that's been printed stays right.
+- A sealed bag stays when its zone is deleted or the length limits change.
+- A reopened bag's number is free again, and can go to another sample.
+- The first number and the block size can't change while any bag is sealed. Each is at most
+  999,999,999, and a block has at least 4 bags.
+- A change that can't be saved isn't made, and the screen says why.
+- A hole can be open in only one window at a time.
+- The lists are written only by `w`. The screen says when they're out of date.
