@@ -1,45 +1,8 @@
 // Makes random changes to a short hole, and checks the rules in NOTES.md after each of them, one
 // centimeter at a time.
-import random { Rng }
-import ./bags { Kind, Numbering }
-import ./depth { Span }
-import ./log { Entry, Layer, Track }
-import ./sheet { Change, Record, Setup, Sheet }
-import ./stretch { Limits }
-
-const hole_depth = 80
-
-fn random_span(edit rng: Rng, longest: Int) -> Span {
-  from = rng.below(hole_depth)
-  Span { from, to: min(from + 1 + rng.below(longest), hole_depth) }
-}
-
-fn random_setup(edit rng: Rng) -> Setup {
-  shortest = 1 + rng.below(4)
-  preferred = shortest + rng.below(4)
-  limits = Limits { shortest, preferred, longest: preferred + rng.below(4) }
-  Setup { hole: "DH-7", limits, first: 1, block_size: 6 + rng.below(2) }
-}
-
-fn random_change(edit rng: Rng, current: Sheet) -> Change {
-  layer = Layer.all[rng.below(3)]
-  existing = rng.choice(current.record.log.track(layer).entries)?.span
-  entry = Entry { span: random_span(edit rng, if layer is :lost { 5 } else { 40 }) }
-  number = rng.choice(current.bags)?.number else 1
-  match rng.below(10) {
-    0..=2 => :put_entry(layer, none, entry)
-    3 => :put_entry(layer, existing, entry)
-    4 => :remove_entry(layer, existing else entry.span)
-    5 => :set_up(random_setup(edit rng))
-    6 | 7 => :seal(number, number + rng.below(3))
-    else => :reopen(rng.choice(current.record.sealed)?.number else number)
-  }
-}
-
-// Returns the position of the entry that has this centimeter.
-fn position_at(track: Track, depth: Int) -> Int? {
-  track.entries.find_where(entry => entry.span.from <= depth and depth < entry.span.to)
-}
+import ./bags { Kind }
+import ./random_holes { hole_depth, position_at, random_steps }
+import ./sheet { Sheet }
 
 fn check_samples(current: Sheet) {
   record = current.record
@@ -74,8 +37,10 @@ fn check_coverage(current: Sheet) {
 
 fn check_numbers(current: Sheet) {
   expect Set.of(current.bags.map(bag => bag.number)).size == current.bags.size
-  block_size = current.record.numbering.block_size
-  for block in current.bags.chunks_by(bag => (bag.number - 1) / block_size) {
+  numbering = current.record.numbering
+  for block in current.bags.chunks_by(
+    bag => (bag.number - numbering.first) / numbering.block_size
+  ) {
     if block.all(bag => bag.kind() is not :core) { continue }
     for kind in Kind.all {
       expect kind is :core or block.count(bag => bag.kind() == kind) == 1
@@ -90,18 +55,9 @@ fn check_numbers(current: Sheet) {
 }
 
 test "the rules hold after any changes" (seed: u32) {
-  var rng = random.new(seed)
-  numbering = Numbering { first: 1, block_size: 6, seed }
-  limits = random_setup(edit rng).limits
-  var current = Sheet.new(Record { hole: "DH-7", limits, numbering })
-  for _ in 0..40 {
-    change = random_change(edit rng, current)
-    next = current.after(change) catch refusal {
-      expect refusal is :overlap(_, _) | :spoils_sealed(_, _, _) | :numbering_is_fixed
-      expect change is :put_entry(_, _, _) | :set_up(_)
-      continue
-    }
-
+  for (current, change) in random_steps(seed) {
+    // changes.tests checks that a refusal is fair.
+    next = current.after(change) catch _ { continue }
     check_samples(next)
     check_coverage(next)
     check_numbers(next)
@@ -109,6 +65,5 @@ test "the rules hold after any changes" (seed: u32) {
 
     // The shed works from a printed list, which sealing mustn't make wrong.
     if change is :seal(_, _) { expect next.bags == current.bags }
-    current = next
   }
 }

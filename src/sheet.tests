@@ -75,3 +75,35 @@ test "a record whose sealed bags contradict each other is refused" {
   expect Sheet.new(Record { ..record, sealed: [core, again] }) fails :sampled_twice(_)
   expect Sheet.new(Record { ..record, sealed: [orphan] }) fails :no_original(1002)
 }
+
+test "a zone may start or end inside a sealed sample, and the rest is cut around it" {
+  bag = logged_sheet().bag_from(200)
+  (from, to, starts) = each((100, 250, [100, 200]), (250, 420, [200, 320]))
+  shorter = Change.put_entry(:zone, Span { from: 100, to: 700 }, Entry { span: Span { from, to } })
+  edited = logged_sheet().with_sealed(bag).after(shorter)
+  expect edited.bag_from(200) == bag
+  expect edited.bags.filter_map(each => each.sample()?.from).sorted() == starts
+}
+
+test "each refusal says what's wrong" {
+  span = Span { from: 100, to: 205 }
+  refusals: List<Refusal> = [
+    :overlap(:lost, span),
+    :spoils_sealed(1001, span, :rock_boundary),
+    :spoils_sealed(1001, span, :lost_core),
+    :numbering_is_fixed,
+    :out_of_order(1001),
+    :sampled_twice(span),
+    :no_original(1001),
+  ]
+
+  expect refusals.map(refusal => refusal.message()) == [
+    "That overlaps the lost core at 1.00 to 2.05 m.",
+    "Sealed bag 1001, 1.00 to 2.05 m, would cross a rock boundary.",
+    "Sealed bag 1001, 1.00 to 2.05 m, would include lost core.",
+    "The numbering can't change while a bag is sealed.",
+    "Sealed bag 1001 is out of order.",
+    "The core at 1.00 to 2.05 m overlaps another sealed sample.",
+    "Sealed bag 1001 isn't a duplicate of a sealed sample.",
+  ]
+}
