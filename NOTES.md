@@ -36,6 +36,7 @@
 - Sealing a duplicate seals its original, and reopening a sample reopens its duplicate.
 - Sealing a bag changes no other bag, so a cutting list that's been printed stays right.
 - A sealed bag stays when its zone is deleted or the length limits change.
+- A row of the cutting list has the note of the zone at its top, or none if that isn't in a zone.
 - A reopened bag's number is free again, and can go to another sample.
 - The first number and the block size can't change while any bag is sealed. Each is at most
   999,999,999, and a block has at least 4 bags.

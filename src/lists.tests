@@ -1,4 +1,6 @@
 import ./fixtures { empty_sheet, logged_sheet, new_entry }
+import ./log { Track }
+import ./random_holes { position_at, random_steps }
 
 test "the cutting list has every bag, and what's left out" {
   text = cutting_list(logged_sheet().after(:seal(1001, 1001)))
@@ -36,4 +38,66 @@ test "a note can't break a row or run as a formula" {
   row = csv.rows(cutting_list(noted), ',').first_where(cells => cells[2] == "core")
     else panic("there's no sample")
   expect row[6] == `Tuff, "welded"` and row[7] == "'=1+1"
+}
+
+fn cutting_rows(current: Sheet) -> List<List<Text>> {
+  csv.rows(cutting_list(current).trim_prefix(byte_order_mark), ',')
+}
+
+test "a sealed bag whose zone was deleted is still listed, and each row has its own zone" {
+  edited = logged_sheet()
+    .after(:seal(1001, 1001))
+    .after(:remove_entry(:zone, Span { from: 100, to: 700 }))
+    .after(new_entry(:zone, 200, 300, "Pyrite"))
+    .after(new_entry(:zone, 600, 700, "Galena"))
+  samples = cutting_rows(edited).filter(row => row[2] == "core")
+  expect samples.map(row => row[3..].join(",")) == [
+    "1.00,2.00,1.00,Basalt,,yes",
+    "2.00,3.00,1.00,Basalt,Pyrite,no",
+    "6.00,7.00,1.00,Schist,Galena,no",
+  ]
+}
+
+// What follows is a plain model of the lists, which shares none of their helpers.
+fn in_meters(centimeters: Int) -> Text { "{centimeters / 100}.{(centimeters % 100).zero_pad(2)}" }
+
+fn note_at(track: Track, depth: Int) -> Text? { track.entries[try position_at(track, depth)].note }
+
+fn expected_place(current: Sheet, span: Span) -> Text {
+  rock = note_at(current.record.log.rocks, span.from) else "rock not logged"
+  zone = note_at(current.record.log.zones, span.from) else ""
+  "{in_meters(span.from)}|{in_meters(span.to)}|{in_meters(span.to - span.from)}|{rock}|{zone}"
+}
+
+fn expected_rows(current: Sheet) -> List<Text> {
+  var rows: List<Text> = ["Hole|Bag|Contents|From (m)|To (m)|Length (m)|Rock|Zone|Sealed"]
+  hole = current.record.hole
+  for bag in current.bags {
+    contents = match bag.contents {
+      :core(span) => "core|{expected_place(current, span)}"
+      :duplicate(original, span) => "duplicate of {original}|{expected_place(current, span)}"
+      :blank => "blank|||||"
+      :reference => "reference|||||"
+    }
+
+    sealed = if current.record.sealed.has(bag) { "yes" } else { "no" }
+    rows.push("{hole}|{bag.number}|{contents}|{sealed}")
+  }
+
+  for piece in current.pieces {
+    place = expected_place(current, piece.span)
+    if piece.fate is :too_short { rows.push("{hole}||too short to sample|{place}|") }
+    if piece.fate is :lost { rows.push("{hole}||lost core|{place}|") }
+  }
+
+  rows
+}
+
+test "after any changes, both lists have just the rows that they should" (seed: u32) {
+  for (current, _) in random_steps(seed) {
+    expect cutting_rows(current).map(row => row.join("|")) == expected_rows(current)
+
+    sealed = current.bags.filter(bag => current.record.sealed.has(bag))
+    expect dispatch_list(current) == "Sample\r\n" + sealed.map(bag => "{bag.number}\r\n").join("")
+  }
 }

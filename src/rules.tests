@@ -27,7 +27,10 @@ fn check_coverage(current: Sheet) {
     holders = current.bags.filter(bag => bag.sample() is some(span) and span.has(depth))
     reports = slivers.count(piece => piece.span.has(depth))
     is_selected = position_at(record.log.zones, depth) is not none
-    if is_selected and position_at(record.log.lost, depth) is none {
+    is_lost = position_at(record.log.lost, depth) is not none
+    expect current.pieces.count(piece => piece.fate is :lost and piece.span.has(depth))
+      == if is_selected and is_lost { 1 } else { 0 }
+    if is_selected and not is_lost {
       expect holders.size + reports == 1
     } else {
       expect reports == 0 and holders.size <= 1 and holders.all(bag => record.sealed.has(bag))
@@ -37,6 +40,7 @@ fn check_coverage(current: Sheet) {
 
 fn check_numbers(current: Sheet) {
   expect Set.of(current.bags.map(bag => bag.number)).size == current.bags.size
+  expect current.bags.map(bag => bag.number).is_sorted()
   numbering = current.record.numbering
   for block in current.bags.chunks_by(
     bag => (bag.number - numbering.first) / numbering.block_size
