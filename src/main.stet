@@ -53,6 +53,11 @@ fn load(folder: Path) -> Sheet? {
 
 // A new hole is named after its folder.
 fn new_sheet(folder: Str) -> Sheet {
+  // If holes shared a seed, the laboratory would find the checks at the same numbers in each.
+  claim any Random.below(choices) returned drawn {
+    choices == 1 << 32 and result.record.numbering.seed == drawn
+  }
+
   hole = folder.split('/').filter(name => not name.is_empty()).last() else folder
   Sheet.new(Record { hole, numbering: Numbering { seed: u32(Random.below(1 << 32)) } }) catch _ {
     panic("only a sealed bag can make a record wrong")

@@ -85,3 +85,20 @@ test "after SIGTERM the terminal is put back, and the hole can be opened again" 
     press(open_hole(), "", "2 samples")
   })
 }
+
+// Logs 60 m in a new hole, and returns its cutting list.
+fn cutting_list_of_new_hole(folder: Str) -> Text {
+  process = start_command(folder, has_terminal: true)
+  press(process, "", "Hole DH-7")
+  press(process, "z0\r60\r\rw", "lists are up to date")
+  process.type_text("q")
+  expect process.wait_for_exit(1s) == 0
+  read_file("{folder}/cutting-list.csv") else panic("there's no cutting list")
+}
+
+test "holes with the same name and log have their checks at other numbers" with scenarios {
+  scenarios.run(main, autostart: false, () => {
+    lists = ["north", "south", "east", "west"].map(site => cutting_list_of_new_hole("{site}/DH-7"))
+    expect Set.of(lists).size == lists.size
+  })
+}
