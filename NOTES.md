@@ -42,4 +42,5 @@
   999,999,999, and a block has at least 4 bags.
 - A change that can't be saved isn't made, and the screen says why.
 - A hole can be open in only one window at a time.
-- The lists are written only by `w`. The screen says when they're out of date.
+- The lists are written only by `w`. The screen says when they're out of date, even if the log
+  has been emptied since. A list that another program alters is noticed when the hole is next opened.

@@ -1,7 +1,7 @@
 // The state of the interface, and what the user can do to it.
 import ./bags { Bag }
 import ./cuts { Piece }
-import ./files
+import ./files { ListState }
 import ./form { Form }
 import ./log { Entry, Layer }
 import ./sheet { Change, Sheet }
@@ -46,7 +46,7 @@ pub type App {
   folder: Path,
   // The whole App is copied at every key, so this is shared.
   pub readonly contents: Frozen<Contents>,
-  pub readonly has_current_lists: Bool,
+  pub readonly list_state: ListState,
   pub page: Page = :log,
   // The selected row of each page.
   selections: [Size; 3] = [0; 3],
@@ -55,8 +55,8 @@ pub type App {
 }
 
 pub fn App.new(take folder: Path, take current: Sheet) -> App {
-  has_current_lists = files.has_current_lists(folder, current)
-  App { folder, contents: Frozen.of(Contents.new(current)), has_current_lists }
+  list_state = files.list_state(folder, current)
+  App { folder, contents: Frozen.of(Contents.new(current)), list_state }
 }
 
 pub fn App.row_count(self, page: Page) -> Size {
@@ -86,7 +86,10 @@ fn App.commit(edit self, change: Change) {
   }
 
   files.save(@folder, changed) catch e { fail NotChanged { message: "Can't save: {e}" } }
-  if changed.record != @contents.sheet.record { @has_current_lists = false }
+  if changed.record != @contents.sheet.record and @list_state is :up_to_date {
+    @list_state = :out_of_date
+  }
+
   @contents = Frozen.of(Contents.new(changed))
 }
 
@@ -186,11 +189,12 @@ pub fn App.ask_to_reopen(edit self, bag: Bag) {
 pub fn App.write_lists(edit self) {
   current = @contents.sheet
   files.write_lists(@folder, current) catch e {
+    @list_state = :out_of_date
     @notice = Notice { text: "Can't write the lists: {e}", is_problem: true }
     return
   }
 
-  @has_current_lists = true
+  @list_state = :up_to_date
   sealed_count = current.record.sealed.size
   @notice = Notice {
     text: "Wrote {files.cutting_name} ({current.bags.size.with_noun("bag", "bags")}) "

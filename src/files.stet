@@ -23,13 +23,20 @@ pub fn write_lists(folder: Path, current: Sheet) {
   io.save("{folder}/{dispatch_name}", lists.dispatch_list(current))
 }
 
+// `unwritten` means that the folder has neither list.
+pub type ListState = unwritten | out_of_date | up_to_date
+
 // A list that can't be read has to be written again, whatever the reason is.
-fn holds(path: Path, expected: Str) -> Bool {
-  contents = io.read(path) catch _ { return false }
-  contents == expected.bytes
+fn state_of(path: Path, expected: Str) -> ListState {
+  contents = io.read(path) catch e {
+    return if e.reason is :missing { :unwritten } else { :out_of_date }
+  }
+
+  if contents == expected.bytes { :up_to_date } else { :out_of_date }
 }
 
-pub fn has_current_lists(folder: Path, current: Sheet) -> Bool {
-  holds("{folder}/{cutting_name}", lists.cutting_list(current))
-    and holds("{folder}/{dispatch_name}", lists.dispatch_list(current))
+pub fn list_state(folder: Path, current: Sheet) -> ListState {
+  cutting = state_of("{folder}/{cutting_name}", lists.cutting_list(current))
+  dispatch = state_of("{folder}/{dispatch_name}", lists.dispatch_list(current))
+  if cutting == dispatch { cutting } else { :out_of_date }
 }

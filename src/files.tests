@@ -43,8 +43,8 @@ test "a power cut while saving leaves the old sheet or the new one" {
 }
 
 test "the lists are current until the plan changes" {
-  expect not has_current_lists(".", sealed_sheet())
+  expect list_state(".", sealed_sheet()) is :unwritten
   write_lists(".", sealed_sheet())
-  expect has_current_lists(".", sealed_sheet())
-  expect not has_current_lists(".", sealed_sheet().after(new_entry(:zone, 700, 800)))
+  expect list_state(".", sealed_sheet()) is :up_to_date
+  expect list_state(".", sealed_sheet().after(new_entry(:zone, 700, 800))) is :out_of_date
 }

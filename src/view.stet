@@ -52,9 +52,10 @@ fn page_tabs(state: App) {
 
   ui.row(() => {
     ui.styled_text(runs, wraps: false, width: :fill)
-    if state.has_current_lists {
+    has_something_to_list = state.row_count(:log) > 0 or state.row_count(:bags) > 0
+    if state.list_state is :up_to_date {
       ui.label("lists are up to date ", style: Style { color: :green })
-    } else if not state.contents.log_rows.is_empty() or state.row_count(:bags) > 0 {
+    } else if state.list_state is :out_of_date or has_something_to_list {
       ui.label("lists need writing ", style: Style { color: :yellow })
     }
   })

@@ -1,7 +1,9 @@
 // A Session runs the view with no terminal.
+import io
 import system { FakeDisk }
 import ./files
 import ./fixtures { empty_sheet, logged_sheet }
+import ./lists
 import ./sheet { Sheet }
 
 with Fs, Disk, FileInfo, FileControl = FakeDisk.new()
@@ -174,4 +176,54 @@ test "the picture follows the selection, and the keys fit on one line" {
   screen = window.press("2{down.repeat(7)}")
   expect screen.contains("▏9 m") and not screen.contains("▏0 m")
   expect screen.contains("r rock z zone l lost p prefs s seal a all above o reopen w write q quit")
+}
+
+test "on opening, the lists are up to date only if both are just as they'd be written" {
+  current = logged_sheet().after(:seal(1001, 1002))
+  files.write_lists(".", current)
+  var before = Window.new(current)
+  expect before.press("").contains("lists are up to date")
+
+  path: Path = "./{each(files.cutting_name, files.dispatch_name)}"
+  written = io.read_text(path)
+  match each("removed", "cut short", "added to", "altered") {
+    "removed" => io.remove(path)
+    "cut short" => io.save(path, written.first_bytes(written.size - 6))
+    "added to" => io.save(path, written + "1003\r\n")
+    else => io.save(path, written.replace("1002", "1003"))
+  }
+
+  var after = Window.new(current)
+  expect after.press("").contains("lists need writing")
+}
+
+test "lists that were written for a log that's since been deleted need writing" {
+  var window = Window.new(empty_sheet())
+  expect not window.press("").contains("lists")
+  expect window.press("z0\r2\r\rw").contains("lists are up to date")
+  expect window.press("dy").contains("lists need writing")
+  var reopened = Window.new(window.sheet())
+  expect reopened.press("").contains("lists need writing")
+}
+
+test "wherever the disk fails in w, the lists are written or the screen says that they aren't" {
+  files.write_lists(".", logged_sheet())
+  var window = Window.new(logged_sheet())
+  _ = window.press("2s")
+  Disk.failing_changes = [each(0..16)]
+  screen = window.press("w")
+  if screen.contains("Can't write the lists") {
+    expect screen.contains("lists need writing")
+  } else {
+    expect screen.contains("lists are up to date")
+    expect io.read_text("cutting-list.csv") == lists.cutting_list(window.sheet())
+    expect io.read_text("dispatch-list.csv") == "Sample\r\n1001\r\n"
+  }
+}
+
+test "after any kind of change, the lists need writing" {
+  var window = Window.new(logged_sheet().after(:seal(1001, 1001)))
+  expect window.press("w").contains("lists are up to date")
+  keys = each("z8\r9\r\r", "e\r\r, altered\r", "dy", "pa\r\r\r\r\r\r", "2{down}s", "2oy")
+  expect window.press(keys).contains("lists need writing")
 }
