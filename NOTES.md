@@ -40,7 +40,8 @@
 - A reopened bag's number is free again, and can go to another sample.
 - The first number and the block size can't change while any bag is sealed. Each is at most
   999,999,999, and a block has at least 4 bags.
-- A change that can't be saved isn't made, and the screen says why.
+- A change that can't be saved isn't made, and the screen says why. If the disk fails so late that
+  the change is in the file, and the old sheet can't be put back, the screen warns of that too.
 - A hole can be open in only one window at a time.
 - The lists are written only by `w`. The screen says when they're out of date, even if the log
   has been emptied since. A list that another program alters is noticed when the hole is next opened.

@@ -85,7 +85,12 @@ fn App.commit(edit self, change: Change) {
     fail NotChanged { message: refusal.message() }
   }
 
-  files.save(@folder, changed) catch e { fail NotChanged { message: "Can't save: {e}" } }
+  files.save(@folder, changed) catch e {
+    is_undone = files.undo_failed_save(@folder, changed, @contents.sheet)
+    warning = if is_undone { "" } else { ". The change may be there when the hole is next opened." }
+    fail NotChanged { message: "Can't save: {e}{warning}" }
+  }
+
   if changed.record != @contents.sheet.record and @list_state is :up_to_date {
     @list_state = :out_of_date
   }

@@ -14,8 +14,22 @@ pub fn load(folder: Path) -> Sheet? {
   Sheet.new(json.decode_saved<Record>(saved))
 }
 
-pub fn save(folder: Path, current: Sheet) {
-  io.save("{folder}/{sheet_name}", json.pretty(json.encode(current.record)) + "\n")
+fn saved_text(current: Sheet) -> Text { json.pretty(json.encode(current.record)) + "\n" }
+
+pub fn save(folder: Path, current: Sheet) { io.save("{folder}/{sheet_name}", saved_text(current)) }
+
+// A save can fail at its last step, when the new file has already taken the old one's place. This
+// puts `kept` back if so, and returns false if the file may still hold `refused`.
+pub fn undo_failed_save(folder: Path, refused: Sheet, kept: Sheet) -> Bool {
+  may_hold_refused = (io.read("{folder}/{sheet_name}") == saved_text(refused).bytes) catch e {
+    e.reason is not :missing
+  }
+
+  if may_hold_refused {
+    save(folder, kept) catch _ { return false }
+  }
+
+  true
 }
 
 pub fn write_lists(folder: Path, current: Sheet) {

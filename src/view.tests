@@ -227,3 +227,27 @@ test "after any kind of change, the lists need writing" {
   keys = each("z8\r9\r\r", "e\r\r, altered\r", "dy", "pa\r\r\r\r\r\r", "2{down}s", "2oy")
   expect window.press(keys).contains("lists need writing")
 }
+
+test "wherever the disk fails in a save, the screen and the file agree about the change" {
+  before = logged_sheet().after(:seal(1001, 1001))
+  files.save(".", before)
+  var window = Window.new(before)
+  _ = window.press("2o")
+  Disk.failing_changes = [each(0..10)]
+  was_refused = window.press("y").contains("Can't save")
+  expect window.sheet() == if was_refused { before } else { logged_sheet() }
+  expect files.load(".") == window.sheet()
+  Disk.restart(each(0..4))
+  expect files.load(".") == window.sheet()
+}
+
+test "if the disk keeps failing, the screen warns of a refused change that's in the file" {
+  before = logged_sheet().after(:seal(1001, 1001))
+  files.save(".", before)
+  var window = Window.new(before)
+  _ = window.press("2o")
+  Disk.syncs_before_failure = each(0, 1)
+  screen = window.press("y")
+  expect screen.contains("Can't save") and window.sheet() == before
+  expect screen.contains("The change may be") == (files.load(".") != before)
+}
