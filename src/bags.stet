@@ -7,7 +7,9 @@ pub const max_typed_number = 999_999_999
 // A block needs room for the three checks and a sample.
 pub const min_block_size = 4
 
-pub type Number = Int where 1 <= it <= 999_999_999_999
+const max_number = 999_999_999_999
+
+pub type Number = Int where 1 <= it <= max_number
 pub type FirstNumber = Int where 1 <= it <= max_typed_number
 
 pub type BlockSize = Int where min_block_size <= it <= max_typed_number
@@ -215,7 +217,9 @@ fn fill_block(
   if waiting.is_empty() and sealed.all(bag => bag.sample() is none) { return ([], 0) }
 
   lacking = check_kinds.filter(kind => not sealed.any(bag => bag.kind() == kind))
-  end = start + numbering.block_size
+
+  // Only a file that was edited by hand has a block that reaches past the highest number.
+  end = min(start + numbering.block_size, max_number + 1)
   var numbers = free_numbers(start, end, sealed, waiting.size + lacking.size)
   checks = place_checks(edit numbers, lacking, numbering)
   filled = sample_bags(numbers, waiting[..numbers.size])

@@ -48,3 +48,10 @@ test "the lists are current until the plan changes" {
   expect list_state(".", sealed_sheet()) is :up_to_date
   expect list_state(".", sealed_sheet().after(new_entry(:zone, 700, 800))) is :out_of_date
 }
+
+test "a sheet that can't be read isn't taken for a new hole" {
+  save(".", sealed_sheet())
+  Disk.failing_calls = [each(0..6)]
+  loaded = load(".") catch io.Error(_) { return }
+  expect loaded == sealed_sheet()
+}

@@ -102,3 +102,48 @@ test "holes with the same name and log have their checks at other numbers" with 
     expect Set.of(lists).size == lists.size
   })
 }
+
+// Written out, so that a change to the format can't strand the holes that are already saved.
+const saved_hole = """
+  \{
+    "hole": "DH-7",
+    "limits": \{"shortest": 30, "preferred": 100, "longest": 150},
+    "numbering": \{"first": 1001, "block_size": 20, "seed": 5},
+    "log": \{
+      "rocks": \{"entries": [\{"span": \{"from_cm": 0, "to_cm": 300}, "note": "Basalt"}]},
+      "zones": \{"entries": [\{"span": \{"from_cm": 100, "to_cm": 200}, "note": "Pyrite"}]},
+      "lost": \{"entries": []}
+    },
+    "sealed": [
+      \{"number": 1001, "contents": "blank"},
+      \{"number": 1002, "contents": \{"core": \{"from_cm": 100, "to_cm": 200}}},
+      \{"number": 1003, "contents": "reference"},
+      \{"number": 1004, "contents": \{"duplicate": [1002, \{"from_cm": 100, "to_cm": 200}]}}
+    ]
+  }
+  """
+
+test "a saved hole opens with its bags as they were sealed" with scenarios {
+  scenarios.run(main, autostart: false, () => {
+    write_file("holes/DH-7/sheet.json", saved_hole)
+    press(open_hole(), "w", "lists are up to date")
+    cutting = read_file("holes/DH-7/cutting-list.csv") else panic("there's no cutting list")
+    expect cutting.lines()[1..] == [
+      "DH-7,1001,blank,,,,,,yes",
+      "DH-7,1002,core,1.00,2.00,1.00,Basalt,Pyrite,yes",
+      "DH-7,1003,reference,,,,,,yes",
+      "DH-7,1004,duplicate of 1002,1.00,2.00,1.00,Basalt,Pyrite,yes",
+    ]
+  })
+}
+
+test "a sheet that breaks a rule is reported and left alone" with scenarios {
+  scenarios.run(main, autostart: false, () => {
+    broken = saved_hole.replace(`"to_cm": 300`, `"to_cm": 150`)
+    write_file("hole/sheet.json", broken)
+    process = start_command("hole", has_terminal: true)
+    expect process.wait_for_exit(1s) == 1
+    expect (process.stderr() + process.terminal_output()).contains("Sealed bag 1002, 1.00 to 2.00")
+    expect read_file("hole/sheet.json") == broken
+  })
+}

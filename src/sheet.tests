@@ -107,3 +107,10 @@ test "each refusal says what's wrong" {
     "Sealed bag 1001 isn't a duplicate of a sealed sample.",
   ]
 }
+
+test "a file with a sealed sample at the highest number there is can be used" {
+  numbering = Numbering { first: 999_999_999, seed: 5 }
+  sealed = [Bag { number: 999_999_999_999, contents: :core(Span { from: 100, to: 200 }) }]
+  loaded = Sheet.new(Record { ..logged_sheet().record, numbering, sealed })
+  expect loaded.bags.last() == sealed[0]
+}
