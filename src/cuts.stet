@@ -1,7 +1,7 @@
 // Decides what becomes of every selected centimeter of core.
 import ./depth { Depth, Span, max_depth }
 import ./log { Log, Track }
-import ./stretch { Limits }
+import ./stretch { Limits, is_most_usable }
 
 // A `sample` is still to be cut, and a `sealed` piece is in a sealed bag already.
 pub type Fate = sample | sealed | too_short | lost
@@ -23,9 +23,42 @@ pub spec fn is_justified(piece: Piece, log: Log, sealed: Track, limits: Limits) 
   is_available = log.is_sound(piece.span) and sealed.is_clear(from, to)
   is_within(log.zones, piece.span) and match piece.fate {
     :sample => is_available and limits.shortest <= to - from <= limits.longest
-    :too_short => is_available and to - from < limits.shortest
+    :too_short => is_available
+      and to - from < limits.shortest
+      and is_unavoidable(piece.span, log, sealed, limits)
     :sealed => is_within(sealed, piece.span)
     :lost => is_within(log.lost, piece.span)
+  }
+}
+
+// Whether a cut has to be made at this depth.
+pub spec fn is_edge(depth: Int, log: Log, sealed: Track) -> Bool {
+  log.rocks.has_edge(depth)
+    or log.zones.has_edge(depth)
+    or log.lost.has_edge(depth)
+    or sealed.has_edge(depth)
+}
+
+// Whether a cut has to be made at each of these depths, and none between them.
+pub spec fn is_stretch(top: Int, bottom: Int, log: Log, sealed: Track) -> Bool {
+  is_edge(top, log, sealed)
+    and is_edge(bottom, log, sealed)
+    and log.rocks.is_unbroken(top, bottom)
+    and log.zones.is_unbroken(top, bottom)
+    and log.lost.is_unbroken(top, bottom)
+    and sealed.is_unbroken(top, bottom)
+}
+
+// Whether this sliver is at the bottom of its stretch, and any other way to cut that stretch would
+// leave as much. Two slivers can't both be at the bottom, so a stretch has at most one.
+pub spec fn is_unavoidable(sliver: Span, log: Log, sealed: Track, limits: Limits) -> Bool {
+  opaque
+  every top: Int {
+    every bottom: Int {
+      if top <= sliver.from < bottom and is_stretch(top, bottom, log, sealed) {
+        sliver.to == bottom and is_most_usable(sliver.from - top, bottom - top, limits)
+      }
+    }
   }
 }
 
@@ -51,7 +84,7 @@ pub spec fn times(fate: Fate, pieces: [Piece], depth: Int) -> Int {
 // Returns the core from this depth down to the next place where anything starts or ends.
 fn stretch_from(from: Depth, log: Log, sealed: Track) -> Span {
   require from < max_depth
-  claim result.from == from
+  claim result.from == from and (result.to == max_depth or is_edge(result.to, log, sealed))
   claim log.rocks.is_unbroken(from, result.to) and log.lost.is_unbroken(from, result.to)
   claim log.zones.is_unbroken(from, result.to) and sealed.is_unbroken(from, result.to)
 
@@ -70,6 +103,13 @@ fn cut_stretch(whole: Span, limits: Limits) -> List<Piece> {
         or (piece.fate is :too_short and length < limits.shortest))
   }
 
+  claim every piece in result {
+    if piece.fate is :too_short {
+      piece.span.to == whole.to
+        and is_most_usable(piece.span.from - whole.from, whole.to - whole.from, limits)
+    }
+  }
+
   samples = stretch.divide(whole, limits)
   var pieces = samples.map(span => Piece { span, fate: :sample })
   end = stretch.end_of(samples, whole)
@@ -84,6 +124,8 @@ fn cut_stretch(whole: Span, limits: Limits) -> List<Piece> {
 fn pieces_of(span: Span, log: Log, sealed: Track, limits: Limits) -> List<Piece> {
   proved require log.rocks.is_unbroken(span.from, span.to), log.lost.is_unbroken(span.from, span.to)
   proved require log.zones.is_unbroken(span.from, span.to), sealed.is_unbroken(span.from, span.to)
+  proved require span.from == 0 or is_edge(span.from, log, sealed)
+  proved require span.to == max_depth or is_edge(span.to, log, sealed)
   claim are_in_order(result)
   claim every piece in result { span.from <= piece.span.from and piece.span.to <= span.to }
   claim every piece in result { is_justified(piece, log, sealed, limits) }
@@ -109,6 +151,7 @@ pub fn plan(log: Log, sealed: Track, limits: Limits) -> List<Piece> {
   var pieces = List<Piece>(), from: Depth = 0
   while from < max_depth {
     invariant are_in_order(pieces) and every piece in pieces { piece.span.to <= from }
+    invariant from == 0 or from == max_depth or is_edge(from, log, sealed)
 
     span = stretch_from(from, log, sealed)
     pieces.append(pieces_of(span, log, sealed, limits))

@@ -26,6 +26,11 @@ pub spec fn Track.covers(self, depth: Int) -> Bool {
   any entry in @entries { entry.span.from <= depth < entry.span.to }
 }
 
+// Whether some entry starts or ends at this depth.
+pub spec fn Track.has_edge(self, depth: Int) -> Bool {
+  any entry in @entries { entry.span.from == depth or entry.span.to == depth }
+}
+
 // Whether no entry starts or ends strictly between these depths.
 pub spec fn Track.is_unbroken(self, from: Int, to: Int) -> Bool {
   every entry in @entries {
@@ -69,6 +74,7 @@ pub fn Track.entry_at(self, depth: Depth) -> read Entry? {
 pub fn Track.edge_below(self, depth: Depth) -> Depth {
   claim result > depth or result == max_depth
   claim @is_unbroken(depth, result)
+  claim @has_edge(result) or result == max_depth
 
   entry = @entries.get(@first_below(depth)) else return max_depth
   if entry.span.from > depth { entry.span.from } else { entry.span.to }
@@ -79,6 +85,12 @@ pub fn Track.add(edit self, take entry: Entry) {
   claim if succeeds {
     every depth: Int {
       @covers(depth) == ((old self).covers(depth) or entry.span.from <= depth < entry.span.to)
+    }
+  }
+
+  claim if succeeds {
+    every other: Entry {
+      @entries.has(other) == ((old @entries).has(other) or other == entry)
     }
   }
 

@@ -1,7 +1,7 @@
 // The sample sheet of one hole: what the geologist has entered, and the plan that follows from it.
 import json { Json }
 import ./bags { Bag, BlockSize, FirstNumber, Number, Numbering, count_numbered, times_bagged }
-import ./cuts { Piece }
+import ./cuts { Piece, is_justified }
 import ./depth { Span }
 import ./log { Entry, Layer, Log, Obstacle, Track }
 import ./stretch { Limits }
@@ -68,6 +68,12 @@ pub type Sheet {
   claim every piece in @pieces {
     if piece.fate is :too_short { piece.span.to - piece.span.from < @record.limits.shortest }
   }
+  // What's reported as lost was lost, and what's reported as too short couldn't have been sampled.
+  claim any sealed_core: Track {
+    holds_samples(sealed_core, @record.sealed) and every piece in @pieces {
+      is_justified(piece, @record.log, sealed_core, @record.limits)
+    }
+  }
   // A sample that isn't sealed yet is within a zone, and within the limits.
   claim every bag in @bags { @record.sealed.has(bag) or is_as_ordered(bag, @record) }
   // The order of the sealed bags says nothing but their numbers.
@@ -87,6 +93,14 @@ spec fn is_as_ordered(bag: Bag, record: Record) -> Bool {
   :core(span) = bag.contents else return true
   cuts.is_within(record.log.zones, span)
     and record.limits.shortest <= span.to - span.from <= record.limits.longest
+}
+
+// Whether the track's entries are the samples in these bags, and nothing else.
+spec fn holds_samples(track: Track, sealed: [Bag]) -> Bool {
+  every span: Span {
+    (any entry in track.entries { entry.span == span })
+      == any bag in sealed { bag.contents == :core(span) }
+  }
 }
 
 // `sorted` has to be in order of number.
@@ -132,6 +146,8 @@ fn sealed_samples(sealed: [Bag]) -> Track {
     }
   }
 
+  claim if succeeds { holds_samples(result, sealed) }
+
   // In order of depth, each one is added at the end.
   by_depth = sealed.sorted_by(bag => bag.sample()?.from else 0)
   var track = Track.new()
@@ -139,6 +155,8 @@ fn sealed_samples(sealed: [Bag]) -> Track {
     invariant every depth: Int {
       times_bagged(by_depth[..at], depth) == if track.covers(depth) { 1 } else { 0 }
     }
+
+    invariant holds_samples(track, by_depth[..at])
 
     span = bag.sample() else continue
     track.add(Entry { span }) catch _ { fail Refusal.sampled_twice(span) }

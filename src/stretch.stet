@@ -5,10 +5,18 @@ import ./depth { Depth, Length, Span }
 pub data Limits { shortest: Length = 30, preferred: Length = 100, longest: Length = 150 }
   where shortest <= preferred <= longest
 
+// Whether no number of samples that would fit in this length could take more of it than `used`.
+pub spec fn is_most_usable(used: Int, length: Int, limits: Limits) -> Bool {
+  every count: Int {
+    if count * limits.shortest <= length { count * limits.longest <= used }
+  }
+}
+
 // Returns the most of a stretch that can be cut into samples. What's left is too short for one.
 pub fn usable_length(length: Length, limits: Limits) -> Int {
   claim 0 <= result <= length and length - result < limits.shortest
   claim result <= result / limits.shortest * limits.longest
+  claim result == length or is_most_usable(result, length, limits)
 
   min(length, length / limits.shortest * limits.longest)
 }
@@ -55,6 +63,8 @@ pub fn divide(stretch: Span, limits: Limits) -> List<Span> {
 
   claim every sample in result { sample.to <= end_of(result, stretch) }
   claim stretch.to - end_of(result, stretch) < limits.shortest
+  claim end_of(result, stretch) == stretch.to
+    or is_most_usable(end_of(result, stretch) - stretch.from, stretch.to - stretch.from, limits)
 
   usable = usable_length(stretch.length(), limits)
   if usable == 0 { return [] }
