@@ -86,11 +86,30 @@ pub spec fn is_drawn_from(bag: Bag, samples: [Span], others: [Bag]) -> Bool {
   }
 }
 
-proof fn ascending_has_no_repeats(bags: [Bag]) {
+pub proof fn ascending_has_no_repeats(bags: [Bag]) {
   require is_ascending(bags)
   claim every number: Int { count_numbered(bags, number) <= 1 }
 
   if bags.size > 0 { ascending_has_no_repeats(bags[..bags.size - 1]) }
+}
+
+pub proof fn sorted_without_repeats_is_ascending(bags: [Bag]) {
+  require every number: Int { count_numbered(bags, number) <= 1 }
+  require every j in 0..bags.size {
+    every i in 0..j { bags[i].number <= bags[j].number }
+  }
+
+  claim is_ascending(bags)
+
+  if bags.size > 0 {
+    earlier = bags[..bags.size - 1]
+    prove every number: Int {
+      count_numbered(earlier, number) <= count_numbered(bags, number)
+    }
+
+    sorted_without_repeats_is_ascending(earlier)
+    prove count_numbered(earlier, bags[bags.size - 1].number) == 0
+  }
 }
 
 // Returns up to `count` numbers of the block, passing over the sealed ones.
@@ -230,7 +249,7 @@ fn fill_block(
 // the checks.
 pub fn number_bags(samples: [Span], sealed: [Bag], numbering: Numbering) -> List<Bag> {
   proved require is_ascending(sealed), every bag in sealed { bag.number >= numbering.first }
-  claim every bag in sealed { result.has(bag) }
+  claim is_ascending(result) and every bag in sealed { result.has(bag) }
   claim every bag in result { sealed.has(bag) or is_drawn_from(bag, samples, sealed) }
   claim every number: Int { count_numbered(result, number) <= 1 }
   claim every depth: Int {
@@ -267,5 +286,6 @@ pub fn number_bags(samples: [Span], sealed: [Bag], numbering: Numbering) -> List
   proof ascending_has_no_repeats(sealed)
   added.extend(sealed)
   added.sort_by_int(bag => bag.number)
+  proof sorted_without_repeats_is_ascending(added)
   added
 }

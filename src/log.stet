@@ -103,6 +103,10 @@ pub fn Track.add(edit self, take entry: Entry) {
 }
 
 pub fn Track.remove(edit self, span: Span) {
+  claim every other: Entry {
+    @entries.has(other) == ((old @entries).has(other) and other.span != span)
+  }
+
   proof all_in_order(@entries)
   @entries.retain(entry => entry.span != span)
 }

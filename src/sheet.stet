@@ -1,6 +1,7 @@
 // The sample sheet of one hole: what the geologist has entered, and the plan that follows from it.
 import json { Json }
 import ./bags { Bag, BlockSize, FirstNumber, Number, Numbering, count_numbered, times_bagged }
+import ./changes
 import ./cuts { Piece, is_justified }
 import ./depth { Span }
 import ./log { Entry, Layer, Log, Obstacle, Track }
@@ -81,6 +82,7 @@ pub type Sheet {
   // Every sealed bag is there as it was sealed, and no other bag has its number.
   claim every bag in @record.sealed { @bags.has(bag) }
   claim every number: Int { count_numbered(@bags, number) <= 1 }
+  claim bags.is_ascending(@bags)
 
 spec fn is_sound(bag: Bag, log: Log) -> Bool {
   match bag.contents {
@@ -103,8 +105,13 @@ spec fn holds_samples(track: Track, sealed: [Bag]) -> Bool {
   }
 }
 
-// `sorted` has to be in order of number.
 fn find_bag(sorted: [Bag], number: Number) -> Bag? {
+  proved require bags.is_ascending(sorted)
+  claim if result is some(found) { found.number == number and sorted.has(found) }
+  claim every bag in sorted {
+    if bag.number == number { result == bag }
+  }
+
   bag = try sorted.get(sorted.partition_point(each => each.number < number))
   if bag.number == number { bag } else { none }
 }
@@ -122,6 +129,7 @@ fn check_order(sealed: [Bag], first: FirstNumber) {
 }
 
 fn check_sealed(record: Record) {
+  proved require bags.is_ascending(record.sealed)
   claim if succeeds {
     every bag in record.sealed { is_sound(bag, record.log) }
   }
@@ -182,19 +190,36 @@ pub fn Sheet.new(take record: Record) -> Sheet {
 }
 
 pub fn Sheet.is_sealed(self, number: Number) -> Bool {
+  claim result == any bag in @record.sealed { bag.number == number }
+
   find_bag(@record.sealed, number) is not none
 }
 
 // Returns the bags from `first` to `last` that aren't sealed yet. A duplicate brings its original
 // with it, or a later edit could move the sample that it repeats.
 pub fn Sheet.bags_to_seal(self, first: Number, last: Number) -> List<Bag> {
+  claim every bag: Bag {
+    result.has(bag)
+      == (changes.should_be_sealed(bag, @record.sealed, @bags, :seal(first, last))
+        and not @record.sealed.has(bag))
+  }
+
   var originals = Set<Number>()
-  for bag in @bags {
+  for at, bag in @bags {
+    invariant every number: Number {
+      originals.has(number) == any other in @bags[..at] {
+        first <= other.number <= last
+          and other.contents is :duplicate(original, _)
+          and original == number
+      }
+    }
+
     if first <= bag.number <= last and bag.contents is :duplicate(original, _) {
       originals.add(original)
     }
   }
 
+  prove every bag in @bags { @is_sealed(bag.number) == @record.sealed.has(bag) }
   @bags.filter(bag => {
     (first <= bag.number <= last or originals.has(bag.number)) and not @is_sealed(bag.number)
   })
@@ -220,6 +245,21 @@ pub fn Sheet.after(self, change: Change) -> Sheet {
         or (change is :reopen(number)
           and (bag.number == number
             or (bag.contents is :duplicate(original, _) and original == number)))
+    }
+  }
+
+  // The change that was asked for is made, and nothing else is.
+  claim if succeeds {
+    changes.is_log_as_asked(@record.log, change, result.record.log)
+  }
+
+  claim if succeeds {
+    changes.are_preferences_as_asked(@record, change, result.record)
+  }
+
+  claim if succeeds {
+    every bag: Bag {
+      result.record.sealed.has(bag) == changes.should_be_sealed(bag, @record.sealed, @bags, change)
     }
   }
 
