@@ -86,6 +86,12 @@ pub spec fn is_drawn_from(bag: Bag, samples: [Span], others: [Bag]) -> Bool {
   }
 }
 
+// Whether this bag, if it's a duplicate, names one of these bags that holds the same core.
+pub spec fn has_original(bag: Bag, others: [Bag]) -> Bool {
+  :duplicate(original, span) = bag.contents else return true
+  any other in others { other.number == original and other.contents == :core(span) }
+}
+
 pub proof fn ascending_has_no_repeats(bags: [Bag]) {
   require is_ascending(bags)
   claim every number: Int { count_numbered(bags, number) <= 1 }
@@ -138,8 +144,8 @@ fn free_numbers(start: Int, end: Int, sealed: [Bag], count: Size) -> List<Number
 // Duplicates the nearest sample before this number, or else the first one after it.
 fn duplicate_at(number: Number, block: [Bag]) -> Contents? {
   claim if result is some(contents) {
-    contents is :duplicate(_, span)
-      and any bag in block { bag.contents is :core(same) and same == span }
+    contents is :duplicate(original, span)
+      and any bag in block { bag.number == original and bag.contents == :core(span) }
   }
 
   samples = block.filter(bag => bag.sample() is not none)
@@ -189,7 +195,7 @@ fn check_bags(checks: [(Number, Kind)], block: [Bag]) -> List<Bag> {
   }
 
   claim every bag in result {
-    bag.contents is not :core(_) and is_drawn_from(bag, [], block)
+    bag.contents is not :core(_) and is_drawn_from(bag, [], block) and has_original(bag, block)
   }
 
   var bags = List<Bag>()
@@ -227,6 +233,7 @@ fn fill_block(
   }
 
   claim every bag in result.0 { is_drawn_from(bag, waiting, sealed) }
+  claim every bag in result.0 { has_original(bag, sealed) or has_original(bag, result.0) }
   claim every number: Int { count_numbered(result.0, number) <= 1 }
   claim every bag in result.0 {
     start <= bag.number < start + numbering.block_size
@@ -251,6 +258,8 @@ pub fn number_bags(samples: [Span], sealed: [Bag], numbering: Numbering) -> List
   proved require is_ascending(sealed), every bag in sealed { bag.number >= numbering.first }
   claim is_ascending(result) and every bag in sealed { result.has(bag) }
   claim every bag in result { sealed.has(bag) or is_drawn_from(bag, samples, sealed) }
+  claim every bag in result { sealed.has(bag) or has_original(bag, result) }
+  claim every bag in result { bag.number >= numbering.first }
   claim every number: Int { count_numbered(result, number) <= 1 }
   claim every depth: Int {
     times_bagged(result, depth) == times_bagged(sealed, depth) + times_cut(samples, depth)
@@ -261,6 +270,8 @@ pub fn number_bags(samples: [Span], sealed: [Bag], numbering: Numbering) -> List
     invariant 0 <= samples_done <= samples.size and 0 <= sealed_done <= sealed.size
     invariant every i in 0..sealed.size { (i < sealed_done) == (sealed[i].number < start) }
     invariant every bag in added { is_drawn_from(bag, samples, sealed) }
+    invariant every bag in added { has_original(bag, sealed) or has_original(bag, added) }
+    invariant start >= numbering.first and every bag in added { bag.number >= numbering.first }
     invariant every bag in added {
       bag.number < start and every other in sealed { other.number != bag.number }
     }

@@ -82,7 +82,11 @@ pub type Sheet {
   // Every sealed bag is there as it was sealed, and no other bag has its number.
   claim every bag in @record.sealed { @bags.has(bag) }
   claim every number: Int { count_numbered(@bags, number) <= 1 }
-  claim bags.is_ascending(@bags)
+  // The bags are in order of number, from the first one up.
+  claim bags.is_ascending(@bags) and every bag in @bags { bag.number >= @record.numbering.first }
+  // A duplicate names the bag that holds the same core, and isn't sealed without it.
+  claim every bag in @bags { bags.has_original(bag, @bags) }
+  claim every bag in @record.sealed { bags.has_original(bag, @record.sealed) }
 
 spec fn is_sound(bag: Bag, log: Log) -> Bool {
   match bag.contents {
@@ -131,7 +135,9 @@ fn check_order(sealed: [Bag], first: FirstNumber) {
 fn check_sealed(record: Record) {
   proved require bags.is_ascending(record.sealed)
   claim if succeeds {
-    every bag in record.sealed { is_sound(bag, record.log) }
+    every bag in record.sealed {
+      is_sound(bag, record.log) and bags.has_original(bag, record.sealed)
+    }
   }
 
   for bag in record.sealed {
