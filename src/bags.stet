@@ -118,6 +118,14 @@ pub proof fn sorted_without_repeats_is_ascending(bags: [Bag]) {
   }
 }
 
+pub proof fn some_bags_share_no_core(chosen: [Bag], all: [Bag]) {
+  require is_ascending(chosen), every bag in chosen { all.has(bag) }
+  require every depth: Int { times_bagged(all, depth) <= 1 }
+  claim every depth: Int { times_bagged(chosen, depth) <= 1 }
+
+  if chosen.size > 0 { some_bags_share_no_core(chosen[..chosen.size - 1], all) }
+}
+
 // Returns up to `count` numbers of the block, passing over the sealed ones.
 fn free_numbers(start: Int, end: Int, sealed: [Bag], count: Size) -> List<Number> {
   proved require is_ascending(sealed), every bag in sealed { bag.number >= start }

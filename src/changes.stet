@@ -1,8 +1,9 @@
-// What each change has to do. `Sheet.after` is proved against these terms, so they mustn't call the
-// helpers that it uses.
+// What each change has to do, and why one may be refused. `Sheet.after` is proved against these
+// terms, so they mustn't call the helpers that it uses.
 import ./bags { Bag }
-import ./log { Entry, Layer, Log }
-import ./sheet { Change, Record }
+import ./depth { Span }
+import ./log { Entry, Layer, Log, Obstacle }
+import ./sheet { Change, Record, Refusal }
 
 spec fn is_logged(entry: Entry, layer: Layer, log: Log) -> Bool {
   match layer {
@@ -58,4 +59,61 @@ pub spec fn are_preferences_as_asked(before: Record, change: Change, after: Reco
     and after.numbering.first == setup.first
     and after.numbering.block_size == setup.block_size
     and after.numbering.seed == before.numbering.seed
+}
+
+spec fn share_core(one: Span, other: Span) -> Bool { one.from < other.to and other.from < one.to }
+
+// Whether the log would have this obstacle inside the sample once the change had been made.
+spec fn would_spoil(sample: Span, obstacle: Obstacle, before: Log, change: Change) -> Bool {
+  any entry: Entry {
+    match obstacle {
+      :rock_boundary => should_be_logged(entry, :rock, before, change)
+        and (sample.from < entry.span.from < sample.to or sample.from < entry.span.to < sample.to)
+      :lost_core =>
+        should_be_logged(entry, :lost, before, change) and share_core(entry.span, sample)
+    }
+  }
+}
+
+// Whether what this refusal tells the user is true.
+pub spec fn is_fair(refusal: Refusal, before: Record, change: Change) -> Bool {
+  match refusal {
+    :overlap(layer, existing) => change is :put_entry(edited, replaced, added)
+      and edited == layer
+      and existing != replaced
+      and share_core(existing, added.span)
+      and any entry: Entry {
+        is_logged(entry, layer, before.log) and entry.span == existing
+      }
+    :spoils_sealed(number, sample, obstacle) => would_spoil(sample, obstacle, before.log, change)
+      and (change is :put_entry(_, _, _))
+      and any bag in before.sealed { bag.number == number and bag.source() == sample }
+    :numbering_is_fixed => change is :set_up(setup)
+      and before.sealed.size > 0
+      and (setup.first != before.numbering.first or setup.block_size != before.numbering.block_size)
+    :out_of_order(_) | :sampled_twice(_) | :no_original(_) => false
+  }
+}
+
+pub proof fn obstacles_were_asked_for(before: Log, change: Change, after: Log) {
+  require is_log_as_asked(before, change, after)
+  claim every sample: Span {
+    every obstacle: Obstacle {
+      if after.has_obstacle(sample, obstacle) { would_spoil(sample, obstacle, before, change) }
+    }
+  }
+
+  claim if change is not :put_entry(_, _, _) {
+    every sample: Span {
+      if before.is_sound(sample) { after.is_sound(sample) }
+    }
+  }
+
+  prove every entry in after.rocks.entries {
+    is_logged(entry, :rock, after) and should_be_logged(entry, :rock, before, change)
+  }
+
+  prove every entry in after.lost.entries {
+    is_logged(entry, :lost, after) and should_be_logged(entry, :lost, before, change)
+  }
 }

@@ -82,6 +82,10 @@ pub fn Track.edge_below(self, depth: Depth) -> Depth {
 
 pub fn Track.add(edit self, take entry: Entry) {
   claim succeeds == (old self).is_clear(entry.span.from, entry.span.to)
+  claim if fails Overlap { existing } {
+    (old @entries).has(existing) and existing.span.overlaps(entry.span)
+  }
+
   claim if succeeds {
     every depth: Int {
       @covers(depth) == ((old self).covers(depth) or entry.span.from <= depth < entry.span.to)
@@ -134,8 +138,15 @@ pub spec fn Log.is_sound(self, span: Span) -> Bool {
   @rocks.is_unbroken(span.from, span.to) and @lost.is_clear(span.from, span.to)
 }
 
+pub spec fn Log.has_obstacle(self, span: Span, obstacle: Obstacle) -> Bool {
+  match obstacle {
+    :rock_boundary => not @rocks.is_unbroken(span.from, span.to)
+    :lost_core => not @lost.is_clear(span.from, span.to)
+  }
+}
+
 pub fn Log.obstacle_in(self, span: Span) -> Obstacle? {
-  claim if result is none { @is_sound(span) }
+  claim if result is some(obstacle) { @has_obstacle(span, obstacle) } else { @is_sound(span) }
 
   if @lost.entry_at(span.from) is not none or @lost.edge_below(span.from) < span.to {
     return :lost_core

@@ -109,6 +109,20 @@ spec fn holds_samples(track: Track, sealed: [Bag]) -> Bool {
   }
 }
 
+// Whether this is a true reason why the record can't be a sheet.
+spec fn is_fault_of(record: Record, refusal: Refusal) -> Bool {
+  sealed = record.sealed
+  match refusal {
+    :out_of_order(_) => not bags.is_ascending(sealed)
+      or any bag in sealed { bag.number < record.numbering.first }
+    :sampled_twice(_) => any depth: Int { times_bagged(sealed, depth) > 1 }
+    :no_original(_) => any bag in sealed { not bags.has_original(bag, sealed) }
+    :spoils_sealed(number, span, obstacle) => record.log.has_obstacle(span, obstacle)
+      and any bag in sealed { bag.number == number and bag.source() == span }
+    :overlap(_, _) | :numbering_is_fixed => false
+  }
+}
+
 fn find_bag(sorted: [Bag], number: Number) -> Bag? {
   proved require bags.is_ascending(sorted)
   claim if result is some(found) { found.number == number and sorted.has(found) }
@@ -125,8 +139,15 @@ fn check_order(sealed: [Bag], first: FirstNumber) {
     bags.is_ascending(sealed) and every bag in sealed { bag.number >= first }
   }
 
+  claim if fails refusal {
+    refusal is :out_of_order(_)
+      and not (bags.is_ascending(sealed) and every bag in sealed { bag.number >= first })
+  }
+
   var next: Int = first
-  for bag in sealed {
+  for at, bag in sealed {
+    invariant next == if at == 0 { first } else { sealed[at - 1].number + 1 }
+
     if bag.number < next { fail Refusal.out_of_order(bag.number) }
     next = bag.number + 1
   }
@@ -139,6 +160,8 @@ fn check_sealed(record: Record) {
       is_sound(bag, record.log) and bags.has_original(bag, record.sealed)
     }
   }
+
+  claim if fails refusal { is_fault_of(record, refusal) }
 
   for bag in record.sealed {
     span = bag.source() else continue
@@ -161,6 +184,9 @@ fn sealed_samples(sealed: [Bag]) -> Track {
   }
 
   claim if succeeds { holds_samples(result, sealed) }
+  claim if fails refusal {
+    refusal is :sampled_twice(_) and any depth: Int { times_bagged(sealed, depth) > 1 }
+  }
 
   // In order of depth, each one is added at the end.
   by_depth = sealed.sorted_by(bag => bag.sample()?.from else 0)
@@ -173,7 +199,13 @@ fn sealed_samples(sealed: [Bag]) -> Track {
     invariant holds_samples(track, by_depth[..at])
 
     span = bag.sample() else continue
-    track.add(Entry { span }) catch _ { fail Refusal.sampled_twice(span) }
+    track.add(Entry { span }) catch e {
+      spec both = max(e.existing.span.from, span.from)
+      prove times_bagged(by_depth[..at], both) == 1
+      prove times_bagged(by_depth[..at + 1], both) == 2
+      prove times_bagged(sealed, both) > 1
+      fail Refusal.sampled_twice(span)
+    }
   }
 
   track
@@ -182,6 +214,7 @@ fn sealed_samples(sealed: [Bag]) -> Track {
 // Works out the plan. Every sheet is made here, whether it's new, changed or read from a file.
 pub fn Sheet.new(take record: Record) -> Sheet {
   claim if succeeds { result.record == record }
+  claim if fails refusal { is_fault_of(record, refusal) }
 
   check_order(record.sealed, record.numbering.first)
   check_sealed(record)
@@ -210,6 +243,11 @@ pub fn Sheet.bags_to_seal(self, first: Number, last: Number) -> List<Bag> {
         and not @record.sealed.has(bag))
   }
 
+  claim every number: Int {
+    count_numbered(result, number) + count_numbered(@record.sealed, number) <= 1
+  }
+
+  proof bags.ascending_has_no_repeats(@record.sealed)
   var originals = Set<Number>()
   for at, bag in @bags {
     invariant every number: Number {
@@ -269,6 +307,13 @@ pub fn Sheet.after(self, change: Change) -> Sheet {
     }
   }
 
+  claim if succeeds and not @record.sealed.is_empty() {
+    result.record.numbering == @record.numbering
+  }
+
+  // A change is refused only for a reason that's true.
+  claim if fails refusal { changes.is_fair(refusal, @record, change) }
+
   var record = copy @record
   match change {
     :put_entry(layer, replaced, entry) => {
@@ -281,9 +326,39 @@ pub fn Sheet.after(self, change: Change) -> Sheet {
     :seal(first, last) => {
       record.sealed.append(@bags_to_seal(first, last))
       record.sealed.sort_by_int(bag => bag.number)
+      proof bags.ascending_has_no_repeats(@record.sealed)
+      prove every number: Int { count_numbered(record.sealed, number) <= 1 }
+      proof bags.sorted_without_repeats_is_ascending(record.sealed)
     }
     :reopen(number) => record.sealed.retain(bag => not is_reopened_with(bag, number))
   }
 
+  proof sealed_bags_stay_consistent(self, change, record.sealed)
+  proof changes.obstacles_were_asked_for(@record.log, change, record.log)
   Sheet.new(record)
+}
+
+// The bags that are sealed after a change can't contradict each other, as a file's might.
+proof fn sealed_bags_stay_consistent(before: Sheet, change: Change, sealed: [Bag]) {
+  require bags.is_ascending(sealed)
+  require every bag: Bag {
+    sealed.has(bag) == changes.should_be_sealed(bag, before.record.sealed, before.bags, change)
+  }
+
+  claim every bag in sealed { before.bags.has(bag) }
+  claim every bag in sealed { bags.has_original(bag, sealed) }
+  claim every depth: Int { times_bagged(sealed, depth) <= 1 }
+
+  prove every bag in sealed { before.bags.has(bag) }
+
+  bags.some_bags_share_no_core(sealed, before.bags)
+  prove every bag in sealed { bags.has_original(bag, sealed) } by {
+    if bag.contents is :duplicate(number, span) {
+      original = Bag { number, contents: :core(span) }
+      prove before.bags.has(original)
+      prove if before.record.sealed.has(bag) { before.record.sealed.has(original) }
+      prove changes.should_be_sealed(original, before.record.sealed, before.bags, change)
+      prove sealed.has(original)
+    }
+  }
 }
