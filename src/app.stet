@@ -53,6 +53,22 @@ pub type App {
   pub dialog: Dialog = :closed,
   pub notice: Notice? = none,
 }
+  // The sheet on the screen is replaced only by one that has just been saved.
+  claim every method {
+    identical(@contents, old @contents)
+      or (last files.save(folder, saved) returned _
+        and identical(folder, @folder)
+        and saved == @contents.sheet)
+  }
+  // The lists stop being up to date when the sheet changes, and only writing them makes them so.
+  claim every method {
+    if @list_state is :up_to_date {
+      (old @list_state is :up_to_date and @contents.sheet.record == (old @contents).sheet.record)
+        or (last files.write_lists(folder, listed) returned _
+          and identical(folder, @folder)
+          and listed == @contents.sheet)
+    }
+  }
 
 pub fn App.new(take folder: Path, take current: Sheet) -> App {
   list_state = files.list_state(folder, current)
@@ -79,7 +95,6 @@ pub fn App.selected_entry(self) -> LogRow? {
   if @page is :log { @contents.log_rows.get(@selected()) } else { none }
 }
 
-// The sheet on the screen is replaced only once the new one is on the disk.
 fn App.commit(edit self, change: Change) {
   changed = @contents.sheet.after(change) catch refusal {
     fail NotChanged { message: refusal.message() }

@@ -8,20 +8,35 @@ pub const sheet_name = "sheet.json"
 pub const cutting_name = "cutting-list.csv"
 pub const dispatch_name = "dispatch-list.csv"
 
+fn path_of(folder: Path, name: Str) -> Path { "{folder}/{name}" }
+
 // Returns none if the folder has no sheet yet.
 pub fn load(folder: Path) -> Sheet? {
-  saved = io.read("{folder}/{sheet_name}") catch io.Error { reason: :missing, .. } { return none }
+  saved = io.read(path_of(folder, sheet_name)) catch io.Error { reason: :missing, .. } {
+    return none
+  }
+
   Sheet.new(json.decode_saved<Record>(saved))
 }
 
 fn saved_text(current: Sheet) -> Text { json.pretty(json.encode(current.record)) + "\n" }
 
-pub fn save(folder: Path, current: Sheet) { io.save("{folder}/{sheet_name}", saved_text(current)) }
+pub fn save(folder: Path, current: Sheet) {
+  claim if succeeds {
+    any io.save(path, saved, is_durable) returned _ {
+      identical(path, path_of(folder, sheet_name))
+        and saved == saved_text(current).bytes
+        and is_durable
+    }
+  }
+
+  io.save(path_of(folder, sheet_name), saved_text(current))
+}
 
 // A save can fail at its last step, when the new file has already taken the old one's place. This
 // puts `kept` back if so, and returns false if the file may still hold `refused`.
 pub fn undo_failed_save(folder: Path, refused: Sheet, kept: Sheet) -> Bool {
-  may_hold_refused = (io.read("{folder}/{sheet_name}") == saved_text(refused).bytes) catch e {
+  may_hold_refused = (io.read(path_of(folder, sheet_name)) == saved_text(refused).bytes) catch e {
     e.reason is not :missing
   }
 
@@ -33,8 +48,15 @@ pub fn undo_failed_save(folder: Path, refused: Sheet, kept: Sheet) -> Bool {
 }
 
 pub fn write_lists(folder: Path, current: Sheet) {
-  io.save("{folder}/{cutting_name}", lists.cutting_list(current))
-  io.save("{folder}/{dispatch_name}", lists.dispatch_list(current))
+  // Each list goes only to its own file, so the laboratory's never gets the shed's.
+  claim before io.save(path, text, _) {
+    (identical(path, path_of(folder, cutting_name)) and text == lists.cutting_list(current).bytes)
+      or (identical(path, path_of(folder, dispatch_name))
+        and text == lists.dispatch_list(current).bytes)
+  }
+
+  io.save(path_of(folder, cutting_name), lists.cutting_list(current))
+  io.save(path_of(folder, dispatch_name), lists.dispatch_list(current))
 }
 
 // `unwritten` means that the folder has neither list.
@@ -50,7 +72,7 @@ fn state_of(path: Path, expected: Str) -> ListState {
 }
 
 pub fn list_state(folder: Path, current: Sheet) -> ListState {
-  cutting = state_of("{folder}/{cutting_name}", lists.cutting_list(current))
-  dispatch = state_of("{folder}/{dispatch_name}", lists.dispatch_list(current))
+  cutting = state_of(path_of(folder, cutting_name), lists.cutting_list(current))
+  dispatch = state_of(path_of(folder, dispatch_name), lists.dispatch_list(current))
   if cutting == dispatch { cutting } else { :out_of_date }
 }

@@ -25,6 +25,12 @@ const time_to_stop = 5s
 
 type Failure { message: LogLine }
 
+// The sheet isn't read until this window has the hole to itself.
+claim before files.load(_) { lock_folder returned _ }
+
+// Nothing else writes, renames or removes a file.
+claim never uses files except [files.read, lock_folder, files.save, files.write_lists]
+
 // Two windows on one hole would give the same number to different samples.
 fn lock_folder(folder: Path) -> io.Lock {
   {

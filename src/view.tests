@@ -251,3 +251,9 @@ test "if the disk keeps failing, the screen warns of a refused change that's in 
   expect screen.contains("Can't save") and window.sheet() == before
   expect screen.contains("The change may be") == (files.load(".") != before)
 }
+
+test "only w writes the lists" {
+  var window = Window.new(logged_sheet())
+  expect window.press("z8\r9\r\rdyp\r\r\r\r\r\r2ssay{up}oy").contains("2 of 8 sealed")
+  expect io.list_names(".") == ["sheet.json"]
+}
