@@ -1,3 +1,4 @@
+import ./bags { BlockSize, FirstNumber, Numbering }
 import ./fixtures { logged_sheet, new_entry }
 
 fn filled(take form: Form, field: Size, value: Str) -> Form {
@@ -32,4 +33,28 @@ test "preferences that aren't edited change nothing" {
 test "a mistake in the preferences names its field" {
   (field, value) = each((0, ""), (1, "0"), (2, "0.2"), (2, "2"), (4, "0"), (4, "A1"), (5, "3"))
   expect wrong_field(filled(Form.setup(logged_sheet().record), field, value)) == field
+}
+
+test "any preferences are shown as they are, and read as they're typed" (
+  limits: Limits,
+  first: FirstNumber,
+  block_size: BlockSize,
+) {
+  hole = "Rio Tinto Ñ-{first}"
+  asked = Change.set_up(Setup { hole, limits, first, block_size })
+  numbering = Numbering { first, block_size, seed: 5 }
+  expect Form.setup(Record { hole, limits, numbering }).change() == asked
+
+  lengths = [limits.shortest, limits.preferred, limits.longest].map(length => meters(length))
+  var typed = Form.setup(logged_sheet().record)
+  for field, value in [hole] + lengths + ["{first}", "{block_size}"] {
+    typed = filled(typed, field, value)
+  }
+
+  expect typed.change() == asked
+}
+
+test "any entry is shown as it is, and replaces just itself" (layer: Layer, span: Span) {
+  entry = Entry { span, note: "Tuff, welded" }
+  expect Form.edit_entry(layer, entry).change() == :put_entry(layer, span, entry)
 }
