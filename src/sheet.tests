@@ -74,6 +74,9 @@ test "a record whose sealed bags contradict each other is refused" {
   expect Sheet.new(Record { ..record, sealed: [Bag { ..core, number: 7 }] }) fails :out_of_order(7)
   expect Sheet.new(Record { ..record, sealed: [core, again] }) fails :sampled_twice(_)
   expect Sheet.new(Record { ..record, sealed: [orphan] }) fails :no_original(1002)
+
+  other_core = Bag { ..core, contents: :core(Span { from: 200, to: 300 }) }
+  expect Sheet.new(Record { ..record, sealed: [other_core, orphan] }) fails :no_original(1002)
 }
 
 test "a zone may start or end inside a sealed sample, and the rest is cut around it" {

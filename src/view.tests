@@ -1,9 +1,11 @@
 // A Session runs the view with no terminal.
 import io
 import system { FakeDisk }
+import ./depth { Span, meters }
 import ./files
 import ./fixtures { empty_sheet, logged_sheet }
 import ./lists
+import ./random_holes { random_steps }
 import ./sheet { Sheet }
 
 with Fs, Disk, FileInfo, FileControl = FakeDisk.new()
@@ -256,4 +258,57 @@ test "only w writes the lists" {
   var window = Window.new(logged_sheet())
   expect window.press("z8\r9\r\rdyp\r\r\r\r\r\r2ssay{up}oy").contains("2 of 8 sealed")
   expect io.list_names(".") == ["sheet.json"]
+}
+
+// Returns the rows of a page's table, which has to be tall enough to show them all.
+fn Window.table_rows(edit self, page_key: Str) -> List<Text> {
+  lines = @press(page_key).lines().filter(line => line.starts_with("│"))
+  rows = lines.map(line => "{line.replace("│", "").trim()}").filter(row => not row.is_empty())
+  if rows[0].contains("From To Length") { copy rows[1..] } else { [] }
+}
+
+fn Window.place(self, span: Span) -> Text {
+  rock = @sheet().record.log.rocks.entries.first_where(entry => entry.span.has(span.from))?.note
+  "{meters(span.from)} {meters(span.to)} {meters(span.length())} {rock else "rock not logged"}"
+}
+
+test "after any changes, the pages list every bag and all that's left out" (seed: u32) {
+  (current, _) = random_steps(seed).last() else panic("there are no steps")
+  var window = Window.new(current, (80, 24 + current.bags.size + current.pieces.size))
+  bag_rows = current.bags.map(bag => {
+    state = if current.record.sealed.has(bag) { "sealed" } else { "open" }
+    place = if bag.source() is some(span) { " {window.place(span)}" } else { "" }
+    "{bag.number} {state} {bag.description()}{place}"
+  })
+
+  var left_out_rows = List<Text>()
+  for piece in current.pieces {
+    place = window.place(piece.span)
+    if piece.fate is :too_short { left_out_rows.push("too short to sample {place}") }
+    if piece.fate is :lost { left_out_rows.push("lost core {place}") }
+  }
+
+  expect window.table_rows("2") == bag_rows
+  expect window.table_rows("3") == left_out_rows
+}
+
+test "n and Esc answer no to each question" {
+  before = logged_sheet().after(:seal(1001, 1001))
+  var window = Window.new(before)
+  expect window.press(each("d", "2o", "2{down}a")).contains("y yes")
+  expect not window.press(each("n", escape)).contains("y yes") and window.sheet() == before
+}
+
+test "a starts from the first bag, whatever its number is" {
+  var record = logged_sheet().record
+  record.numbering.first = 1
+  var window = Window.new(Sheet.new(record))
+  expect window.press("2{down.repeat(7)}a").contains("The first is 1, and the last is 8.")
+  expect window.press("y").contains("8 of 8 sealed")
+}
+
+test "reopening a sample asks about its duplicate too" {
+  var window = Window.new(logged_sheet().after(:seal(1001, 1008)))
+  expect window.press("2{down}{down}o").contains("Reopen 1003 and 1006?")
+  expect window.press("y").contains("6 of 8 sealed")
 }
