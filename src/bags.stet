@@ -109,10 +109,6 @@ pub proof fn sorted_without_repeats_is_ascending(bags: [Bag]) {
 
   if bags.size > 0 {
     earlier = bags[..bags.size - 1]
-    prove every number: Int {
-      count_numbered(earlier, number) <= count_numbered(bags, number)
-    }
-
     sorted_without_repeats_is_ascending(earlier)
     prove count_numbered(earlier, bags[bags.size - 1].number) == 0
   }

@@ -108,12 +108,4 @@ pub proof fn obstacles_were_asked_for(before: Log, change: Change, after: Log) {
       if before.is_sound(sample) { after.is_sound(sample) }
     }
   }
-
-  prove every entry in after.rocks.entries {
-    is_logged(entry, :rock, after) and should_be_logged(entry, :rock, before, change)
-  }
-
-  prove every entry in after.lost.entries {
-    is_logged(entry, :lost, after) and should_be_logged(entry, :lost, before, change)
-  }
 }

@@ -145,9 +145,7 @@ fn check_order(sealed: [Bag], first: FirstNumber) {
   }
 
   var next: Int = first
-  for at, bag in sealed {
-    invariant next == if at == 0 { first } else { sealed[at - 1].number + 1 }
-
+  for bag in sealed {
     if bag.number < next { fail Refusal.out_of_order(bag.number) }
     next = bag.number + 1
   }
@@ -200,10 +198,9 @@ fn sealed_samples(sealed: [Bag]) -> Track {
 
     span = bag.sample() else continue
     track.add(Entry { span }) catch e {
+      // This centimeter is in an earlier sample, and in this one.
       spec both = max(e.existing.span.from, span.from)
       prove times_bagged(by_depth[..at], both) == 1
-      prove times_bagged(by_depth[..at + 1], both) == 2
-      prove times_bagged(sealed, both) > 1
       fail Refusal.sampled_twice(span)
     }
   }
@@ -326,8 +323,6 @@ pub fn Sheet.after(self, change: Change) -> Sheet {
     :seal(first, last) => {
       record.sealed.append(@bags_to_seal(first, last))
       record.sealed.sort_by_int(bag => bag.number)
-      proof bags.ascending_has_no_repeats(@record.sealed)
-      prove every number: Int { count_numbered(record.sealed, number) <= 1 }
       proof bags.sorted_without_repeats_is_ascending(record.sealed)
     }
     :reopen(number) => record.sealed.retain(bag => not is_reopened_with(bag, number))
@@ -349,16 +344,11 @@ proof fn sealed_bags_stay_consistent(before: Sheet, change: Change, sealed: [Bag
   claim every bag in sealed { bags.has_original(bag, sealed) }
   claim every depth: Int { times_bagged(sealed, depth) <= 1 }
 
-  prove every bag in sealed { before.bags.has(bag) }
-
   bags.some_bags_share_no_core(sealed, before.bags)
   prove every bag in sealed { bags.has_original(bag, sealed) } by {
     if bag.contents is :duplicate(number, span) {
       original = Bag { number, contents: :core(span) }
       prove before.bags.has(original)
-      prove if before.record.sealed.has(bag) { before.record.sealed.has(original) }
-      prove changes.should_be_sealed(original, before.record.sealed, before.bags, change)
-      prove sealed.has(original)
     }
   }
 }
