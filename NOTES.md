@@ -8,6 +8,8 @@
   the laboratory could be told of a bag that ends up holding something else.
 - **Is a zone sampled where no rock has been logged?** Yes, since every selected centimeter has to
   be. The gap counts as a rock of its own, and its samples are marked "rock not logged".
+- **Should two touching zones share a sample?** They don't, since each end of a zone is a cut. So two
+  0.20 m zones that touch in one rock are both too short, where one 0.40 m zone would be sampled.
 - **How deep can a hole be?** The spec doesn't say. A depth past 20,000 m, which is deeper than any
   hole ever drilled, is refused as a slip of the finger.
 
@@ -19,6 +21,8 @@
 5. No two bags have the same number.
 6. The laboratory can't tell from the dispatch list which bags are checks.
 7. A change that I can see on the screen has been saved.
+8. A change does what I asked and nothing else, or is refused for a reason that's true.
+9. Core is reported as too short only if no way of cutting its stretch would leave less.
 
 ## Other rules
 - Entries of one kind can touch but not overlap. Entries of different kinds can overlap.

@@ -45,18 +45,50 @@ These hold for every sheet, whether it was typed in or read from a file:
 - No sample or duplicate crosses a rock boundary or includes lost core.
 - No centimeter is in two samples, apart from duplicates. Every selected centimeter that wasn't lost
   is in a sample, or else in a piece that's reported as too short and is under the shortest length.
+- Core is reported as too short only if it has to be. A cut has to be made at each end of a rock, a
+  zone, lost core or a sealed sample. Between two such cuts there's at most one sliver, and no other
+  samples within the limits would leave less. Slivers on either side of such a cut can still touch.
+- Core that's reported as lost was logged as lost.
 - A sample that isn't sealed yet is inside a zone, and within the length limits.
 - No two bags have the same number.
-- No change but reopening it, or its original, alters a sealed bag's number or contents.
+- A duplicate names a bag that holds the same core, and is never sealed unless that bag is.
 - The dispatch list depends only on which numbers are sealed, and not on what the bags hold.
 
-## What's only tested
-- That cuts are as close to the preferred length as they can be, and leave as little as possible.
-- That each block of numbers has its three checks, in scattered places, and that a duplicate names
-  the right bag.
-- That fair edits are accepted, and that sealing a bag changes nothing else in the plan.
-- The screen, the forms, what's written in the two lists, and saving and loading, including a full
-  disk and a power cut.
+These hold for every change:
+- It does what was asked to the log and the preferences, and leaves the rest of them as they were.
+- Only sealing seals a bag, and it seals just the chosen bags and the originals of their duplicates.
+- No change but reopening it, or its original, alters a sealed bag's number or contents. The
+  numbering can't change while a bag is sealed.
+- It's refused only for a reason that's true: it overlaps the entry that's named, it puts a rock
+  boundary or lost core in the sealed bag that's named, or it changes the numbering while a bag is
+  sealed. So the sheet never refuses to seal, reopen or delete, though the disk may.
 
+And of the program as it runs:
+- A change is shown only after it has been saved to sheet.json.
+- Once the sheet changes, the lists aren't marked up to date until both have been written again.
+- Only the dispatch list is written to dispatch-list.csv, and only the cutting list to
+  cutting-list.csv.
+- Each new hole draws the seed that places its checks at random, from some four billion, and no
+  change alters it.
+
+The proofs start at a change and end at the sheet, or at the call that saves a file. They don't
+cover how keys become a change, or how a sheet becomes text. They also don't rule out a panic: an
+index or a sum that couldn't be proved safe is checked at run time.
+
+## What's only tested
+Most of the first four are checked on random holes, after random changes.
+- That cuts are as close to the preferred length as they can be, and that all the lost core in a
+  zone is reported.
+- That each block of numbers has its three checks, in places that are scattered and differ from hole
+  to hole, and that a duplicate repeats the nearest sample.
+- That sealing a bag changes nothing else in the plan.
+- The rows of the two lists, and of pages 2 and 3.
+- The rest of the screen, the forms, and the wording of a refusal.
+- That only `w` writes the lists, and that both are compared with the sheet when a hole is opened.
+- That a saved sheet reads back the same, and what a full disk, a failing disk or a power cut leaves.
+- That a second window is kept out of a hole.
+
+## What's checked at run time
 A sheet.json whose entries overlap, or whose sealed bags break these rules, is refused when it's
-read, and left as it is.
+read, and left as it is. Sealed bags are checked against the log at every change, which is how an
+edit that would spoil one is refused.
