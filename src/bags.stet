@@ -251,9 +251,22 @@ fn fill_block(
   // Only a file that was edited by hand has a block that reaches past the highest number.
   end = min(start + numbering.block_size, max_number + 1)
   var numbers = free_numbers(start, end, sealed, waiting.size + lacking.size)
+  spec free = numbers
   checks = place_checks(edit numbers, lacking, numbering)
   filled = sample_bags(numbers, waiting[..numbers.size])
-  (filled + check_bags(checks, sealed + filled), numbers.size)
+  added = filled + check_bags(checks, sealed + filled)
+
+  // Every new bag has one of the free numbers. Without these steps, the search is very slow.
+  prove every number: Int {
+    count_numbered(added, number) <= free.count(each => each == number)
+  }
+
+  prove every bag in added { free.has(bag.number) } by {
+    prove count_numbered(added, bag.number) >= 1
+    prove free.count(each => each == bag.number) >= 1
+  }
+
+  (added, numbers.size)
 }
 
 // Returns every bag in order of number: the sealed ones as they are, and new ones for `samples` and
