@@ -263,7 +263,6 @@ fn fill_block(
 
   prove every bag in added { free.has(bag.number) } by {
     prove count_numbered(added, bag.number) >= 1
-    prove free.count(each => each == bag.number) >= 1
   }
 
   (added, numbers.size)
