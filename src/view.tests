@@ -312,3 +312,13 @@ test "reopening a sample asks about its duplicate too" {
   expect window.press("2{down}{down}o").contains("Reopen 1003 and 1006?")
   expect window.press("y").contains("6 of 8 sealed")
 }
+
+test "an edit keeps the bags that are sealed in a sheet that was copied into the folder" {
+  files.save(".", logged_sheet())
+  var window = Window.new(logged_sheet())
+  from_the_shed = logged_sheet().after(:seal(1001, 1003))
+  files.save(".", from_the_shed)
+  screen = window.press("z0\r1\r\r")
+  expect files.load(".") == from_the_shed
+  expect screen.contains("sheet.json has changed")
+}
