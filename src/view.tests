@@ -322,3 +322,37 @@ test "an edit keeps the bags that are sealed in a sheet that was copied into the
   expect files.load(".") == from_the_shed
   expect screen.contains("sheet.json has changed")
 }
+
+fn folder_contents() -> List<Text> { io.list_names(".").map(name => io.read_text("./{name}")) }
+
+// These windows take no lock, like two on different machines that share a folder.
+test "a window writes to the folder only while it shows the sheet that's there" (
+  turns: List<(Bool, u8)>,
+) {
+  actions = ["2s", "2ay", "2{up}oy", "1dy", "z8\r9\r\r", "1e\r\rx\r", "px\r\r\r\r\r\r", "w"]
+  files.save(".", logged_sheet())
+  var windows = [Window.new(logged_sheet()), Window.new(logged_sheet())]
+  for (is_first, choice) in turns.first_items(12) {
+    edit window = windows[if is_first { 0 } else { 1 }]
+    saved = files.load(".") else panic("it was saved")
+    before = folder_contents()
+    is_behind = window.sheet() != saved
+    screen = window.press(actions[choice % actions.size])
+    _ = window.press(escape)
+    if is_behind {
+      expect folder_contents() == before
+      window = Window.new(saved)
+    } else {
+      expect files.load(".") == window.sheet() and not screen.contains("Can't")
+    }
+  }
+}
+
+test "a sheet that's damaged while the hole is open is left alone until it's moved away" {
+  var window = Window.new(logged_sheet())
+  io.save("sheet.json", "half an edit")
+  expect window.press(each("2s", "2w")).contains("sheet.json is damaged")
+  expect folder_contents() == ["half an edit"]
+  io.remove("sheet.json")
+  expect window.press("s").contains("Sealed 1001.") and files.load(".") == window.sheet()
+}
