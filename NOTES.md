@@ -46,6 +46,8 @@
   999,999,999, and a block has at least 4 bags.
 - A change that can't be saved isn't made, and the screen says why. If the disk fails so late that
   the change is in the file, and the old sheet can't be put back, the screen warns of that too.
-- A hole can be open in only one window at a time.
+- A hole can be open in only one window on a machine at a time.
+- If sheet.json is no longer the sheet on the screen, as after the folder is synced or restored,
+  changes and `w` are refused, and the file is left alone. If it's gone, the next change saves it.
 - The lists are written only by `w`. The screen says when they're out of date, even if the log
   has been emptied since. A list that another program alters is noticed when the hole is next opened.

@@ -100,6 +100,10 @@ fn App.commit(edit self, change: Change) {
     fail NotChanged { message: refusal.message() }
   }
 
+  files.check_unchanged(@folder, @contents.sheet) catch e {
+    fail NotChanged { message: "Can't save: {e}" }
+  }
+
   files.save(@folder, changed) catch e {
     is_undone = files.undo_failed_save(@folder, changed, @contents.sheet)
     warning = if is_undone { "" } else { ". The change may be there when the hole is next opened." }

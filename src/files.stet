@@ -10,13 +10,31 @@ pub const dispatch_name = "dispatch-list.csv"
 
 fn path_of(folder: Path, name: Str) -> Path { "{folder}/{name}" }
 
-// Returns none if the folder has no sheet yet.
-pub fn load(folder: Path) -> Sheet? {
+fn read_record(folder: Path) -> Record? {
   saved = io.read(path_of(folder, sheet_name)) catch io.Error { reason: :missing, .. } {
     return none
   }
 
-  Sheet.new(json.decode_saved<Record>(saved))
+  json.decode_saved<Record>(saved)
+}
+
+// Returns none if the folder has no sheet yet.
+pub fn load(folder: Path) -> Sheet? { Sheet.new(try read_record(folder)) }
+
+pub table Conflict | advice: Str {
+  changed          | "has changed. Quit, and open the hole again."
+  damaged          | "is damaged. Move it away, and then make a change here to save this copy."
+}
+
+pub Conflict is Shown {
+  fn text(self) -> Text { "{sheet_name} {@advice}" }
+}
+
+// Fails if the folder has any sheet but this one. The lock doesn't keep out a program that syncs or
+// restores the folder, and the sheet that it brings may have more bags sealed.
+pub fn check_unchanged(folder: Path, shown: Sheet) {
+  saved = read_record(folder) catch json.Error(_) { fail Conflict.damaged }
+  if saved is some(record) and record != shown.record { fail Conflict.changed }
 }
 
 fn saved_text(current: Sheet) -> Text { json.pretty(json.encode(current.record)) + "\n" }
@@ -55,6 +73,7 @@ pub fn write_lists(folder: Path, current: Sheet) {
         and text == lists.dispatch_list(current).bytes)
   }
 
+  check_unchanged(folder, current)
   io.save(path_of(folder, cutting_name), lists.cutting_list(current))
   io.save(path_of(folder, dispatch_name), lists.dispatch_list(current))
 }
