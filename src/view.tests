@@ -356,3 +356,15 @@ test "a sheet that's damaged while the hole is open is left alone until it's mov
   io.remove("sheet.json")
   expect window.press("s").contains("Sealed 1001.") and files.load(".") == window.sheet()
 }
+
+test "the picture shows a sealed sample whole, whatever has become of its zone" {
+  var window = Window.new(empty_sheet())
+  screen = window.press("z0\r3\r\r2{down.repeat(5)}ay1e\r{clear_field}1.5\r\r")
+  expect screen.lines().has("Cuts ▏1.00 ▏1.00 ▏1.00")
+}
+
+test "the picture doesn't cut a number down to a different one" {
+  var window = Window.new(empty_sheet())
+  words = window.press("z1200\r1200.45\r\r").words().map(word => "{word}")
+  expect not words.has(each("▏0.4", "▏120"))
+}
