@@ -1,6 +1,7 @@
 // The state of the interface, and what the user can do to it.
 import ./bags { Bag }
 import ./cuts { Piece }
+import ./depth { Span }
 import ./files { ListState }
 import ./form { Form }
 import ./log { Entry, Layer }
@@ -14,12 +15,15 @@ pub table Page | title: Str {
 
 pub data LogRow { layer: Layer, entry: Entry }
 
-// A sheet, with what the screen needs of it worked out once and not at every key.
+pub data Sample { span: Span, is_sealed: Bool }
+
+// A sheet, with what the screen needs of it worked out once and not at every key. Each list is in
+// order of depth.
 pub data Contents {
   sheet: Sheet,
   log_rows: List<LogRow>,
   left_out: List<Piece>,
-  sample_count: Size,
+  samples: List<Sample>,
 }
 
 fn Contents.new(take current: Sheet) -> Contents {
@@ -28,8 +32,10 @@ fn Contents.new(take current: Sheet) -> Contents {
       .map(entry => LogRow { layer, entry }))
     .sorted_by(row => row.entry.span.from)
   left_out = current.pieces.filter(piece => piece.reason_left_out() is not none)
-  sample_count = current.bags.count(bag => bag.kind() is :core)
-  Contents { sheet: current, log_rows, left_out, sample_count }
+  samples = current.bags
+    .filter_map(bag => Sample { span: try bag.sample(), is_sealed: current.is_sealed(bag.number) })
+    .sorted_by(sample => sample.span.from)
+  Contents { sheet: current, log_rows, left_out, samples }
 }
 
 // A change that's hard to take back waits for a yes.

@@ -1,10 +1,10 @@
 // A picture of the core around the selected row, laid on its side as it is in the tray.
 import extra/term_ui as ui
 import extra/tui { Frame, Style }
-import ./app { App }
+import ./app { App, Sample }
+import ./cuts { Piece }
 import ./depth { Span, meters }
 import ./log { Log }
-import ./sheet { Sheet }
 
 const centimeters_per_column = 10
 const centimeters_per_tick = 100
@@ -17,12 +17,21 @@ data Window { top: Int, bottom: Int }
 
 fn Window.column(self, depth: Int) -> Int { label_width + (depth - @top) / centimeters_per_column }
 
-// Draws a bar that begins with a mark, so that neighbors can be told apart without color. Even a
-// sliver gets a column.
+// Even a sliver gets a column.
+fn Window.width(self, span: Span) -> Int {
+  max(@column(min(span.to, @bottom)) - @column(max(span.from, @top)), 1)
+}
+
+// Part of a number would read as another number. `width` has to hold the mark before it too.
+fn whole_or_blank(number: Str, width: Int) -> Text {
+  if number.size < width { number } else { " " }
+}
+
+// Draws a bar that begins with a mark, so that neighbors can be told apart without color.
 fn Window.bar(self, edit frame: Frame, row: Int, span: Span, text: Str, fill: Str, style: Style) {
   if span.to <= @top or span.from >= @bottom { return }
   start = @column(max(span.from, @top))
-  width = max(@column(min(span.to, @bottom)) - start, 1)
+  width = @width(span)
   var cell = Frame.new((width, 1))
   cell.put(0, 0, fill.repeat(width), style)
   if not text.is_empty() {
@@ -34,7 +43,8 @@ fn Window.bar(self, edit frame: Frame, row: Int, span: Span, text: Str, fill: St
 
 fn Window.draw_scale(self, edit frame: Frame) {
   for depth in @top.round_up(centimeters_per_tick)..@bottom by centimeters_per_tick {
-    frame.put(@column(depth), 0, "▏{depth / 100} m", Style { dim: true })
+    label = whole_or_blank("{depth / 100} m", frame.columns - @column(depth))
+    frame.put(@column(depth), 0, "▏{label}", Style { dim: true })
   }
 }
 
@@ -53,19 +63,21 @@ fn Window.draw_log(self, edit frame: Frame, log: Log) {
   }
 }
 
-fn Window.draw_cuts(self, edit frame: Frame, current: Sheet, selected: Span?) {
-  first = current.pieces.partition_point(piece => piece.span.to <= @top)
-  end = current.pieces.partition_point(piece => piece.span.from < @bottom)
-  shown = current.pieces[first..end]
-  for piece in shown {
-    if piece.reason_left_out() is not none { continue }
-    color: tui.Color = if piece.fate is :sealed { :green } else { :usual }
-    style = Style { color, reverse: piece.span == selected }
-    @bar(edit frame, 3, piece.span, meters(piece.span.length()), " ", style)
+fn Window.draw_samples(self, edit frame: Frame, samples: [Sample], selected: Span?) {
+  first = samples.partition_point(sample => sample.span.to <= @top)
+  end = samples.partition_point(sample => sample.span.from < @bottom)
+  for sample in samples[first..end] {
+    color: tui.Color = if sample.is_sealed { :green } else { :usual }
+    style = Style { color, reverse: sample.span == selected }
+    label = whole_or_blank(meters(sample.span.length()), @width(sample.span))
+    @bar(edit frame, 3, sample.span, label, " ", style)
   }
+}
 
-  // These come last, so that a wider neighbor can't hide one.
-  for piece in shown {
+fn Window.draw_left_out(self, edit frame: Frame, left_out: [Piece]) {
+  first = left_out.partition_point(piece => piece.span.to <= @top)
+  end = left_out.partition_point(piece => piece.span.from < @bottom)
+  for piece in left_out[first..end] {
     if piece.fate is :lost {
       @bar(edit frame, 3, piece.span, "", "x", Style { color: :red })
     }
@@ -103,6 +115,9 @@ pub fn show(state: App) {
     for row, label in labels { frame.put(0, row, label, Style { dim: true }) }
     window.draw_scale(edit frame)
     window.draw_log(edit frame, state.contents.sheet.record.log)
-    window.draw_cuts(edit frame, state.contents.sheet, selected_span(state))
+    window.draw_samples(edit frame, state.contents.samples, selected_span(state))
+
+    // These come last, so that a wider neighbor can't hide one.
+    window.draw_left_out(edit frame, state.contents.left_out)
   })
 }

@@ -31,7 +31,7 @@ pub fn show(edit state: App) {
 
 fn title_line(state: App) {
   current = state.contents.sheet
-  samples = state.contents.sample_count
+  samples = state.contents.samples.size
   counts = [
     samples.with_noun("sample", "samples"),
     (current.bags.size - samples).with_noun("check", "checks"),
