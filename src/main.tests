@@ -147,3 +147,15 @@ test "a sheet that breaks a rule is reported and left alone" with scenarios {
     expect read_file("hole/sheet.json") == broken
   })
 }
+
+test "a new hole is named after its folder, however the path is spelled" with scenarios {
+  scenarios.run(main, autostart: false, () => {
+    write_file("holes/DH-7/photos/tray-1.jpg", "")
+    for path in ["holes/DH-7", "./holes/DH-7//", "holes/DH-7/.", "holes/DH-7/photos/../"] {
+      process = start_command(path, has_terminal: true)
+      press(process, "", "Hole DH-7")
+      process.type_text("q")
+      expect process.wait_for_exit(1s) == 0
+    }
+  })
+}
