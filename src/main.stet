@@ -35,7 +35,7 @@ claim never uses files except [files.read, lock_folder, files.save, files.write_
 fn lock_folder(folder: Path) -> io.Lock {
   {
     io.make_folders(folder)
-    io.lock("{folder}/", 0s)
+    io.lock(folder, 0s)
   } catch e {
     if e.reason is :busy {
       fail Failure { message: "that hole is open in another window" }
@@ -57,14 +57,24 @@ fn load(folder: Path) -> Sheet? {
   }
 }
 
-// A new hole is named after its folder.
-fn new_sheet(folder: Str) -> Sheet {
+fn last_name(path: Str) -> Text {
+  path.split('/').filter(name => not name.is_empty()).last() else path
+}
+
+fn folder_name(folder: cli.File) -> Text {
+  typed = last_name(folder.text())
+  if typed is not "." | ".." { return typed }
+  last_name(io.real_path(folder.path())) catch e {
+    fail Failure { message: "can't open the folder: {e}" }
+  }
+}
+
+fn new_sheet(hole: Str) -> Sheet {
   // If holes shared a seed, the laboratory would find the checks at the same numbers in each.
   claim any Random.below(choices) returned drawn {
     choices == 1 << 32 and result.record.numbering.seed == drawn
   }
 
-  hole = folder.split('/').filter(name => not name.is_empty()).last() else folder
   Sheet.new(Record { hole, numbering: Numbering { seed: u32(Random.below(1 << 32)) } }) catch _ {
     panic("only a sealed bag can make a record wrong")
   }
@@ -87,7 +97,7 @@ fn run_on_screen(edit state: App) -> ui.Ending {
 
 fn run(folder: cli.File) -> ui.Ending {
   _lock = lock_folder(folder.path())
-  var state = App.new(folder.path(), load(folder.path()) else new_sheet(folder.text()))
+  var state = App.new(folder.path(), load(folder.path()) else new_sheet(folder_name(folder)))
   run_on_screen(edit state)
 }
 
