@@ -58,3 +58,10 @@ test "any entry is shown as it is, and replaces just itself" (layer: Layer, span
   entry = Entry { span, note: "Tuff, welded" }
   expect Form.edit_entry(layer, entry).change() == :put_entry(layer, span, entry)
 }
+
+test "a pasted or wide space is ignored like any other" {
+  space = each("\u{a0}", "\u{3000}")
+  expect filled(rock_form(), 1, "12.5{space}").change() == rock_form().change()
+  expect wrong_field(filled(rock_form(), 2, space)) == 2
+  expect wrong_field(filled(Form.setup(logged_sheet().record), 0, space)) == 0
+}
