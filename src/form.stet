@@ -1,4 +1,5 @@
 // The forms that the geologist fills in, and how their text becomes a change to the sheet.
+import unicode
 import ./bags { max_typed_number, min_block_size }
 import ./depth { Depth, Length, Span, max_depth, meters, parse_depth }
 import ./log { Entry, Layer }
@@ -56,7 +57,7 @@ pub fn Form.setup(record: Record) -> Form {
 }
 
 fn Form.text(self, field: Size) -> Str {
-  typed = @fields[field].value.trim()
+  typed = unicode.trim(@fields[field].value)
   if typed.is_empty() { @fields[field].suggestion } else { typed }
 }
 
