@@ -39,14 +39,19 @@ pub fn check_unchanged(folder: Path, shown: Sheet) {
 
 fn saved_text(current: Sheet) -> Text { json.pretty(json.encode(current.record)) + "\n" }
 
-pub fn save(folder: Path, current: Sheet) {
-  claim if succeeds {
-    any io.save(path, saved, is_durable) returned _ {
-      identical(path, path_of(folder, sheet_name))
-        and saved == saved_text(current).bytes
-        and is_durable
-    }
+spec fn was_saved(folder: Path, name: Str) -> Bool {
+  any io.save(path, _, is_durable) returned _ {
+    identical(path, path_of(folder, name)) and is_durable
   }
+}
+
+pub fn save(folder: Path, current: Sheet) {
+  claim never uses files except [io.save]
+  claim before io.save(path, saved, _) {
+    identical(path, path_of(folder, "sheet.json")) and saved == saved_text(current).bytes
+  }
+
+  claim if succeeds { was_saved(folder, "sheet.json") }
 
   io.save(path_of(folder, sheet_name), saved_text(current))
 }
@@ -66,11 +71,18 @@ pub fn undo_failed_save(folder: Path, refused: Sheet, kept: Sheet) -> Bool {
 }
 
 pub fn write_lists(folder: Path, current: Sheet) {
-  // Each list goes only to its own file, so the laboratory's never gets the shed's.
+  // Each list goes only to its own file, so the laboratory's never gets the shed's. The names are
+  // written out, so that a slip in the constants can't change the claim too.
+  claim never uses files except [files.read, io.save]
   claim before io.save(path, text, _) {
-    (identical(path, path_of(folder, cutting_name)) and text == lists.cutting_list(current).bytes)
-      or (identical(path, path_of(folder, dispatch_name))
+    (identical(path, path_of(folder, "cutting-list.csv"))
+        and text == lists.cutting_list(current).bytes)
+      or (identical(path, path_of(folder, "dispatch-list.csv"))
         and text == lists.dispatch_list(current).bytes)
+  }
+
+  claim if succeeds {
+    was_saved(folder, "cutting-list.csv") and was_saved(folder, "dispatch-list.csv")
   }
 
   check_unchanged(folder, current)

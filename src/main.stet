@@ -29,7 +29,7 @@ type Failure { message: LogLine }
 claim before files.load(_) { lock_folder returned _ }
 
 // Nothing else writes, renames or removes a file.
-claim never uses files except [files.read, lock_folder, files.save, files.write_lists]
+claim never uses files except [files.read, io.make_folders, io.lock, files.save, files.write_lists]
 
 // Two windows on one hole would give the same number to different samples.
 fn lock_folder(folder: Path) -> io.Lock {
