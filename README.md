@@ -52,7 +52,8 @@ These hold for every sheet, whether it was typed in or read from a file:
 - A sample that isn't sealed yet is inside a zone, and within the length limits.
 - No two bags have the same number.
 - A duplicate names a bag that holds the same core, and is never sealed unless that bag is.
-- The dispatch list depends only on which numbers are sealed, and not on what the bags hold.
+- The dispatch list depends only on which numbers are sealed, and not on what the bags hold. The
+  numbers themselves can still hint at the checks, as NOTES.md's first question describes.
 
 These hold for every change:
 - It does what was asked to the log and the preferences, and leaves the rest of them as they were.
@@ -61,7 +62,7 @@ These hold for every change:
   numbering can't change while a bag is sealed.
 - It's refused only for a reason that's true: it overlaps the entry that's named, it puts a rock
   boundary or lost core in the sealed bag that's named, or it changes the numbering while a bag is
-  sealed. So the sheet never refuses to seal, reopen or delete, though the disk may.
+  sealed. So the sheet never refuses to seal, reopen or delete, though saving may fail.
 
 And of the program as it runs:
 - A change is shown only after it has been saved to sheet.json.
@@ -86,7 +87,8 @@ Most of the first four are checked on random holes, after random changes.
 - The rest of the screen, the forms, and the wording of a refusal.
 - That only `w` writes the lists, and that both are compared with the sheet when a hole is opened.
 - That a saved sheet reads back the same, and what a full disk, a failing disk or a power cut leaves.
-- That a second window is kept out of a hole.
+- That a second window is kept out of a hole, and that a sheet.json which another program has
+  replaced isn't written over. One that's replaced during a save can still be lost.
 
 ## What's checked at run time
 A sheet.json whose entries overlap, or whose sealed bags break these rules, is refused when it's
