@@ -40,6 +40,14 @@ At first, samples are 0.30 to 1.50 m long, with 1.00 m preferred, bags start at 
 bags have one check of each kind. The picture under the table shows the core around the selected
 row, where `x` is lost core and `!` is too short to sample.
 
+## What a laboratory could still guess
+The dispatch list has only numbers, but a laboratory that knows this program can reason from them:
+- Every block with a sample has three checks, however few bags it has. So if a list runs from 1001
+  to 1024, three of the last four bags are checks, though the list doesn't say which.
+- Once a short block has been sent, the bags that are added to it later are all samples.
+- Open bags are left out, so a check that's sealed before its neighbors stands apart on the list,
+  as a sample would. Seal a block's bags together if you can.
+
 ## What's proved
 These hold for every sheet, whether it was typed in or read from a file:
 - No sample or duplicate crosses a rock boundary or includes lost core.
@@ -53,7 +61,7 @@ These hold for every sheet, whether it was typed in or read from a file:
 - No two bags have the same number.
 - A duplicate names a bag that holds the same core, and is never sealed unless that bag is.
 - The dispatch list depends only on which numbers are sealed, and not on what the bags hold. The
-  numbers themselves can still hint at the checks, as NOTES.md's first question describes.
+  numbers themselves can still hint at the checks, as described above.
 
 These hold for every change:
 - It does what was asked to the log and the preferences, and leaves the rest of them as they were.

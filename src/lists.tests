@@ -101,3 +101,9 @@ test "after any changes, both lists have just the rows that they should" (seed: 
     expect dispatch_list(current) == "Sample\r\n" + sealed.map(bag => "{bag.number}\r\n").join("")
   }
 }
+
+test "a hole's name is written as typed, even if it looks like a date or a number" {
+  var record = logged_sheet().record
+  record.hole = each("24-01", "007")
+  expect cutting_rows(Sheet.new(record))[1..].all(row => row[0] == record.hole)
+}
