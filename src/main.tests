@@ -1,6 +1,8 @@
 // These tests run the real main on a simulated machine.
 import extra/tui
-import server/scenarios { HostProcess, becomes_true, read_file, start_command, write_file }
+import server/scenarios {
+  HostProcess, becomes_true, read_file, remove_file, start_command, write_file,
+}
 
 fn screen(process: HostProcess) -> Text {
   var pane = tui.Pane.new(80, 24, 0)
@@ -157,5 +159,84 @@ test "a new hole is named after its folder, however the path is spelled" with sc
       process.type_text("q")
       expect process.wait_for_exit(1s) == 0
     }
+  })
+}
+
+const sheet_path = "holes/DH-7/sheet.json"
+const cutting_path = "holes/DH-7/cutting-list.csv"
+const dispatch_path = "holes/DH-7/dispatch-list.csv"
+
+fn hole_files() -> List<Text?> {
+  [sheet_path, cutting_path, dispatch_path].map(path => read_file(path))
+}
+
+fn quit(process: HostProcess) {
+  process.type_text("q")
+  expect process.wait_for_exit(1s) == 0
+}
+
+// Leaves a new hole open, with its 24 bags sealed and its lists written.
+fn open_sealed_hole() -> HostProcess {
+  process = open_hole()
+  press(process, "r0\r60\rBasalt\rz0\r18\r\r2\x1b[Fay", "24 of 24 sealed")
+  press(process, "w", "lists are up to date")
+  process
+}
+
+fn expect_refusal_for_missing_sheet() {
+  before = hole_files()
+  process = start_command("holes/DH-7", has_terminal: true)
+  expect process.wait_for_exit(1s) == 1
+  for words in ["sheet.json is missing", "Put it back", "move the lists away to start a new hole"] {
+    expect (process.stderr() + process.terminal_output()).contains(words)
+  }
+
+  expect hole_files() == before
+}
+
+test "a hole whose sheet is missing is refused until that's put back" with scenarios {
+  scenarios.run(main, autostart: false, () => {
+    quit(open_sealed_hole())
+    saved = read_file(sheet_path) else panic("there's no sheet")
+    remove_file(sheet_path)
+    expect_refusal_for_missing_sheet()
+
+    write_file(sheet_path, saved)
+    restored = open_hole()
+    press(restored, "", "24 of 24 sealed")
+    press(restored, "", "lists are up to date")
+  })
+}
+
+test "either list keeps a new hole out, until both are moved away" with scenarios {
+  (first, second) = each((cutting_path, dispatch_path), (dispatch_path, cutting_path))
+  scenarios.run(main, autostart: false, () => {
+    quit(open_sealed_hole())
+    remove_file(sheet_path)
+    remove_file(first)
+    expect_refusal_for_missing_sheet()
+    remove_file(second)
+    press(open_hole(), "", "0 of 0 sealed")
+  })
+}
+
+test "w saves an empty sheet too, and its lists don't keep a new hole out" with scenarios {
+  scenarios.run(main, autostart: false, () => {
+    process = open_hole()
+    press(process, "w", "lists are up to date")
+    quit(process)
+    expect hole_files().all(file => file is not none)
+    remove_file(sheet_path)
+    press(open_hole(), "", "0 of 0 sealed")
+  })
+}
+
+test "w puts back a sheet that was deleted while the hole was open" with scenarios {
+  scenarios.run(main, autostart: false, () => {
+    process = open_sealed_hole()
+    remove_file(sheet_path)
+    process.type_text("w")
+    quit(process)
+    press(open_hole(), "", "24 of 24 sealed")
   })
 }
