@@ -85,6 +85,15 @@ pub fn write_lists(folder: Path, current: Sheet) {
     was_saved(folder, "cutting-list.csv") and was_saved(folder, "dispatch-list.csv")
   }
 
+  // No list is written until the folder is known to have its sheet.
+  claim before io.save(path, _, _) {
+    identical(path, path_of(folder, "sheet.json"))
+      or was_saved(folder, "sheet.json")
+      or (last read_record(from) returned found
+        and identical(from, folder)
+        and found == current.record)
+  }
+
   check_unchanged(folder, current)
   io.save(path_of(folder, cutting_name), lists.cutting_list(current))
   io.save(path_of(folder, dispatch_name), lists.dispatch_list(current))

@@ -1,4 +1,5 @@
 // These tests run the real main on a simulated machine.
+import tasks
 import extra/tui
 import server/scenarios {
   HostProcess, becomes_true, read_file, remove_file, start_command, write_file,
@@ -238,5 +239,64 @@ test "w puts back a sheet that was deleted while the hole was open" with scenari
     process.type_text("w")
     quit(process)
     press(open_hole(), "", "24 of 24 sealed")
+  })
+}
+
+type HoleFile = sheet | cutting | dispatch
+
+type Event =
+  | mark_zone
+  | seal_bag
+  | write
+  | open_again
+  | lose(HoleFile)
+  | restore_list(is_cutting: Bool)
+
+fn lists_have_rows() -> Bool {
+  hole_files()[1..].any(list => list is some(text) and text.lines().size > 1)
+}
+
+// Returns none if the folder has to be refused, after checking that it is.
+fn try_to_open() -> HostProcess? {
+  if read_file(sheet_path) is not none or not lists_have_rows() { return open_hole() }
+  expect_refusal_for_missing_sheet()
+  none
+}
+
+test "whatever files come and go, a new hole leaves an earlier one's lists alone" (
+  events: List<Event>,
+) with scenarios {
+  scenarios.run(main, autostart: false, () => {
+    // A hole that was opened with no sheet is new until it has written lists of its own.
+    var window = try_to_open(), is_new = true
+    for event in events.first_items(16) {
+      var keys = ""
+      match event {
+        :mark_zone => keys = "z0\r2\r\r\x1b"
+        :seal_bag => keys = "2s"
+        :write => keys = "w"
+        :lose(file) => remove_file([sheet_path, cutting_path, dispatch_path][Int(file)])
+        :restore_list(true) => write_file(cutting_path, "Hole,Bag\r\nDH-6,7001\r\n")
+        :restore_list(false) => write_file(dispatch_path, "Sample\r\n7001\r\n")
+        :open_again => {
+          if window is some(process) { quit(process) }
+          (window, is_new) = (try_to_open(), read_file(sheet_path) is none)
+        }
+      }
+
+      process = window else continue
+      (before, has_earlier_lists) = (hole_files(), is_new and lists_have_rows())
+      process.type_text(keys)
+      _ = tasks.sleep(1s)
+      if has_earlier_lists {
+        // If it gave them a sheet, they would pass for its own when it was next opened.
+        expect hole_files()[1..] == before[1..]
+        expect (read_file(sheet_path) is none) == (before[0] is none)
+      } else if event is :write {
+        press(process, "", "lists are up to date")
+        expect hole_files().all(file => file is some(text) and not text.contains("7001\r"))
+        is_new = false
+      }
+    }
   })
 }
