@@ -54,6 +54,7 @@ None.
 - A hole can be open in only one window on a machine at a time.
 - If sheet.json is no longer the sheet on the screen, as after the folder is synced or restored,
   changes and `w` are refused, and the file is left alone. If it's gone, the next change saves it.
+- `w` first saves sheet.json if it's missing. If that fails, it writes neither list, and says why.
 - A new hole is named after its folder.
 - The picture has every sample, even a sealed one outside the zones. A depth or a length that
   doesn't fit there is left out.

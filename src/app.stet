@@ -106,7 +106,7 @@ fn App.commit(edit self, change: Change) {
     fail NotChanged { message: refusal.message() }
   }
 
-  files.check_unchanged(@folder, @contents.sheet) catch e {
+  _ = files.check_unchanged(@folder, @contents.sheet) catch e {
     fail NotChanged { message: "Can't save: {e}" }
   }
 

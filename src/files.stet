@@ -30,11 +30,15 @@ pub Conflict is Shown {
   fn text(self) -> Text { "{sheet_name} {@advice}" }
 }
 
+pub type SheetFile = present | missing
+
 // Fails if the folder has any sheet but this one. The lock doesn't keep out a program that syncs or
 // restores the folder, and the sheet that it brings may have more bags sealed.
-pub fn check_unchanged(folder: Path, shown: Sheet) {
+pub fn check_unchanged(folder: Path, shown: Sheet) -> SheetFile {
   saved = read_record(folder) catch json.Error(_) { fail Conflict.damaged }
-  if saved is some(record) and record != shown.record { fail Conflict.changed }
+  record = saved else return :missing
+  if record != shown.record { fail Conflict.changed }
+  :present
 }
 
 fn saved_text(current: Sheet) -> Text { json.pretty(json.encode(current.record)) + "\n" }
@@ -79,6 +83,9 @@ pub fn write_lists(folder: Path, current: Sheet) {
         and text == lists.cutting_list(current).bytes)
       or (identical(path, path_of(folder, "dispatch-list.csv"))
         and text == lists.dispatch_list(current).bytes)
+      or (identical(path, path_of(folder, "sheet.json"))
+        and text == saved_text(current).bytes
+        and last read_record(_) returned none)
   }
 
   claim if succeeds {
@@ -94,7 +101,7 @@ pub fn write_lists(folder: Path, current: Sheet) {
         and found == current.record)
   }
 
-  check_unchanged(folder, current)
+  if check_unchanged(folder, current) is :missing { save(folder, current) }
   io.save(path_of(folder, cutting_name), lists.cutting_list(current))
   io.save(path_of(folder, dispatch_name), lists.dispatch_list(current))
 }

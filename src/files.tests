@@ -49,6 +49,21 @@ test "the lists are current until the plan changes" {
   expect list_state(".", sealed_sheet().after(new_entry(:zone, 700, 800))) is :out_of_date
 }
 
+test "wherever the disk or the power fails, no list is left without a sheet" {
+  changes_before = each(0..20)
+  if each(true, false) {
+    Disk.power_loss_after = changes_before
+  } else {
+    Disk.failing_changes = [changes_before]
+  }
+
+  write_lists(".", sealed_sheet()) catch io.Error(_) {}
+  Disk.restart(each(0..4))
+  if io.exists("cutting-list.csv") or io.exists("dispatch-list.csv") {
+    expect load(".") == sealed_sheet()
+  }
+}
+
 test "a sheet that can't be read isn't taken for a new hole" {
   save(".", sealed_sheet())
   Disk.failing_calls = [each(0..6)]

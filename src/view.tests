@@ -225,6 +225,17 @@ test "wherever the disk fails in w, the lists are written or the screen says tha
   }
 }
 
+test "if w can't save a missing sheet, it writes neither list, and says why" {
+  var window = Window.new(logged_sheet())
+  _ = window.press("w2s")
+  io.remove("sheet.json")
+  before = folder_contents()
+  Disk.failing_changes = [0]
+  screen = window.press("w")
+  expect screen.contains(`Can't write the lists: "./sheet.json": `)
+  expect screen.contains("lists need writing") and folder_contents() == before
+}
+
 test "after any kind of change, the lists need writing" {
   var window = Window.new(logged_sheet().after(:seal(1001, 1001)))
   expect window.press("w").contains("lists are up to date")
