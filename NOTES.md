@@ -55,6 +55,9 @@ None.
 - If sheet.json is no longer the sheet on the screen, as after the folder is synced or restored,
   changes and `w` are refused, and the file is left alone. If it's gone, the next change saves it.
 - `w` first saves sheet.json if it's missing. If that fails, it writes neither list, and says why.
+- A folder with no sheet.json is refused, with exit code 1 and no file changed, if either list
+  can't be read or has any row but its headings. The message says to put sheet.json back, or to move
+  the lists away. Blank lines, quotes and line endings make no difference.
 - A new hole is named after its folder.
 - The picture has every sample, even a sealed one outside the zones. A depth or a length that
   doesn't fit there is left out.

@@ -18,8 +18,38 @@ fn read_record(folder: Path) -> Record? {
   json.decode_saved<Record>(saved)
 }
 
-// Returns none if the folder has no sheet yet.
-pub fn load(folder: Path) -> Sheet? { Sheet.new(try read_record(folder)) }
+// A new hole mustn't replace the lists, since they may be the last record of an earlier one's bags.
+pub data EarlierLists {}
+
+spec fn was_found_unused(folder: Path, name: Str, headings: [Text]) -> Bool {
+  (any io.exists(path) returned false { identical(path, path_of(folder, name)) })
+    or any io.read_text(path, _) returned list {
+      identical(path, path_of(folder, name)) and lists.has_no_entries(list, headings)
+    }
+}
+
+// A list that can't be read may hold anything, so it counts as used.
+fn is_unused(path: Path, headings: [Text]) -> Bool {
+  (not io.exists(path) or lists.has_no_entries(io.read_text(path), headings)) catch _ { false }
+}
+
+fn has_used_lists(folder: Path) -> Bool {
+  not is_unused(path_of(folder, cutting_name), lists.cutting_columns)
+    or not is_unused(path_of(folder, dispatch_name), [lists.dispatch_column])
+}
+
+// Returns none if a new hole can start in the folder.
+pub fn load(folder: Path) -> Sheet? {
+  claim never uses files except [files.read]
+  claim if succeeds and result is none {
+    was_found_unused(folder, "cutting-list.csv", lists.cutting_columns)
+      and was_found_unused(folder, "dispatch-list.csv", [lists.dispatch_column])
+  }
+
+  if read_record(folder) is some(record) { return Sheet.new(record) }
+  if has_used_lists(folder) { fail EarlierLists {} }
+  none
+}
 
 pub table Conflict | advice: Str {
   changed          | "has changed. Quit, and open the hole again."

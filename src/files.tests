@@ -1,3 +1,4 @@
+import file_details
 import system { FakeDisk }
 import ./fixtures { logged_sheet, new_entry }
 
@@ -62,6 +63,49 @@ test "wherever the disk or the power fails, no list is left without a sheet" {
   if io.exists("cutting-list.csv") or io.exists("dispatch-list.csv") {
     expect load(".") == sealed_sheet()
   }
+}
+
+const cutting_headings = "Hole,Bag,Contents,From (m),To (m),Length (m),Rock,Zone,Sealed"
+
+test "a list that's empty, or has only its headings, doesn't stop a new hole" {
+  (name, headings) = each((cutting_name, cutting_headings), (dispatch_name, "Sample"))
+  quoted = `"` + headings.replace(",", `","`) + `"`
+  start = each("", "\u{feff}")
+  ending = each("", "\n", "\r\n", "\r\n\r\n")
+  for row in ["", headings, quoted] {
+    io.save("./{name}", "{start}{row}{ending}")
+    expect load(".") is none
+  }
+}
+
+test "a list with anything else in it stops a new hole" {
+  (name, headings) = each((cutting_name, cutting_headings), (dispatch_name, "Sample"))
+  for list in [
+    "{headings}\r\n1001\r\n",
+    "{headings}\n\n1001",
+    "{headings}\r1001",
+    "{headings},1001",
+    "{headings}\n\"1001",
+    "1001\r\n",
+  ] {
+    io.save("./{name}", list)
+    expect load(".") fails EarlierLists {}
+  }
+}
+
+test "a list that can't be read stops a new hole" {
+  name = each(cutting_name, dispatch_name)
+  match each("denied", "not text", "a folder", "a broken link") {
+    "denied" => {
+      io.save("./{name}", "")
+      Fs.denied = [name]
+    }
+    "not text" => io.save("./{name}", [0xff, 0xfe])
+    "a folder" => io.make_folders("./{name}")
+    else => file_details.make_symlink("gone.csv", "./{name}")
+  }
+
+  expect load(".") fails EarlierLists {}
 }
 
 test "a sheet that can't be read isn't taken for a new hole" {

@@ -7,9 +7,22 @@ import ./sheet { Sheet }
 // Without this, Excel garbles letters that aren't ASCII.
 const byte_order_mark = "\u{feff}"
 
-const cutting_columns: List<Text> = [
+pub const cutting_columns: List<Text> = [
   "Hole", "Bag", "Contents", "From (m)", "To (m)", "Length (m)", "Rock", "Zone", "Sealed",
 ]
+
+pub const dispatch_column = "Sample"
+
+// Whether a list has nothing but these headings, or nothing at all. A spreadsheet may have saved it
+// again, with other line endings or quotes.
+pub fn has_no_entries(list: Str, headings: [Text]) -> Bool {
+  var reader = csv.reader(list, ',')
+  while (reader.next() catch _ { return false }) {
+    if reader.row != headings { return false }
+  }
+
+  true
+}
 
 fn place_cells(current: Sheet, source: Span?) -> List<Text> {
   span = source else return ["", "", "", "", ""]
@@ -44,7 +57,7 @@ pub fn dispatch_list(current: Sheet) -> Text {
 }
 
 fn number_column(numbers: [Number]) -> Text {
-  var text = "Sample\r\n"
+  var text = "{dispatch_column}\r\n"
   for number in numbers { text.add("{number}\r\n") }
   text
 }

@@ -51,6 +51,9 @@ fn load(folder: Path) -> Sheet? {
       io.Error(problem) => "{problem}"
       json.Error(problem) => "{problem}"
       sheet.Refusal(refusal) => "{refusal.message()}"
+      files.EarlierLists(_) => fail Failure {
+        message: "sheet.json is missing. Put it back, or move the lists away to start a new hole.",
+      }
     }
 
     fail Failure { message: "can't use {files.sheet_name}: {reason}" }
