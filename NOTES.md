@@ -15,6 +15,7 @@ None.
 8. A change does what I asked and nothing else, or is refused for a reason that's true.
 9. Core is reported as too short only if no way of cutting its stretch would leave less.
 10. A window doesn't write over a sheet that was put in the folder while it was open.
+11. A new hole never replaces lists that record an earlier hole's bags.
 
 ## Other rules
 - Entries of one kind can touch but not overlap. Entries of different kinds can overlap.
@@ -58,6 +59,9 @@ None.
 - A folder with no sheet.json is refused, with exit code 1 and no file changed, if either list
   can't be read or has any row but its headings. The message says to put sheet.json back, or to move
   the lists away. Blank lines, quotes and line endings make no difference.
+- Such lists may also arrive after a new hole is opened, as when a folder is still syncing. So the
+  hole's first save and its first `w` look for them again, and are refused until they're moved away.
+  After that `w`, or once the hole is opened again from its sheet.json, the lists count as its own.
 - A new hole is named after its folder.
 - The picture has every sample, even a sealed one outside the zones. A depth or a length that
   doesn't fit there is left out.

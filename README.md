@@ -8,6 +8,8 @@ duplicates and reference samples in among them.
     tmp/main DH-7
 
 DH-7 is the hole's folder, which is made if it's missing. Every change is saved there at once.
+If its sheet.json is gone and its lists still have bags in them, the folder is refused. Put
+sheet.json back, or move the lists away to start a new hole.
 
 ## A first hole
 In a form, Enter goes to the next field, and saves after the last. Depths are in meters.
@@ -77,6 +79,10 @@ And of the program as it runs:
 - Once the sheet changes, the lists aren't marked up to date until both have been written again.
 - Only the dispatch list is written to dispatch-list.csv, and only the cutting list to
   cutting-list.csv.
+- No list is written until sheet.json has been found to hold the sheet on the screen, or has been
+  found missing and then saved.
+- A folder is taken for a new hole only if each list was found to be missing, or was read and judged
+  to have nothing but headings. That judgment is only tested.
 - Each new hole draws the seed that places its checks at random, from some four billion, and no
   change alters it.
 
@@ -94,6 +100,8 @@ Most of the first four are checked on random holes, after random changes.
 - The rows of the two lists, and of pages 2 and 3.
 - The rest of the screen, the forms, and the wording of a refusal.
 - That only `w` writes the lists, and that both are compared with the sheet when a hole is opened.
+- That a new hole leaves alone an earlier hole's lists that arrive before its first `w`. Lists that
+  arrive later, or are beside a sheet.json when it's opened, are taken for that hole's own.
 - That a saved sheet reads back the same, and what a full disk, a failing disk or a power cut leaves.
 - That a second window is kept out of a hole, and that a sheet.json which another program has
   replaced isn't written over. One that's replaced during a save can still be lost.

@@ -2,7 +2,7 @@
 import ./bags { Bag }
 import ./cuts { Piece }
 import ./depth { Span }
-import ./files { ListState }
+import ./files { EarlierLists, ListState }
 import ./form { Form }
 import ./log { Entry, Layer }
 import ./sheet { Change, Sheet }
@@ -50,6 +50,9 @@ type NotChanged { message: Text }
 
 pub type App {
   folder: Path,
+  // The hole was started in this window, and hasn't yet tried to write a list. So any that's in the
+  // folder is another hole's.
+  is_new: Bool,
   // The whole App is copied at every key, so this is shared.
   pub readonly contents: Frozen<Contents>,
   pub readonly list_state: ListState,
@@ -76,9 +79,9 @@ pub type App {
     }
   }
 
-pub fn App.new(take folder: Path, take current: Sheet) -> App {
+pub fn App.new(take folder: Path, take current: Sheet, is_new: Bool) -> App {
   list_state = files.list_state(folder, current)
-  App { folder, contents: Frozen.of(Contents.new(current)), list_state }
+  App { folder, is_new, contents: Frozen.of(Contents.new(current)), list_state }
 }
 
 pub fn App.row_count(self, page: Page) -> Size {
@@ -106,8 +109,13 @@ fn App.commit(edit self, change: Change) {
     fail NotChanged { message: refusal.message() }
   }
 
-  _ = files.check_unchanged(@folder, @contents.sheet) catch e {
+  sheet_file = files.check_unchanged(@folder, @contents.sheet) catch e {
     fail NotChanged { message: "Can't save: {e}" }
+  }
+
+  // With this sheet beside them, the lists would pass for its own when it was next opened.
+  if @is_new and sheet_file is :missing and files.has_used_lists(@folder) {
+    fail NotChanged { message: "Can't save: {EarlierLists {}}" }
   }
 
   files.save(@folder, changed) catch e {
@@ -217,8 +225,22 @@ pub fn App.ask_to_reopen(edit self, bag: Bag) {
 }
 
 pub fn App.write_lists(edit self) {
+  claim before files.write_lists(folder, _) {
+    not old @is_new
+      or (last files.has_used_lists(checked) returned false and identical(checked, folder))
+  }
+
   current = @contents.sheet
-  files.write_lists(@folder, current) catch e {
+  {
+    if @is_new and files.has_used_lists(@folder) {
+      // If their sheet has come with them, say that instead.
+      _ = files.check_unchanged(@folder, current)
+      fail EarlierLists {}
+    }
+
+    @is_new = false
+    files.write_lists(@folder, current)
+  } catch e {
     @list_state = :out_of_date
     @notice = Notice { text: "Can't write the lists: {e}", is_problem: true }
     return

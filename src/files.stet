@@ -21,6 +21,12 @@ fn read_record(folder: Path) -> Record? {
 // A new hole mustn't replace the lists, since they may be the last record of an earlier one's bags.
 pub data EarlierLists {}
 
+pub EarlierLists is Shown {
+  fn text(self) -> Text {
+    "the folder has an earlier hole's lists. Move them away, or quit and put its {sheet_name} back."
+  }
+}
+
 spec fn was_found_unused(folder: Path, name: Str, headings: [Text]) -> Bool {
   (any io.exists(path) returned false { identical(path, path_of(folder, name)) })
     or any io.read_text(path, _) returned list {
@@ -33,7 +39,7 @@ fn is_unused(path: Path, headings: [Text]) -> Bool {
   (not io.exists(path) or lists.has_no_entries(io.read_text(path), headings)) catch _ { false }
 }
 
-fn has_used_lists(folder: Path) -> Bool {
+pub fn has_used_lists(folder: Path) -> Bool {
   not is_unused(path_of(folder, cutting_name), lists.cutting_columns)
     or not is_unused(path_of(folder, dispatch_name), [lists.dispatch_column])
 }

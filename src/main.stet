@@ -100,7 +100,9 @@ fn run_on_screen(edit state: App) -> ui.Ending {
 
 fn run(folder: cli.File) -> ui.Ending {
   _lock = lock_folder(folder.path())
-  var state = App.new(folder.path(), load(folder.path()) else new_sheet(folder_name(folder)))
+  saved = load(folder.path())
+  is_new = saved is none
+  var state = App.new(folder.path(), saved else new_sheet(folder_name(folder)), is_new)
   run_on_screen(edit state)
 }
 

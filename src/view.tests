@@ -20,8 +20,8 @@ const left = "\x1b[D"
 
 type Window { state: App, session: ui.Session }
 
-fn Window.new(current: Sheet, size: (Int, Int) = (80, 24)) -> Window {
-  Window { state: App.new(".", current), session: ui.Session.new(size) }
+fn Window.new(current: Sheet, size: (Int, Int) = (80, 24), is_new: Bool = false) -> Window {
+  Window { state: App.new(".", current, is_new), session: ui.Session.new(size) }
 }
 
 fn Window.render(edit self) -> tui.Frame {
@@ -368,6 +368,38 @@ test "a sheet that's damaged while the hole is open is left alone until it's mov
   expect folder_contents() == ["half an edit"]
   io.remove("sheet.json")
   expect window.press("s").contains("Sealed 1001.") and files.load(".") == window.sheet()
+}
+
+test "a new hole isn't saved beside lists that have come since it was opened" {
+  var window = Window.new(empty_sheet(), is_new: true)
+  io.save("dispatch-list.csv", "Sample\r\n7001\r\n")
+  expect window.press(each("z0\r2\r\r", "w")).contains("an earlier hole's lists")
+  expect folder_contents() == ["Sample\r\n7001\r\n"]
+}
+
+test "a new hole's first w waits until an earlier hole's lists are moved away" {
+  var window = Window.new(empty_sheet(), is_new: true)
+  _ = window.press("z0\r2\r\r")
+  io.save("dispatch-list.csv", "Sample\r\n7001\r\n")
+  before = folder_contents()
+  expect window.press("ww").contains("an earlier hole's lists") and folder_contents() == before
+  io.remove("dispatch-list.csv")
+  expect window.press("w").contains("lists are up to date")
+}
+
+test "a new hole is told to open the folder again if lists have come with their sheet" {
+  var window = Window.new(empty_sheet(), is_new: true)
+  files.write_lists(".", logged_sheet())
+  expect window.press(each("z0\r2\r\r", "w")).contains("sheet.json has changed")
+}
+
+test "a new hole's first w can be tried again, wherever the disk failed" {
+  var window = Window.new(empty_sheet(), is_new: true)
+  _ = window.press("z0\r2\r\r")
+  Disk.failing_changes = [each(0..16)]
+  _ = window.press("w")
+  Disk.failing_changes = []
+  expect window.press("2sw").contains("lists are up to date")
 }
 
 test "the picture shows a sealed sample whole, whatever has become of its zone" {
