@@ -1,5 +1,5 @@
-// Sheets for the other tests to start from.
-import ./bags { Numbering }
+// Sheets for the other tests to start from, and a way to look at their bags.
+import ./bags { Bag, Numbering }
 import ./depth { Depth, Span }
 import ./log { Entry, Layer }
 import ./sheet { Change, Record, Sheet }
@@ -26,4 +26,15 @@ pub fn logged_sheet() -> Sheet {
   }
 
   logged
+}
+
+// Divides the bags wherever a number is unused.
+pub fn runs_of(bags: [Bag]) -> List<List<Bag>> {
+  var runs = List<List<Bag>>()
+  for at, bag in bags {
+    if at == 0 or bag.number != bags[at - 1].number + 1 { runs.push([]) }
+    runs[runs.size - 1].push(bag)
+  }
+
+  runs
 }

@@ -300,3 +300,23 @@ test "whatever files come and go, a new hole leaves an earlier one's lists alone
     }
   })
 }
+
+test "a saved hole's lone checks move when it's opened, so its lists need writing" with scenarios {
+  scenarios.run(main, autostart: false, () => {
+    sealed = `"sealed": [{"number": 1018, "contents": {"core": {"from_cm": 100, "to_cm": 200}}}]}`
+    write_file(sheet_path, saved_hole.cut_text(`"sealed"`).0 + sealed)
+    write_file(dispatch_path, "Sample\r\n1018\r\n")
+    earlier = "\u{feff}Hole,Bag,Contents,From (m),To (m),Length (m),Rock,Zone,Sealed\r\n"
+      + "DH-7,1001,blank,,,,,,no\r\n"
+      + "DH-7,1002,duplicate of 1018,1.00,2.00,1.00,Basalt,Pyrite,no\r\n"
+      + "DH-7,1003,reference,,,,,,no\r\n"
+      + "DH-7,1018,core,1.00,2.00,1.00,Basalt,Pyrite,yes\r\n"
+    write_file(cutting_path, earlier)
+
+    process = open_hole()
+    press(process, "", "lists need writing")
+    press(process, "w", "lists are up to date")
+    cutting = read_file(cutting_path) else panic("there's no cutting list")
+    expect cutting.lines()[1..].map(row => row[5..9]) == ["1015", "1016", "1017", "1018"]
+  })
+}

@@ -1,4 +1,6 @@
-import ./fixtures { logged_sheet, new_entry }
+import random
+import ./fixtures { logged_sheet, new_entry, runs_of }
+import ./lists
 
 fn Sheet.bag_from(self, depth: Int) -> Bag {
   @bags.first_where(bag => bag.sample()?.from == depth) else panic("no sample starts there")
@@ -116,4 +118,66 @@ test "a file with a sealed sample at the highest number there is can be used" {
   sealed = [Bag { number: 999_999_999_999, contents: :core(Span { from: 100, to: 200 }) }]
   loaded = Sheet.new(Record { ..logged_sheet().record, numbering, sealed })
   expect loaded.bags.last() == sealed[0]
+}
+
+fn basalt_hole(seed: u32) -> Sheet {
+  Sheet.new(Record { hole: "DH-7", numbering: Numbering { seed } })
+    .after(new_entry(:rock, 0, 6000, "Basalt"))
+}
+
+// Has two zones. The lower one's samples are sealed, and no check is.
+fn lower_zone_sealed(seed: u32) -> Sheet {
+  var current =
+    basalt_hole(seed).after(new_entry(:zone, 0, 1400)).after(new_entry(:zone, 2000, 3000))
+  for depth in 2000..3000 by 100 { current = current.with_sealed(current.bag_from(depth)) }
+  current
+}
+
+const delete_upper_zone = Change.remove_entry(:zone, Span { from: 0, to: 1400 })
+
+test "checks stay with their block's sealed samples when the zone above is deleted" (seed: u32) {
+  before = lower_zone_sealed(seed)
+  edited = before.after(delete_upper_zone)
+  expect edited.bags.size == 16 and edited.record.sealed.size == 10
+  expect edited.bags.filter(bag => bag.kind() is :core) == before.record.sealed
+
+  block = edited.bags.filter(bag => bag.number <= 1020)
+  expect block.map(bag => "{bag.kind()}").sorted()
+    == ["blank", "core", "core", "core", "duplicate", "reference"]
+  expect block[0].number >= 1012
+  expect runs_of(block).all(run => run.any(bag => bag.kind() is :core))
+  expect edited.bags[6..] == before.bags.filter(bag => 1021 <= bag.number <= 1030)
+}
+
+test "checks that have moved can be sealed in any order, and are sent among samples" (
+  seed: u32,
+  order: u32,
+) {
+  edited = lower_zone_sealed(seed).after(delete_upper_zone)
+  var checks = edited.bags.filter(bag => bag.kind() is not :core), rng = random.new(order)
+  rng.shuffle(edit checks)
+  var current = edited
+  for check in checks {
+    current = current.with_sealed(check)
+    expect current.bags == edited.bags
+  }
+
+  rows = lists.dispatch_list(current).lines().map(line => "{line}")
+  sent = current.bags.filter(bag => rows.has("{bag.number}"))
+  expect rows.size == 1 + 16 and sent.size == 16
+  expect runs_of(sent).all(run => run.any(bag => bag.kind() is :core))
+}
+
+test "a short last block keeps its three checks" (seed: u32) {
+  short = basalt_hole(seed).after(new_entry(:zone, 0, 1800))
+  expect short.bags.map(bag => Int(bag.number)) == List.filled_by(24, at => 1001 + at)
+  expect short.bags[20..].filter_map(bag => bag.sample()) == [Span { from: 1700, to: 1800 }]
+}
+
+test "a sealed check stays where it is, even if it's left alone" {
+  blank = Bag { number: 1002, contents: :blank }
+  sample = Bag { number: 1018, contents: :core(Span { from: 2000, to: 2100 }) }
+  current = Sheet.new(Record { ..basalt_hole(5).record, sealed: [blank, sample] })
+  expect current.bags.map(bag => bag.number) == [1002, 1016, 1017, 1018]
+  expect current.bags[0] == blank
 }
