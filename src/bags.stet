@@ -92,6 +92,24 @@ pub spec fn has_original(bag: Bag, others: [Bag]) -> Bool {
   any other in others { other.number == original and other.contents == :core(span) }
 }
 
+spec fn block_of(number: Int, numbering: Numbering) -> Int {
+  (number - numbering.first) / numbering.block_size
+}
+
+// Whether every number from `low` to `high` is on one of these bags.
+spec fn is_run(low: Int, high: Int, bags: [Bag]) -> Bool {
+  every number in low..=high { count_numbered(bags, number) > 0 }
+}
+
+// Whether these bags have a sample in this one's block, with no unused number between the two.
+pub spec fn is_in_run_with_sample(bag: Bag, bags: [Bag], numbering: Numbering) -> Bool {
+  any sample in bags {
+    sample.contents is :core(_)
+      and block_of(sample.number, numbering) == block_of(bag.number, numbering)
+      and is_run(min(sample.number, bag.number), max(sample.number, bag.number), bags)
+  }
+}
+
 pub proof fn ascending_has_no_repeats(bags: [Bag]) {
   require is_ascending(bags)
   claim every number: Int { count_numbered(bags, number) <= 1 }

@@ -1,3 +1,5 @@
+import ./fixtures { has_lone_checks }
+
 type SampleCount = Int where 1 <= it <= 60
 type SmallBlock = Int where 4 <= it <= 25
 
@@ -66,9 +68,64 @@ test "a sealed sample far ahead keeps its number, and its block still gets check
   expect bags.size == 4 and bags[0] == sealed[0]
 }
 
-test "a block with no room for a sample gets no duplicate" {
+test "a block with no room for a sample gets no more checks" {
   sealed = [Bag { number: 1001, contents: :blank }, Bag { number: 1002, contents: :blank }]
   bags = number_bags(meter_samples(1), sealed, Numbering { block_size: 4, seed: 1 })
   expect bags.filter_map(bag => bag.sample()) == meter_samples(1)
-  expect bags.all(bag => bag.number > 1004 or bag.kind() is :blank | :reference)
+  expect bags.filter(bag => bag.number <= 1004) == sealed
+}
+
+// A plain model of one block, in which every open bag takes one of the lowest free numbers.
+fn on_lowest_numbers(samples: [Span], sealed: [Bag], numbering: Numbering) -> List<Bag> {
+  lacking = check_kinds.filter(kind => sealed.all(bag => bag.kind() != kind))
+  var free = List
+    .filled_by(numbering.block_size, at => numbering.first + at)
+    .filter(number => sealed.all(bag => bag.number != number))
+  free.truncate(samples.size + lacking.size)
+
+  var places = Map<Kind, Int>(), bags = copy sealed
+  for kind in lacking {
+    places[kind] = free.sorted_by(number => numbering.lot(number, kind))[0]
+    free.retain(number => number != places.get(kind))
+  }
+
+  for at, number in free { bags.push(Bag { number, contents: :core(samples[at]) }) }
+
+  for kind, number in places {
+    contents: Contents = match kind {
+      :duplicate => duplicate_at(number, bags) else continue
+      :blank => :blank
+      else => :reference
+    }
+
+    bags.push(Bag { number, contents })
+  }
+
+  bags.sorted_by(bag => bag.number)
+}
+
+test "open bags leave the lowest numbers only if checks would be alone, and sealing moves none" (
+  block_size: SmallBlock,
+  seed: u32,
+) {
+  numbering = Numbering { block_size, seed }
+  var rng = random.new(seed)
+  one_in = 2 + rng.below(6)
+  sealed =
+    number_bags(meter_samples(block_size - 3), [], numbering).filter(_ => rng.below(one_in) == 0)
+  room = block_size - 3 - sealed.count(bag => bag.kind() is :core)
+  for count in [0, min(1, room), rng.below(room + 1)] {
+    samples = copy meter_samples(block_size + count)[block_size..]
+    bags = number_bags(samples, sealed, numbering)
+    lowest = on_lowest_numbers(samples, sealed, numbering)
+    expect not has_lone_checks(bags, sealed)
+    expect bags == lowest or has_lone_checks(lowest, sealed)
+    expect bags.filter(bag => bag.kind() is :core) == lowest.filter(bag => bag.kind() is :core)
+
+    for bag in bags {
+      still_open = samples.filter(span => span != bag.sample())
+      now_sealed = bags.filter(other => other == bag or sealed.has(other))
+      expect number_bags(still_open, now_sealed, numbering) == bags
+    }
+  }
 }

@@ -1,6 +1,7 @@
 // Makes random changes to a short hole, and checks the rules in NOTES.md after each of them, one
 // centimeter at a time.
 import ./bags { Kind }
+import ./fixtures { has_lone_checks }
 import ./random_holes { hole_depth, position_at, random_steps }
 import ./sheet { Sheet }
 
@@ -45,6 +46,7 @@ fn check_numbers(current: Sheet) {
   for block in current.bags.chunks_by(
     bag => (bag.number - numbering.first) / numbering.block_size
   ) {
+    expect not has_lone_checks(block, current.record.sealed)
     if block.all(bag => bag.kind() is not :core) { continue }
     for kind in Kind.all {
       expect kind is :core or block.count(bag => bag.kind() == kind) == 1

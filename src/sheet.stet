@@ -87,6 +87,10 @@ pub type Sheet {
   // A duplicate names the bag that holds the same core, and isn't sealed without it.
   claim every bag in @bags { bags.has_original(bag, @bags) }
   claim every bag in @record.sealed { bags.has_original(bag, @record.sealed) }
+  // No open check is cut off from all the samples of its block by unused numbers.
+  claim every bag in @bags {
+    @record.sealed.has(bag) or bags.is_in_run_with_sample(bag, @bags, @record.numbering)
+  }
 
 spec fn is_sound(bag: Bag, log: Log) -> Bool {
   match bag.contents {
