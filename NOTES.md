@@ -16,6 +16,8 @@ None.
 9. Core is reported as too short only if no way of cutting its stretch would leave less.
 10. A window doesn't write over a sheet that was put in the folder while it was open.
 11. A new hole never replaces lists that record an earlier hole's bags.
+12. No open check is cut off from all the samples of its block by unused numbers.
+13. Sealing a bag changes no other bag, so a cutting list that's been printed stays right.
 
 ## Other rules
 - Entries of one kind can touch but not overlap. Entries of different kinds can overlap.
@@ -34,11 +36,13 @@ None.
   numbers may be out of order of depth around sealed bags, or have gaps.
 - Numbers are taken in blocks from the first one. Every block that has a sample has a blank, a
   duplicate and a reference. Each sheet draws its own places for them.
+- Where the lowest free numbers would cut a block's open checks off from its samples, they take the
+  free numbers just below its first sample instead. A hole that was saved with such checks opens
+  with them moved, and its lists out of date. A sealed check never moves, even if it's left alone.
 - A short last block keeps all three checks, since testing the laboratory matters more than what it
   might guess.
 - A duplicate repeats the nearest sample before it in its block, or else the first one after it.
 - Sealing a duplicate seals its original, and reopening a sample reopens its duplicate.
-- Sealing a bag changes no other bag, so a cutting list that's been printed stays right.
 - An edit that would put a rock boundary or lost core inside a sealed sample is refused, and the
   message names the bag. The geologist can reopen that bag, and then make the edit.
 - A sealed bag stays when its zone is deleted or the length limits change.

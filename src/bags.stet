@@ -140,16 +140,27 @@ pub proof fn some_bags_share_no_core(chosen: [Bag], all: [Bag]) {
   if chosen.size > 0 { some_bags_share_no_core(chosen[..chosen.size - 1], all) }
 }
 
-// Returns up to `count` numbers of the block, passing over the sealed ones.
-fn free_numbers(start: Int, end: Int, sealed: [Bag], count: Size) -> List<Number> {
-  proved require is_ascending(sealed), every bag in sealed { bag.number >= start }
+pub fn find_bag(sorted: [Bag], number: Number) -> Bag? {
+  proved require is_ascending(sorted)
+  claim if result is some(found) { found.number == number and sorted.has(found) }
+  claim every bag in sorted {
+    if bag.number == number { result == bag }
+  }
+
+  bag = try sorted.get(sorted.partition_point(each => each.number < number))
+  if bag.number == number { bag } else { none }
+}
+
+// Returns up to `count` numbers from the bottom of `start..end`, passing over the sealed ones.
+fn lowest_free(start: Int, end: Int, sealed: [Bag], count: Size) -> List<Number> {
+  proved require is_ascending(sealed)
   claim every free in result {
     start <= free < end and every bag in sealed { bag.number != free }
   }
 
   claim every free: Int { result.count(each => each == free) <= 1 }
 
-  var numbers = List<Number>(), passed = 0
+  var numbers = List<Number>(), passed = sealed.partition_point(bag => bag.number < start)
   for number in start..end {
     invariant every i in 0..sealed.size { (i < passed) == (sealed[i].number < number) }
     invariant every free in numbers {
@@ -158,6 +169,24 @@ fn free_numbers(start: Int, end: Int, sealed: [Bag], count: Size) -> List<Number
 
     if numbers.size == count { break }
     if sealed.get(passed)?.number == number { passed += 1 } else { numbers.push(number) }
+  }
+
+  numbers
+}
+
+// The same, from the top.
+fn highest_free(start: Int, end: Int, sealed: [Bag], count: Size) -> List<Number> {
+  proved require is_ascending(sealed)
+  claim every free in result {
+    start <= free < end and every bag in sealed { bag.number != free }
+  }
+
+  claim every free: Int { result.count(each => each == free) <= 1 }
+
+  var numbers = List<Number>()
+  for number in reverse start..end {
+    if numbers.size == count { break }
+    if find_bag(sealed, number) is none { numbers.push(number) }
   }
 
   numbers
@@ -227,8 +256,7 @@ fn check_bags(checks: [(Number, Kind)], block: [Bag]) -> List<Bag> {
     }
 
     contents: Contents = match kind {
-      // Only a file that was edited by hand can crowd every sample out of a block.
-      :duplicate => duplicate_at(number, block) else continue
+      :duplicate => duplicate_at(number, block) else panic("the block has a sample")
       :blank => :blank
       :reference => :reference
       :core => panic("a sample isn't a check")
@@ -262,15 +290,23 @@ fn fill_block(
       and every other in sealed { other.number != bag.number }
   }
 
-  if waiting.is_empty() and sealed.all(bag => bag.sample() is none) { return ([], 0) }
-
+  // New samples fill the block from its start, with the checks among them. If there are none, the
+  // checks gather just below the first sealed sample, and go past it once there's no room there.
+  first_sealed_sample = sealed.first_where(bag => bag.kind() is :core)?.number
+  anchor: Int = if waiting.is_empty() { first_sealed_sample else return ([], 0) } else { start }
   lacking = check_kinds.filter(kind => not sealed.any(bag => bag.kind() == kind))
 
   // Only a file that was edited by hand has a block that reaches past the highest number.
   end = min(start + numbering.block_size, max_number + 1)
-  var numbers = free_numbers(start, end, sealed, waiting.size + lacking.size)
+  wanted = waiting.size + lacking.size
+  below = highest_free(start, anchor, sealed, wanted)
+  var numbers = below + lowest_free(anchor, end, sealed, wanted - below.size)
   spec free = numbers
   checks = place_checks(edit numbers, lacking, numbering)
+
+  // Only a file that was edited by hand can crowd every sample out of a block.
+  if numbers.is_empty() and first_sealed_sample is none { return ([], 0) }
+
   filled = sample_bags(numbers, waiting[..numbers.size])
   added = filled + check_bags(checks, sealed + filled)
 

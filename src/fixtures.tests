@@ -41,5 +41,6 @@ pub fn runs_of(bags: [Bag]) -> List<List<Bag>> {
 
 // Whether an open bag is in a run that has none of this block's samples.
 pub fn has_lone_checks(block: [Bag], sealed: [Bag]) -> Bool {
-  runs_of(block).any(run => run.all(bag => bag.kind() is not :core) and run.any(bag => not sealed.has(bag)))
+  runs_of(block)
+    .any(run => run.all(bag => bag.kind() is not :core) and run.any(bag => not sealed.has(bag)))
 }

@@ -127,17 +127,6 @@ spec fn is_fault_of(record: Record, refusal: Refusal) -> Bool {
   }
 }
 
-fn find_bag(sorted: [Bag], number: Number) -> Bag? {
-  proved require bags.is_ascending(sorted)
-  claim if result is some(found) { found.number == number and sorted.has(found) }
-  claim every bag in sorted {
-    if bag.number == number { result == bag }
-  }
-
-  bag = try sorted.get(sorted.partition_point(each => each.number < number))
-  if bag.number == number { bag } else { none }
-}
-
 fn check_order(sealed: [Bag], first: FirstNumber) {
   claim if succeeds {
     bags.is_ascending(sealed) and every bag in sealed { bag.number >= first }
@@ -172,7 +161,7 @@ fn check_sealed(record: Record) {
     }
 
     if bag.contents is :duplicate(original, _)
-        and find_bag(record.sealed, original)?.contents != :core(span) {
+        and bags.find_bag(record.sealed, original)?.contents != :core(span) {
       fail Refusal.no_original(bag.number)
     }
   }
@@ -232,7 +221,7 @@ pub fn Sheet.new(take record: Record) -> Sheet {
 pub fn Sheet.is_sealed(self, number: Number) -> Bool {
   claim result == any bag in @record.sealed { bag.number == number }
 
-  find_bag(@record.sealed, number) is not none
+  bags.find_bag(@record.sealed, number) is not none
 }
 
 // Returns the bags from `first` to `last` that aren't sealed yet. A duplicate brings its original
