@@ -47,6 +47,10 @@ The dispatch list has only numbers, but a laboratory that knows this program can
 - Every block with a sample has three checks, however few bags it has. So if a list runs from 1001
   to 1024, three of the last four bags are checks, though the list doesn't say which.
 - Once a short block has been sent, the bags that are added to it later are all samples.
+- Open checks stay beside their block's samples, but a sealed check never moves. So one can be left
+  alone if the open samples around it are deleted.
+- If a zone above sealed samples is deleted, that block's open checks may gather just below its first
+  sample. So the first bags after a gap in the numbers are likelier to be checks.
 - Open bags are left out, so a check that's sealed before its neighbors stands apart on the list,
   as a sample would. Seal a block's bags together if you can.
 
@@ -61,6 +65,7 @@ These hold for every sheet, whether it was typed in or read from a file:
 - Core that's reported as lost was logged as lost.
 - A sample that isn't sealed yet is inside a zone, and within the length limits.
 - No two bags have the same number.
+- No open check is cut off from all the samples of its block by unused numbers.
 - A duplicate names a bag that holds the same core, and is never sealed unless that bag is.
 - The dispatch list depends only on which numbers are sealed, and not on what the bags hold. The
   numbers themselves can still hint at the checks, as described above.
@@ -96,7 +101,8 @@ Most of the first four are checked on random holes, after random changes.
   zone is reported.
 - That each block of numbers has its three checks, in places that are scattered and differ from hole
   to hole, and that a duplicate repeats the nearest sample.
-- That sealing a bag changes nothing else in the plan.
+- That sealing a bag changes nothing else in the plan, and that open bags take the lowest free
+  numbers unless that would cut checks off.
 - The rows of the two lists, and of pages 2 and 3.
 - The rest of the screen, the forms, and the wording of a refusal.
 - That only `w` writes the lists, and that both are compared with the sheet when a hole is opened.

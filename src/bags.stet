@@ -96,9 +96,13 @@ spec fn block_of(number: Int, numbering: Numbering) -> Int {
   (number - numbering.first) / numbering.block_size
 }
 
-// Whether every number from `low` to `high` is on one of these bags.
-spec fn is_run(low: Int, high: Int, bags: [Bag]) -> Bool {
-  every number in low..=high { count_numbered(bags, number) > 0 }
+spec fn is_block_start(number: Int, numbering: Numbering) -> Bool {
+  number >= numbering.first and (number - numbering.first) % numbering.block_size == 0
+}
+
+// Whether these bags have both numbers, and every one between them.
+spec fn are_in_one_run(one: Int, other: Int, bags: [Bag]) -> Bool {
+  every number in min(one, other)..=max(one, other) { count_numbered(bags, number) > 0 }
 }
 
 // Whether these bags have a sample in this one's block, with no unused number between the two.
@@ -106,7 +110,7 @@ pub spec fn is_in_run_with_sample(bag: Bag, bags: [Bag], numbering: Numbering) -
   any sample in bags {
     sample.contents is :core(_)
       and block_of(sample.number, numbering) == block_of(bag.number, numbering)
-      and is_run(min(sample.number, bag.number), max(sample.number, bag.number), bags)
+      and are_in_one_run(sample.number, bag.number, bags)
   }
 }
 
@@ -140,6 +144,38 @@ pub proof fn some_bags_share_no_core(chosen: [Bag], all: [Bag]) {
   if chosen.size > 0 { some_bags_share_no_core(chosen[..chosen.size - 1], all) }
 }
 
+proof fn run_has_sample(start: Int, anchor: Int, block: [Bag], numbering: Numbering) {
+  require is_block_start(start, numbering)
+  require every bag in block { start <= bag.number < start + numbering.block_size }
+  require any sample in block {
+    sample.contents is :core(_) and are_in_one_run(anchor, sample.number, block)
+  }
+
+  claim every bag in block {
+    if are_in_one_run(anchor, bag.number, block) { is_in_run_with_sample(bag, block, numbering) }
+  }
+
+  prove every bag in block {
+    block_of(bag.number, numbering) == block_of(start, numbering)
+  }
+}
+
+proof fn later_block_starts(start: Int, blocks: Int, numbering: Numbering) {
+  require is_block_start(start, numbering), blocks >= 0
+  claim is_block_start(start + blocks * numbering.block_size, numbering)
+}
+
+proof fn more_bags_break_no_run(fewer: [Bag], more: [Bag], numbering: Numbering) {
+  require every bag in fewer { more.has(bag) }
+  claim every bag: Bag {
+    if is_in_run_with_sample(bag, fewer, numbering) { is_in_run_with_sample(bag, more, numbering) }
+  }
+
+  prove every number: Int {
+    if count_numbered(fewer, number) > 0 { count_numbered(more, number) > 0 }
+  }
+}
+
 pub fn find_bag(sorted: [Bag], number: Number) -> Bag? {
   proved require is_ascending(sorted)
   claim if result is some(found) { found.number == number and sorted.has(found) }
@@ -151,6 +187,13 @@ pub fn find_bag(sorted: [Bag], number: Number) -> Bag? {
   if bag.number == number { bag } else { none }
 }
 
+// Whether every number from `low` to `high` is one of these, or else is sealed.
+spec fn skips_none(low: Int, high: Int, numbers: [Number], sealed: [Bag]) -> Bool {
+  every number in low..=high {
+    numbers.count(each => each == number) + count_numbered(sealed, number) > 0
+  }
+}
+
 // Returns up to `count` numbers from the bottom of `start..end`, passing over the sealed ones.
 fn lowest_free(start: Int, end: Int, sealed: [Bag], count: Size) -> List<Number> {
   proved require is_ascending(sealed)
@@ -159,6 +202,8 @@ fn lowest_free(start: Int, end: Int, sealed: [Bag], count: Size) -> List<Number>
   }
 
   claim every free: Int { result.count(each => each == free) <= 1 }
+  claim every free in result { skips_none(start, free, result, sealed) }
+  claim result.size == count or skips_none(start, end - 1, result, sealed)
 
   var numbers = List<Number>(), passed = sealed.partition_point(bag => bag.number < start)
   for number in start..end {
@@ -166,6 +211,8 @@ fn lowest_free(start: Int, end: Int, sealed: [Bag], count: Size) -> List<Number>
     invariant every free in numbers {
       start <= free < number and every bag in sealed { bag.number != free }
     }
+
+    invariant skips_none(start, number - 1, numbers, sealed)
 
     if numbers.size == count { break }
     if sealed.get(passed)?.number == number { passed += 1 } else { numbers.push(number) }
@@ -182,14 +229,50 @@ fn highest_free(start: Int, end: Int, sealed: [Bag], count: Size) -> List<Number
   }
 
   claim every free: Int { result.count(each => each == free) <= 1 }
+  claim every free in result { skips_none(free, end - 1, result, sealed) }
 
   var numbers = List<Number>()
   for number in reverse start..end {
+    invariant skips_none(number, end - 1, numbers, sealed)
+    invariant every free in numbers {
+      number <= free < end and every bag in sealed { bag.number != free }
+    }
+
     if numbers.size == count { break }
     if find_bag(sealed, number) is none { numbers.push(number) }
   }
 
   numbers
+}
+
+spec fn reaches(anchor: Int, number: Int, numbers: [Number], sealed: [Bag]) -> Bool {
+  skips_none(min(anchor, number), max(anchor, number), numbers, sealed)
+}
+
+// Returns up to `count` free numbers of the block: those just below `anchor`, and then the rest.
+fn free_numbers(start: Int, anchor: Int, end: Int, sealed: [Bag], count: Size) -> List<Number> {
+  proved require is_ascending(sealed)
+  proved require anchor == start or (start <= anchor < end and count_numbered(sealed, anchor) > 0)
+  claim every free in result {
+    start <= free < end and every bag in sealed { bag.number != free }
+  }
+
+  claim every free: Int { result.count(each => each == free) <= 1 }
+  claim every free in result { reaches(anchor, free, result, sealed) }
+  claim if anchor == start and result.size != count { skips_none(start, end - 1, result, sealed) }
+
+  below = highest_free(start, anchor, sealed, count)
+  below + lowest_free(anchor, end, sealed, count - below.size)
+}
+
+proof fn filling_joins(anchor: Int, free: [Number], sealed: [Bag], added: [Bag]) {
+  require every number: Int {
+    count_numbered(added, number) == free.count(each => each == number)
+  }
+
+  claim every number: Int {
+    if reaches(anchor, number, free, sealed) { are_in_one_run(anchor, number, sealed + added) }
+  }
 }
 
 // Duplicates the nearest sample before this number, or else the first one after it.
@@ -242,7 +325,7 @@ fn sample_bags(numbers: [Number], samples: [Span]) -> List<Bag> {
 // `block` has the block's other bags.
 fn check_bags(checks: [(Number, Kind)], block: [Bag]) -> List<Bag> {
   claim every number: Int {
-    count_numbered(result, number) <= checks.count(check => check.0 == number)
+    count_numbered(result, number) == checks.count(check => check.0 == number)
   }
 
   claim every bag in result {
@@ -252,7 +335,7 @@ fn check_bags(checks: [(Number, Kind)], block: [Bag]) -> List<Bag> {
   var bags = List<Bag>()
   for at, (number, kind) in checks {
     invariant every n: Int {
-      count_numbered(bags, n) <= checks[..at].count(check => check.0 == n)
+      count_numbered(bags, n) == checks[..at].count(check => check.0 == n)
     }
 
     contents: Contents = match kind {
@@ -276,7 +359,8 @@ fn fill_block(
   waiting: [Span],
   numbering: Numbering,
 ) -> (List<Bag>, Size) {
-  proved require is_ascending(sealed), every bag in sealed { bag.number >= start }
+  proved require is_ascending(sealed), is_block_start(start, numbering)
+  proved require every bag in sealed { start <= bag.number < start + numbering.block_size }
   claim result.1 <= waiting.size
   claim every depth: Int {
     times_bagged(result.0, depth) == times_cut(waiting[..result.1], depth)
@@ -290,6 +374,8 @@ fn fill_block(
       and every other in sealed { other.number != bag.number }
   }
 
+  claim every bag in result.0 { is_in_run_with_sample(bag, sealed + result.0, numbering) }
+
   // New samples fill the block from its start, with the checks among them. If there are none, the
   // checks gather just below the first sealed sample, and go past it once there's no room there.
   first_sealed_sample = sealed.first_where(bag => bag.kind() is :core)?.number
@@ -298,9 +384,7 @@ fn fill_block(
 
   // Only a file that was edited by hand has a block that reaches past the highest number.
   end = min(start + numbering.block_size, max_number + 1)
-  wanted = waiting.size + lacking.size
-  below = highest_free(start, anchor, sealed, wanted)
-  var numbers = below + lowest_free(anchor, end, sealed, wanted - below.size)
+  var numbers = free_numbers(start, anchor, end, sealed, waiting.size + lacking.size)
   spec free = numbers
   checks = place_checks(edit numbers, lacking, numbering)
 
@@ -312,13 +396,28 @@ fn fill_block(
 
   // Every new bag has one of the free numbers. Without these steps, the search is very slow.
   prove every number: Int {
-    count_numbered(added, number) <= free.count(each => each == number)
+    count_numbered(added, number) == free.count(each => each == number)
   }
 
   prove every bag in added { free.has(bag.number) } by {
     prove count_numbered(added, bag.number) >= 1
   }
 
+  // The anchor's run has every new bag, and a sample.
+  spec block = sealed + added
+  proof filling_joins(anchor, free, sealed, added)
+  prove every bag in added { are_in_one_run(anchor, bag.number, block) }
+  prove any sample in block {
+    sample.contents is :core(_) and are_in_one_run(anchor, sample.number, block)
+  } by {
+    if numbers.is_empty() {
+      prove first_sealed_sample is some(number) and reaches(anchor, number, free, sealed)
+    } else {
+      prove added[0].contents is :core(_) and block.has(added[0])
+    }
+  }
+
+  proof run_has_sample(start, anchor, block, numbering)
   (added, numbers.size)
 }
 
@@ -329,6 +428,10 @@ pub fn number_bags(samples: [Span], sealed: [Bag], numbering: Numbering) -> List
   claim is_ascending(result) and every bag in sealed { result.has(bag) }
   claim every bag in result { sealed.has(bag) or is_drawn_from(bag, samples, sealed) }
   claim every bag in result { sealed.has(bag) or has_original(bag, result) }
+  claim every bag in result {
+    sealed.has(bag) or is_in_run_with_sample(bag, result, numbering)
+  }
+
   claim every bag in result { bag.number >= numbering.first }
   claim every number: Int { count_numbered(result, number) <= 1 }
   claim every depth: Int {
@@ -341,7 +444,9 @@ pub fn number_bags(samples: [Span], sealed: [Bag], numbering: Numbering) -> List
     invariant every i in 0..sealed.size { (i < sealed_done) == (sealed[i].number < start) }
     invariant every bag in added { is_drawn_from(bag, samples, sealed) }
     invariant every bag in added { has_original(bag, sealed) or has_original(bag, added) }
-    invariant start >= numbering.first and every bag in added { bag.number >= numbering.first }
+    invariant every bag in added { is_in_run_with_sample(bag, sealed + added, numbering) }
+    invariant is_block_start(start, numbering)
+    invariant every bag in added { bag.number >= numbering.first }
     invariant every bag in added {
       bag.number < start and every other in sealed { other.number != bag.number }
     }
@@ -353,20 +458,31 @@ pub fn number_bags(samples: [Span], sealed: [Bag], numbering: Numbering) -> List
 
     if samples_done == samples.size {
       // Skip the blocks that have nothing in them.
-      start += (sealed[sealed_done].number - start) / numbering.block_size * numbering.block_size
+      empty_blocks = (sealed[sealed_done].number - start) / numbering.block_size
+      proof later_block_starts(start, empty_blocks, numbering)
+      start += empty_blocks * numbering.block_size
     }
 
     end = start + numbering.block_size
     sealed_end = sealed.partition_point(bag => bag.number < end)
     (new_bags, taken) =
       fill_block(start, sealed[sealed_done..sealed_end], samples[samples_done..], numbering)
+    proof more_bags_break_no_run(sealed + added, sealed + (added + new_bags), numbering)
+    proof more_bags_break_no_run(
+      sealed[sealed_done..sealed_end] + new_bags,
+      sealed + (added + new_bags),
+      numbering,
+    )
+    proof later_block_starts(start, 1, numbering)
     added.append(new_bags)
     (start, samples_done, sealed_done) = (end, samples_done + taken, sealed_end)
   }
 
   proof ascending_has_no_repeats(sealed)
+  spec unsorted = sealed + added
   added.extend(sealed)
   added.sort_by_int(bag => bag.number)
   proof sorted_without_repeats_is_ascending(added)
+  proof more_bags_break_no_run(unsorted, added, numbering)
   added
 }
