@@ -154,10 +154,6 @@ proof fn run_has_sample(start: Int, anchor: Int, block: [Bag], numbering: Number
   claim every bag in block {
     if are_in_one_run(anchor, bag.number, block) { is_in_run_with_sample(bag, block, numbering) }
   }
-
-  prove every bag in block {
-    block_of(bag.number, numbering) == block_of(start, numbering)
-  }
 }
 
 proof fn later_block_starts(start: Int, blocks: Int, numbering: Numbering) {
@@ -169,10 +165,6 @@ proof fn more_bags_break_no_run(fewer: [Bag], more: [Bag], numbering: Numbering)
   require every bag in fewer { more.has(bag) }
   claim every bag: Bag {
     if is_in_run_with_sample(bag, fewer, numbering) { is_in_run_with_sample(bag, more, numbering) }
-  }
-
-  prove every number: Int {
-    if count_numbered(fewer, number) > 0 { count_numbered(more, number) > 0 }
   }
 }
 
@@ -333,11 +325,7 @@ fn check_bags(checks: [(Number, Kind)], block: [Bag]) -> List<Bag> {
   }
 
   var bags = List<Bag>()
-  for at, (number, kind) in checks {
-    invariant every n: Int {
-      count_numbered(bags, n) == checks[..at].count(check => check.0 == n)
-    }
-
+  for (number, kind) in checks {
     contents: Contents = match kind {
       :duplicate => duplicate_at(number, block) else panic("the block has a sample")
       :blank => :blank
@@ -410,11 +398,7 @@ fn fill_block(
   prove any sample in block {
     sample.contents is :core(_) and are_in_one_run(anchor, sample.number, block)
   } by {
-    if numbers.is_empty() {
-      prove first_sealed_sample is some(number) and reaches(anchor, number, free, sealed)
-    } else {
-      prove added[0].contents is :core(_) and block.has(added[0])
-    }
+    if not numbers.is_empty() { prove added[0].contents is :core(_) and block.has(added[0]) }
   }
 
   proof run_has_sample(start, anchor, block, numbering)
