@@ -49,8 +49,8 @@ The dispatch list has only numbers, but a laboratory that knows this program can
 - Once a short block has been sent, the bags that are added to it later are all samples.
 - Open checks stay beside their block's samples, but a sealed check never moves. So one can be left
   alone if the open samples around it are deleted.
-- If a zone above sealed samples is deleted, that block's open checks may gather just below its first
-  sample. So the first bags after a gap in the numbers are likelier to be checks.
+- If a zone above sealed samples is deleted, that block's open checks may gather just below its
+  first sample. So the first bags after a gap in the numbers are likelier to be checks.
 - Open bags are left out, so a check that's sealed before its neighbors stands apart on the list,
   as a sample would. Seal a block's bags together if you can.
 

@@ -269,6 +269,10 @@ proof fn filling_joins(anchor: Int, free: [Number], sealed: [Bag], added: [Bag])
 
 // Duplicates the nearest sample before this number, or else the first one after it.
 fn duplicate_at(number: Number, block: [Bag]) -> Contents? {
+  claim if result is none {
+    every bag in block { bag.contents is not :core(_) }
+  }
+
   claim if result is some(contents) {
     contents is :duplicate(original, span)
       and any bag in block { bag.number == original and bag.contents == :core(span) }
@@ -316,6 +320,7 @@ fn sample_bags(numbers: [Number], samples: [Span]) -> List<Bag> {
 
 // `block` has the block's other bags.
 fn check_bags(checks: [(Number, Kind)], block: [Bag]) -> List<Bag> {
+  proved require any bag in block { bag.contents is :core(_) }
   claim every number: Int {
     count_numbered(result, number) == checks.count(check => check.0 == number)
   }
