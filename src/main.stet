@@ -28,6 +28,9 @@ type Failure { message: LogLine }
 // The sheet isn't read until this window has the hole to itself.
 claim before files.load(_) { lock_folder returned _ }
 
+// A hole is started only if its folder was found to have no record of an earlier one.
+claim before new_sheet(_) { last files.load returned none }
+
 // Nothing else writes, renames or removes a file.
 claim never uses files except [files.read, io.make_folders, io.lock, files.save, files.write_lists]
 
