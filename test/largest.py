@@ -60,7 +60,15 @@ window.press(preferences + "r\r20000\rGranite\rz0\r20000\r\r", f"0 of {bag_count
 window.press(f"2{end}ay", f"{bag_count} of {bag_count} sealed")
 window.press("w", "Wrote")
 window.quit()
-Window().quit()
+
+# w puts a missing sheet back, and without one the folder is refused.
+window = Window()
+os.remove("deep/sheet.json")
+window.press("w", "Wrote")
+window.quit()
+os.remove("deep/sheet.json")
+refused = subprocess.run([os.environ["PROGRAM"], "deep"], capture_output=True, timeout=120)
+assert refused.returncode == 1 and b"sheet.json is missing" in refused.stderr, refused
 
 reached = "0.00"
 for at, (bag, sent) in enumerate(zip(rows("cutting-list.csv"), rows("dispatch-list.csv"))):
