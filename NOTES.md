@@ -1,7 +1,9 @@
 # Notes
 
 ## Open questions about the spec
-None.
+- Should a shipment's list that sheet.json doesn't know of stop the hole from opening? That happens
+  if an older sheet.json is restored. For now it counts as the hole's own, like any list beside a
+  sheet: it's left alone, until a new shipment takes its number and `w` replaces it.
 
 ## Rules that must always hold
 1. No sample crosses a rock boundary or includes lost core.
@@ -9,8 +11,8 @@ None.
 3. A new sample is never shorter or longer than the limits that I set.
 4. Editing the log never renumbers a sealed bag or changes what it holds.
 5. No two bags have the same number.
-6. The laboratory can't tell from the dispatch list which bags are checks. README.md says what it
-   could still guess.
+6. The laboratory can't tell from the dispatch list or a shipment's list which bags are checks.
+   README.md says what it could still guess.
 7. A change that I can see on the screen has been saved.
 8. A change does what I asked and nothing else, or is refused for a reason that's true.
 9. Core is reported as too short only if no way of cutting its stretch would leave less.
@@ -18,6 +20,12 @@ None.
 11. A new hole never replaces lists that record an earlier hole's bags.
 12. No open check is cut off from all the samples of its block by unused numbers.
 13. Sealing a bag changes no other bag, so a cutting list that's been printed stays right.
+14. A bag is in at most one shipment that isn't canceled. Until a shipment is canceled, nothing
+    changes its bags, what they hold, or its list.
+15. Every sample travels with its block's blank, duplicate and reference, and no check travels
+    without a sample of its block.
+16. A shipment's list depends only on its bags' numbers and its own details, and never on what the
+    bags hold.
 
 ## Other rules
 - Entries of one kind can touch but not overlap. Entries of different kinds can overlap.
@@ -32,8 +40,8 @@ None.
   its bottom is reported as too short.
 - A depth finer than a centimeter is refused, and not rounded.
 - No depth is past 20,000 m. A deeper one is refused.
-- Bags that aren't sealed take the lowest free numbers in order of depth. So after an edit, the
-  numbers may be out of order of depth around sealed bags, or have gaps.
+- Bags that aren't sealed take the lowest free numbers in order of depth, in blocks that aren't
+  sent. So after an edit, the numbers may be out of order of depth around sealed bags, or have gaps.
 - Numbers are taken in blocks from the first one. Every block that has a sample has a blank, a
   duplicate and a reference. Each sheet draws its own places for them.
 - Where the lowest free numbers would cut a block's open checks off from its samples, they take the
@@ -44,12 +52,31 @@ None.
 - A duplicate repeats the nearest sample before it in its block, or else the first one after it.
 - Sealing a duplicate seals its original, and reopening a sample reopens its duplicate.
 - An edit that would put a rock boundary or lost core inside a sealed sample is refused, and the
-  message names the bag. The geologist can reopen that bag, and then make the edit.
+  message names the bag. The geologist can reopen that bag, and then make the edit. If the edit
+  would spoil a sent bag, the message names that one and its shipment, ahead of any that's merely
+  sealed.
 - A sealed bag stays when its zone is deleted or the length limits change.
-- The dispatch list has every sealed bag, even one that was sent earlier, and no open one.
-- A hole's name, such as 24-01 or 007, is written as typed, with no apostrophe, since the cutting
-  list is also read into databases. Only a cell that a spreadsheet would run as a formula, such as
-  =1+1, gets one.
+- A shipment takes every ready block whole, even a short one. A block is ready if it isn't already
+  sent, has a sample and all three checks, and has no open bag. If none is, `x` says so, and names
+  the lowest open bag, if any. Shipping changes no bag's number or contents.
+- Shipments are numbered from 1, and a canceled one's number is never used again.
+- An empty Laboratory means the last shipment's, even if that was canceled, and is refused for the
+  first. The Date is any real day, past or future, written as 2027-01-07. Empty means the day on
+  which the form is saved, by the local clock, and is refused if the time zone isn't known.
+- A sent bag is still sealed. It can't be reopened, and the refusal names its shipment.
+- A sent block is closed, so no bag takes its unused numbers.
+- Canceling a shipment leaves its bags merely sealed and its blocks no longer closed, so open bags
+  may be renumbered. Its row stays as it was, marked canceled. That can't be undone.
+- A saved sheet is refused, and left as it is, unless its shipments are numbered in order from 1,
+  and each has some bags, in order. Those that aren't canceled must also share no bag, and have only
+  whole blocks of sealed bags, each with a sample and all three checks.
+- A shipment's list has the hole's name at the time of shipping, and a row for each bag in order of
+  number. A canceled shipment's has only its headings.
+- The dispatch list has the sealed bags that aren't sent, and no others.
+- The cutting list's last column has a sent bag's shipment number, and is otherwise empty.
+- A hole's or a laboratory's name, such as 24-01 or 007, is written as typed, with no apostrophe,
+  since the lists are also read into databases. Only a cell that a spreadsheet would run as a
+  formula, such as =1+1, gets one.
 - A row of the cutting list has the note of the zone at its top, or none if that isn't in a zone.
 - A reopened bag's number is free again, and can go to another sample.
 - The first number and the block size can't change while any bag is sealed. Each is at most
@@ -59,10 +86,11 @@ None.
 - A hole can be open in only one window on a machine at a time.
 - If sheet.json is no longer the sheet on the screen, as after the folder is synced or restored,
   changes and `w` are refused, and the file is left alone. If it's gone, the next change saves it.
-- `w` first saves sheet.json if it's missing. If that fails, it writes neither list, and says why.
-- A folder with no sheet.json is refused, with exit code 1 and no file changed, if either list
-  can't be read or has any row but its headings. The message says to put sheet.json back, or to move
-  the lists away. Blank lines, quotes and line endings make no difference.
+- `w` first saves sheet.json if it's missing. If that fails, it writes no list, and says why.
+- A folder with no sheet.json is refused, with exit code 1 and no file changed, if any list
+  can't be read or has any row but its headings. That includes a shipment's list, of any number. The
+  message says to put sheet.json back, or to move the lists away. Blank lines, quotes and line
+  endings make no difference, and nor does a cutting list's lack of the Shipment heading.
 - Such lists may also arrive after a new hole is opened, as when a folder is still syncing. So the
   hole's first save and its first `w` look for them again, and are refused until they're moved away.
   After that `w`, or once the hole is opened again from its sheet.json, the lists count as its own.
@@ -70,6 +98,9 @@ None.
 - The picture has every sample, even a sealed one outside the zones. A depth or a length that
   doesn't fit there is left out.
 - The lists are written only by `w`. The screen says when they're out of date, even if the log
-  has been emptied since.
+  has been emptied since. A hole that was saved before there were shipments opens with its lists out
+  of date, since its cutting list lacks a column.
+- The tabs, the state of the lists and the line of keys fit 80 columns. If the tabs' counts leave no
+  room for the state of the lists, it goes on the next line.
 - The lists aren't watched while a hole is open. One that another program alters or deletes is
   noticed when the hole is next opened, and `w` puts it right.
