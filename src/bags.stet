@@ -179,6 +179,11 @@ pub fn find_bag(sorted: [Bag], number: Number) -> Bag? {
   if bag.number == number { bag } else { none }
 }
 
+// Divides bags that are in order of number into their blocks.
+pub fn blocks(sorted: [Bag], numbering: Numbering) -> List<[Bag]> {
+  sorted.chunks_by(bag => (bag.number - numbering.first) / numbering.block_size)
+}
+
 // Whether every number from `low` to `high` is one of these, or else is sealed.
 spec fn skips_none(low: Int, high: Int, numbers: [Number], sealed: [Bag]) -> Bool {
   every number in low..=high {

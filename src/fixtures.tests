@@ -1,4 +1,5 @@
 // Sheets for the other tests to start from, and a way to look at their bags.
+import time
 import ./bags { Bag, Numbering }
 import ./depth { Depth, Span }
 import ./log { Entry, Layer }
@@ -26,6 +27,16 @@ pub fn logged_sheet() -> Sheet {
   }
 
   logged
+}
+
+pub fn basalt_hole(seed: u32) -> Sheet {
+  Sheet.new(Record { hole: "DH-7", numbering: Numbering { seed } })
+    .after(new_entry(:rock, 0, 6000, "Basalt"))
+}
+
+// A day in January 2027.
+pub fn day(of_month: Int) -> time.Date {
+  time.Date.of(2027, 1, of_month) else panic("January has no such day")
 }
 
 // Divides the bags wherever a number is unused.

@@ -5,15 +5,17 @@ import ./changes
 import ./cuts { Piece, is_justified }
 import ./depth { Span }
 import ./log { Entry, Layer, Log, Obstacle, Track }
+import ./shipments { Contradiction, Sent, Shipment }
 import ./stretch { Limits }
 
-// All that's entered. `sealed` is in order of number.
+// All that's entered. `sealed` and `shipments` are in order of number.
 pub data Record {
   hole: Text,
   limits: Limits = Limits {},
   numbering: Numbering,
   log: Log = Log {},
   sealed: List<Bag> = [],
+  shipments: List<Shipment> = [],
 }
 
 pub Record is Json { is_saved = true }
@@ -35,6 +37,7 @@ pub type Refusal =
   | out_of_order(bag: Number)
   | sampled_twice(Span)
   | no_original(bag: Number)
+  | contradiction(Contradiction)
 
 pub fn Refusal.message(self) -> Text {
   match self {
@@ -47,6 +50,7 @@ pub fn Refusal.message(self) -> Text {
     :out_of_order(bag) => "Sealed bag {bag} is out of order."
     :sampled_twice(span) => "The core at {span.text()} overlaps another sealed sample."
     :no_original(bag) => "Sealed bag {bag} isn't a duplicate of a sealed sample."
+    :contradiction(found) => found.message()
   }
 }
 
@@ -55,6 +59,7 @@ pub type Sheet {
   pub readonly record: Record,
   pub readonly pieces: List<Piece>,
   pub readonly bags: List<Bag>,
+  pub readonly sent: Sent,
 }
   // No sample or duplicate crosses a rock boundary or includes lost core.
   claim every bag in @bags { is_sound(bag, @record.log) }
@@ -123,6 +128,7 @@ spec fn is_fault_of(record: Record, refusal: Refusal) -> Bool {
     :no_original(_) => any bag in sealed { not bags.has_original(bag, sealed) }
     :spoils_sealed(number, span, obstacle) => record.log.has_obstacle(span, obstacle)
       and any bag in sealed { bag.number == number and bag.source() == span }
+    :contradiction(_) => not record.shipments.is_empty()
     :overlap(_, _) | :numbering_is_fixed => false
   }
 }
@@ -207,6 +213,10 @@ pub fn Sheet.new(take record: Record) -> Sheet {
   claim if fails refusal { is_fault_of(record, refusal) }
 
   check_order(record.sealed, record.numbering.first)
+  sent = shipments.check(record.shipments, record.sealed, record.numbering) catch found {
+    fail Refusal.contradiction(found)
+  }
+
   check_sealed(record)
   pieces = cuts.plan(record.log, sealed_samples(record.sealed), record.limits)
   prove every depth: Int {
@@ -215,7 +225,7 @@ pub fn Sheet.new(take record: Record) -> Sheet {
 
   samples = cuts.samples_in(pieces)
   numbered = bags.number_bags(samples, record.sealed, record.numbering)
-  Sheet { record, pieces, bags: numbered }
+  Sheet { record, pieces, bags: numbered, sent }
 }
 
 pub fn Sheet.is_sealed(self, number: Number) -> Bool {

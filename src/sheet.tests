@@ -1,5 +1,5 @@
 import random
-import ./fixtures { logged_sheet, new_entry, runs_of }
+import ./fixtures { basalt_hole, logged_sheet, new_entry, runs_of }
 import ./lists
 
 fn Sheet.bag_from(self, depth: Int) -> Bag {
@@ -118,11 +118,6 @@ test "a file with a sealed sample at the highest number there is can be used" {
   sealed = [Bag { number: 999_999_999_999, contents: :core(Span { from: 100, to: 200 }) }]
   loaded = Sheet.new(Record { ..logged_sheet().record, numbering, sealed })
   expect loaded.bags.last() == sealed[0]
-}
-
-fn basalt_hole(seed: u32) -> Sheet {
-  Sheet.new(Record { hole: "DH-7", numbering: Numbering { seed } })
-    .after(new_entry(:rock, 0, 6000, "Basalt"))
 }
 
 // Has two zones. The lower one's samples are sealed, and no check is.
