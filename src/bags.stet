@@ -1,6 +1,7 @@
 // Gives each sample a numbered bag, and slips the quality checks in among them.
 import random
 import ./depth { Span }
+import ./shipments { Sent }
 
 pub const max_typed_number = 999_999_999
 
@@ -416,8 +417,13 @@ fn fill_block(
 }
 
 // Returns every bag in order of number: the sealed ones as they are, and new ones for `samples` and
-// the checks.
-pub fn number_bags(samples: [Span], sealed: [Bag], numbering: Numbering) -> List<Bag> {
+// the checks. A block with a bag that's `sent` is closed, and gets no new one.
+pub fn number_bags(
+  samples: [Span],
+  sealed: [Bag],
+  numbering: Numbering,
+  sent: Sent = Sent(),
+) -> List<Bag> {
   proved require is_ascending(sealed), every bag in sealed { bag.number >= numbering.first }
   claim is_ascending(result) and every bag in sealed { result.has(bag) }
   claim every bag in result { sealed.has(bag) or is_drawn_from(bag, samples, sealed) }
@@ -459,15 +465,16 @@ pub fn number_bags(samples: [Span], sealed: [Bag], numbering: Numbering) -> List
 
     end = start + numbering.block_size
     sealed_end = sealed.partition_point(bag => bag.number < end)
-    (new_bags, taken) =
-      fill_block(start, sealed[sealed_done..sealed_end], samples[samples_done..], numbering)
-    proof more_bags_break_no_run(sealed + added, sealed + (added + new_bags), numbering)
-    proof more_bags_break_no_run(
-      sealed[sealed_done..sealed_end] + new_bags,
-      sealed + (added + new_bags),
-      numbering,
-    )
+    block = sealed[sealed_done..sealed_end]
     proof later_block_starts(start, 1, numbering)
+    if block.any(bag => sent.has(bag.number)) {
+      (start, sealed_done) = (end, sealed_end)
+      continue
+    }
+
+    (new_bags, taken) = fill_block(start, block, samples[samples_done..], numbering)
+    proof more_bags_break_no_run(sealed + added, sealed + (added + new_bags), numbering)
+    proof more_bags_break_no_run(block + new_bags, sealed + (added + new_bags), numbering)
     added.append(new_bags)
     (start, samples_done, sealed_done) = (end, samples_done + taken, sealed_end)
   }

@@ -4,6 +4,7 @@ import ./bags { Bag }
 import ./depth { Span }
 import ./log { Entry, Layer, Log, Obstacle }
 import ./sheet { Change, Record, Refusal }
+import ./shipments { is_sent_in }
 
 spec fn is_logged(entry: Entry, layer: Layer, log: Log) -> Bool {
   match layer {
@@ -88,6 +89,17 @@ pub spec fn is_fair(refusal: Refusal, before: Record, change: Change) -> Bool {
     :spoils_sealed(number, sample, obstacle) => would_spoil(sample, obstacle, before.log, change)
       and (change is :put_entry(_, _, _))
       and any bag in before.sealed { bag.number == number and bag.source() == sample }
+    :spoils_sent(number, sample, obstacle, shipment) => would_spoil(
+      sample, obstacle, before.log, change,
+    )
+      and (change is :put_entry(_, _, _))
+      and is_sent_in(shipment, number, before.shipments)
+      and any bag in before.sealed { bag.number == number and bag.source() == sample }
+    :reopens_sent(number, shipment) => change is :reopen(asked)
+      and is_sent_in(shipment, number, before.shipments)
+      and any bag in before.sealed {
+        bag.number == number and (number == asked or repeats(bag, asked))
+      }
     :numbering_is_fixed => change is :set_up(setup)
       and before.sealed.size > 0
       and (setup.first != before.numbering.first or setup.block_size != before.numbering.block_size)

@@ -5,7 +5,7 @@ import ./changes
 import ./cuts { Piece, is_justified }
 import ./depth { Span }
 import ./log { Entry, Layer, Log, Obstacle, Track }
-import ./shipments { Contradiction, Sent, Shipment }
+import ./shipments { Contradiction, Sent, Shipment, ShipmentNumber }
 import ./stretch { Limits }
 
 // All that's entered. `sealed` and `shipments` are in order of number.
@@ -32,6 +32,8 @@ pub type Change =
 pub type Refusal =
   | overlap(layer: Layer, existing: Span)
   | spoils_sealed(bag: Number, span: Span, obstacle: Obstacle)
+  | spoils_sent(bag: Number, span: Span, obstacle: Obstacle, shipment: ShipmentNumber)
+  | reopens_sent(bag: Number, shipment: ShipmentNumber)
   | numbering_is_fixed
   // Only a file that was edited by hand has these.
   | out_of_order(bag: Number)
@@ -39,13 +41,20 @@ pub type Refusal =
   | no_original(bag: Number)
   | contradiction(Contradiction)
 
+table harm_of(obstacle: Obstacle) -> Str {
+  :rock_boundary => "cross a rock boundary"
+  :lost_core     => "include lost core"
+}
+
 pub fn Refusal.message(self) -> Text {
   match self {
     :overlap(layer, existing) => "That overlaps the {layer.title} at {existing.text()}."
-    :spoils_sealed(bag, span, :rock_boundary) =>
-      "Sealed bag {bag}, {span.text()}, would cross a rock boundary."
-    :spoils_sealed(bag, span, :lost_core) =>
-      "Sealed bag {bag}, {span.text()}, would include lost core."
+    :spoils_sealed(bag, span, obstacle) =>
+      "Sealed bag {bag}, {span.text()}, would {harm_of(obstacle)}."
+    :spoils_sent(bag, span, obstacle, shipment) =>
+      "Bag {bag} of shipment {shipment}, {span.text()}, would {harm_of(obstacle)}."
+    :reopens_sent(bag, shipment) =>
+      "Bag {bag} was sent in shipment {shipment}, so it can't be reopened."
     :numbering_is_fixed => "The numbering can't change while a bag is sealed."
     :out_of_order(bag) => "Sealed bag {bag} is out of order."
     :sampled_twice(span) => "The core at {span.text()} overlaps another sealed sample."
@@ -128,8 +137,11 @@ spec fn is_fault_of(record: Record, refusal: Refusal) -> Bool {
     :no_original(_) => any bag in sealed { not bags.has_original(bag, sealed) }
     :spoils_sealed(number, span, obstacle) => record.log.has_obstacle(span, obstacle)
       and any bag in sealed { bag.number == number and bag.source() == span }
+    :spoils_sent(number, span, obstacle, shipment) => record.log.has_obstacle(span, obstacle)
+      and (any bag in sealed { bag.number == number and bag.source() == span })
+      and shipments.is_sent_in(shipment, number, record.shipments)
     :contradiction(_) => not record.shipments.is_empty()
-    :overlap(_, _) | :numbering_is_fixed => false
+    :overlap(_, _) | :reopens_sent(_, _) | :numbering_is_fixed => false
   }
 }
 
@@ -147,6 +159,18 @@ fn check_order(sealed: [Bag], first: FirstNumber) {
   for bag in sealed {
     if bag.number < next { fail Refusal.out_of_order(bag.number) }
     next = bag.number + 1
+  }
+}
+
+// This comes before `check_sealed`, or the geologist would reopen a bag for an edit that a sent one
+// rules out anyway.
+fn check_sent(record: Record, sent: Sent) {
+  for bag in record.sealed {
+    shipment = sent.get(bag.number) else continue
+    span = bag.source() else continue
+    if record.log.obstacle_in(span) is some(obstacle) {
+      fail Refusal.spoils_sent(bag.number, span, obstacle, shipment)
+    }
   }
 }
 
@@ -217,6 +241,7 @@ pub fn Sheet.new(take record: Record) -> Sheet {
     fail Refusal.contradiction(found)
   }
 
+  check_sent(record, sent)
   check_sealed(record)
   pieces = cuts.plan(record.log, sealed_samples(record.sealed), record.limits)
   prove every depth: Int {
@@ -224,7 +249,7 @@ pub fn Sheet.new(take record: Record) -> Sheet {
   }
 
   samples = cuts.samples_in(pieces)
-  numbered = bags.number_bags(samples, record.sealed, record.numbering)
+  numbered = bags.number_bags(samples, record.sealed, record.numbering, sent)
   Sheet { record, pieces, bags: numbered, sent }
 }
 
@@ -272,6 +297,19 @@ pub fn Sheet.bags_to_seal(self, first: Number, last: Number) -> List<Bag> {
 // Reopening a sample reopens its duplicate too.
 pub fn is_reopened_with(bag: Bag, number: Number) -> Bool {
   bag.number == number or (bag.contents is :duplicate(original, _) and original == number)
+}
+
+pub fn Sheet.refusal_to_reopen(self, number: Number) -> Refusal? {
+  if @sent.get(number) is some(shipment) { return :reopens_sent(number, shipment) }
+
+  // Only a file that was edited by hand has a duplicate that was sent without its original.
+  for bag in @record.sealed {
+    if is_reopened_with(bag, number) and @sent.get(bag.number) is some(shipment) {
+      return :reopens_sent(bag.number, shipment)
+    }
+  }
+
+  none
 }
 
 fn Record.set_up(edit self, setup: Setup) {
@@ -328,7 +366,10 @@ pub fn Sheet.after(self, change: Change) -> Sheet {
       record.sealed.sort_by_int(bag => bag.number)
       proof bags.sorted_without_repeats_is_ascending(record.sealed)
     }
-    :reopen(number) => record.sealed.retain(bag => not is_reopened_with(bag, number))
+    :reopen(number) => {
+      if @refusal_to_reopen(number) is some(refusal) { fail refusal }
+      record.sealed.retain(bag => not is_reopened_with(bag, number))
+    }
   }
 
   proof sealed_bags_stay_consistent(self, change, record.sealed)

@@ -96,6 +96,8 @@ test "each refusal says what's wrong" {
     :overlap(:lost, span),
     :spoils_sealed(1001, span, :rock_boundary),
     :spoils_sealed(1001, span, :lost_core),
+    :spoils_sent(1001, span, :rock_boundary, 2),
+    :reopens_sent(1001, 2),
     :numbering_is_fixed,
     :out_of_order(1001),
     :sampled_twice(span),
@@ -106,6 +108,8 @@ test "each refusal says what's wrong" {
     "That overlaps the lost core at 1.00 to 2.05 m.",
     "Sealed bag 1001, 1.00 to 2.05 m, would cross a rock boundary.",
     "Sealed bag 1001, 1.00 to 2.05 m, would include lost core.",
+    "Bag 1001 of shipment 2, 1.00 to 2.05 m, would cross a rock boundary.",
+    "Bag 1001 was sent in shipment 2, so it can't be reopened.",
     "The numbering can't change while a bag is sealed.",
     "Sealed bag 1001 is out of order.",
     "The core at 1.00 to 2.05 m overlaps another sealed sample.",

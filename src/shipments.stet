@@ -22,6 +22,13 @@ pub data Shipment {
 // The shipment of each bag that's in one which isn't canceled.
 pub type Sent = Map<Number, ShipmentNumber>
 
+// Whether the shipment with this number has the bag, and isn't canceled.
+pub spec fn is_sent_in(number: Int, bag: Number, shipments: [Shipment]) -> Bool {
+  any shipment in shipments {
+    shipment.number == number and not shipment.is_canceled and shipment.bags.has(bag)
+  }
+}
+
 // Only a file that was edited by hand has these.
 pub type Contradiction =
   | misnumbered(shipment: ShipmentNumber)

@@ -1,3 +1,4 @@
+import ./depth { Span }
 import ./fixtures { basalt_hole, day, new_entry }
 import ./sheet { Record, Sheet }
 
@@ -58,4 +59,38 @@ test "a block that was sent without a sample or one of its checks is refused" {
 
   record.shipments = [Shipment { ..shipment(1, 1, 1), bags: record.sealed.map(bag => bag.number) }]
   expect Sheet.new(record) fails :contradiction(:incomplete_block(_))
+}
+
+test "later samples pass over a sent block's unused numbers, and get their own checks" {
+  later = with_shipments([shipment(1, 1001, 1031)]).after(new_entry(:zone, 3000, 3900))
+  expect later.bags[..31] == sealed_hole().bags
+  expect later.bags[31..].map(bag => Int(bag.number)) == List.filled_by(12, at => 1041 + at)
+  expect later.bags[31..].count(bag => bag.kind() is :core) == 9 and is_complete(later.bags[31..])
+}
+
+test "a sent bag can't be reopened, and one that's merely sealed can" {
+  current = with_shipments([canceled(shipment(1, 1001, 1031)), shipment(2, 1021, 1031)])
+  sent = each(current.bags[20..]).number
+  expect current.after(:reopen(sent)) fails :reopens_sent(sent, 2)
+  expect not current.after(:reopen(1020)).is_sealed(1020)
+}
+
+test "an edit that would spoil a sent bag names that one, and not one that's merely sealed" {
+  current = with_shipments([shipment(1, 1021, 1031)])
+  expect current.after(new_entry(:lost, 0, 2500)) fails :spoils_sent(_, _, :lost_core, 1)
+  expect current.after(new_entry(:lost, 0, 100)) fails :spoils_sealed(_, _, :lost_core)
+}
+
+test "a sample can't be reopened if a file has its duplicate in a sent block" {
+  (upper, lower) = (Span { from: 0, to: 100 }, Span { from: 100, to: 200 })
+  sealed = [
+    Bag { number: 1001, contents: :core(upper) },
+    Bag { number: 1021, contents: :core(lower) },
+    Bag { number: 1022, contents: :duplicate(1001, upper) },
+    Bag { number: 1023, contents: :blank },
+    Bag { number: 1024, contents: :reference },
+  ]
+
+  edited = Record { ..basalt_hole(5).record, sealed, shipments: [shipment(1, 1021, 1024)] }
+  expect Sheet.new(edited).after(:reopen(1001)) fails :reopens_sent(1022, 1)
 }
