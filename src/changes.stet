@@ -103,6 +103,7 @@ pub spec fn is_fair(refusal: Refusal, before: Record, change: Change) -> Bool {
     :numbering_is_fixed => change is :set_up(setup)
       and before.sealed.size > 0
       and (setup.first != before.numbering.first or setup.block_size != before.numbering.block_size)
+    :nothing_ready => change is :ship(_, _)
     :out_of_order(_) | :sampled_twice(_) | :no_original(_) | :contradiction(_) => false
   }
 }

@@ -1,10 +1,11 @@
 // A plain model of what each change does, and of why one may be refused. It's written from
 // NOTES.md, and shares no logic with the code.
-import ./bags { Bag, Numbering }
+import ./bags { Bag, Number, Numbering }
 import ./depth { Span }
-import ./log { Entry, Layer }
-import ./random_holes { random_steps }
+import ./log { Entry, Layer, Obstacle }
+import ./random_holes { block_with, random_steps, shipment_with }
 import ./sheet { Change, Record, Refusal, Sheet }
+import ./shipments { Shipment }
 import ./stretch { Limits }
 
 data Logged { layer: Layer, entry: Entry }
@@ -15,6 +16,7 @@ data Model {
   numbering: Numbering,
   log: List<Logged>,
   sealed: List<Bag>,
+  shipments: List<Shipment>,
 }
 
 fn Model.of(record: Record) -> Model {
@@ -23,12 +25,26 @@ fn Model.of(record: Record) -> Model {
   for entry in record.log.zones.entries { log.push(Logged { layer: :zone, entry }) }
   for entry in record.log.lost.entries { log.push(Logged { layer: :lost, entry }) }
 
-  Record { hole, limits, numbering, sealed, .. } = record
-  Model { hole, limits, numbering, log, sealed }
+  Record { hole, limits, numbering, sealed, shipments, .. } = record
+  Model { hole, limits, numbering, log, sealed, shipments }
 }
 
 fn repeats(bag: Bag, number: Int) -> Bool {
   bag.contents is :duplicate(original, _) and original == number
+}
+
+fn ready_numbers(current: Sheet) -> List<Number> {
+  ready = current.bags.filter(bag => {
+    block = block_with(current, bag)
+    block.all(other => shipment_with(current.record, other.number) is none)
+      and block.all(other => current.record.sealed.has(other))
+      and block.any(other => other.contents is :core(_))
+      and block.any(other => other.contents is :duplicate(_, _))
+      and block.any(other => other.contents is :blank)
+      and block.any(other => other.contents is :reference)
+  })
+
+  ready.map(bag => bag.number)
 }
 
 // Makes the change, whether or not it's allowed.
@@ -55,6 +71,15 @@ fn wanted(current: Sheet, change: Change) -> Model {
       })
     }
     :reopen(number) => model.sealed.retain(bag => bag.number != number and not repeats(bag, number))
+    :ship(laboratory, date) => {
+      (number, bags) = ((model.shipments.last()?.number else 0) + 1, ready_numbers(current))
+      if bags != [] {
+        model.shipments.push(Shipment { number, hole: model.hole, laboratory, date, bags })
+      }
+    }
+    :cancel(number) => for edit shipment in model.shipments {
+      if shipment.number == number { shipment.is_canceled = true }
+    }
   }
 
   model
@@ -62,6 +87,12 @@ fn wanted(current: Sheet, change: Change) -> Model {
 
 fn shared_centimeters(one: Span, other: Span) -> Int {
   max(min(one.to, other.to) - max(one.from, other.from), 0)
+}
+
+fn spoiling(record: Record, bag: Bag, span: Span, obstacle: Obstacle) -> Refusal {
+  shipment =
+    shipment_with(record, bag.number) else return :spoils_sealed(bag.number, span, obstacle)
+  :spoils_sent(bag.number, span, obstacle, shipment)
 }
 
 // Returns every true reason to refuse this change.
@@ -81,15 +112,26 @@ fn fair_refusals(current: Sheet, change: Change) -> List<Refusal> {
     for logged in after.log {
       inside = shared_centimeters(logged.entry.span, span)
       if logged.layer is :rock and 0 < inside < span.to - span.from {
-        reasons.push(:spoils_sealed(bag.number, span, :rock_boundary))
+        reasons.push(spoiling(current.record, bag, span, :rock_boundary))
       }
 
       if logged.layer is :lost and inside > 0 {
-        reasons.push(:spoils_sealed(bag.number, span, :lost_core))
+        reasons.push(spoiling(current.record, bag, span, :lost_core))
       }
     }
   }
 
+  // Reopening a sealed bag is no help with an edit that would spoil a sent one too.
+  if reasons.any(reason => reason is :spoils_sent(_, _, _, _)) {
+    reasons.retain(reason => reason is not :spoils_sealed(_, _, _))
+  }
+
+  for bag in before.sealed {
+    shipment = shipment_with(current.record, bag.number) else continue
+    if not after.sealed.has(bag) { reasons.push(:reopens_sent(bag.number, shipment)) }
+  }
+
+  if change is :ship(_, _) and ready_numbers(current) == [] { reasons.push(:nothing_ready) }
   if after.numbering != before.numbering and before.sealed != [] {
     reasons.push(:numbering_is_fixed)
   }

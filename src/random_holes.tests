@@ -1,14 +1,15 @@
 // Random changes to a short hole, for the tests that check a rule after each of them.
 import random { Rng }
-import ./bags { Numbering }
+import ./bags { Bag, Number, Numbering }
 import ./depth { Span }
+import ./fixtures { day }
 import ./log { Entry, Layer, Track }
 import ./sheet { Change, Record, Setup, Sheet }
 import ./stretch { Limits }
 
 pub const hole_depth = 80
 
-const change_count = 40
+const change_count = 55
 
 fn random_span(edit rng: Rng, longest: Int) -> Span {
   from = rng.below(hole_depth)
@@ -37,13 +38,16 @@ fn random_change(edit rng: Rng, current: Sheet) -> Change {
   span = random_span(edit rng, if layer is :lost { 5 } else { 40 })
   note = "{layer.title} {rng.below(9)}"
   number = rng.choice(current.bags)?.number else 1
-  match rng.below(11) {
+  match rng.below(15) {
     0..=2 => :put_entry(layer, none, Entry { span, note })
     3 => :put_entry(layer, existing, Entry { span, note })
     4 => :put_entry(layer, existing, Entry { span: existing else span, note })
     5 => :remove_entry(layer, existing else span)
     6 => :set_up(random_setup(edit rng, current.record.numbering))
     7 | 8 => :seal(number, number + rng.below(3))
+    9 => :seal(1, number)
+    10 | 11 => :ship("Laboratory {rng.below(9)}", day(1 + rng.below(31)))
+    12 => :cancel(1 + rng.below(current.record.shipments.size + 1))
     else => :reopen(rng.choice(current.record.sealed)?.number else number)
   }
 }
@@ -65,4 +69,16 @@ pub fn random_steps(seed: u32) -> List<(Sheet, Change)> {
 // Returns the position of the entry that has this centimeter.
 pub fn position_at(track: Track, depth: Int) -> Int? {
   track.entries.find_where(entry => entry.span.from <= depth and depth < entry.span.to)
+}
+
+// Returns the number of the shipment that has this bag and isn't canceled, by a plain search.
+pub fn shipment_with(record: Record, bag: Number) -> Int? {
+  record.shipments.first_where(each => not each.is_canceled and each.bags.has(bag))?.number
+}
+
+// Returns the bags of this one's block.
+pub fn block_with(current: Sheet, bag: Bag) -> List<Bag> {
+  Numbering { first, block_size, .. } = current.record.numbering
+  start = bag.number - (bag.number - first) % block_size
+  current.bags.filter(other => start <= other.number < start + block_size)
 }

@@ -2,8 +2,8 @@
 // centimeter at a time.
 import ./bags { Kind }
 import ./fixtures { has_lone_checks }
-import ./random_holes { hole_depth, position_at, random_steps }
-import ./sheet { Sheet }
+import ./random_holes { block_with, hole_depth, position_at, random_steps }
+import ./sheet { Record, Sheet }
 
 fn check_samples(current: Sheet) {
   record = current.record
@@ -60,6 +60,25 @@ fn check_numbers(current: Sheet) {
   }
 }
 
+fn check_shipments(before: Sheet, current: Sheet) {
+  gone = current.record.shipments.filter(shipment => not shipment.is_canceled)
+  numbers = gone.flat_map(shipment => shipment.bags)
+  expect Set.of(numbers).size == numbers.size
+  for shipment in gone {
+    carried = current.bags.filter(bag => shipment.bags.has(bag.number))
+    expect carried.map(bag => bag.number) == shipment.bags
+    expect carried.all(bag => before.bags.has(bag) and current.record.sealed.has(bag))
+    expect before.record.shipments.get(shipment.number - 1) is none
+      or before.record.shipments.has(shipment)
+
+    for bag in carried {
+      block = block_with(current, bag)
+      expect block.all(other => carried.has(other))
+      expect Set.of(block.map(other => other.kind())).size == 4
+    }
+  }
+}
+
 test "the rules hold after any changes" (seed: u32) {
   for (current, change) in random_steps(seed) {
     // changes.tests checks that a refusal is fair.
@@ -67,9 +86,24 @@ test "the rules hold after any changes" (seed: u32) {
     check_samples(next)
     check_coverage(next)
     check_numbers(next)
+    check_shipments(current, next)
     if change is not :reopen(_) { expect current.record.sealed.all(bag => next.bags.has(bag)) }
 
-    // The shed works from a printed list, which sealing mustn't make wrong.
-    if change is :seal(_, _) { expect next.bags == current.bags }
+    // The shed works from a printed list, which sealing and shipping mustn't make wrong.
+    if change is :seal(_, _) | :ship(_, _) { expect next.bags == current.bags }
   }
+}
+
+test "random changes often ship, cancel, and put later bags past a sent block's unused numbers" {
+  var shipped = 0, canceled = 0, passed_over = 0
+  for seed in 0..100 {
+    sheets = random_steps(u32(seed)).map(step => step.0)
+    shipped += sheets[sheets.size - 1].record.shipments.size
+    canceled += sheets[sheets.size - 1].record.shipments.count(shipment => shipment.is_canceled)
+    passed_over += sheets.count(current => {
+      Sheet.new(Record { ..current.record, shipments: [] }).bags != current.bags
+    })
+  }
+
+  expect shipped > 50 and canceled > 20 and passed_over > 20
 }

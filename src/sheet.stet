@@ -1,5 +1,6 @@
 // The sample sheet of one hole: what the geologist has entered, and the plan that follows from it.
 import json { Json }
+import time
 import ./bags { Bag, BlockSize, FirstNumber, Number, Numbering, count_numbered, times_bagged }
 import ./changes
 import ./cuts { Piece, is_justified }
@@ -28,6 +29,8 @@ pub type Change =
   | set_up(Setup)
   | seal(first: Number, last: Number)
   | reopen(Number)
+  | ship(laboratory: Text, date: time.Date)
+  | cancel(ShipmentNumber)
 
 pub type Refusal =
   | overlap(layer: Layer, existing: Span)
@@ -35,6 +38,7 @@ pub type Refusal =
   | spoils_sent(bag: Number, span: Span, obstacle: Obstacle, shipment: ShipmentNumber)
   | reopens_sent(bag: Number, shipment: ShipmentNumber)
   | numbering_is_fixed
+  | nothing_ready
   // Only a file that was edited by hand has these.
   | out_of_order(bag: Number)
   | sampled_twice(Span)
@@ -56,6 +60,7 @@ pub fn Refusal.message(self) -> Text {
     :reopens_sent(bag, shipment) =>
       "Bag {bag} was sent in shipment {shipment}, so it can't be reopened."
     :numbering_is_fixed => "The numbering can't change while a bag is sealed."
+    :nothing_ready => "No block is ready to ship."
     :out_of_order(bag) => "Sealed bag {bag} is out of order."
     :sampled_twice(span) => "The core at {span.text()} overlaps another sealed sample."
     :no_original(bag) => "Sealed bag {bag} isn't a duplicate of a sealed sample."
@@ -141,7 +146,7 @@ spec fn is_fault_of(record: Record, refusal: Refusal) -> Bool {
       and (any bag in sealed { bag.number == number and bag.source() == span })
       and shipments.is_sent_in(shipment, number, record.shipments)
     :contradiction(_) => not record.shipments.is_empty()
-    :overlap(_, _) | :reopens_sent(_, _) | :numbering_is_fixed => false
+    :overlap(_, _) | :reopens_sent(_, _) | :numbering_is_fixed | :nothing_ready => false
   }
 }
 
@@ -312,6 +317,21 @@ pub fn Sheet.refusal_to_reopen(self, number: Number) -> Refusal? {
   none
 }
 
+fn Sheet.is_ready(self, block: [Bag]) -> Bool {
+  block.all(bag => @is_sealed(bag.number) and not @sent.has(bag.number))
+    and shipments.is_complete(block)
+}
+
+// Returns the numbers of the bags that the next shipment would take, in order.
+pub fn Sheet.bags_to_ship(self) -> List<Number> {
+  var numbers = List<Number>()
+  for block in bags.blocks(@bags, @record.numbering) {
+    if @is_ready(block) { numbers.append(block.map(bag => bag.number)) }
+  }
+
+  numbers
+}
+
 fn Record.set_up(edit self, setup: Setup) {
   numbering = Numbering { ..@numbering, first: setup.first, block_size: setup.block_size }
   if numbering != @numbering and not @sealed.is_empty() { fail Refusal.numbering_is_fixed }
@@ -369,6 +389,15 @@ pub fn Sheet.after(self, change: Change) -> Sheet {
     :reopen(number) => {
       if @refusal_to_reopen(number) is some(refusal) { fail refusal }
       record.sealed.retain(bag => not is_reopened_with(bag, number))
+    }
+    :ship(laboratory, date) => {
+      going = @bags_to_ship()
+      if going.is_empty() { fail Refusal.nothing_ready }
+      number = record.shipments.size + 1
+      record.shipments.push(Shipment { number, hole: record.hole, laboratory, date, bags: going })
+    }
+    :cancel(number) => if edit record.shipments.get(number - 1) is some(shipment) {
+      shipment.is_canceled = true
     }
   }
 

@@ -48,7 +48,9 @@ pub fn Contradiction.message(self) -> Text {
 }
 
 // Whether a block has a sample and all three checks.
-fn is_complete(block: [Bag]) -> Bool { Kind.all.all(kind => block.any(bag => bag.kind() == kind)) }
+pub fn is_complete(block: [Bag]) -> Bool {
+  Kind.all.all(kind => block.any(bag => bag.kind() == kind))
+}
 
 fn sent_bags(shipments: [Shipment]) -> Sent {
   var sent = Sent()
