@@ -247,9 +247,13 @@ pub fn App.write_lists(edit self) {
   }
 
   @list_state = :up_to_date
-  sealed_count = current.record.sealed.size
-  @notice = Notice {
-    text: "Wrote {files.cutting_name} ({current.bags.size.with_noun("bag", "bags")}) "
-      + "and {files.dispatch_name} (the {sealed_count} sealed).",
-  }
+  @notice = Notice { text: written_message(current) }
+}
+
+fn written_message(current: Sheet) -> Text {
+  cutting = "{files.cutting_name} ({current.bags.size.with_noun("bag", "bags")})"
+  dispatch = "{files.dispatch_name} (the {current.unsent_count()} sealed"
+  last = current.record.shipments.last() else return "Wrote {cutting} and {dispatch})."
+  earlier = if last.number > 1 { "{files.shipment_name(1)} to " } else { "" }
+  "Wrote {cutting}, {dispatch} and not sent) and {earlier}{files.shipment_name(last.number)}."
 }

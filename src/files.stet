@@ -1,12 +1,15 @@
-// A hole's folder, which holds its sheet and the two lists.
+// A hole's folder, which holds its sheet and its lists.
 import io
 import json
-import ./lists
+import ./lists { ListKind }
 import ./sheet { Record, Sheet }
+import ./shipments { ShipmentNumber }
 
 pub const sheet_name = "sheet.json"
 pub const cutting_name = "cutting-list.csv"
 pub const dispatch_name = "dispatch-list.csv"
+
+pub fn shipment_name(number: ShipmentNumber) -> Text { "shipment-{number}.csv" }
 
 fn path_of(folder: Path, name: Str) -> Path { "{folder}/{name}" }
 
@@ -27,29 +30,29 @@ pub EarlierLists is Shown {
   }
 }
 
-spec fn was_found_unused(folder: Path, name: Str, headings: [Text]) -> Bool {
+spec fn was_found_unused(folder: Path, name: Str, kind: ListKind) -> Bool {
   (any io.exists(path) returned false { identical(path, path_of(folder, name)) })
     or any io.read_text(path, _) returned list {
-      identical(path, path_of(folder, name)) and lists.has_no_entries(list, headings)
+      identical(path, path_of(folder, name)) and lists.has_no_entries(list, kind)
     }
 }
 
 // A list that can't be read may hold anything, so it counts as used.
-fn is_unused(path: Path, headings: [Text]) -> Bool {
-  (not io.exists(path) or lists.has_no_entries(io.read_text(path), headings)) catch _ { false }
+fn is_unused(path: Path, kind: ListKind) -> Bool {
+  (not io.exists(path) or lists.has_no_entries(io.read_text(path), kind)) catch _ { false }
 }
 
 pub fn has_used_lists(folder: Path) -> Bool {
-  not is_unused(path_of(folder, cutting_name), lists.cutting_columns)
-    or not is_unused(path_of(folder, dispatch_name), [lists.dispatch_column])
+  not is_unused(path_of(folder, cutting_name), :cutting)
+    or not is_unused(path_of(folder, dispatch_name), :dispatch)
 }
 
 // Returns none if a new hole can start in the folder.
 pub fn load(folder: Path) -> Sheet? {
   claim never uses files except [files.read]
   claim if succeeds and result is none {
-    was_found_unused(folder, "cutting-list.csv", lists.cutting_columns)
-      and was_found_unused(folder, "dispatch-list.csv", [lists.dispatch_column])
+    was_found_unused(folder, "cutting-list.csv", :cutting)
+      and was_found_unused(folder, "dispatch-list.csv", :dispatch)
   }
 
   if read_record(folder) is some(record) { return Sheet.new(record) }
@@ -119,6 +122,10 @@ pub fn write_lists(folder: Path, current: Sheet) {
         and text == lists.cutting_list(current).bytes)
       or (identical(path, path_of(folder, "dispatch-list.csv"))
         and text == lists.dispatch_list(current).bytes)
+      or (any shipment in current.record.shipments {
+        identical(path, path_of(folder, "shipment-{shipment.number}.csv"))
+          and text == lists.shipment_list(shipment).bytes
+      })
       or (identical(path, path_of(folder, "sheet.json"))
         and text == saved_text(current).bytes
         and last read_record(_) returned none)
@@ -126,6 +133,12 @@ pub fn write_lists(folder: Path, current: Sheet) {
 
   claim if succeeds {
     was_saved(folder, "cutting-list.csv") and was_saved(folder, "dispatch-list.csv")
+  }
+
+  claim if succeeds {
+    every shipment in current.record.shipments {
+      was_saved(folder, "shipment-{shipment.number}.csv")
+    }
   }
 
   // No list is written until the folder is known to have its sheet.
@@ -140,9 +153,14 @@ pub fn write_lists(folder: Path, current: Sheet) {
   if check_unchanged(folder, current) is :missing { save(folder, current) }
   io.save(path_of(folder, cutting_name), lists.cutting_list(current))
   io.save(path_of(folder, dispatch_name), lists.dispatch_list(current))
+
+  // In this order, a canceled shipment's list is emptied before its bags are put on another.
+  for shipment in current.record.shipments {
+    io.save(path_of(folder, shipment_name(shipment.number)), lists.shipment_list(shipment))
+  }
 }
 
-// `unwritten` means that the folder has neither list.
+// `unwritten` means that the folder has none of the sheet's lists.
 pub type ListState = unwritten | out_of_date | up_to_date
 
 // A list that can't be read has to be written again, whatever the reason is.
@@ -157,5 +175,13 @@ fn state_of(path: Path, expected: Str) -> ListState {
 pub fn list_state(folder: Path, current: Sheet) -> ListState {
   cutting = state_of(path_of(folder, cutting_name), lists.cutting_list(current))
   dispatch = state_of(path_of(folder, dispatch_name), lists.dispatch_list(current))
-  if cutting == dispatch { cutting } else { :out_of_date }
+  shipped = current.record.shipments.map(shipment => {
+    state_of(path_of(folder, shipment_name(shipment.number)), lists.shipment_list(shipment))
+  })
+
+  if cutting == dispatch and shipped.all(state => state == cutting) {
+    cutting
+  } else {
+    :out_of_date
+  }
 }

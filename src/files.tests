@@ -1,6 +1,7 @@
 import file_details
 import system { FakeDisk }
-import ./fixtures { logged_sheet, new_entry }
+import ./fixtures { day, logged_sheet, new_entry }
+import ./sheet { Change }
 
 with Fs, Disk, FileInfo, FileControl = FakeDisk.new()
 
@@ -65,10 +66,65 @@ test "wherever the disk or the power fails, no list is left without a sheet" {
   }
 }
 
-const cutting_headings = "Hole,Bag,Contents,From (m),To (m),Length (m),Rock,Zone,Sealed"
+// Shipment 1 was canceled, and shipment 2 has its eight bags.
+fn shipped_sheet() -> Sheet {
+  ship = Change.ship("Assay North", day(7))
+  logged_sheet().after(:seal(1001, 1008)).after(ship).after(:cancel(1)).after(ship)
+}
+
+test "saved shipments come back the same" {
+  save(".", shipped_sheet())
+  expect load(".") == shipped_sheet()
+}
+
+test "a file whose shipments break the rules isn't loaded" {
+  save(".", shipped_sheet())
+  saved = json.encode(shipped_sheet().record)
+  (good, bad) = each(
+    (`"is_canceled":true`, `"is_canceled":false`),
+    (`"number":2,`, `"number":3,`),
+    (`"number":1,`, `"number":0,`),
+    (`[1001,1002,`, `[1002,1001,`),
+    (`[1001,1002,`, `[1001,1001,1002,`),
+    (`[1001,1002,`, `[1002,`),
+    (`[1001,1002,1003,1004,1005,1006,1007,1008]`, `[]`),
+    (`2027-01-07`, `2027-02-30`),
+  )
+  io.save("sheet.json", saved.replace(good, bad))
+  expect load(".") fails _
+}
+
+test "the lists are out of date if a shipment's is missing or altered" {
+  write_lists(".", shipped_sheet())
+  expect list_state(".", shipped_sheet()) is :up_to_date
+  path: Path = "./{each("shipment-1.csv", "shipment-2.csv")}"
+  if each(true, false) { io.remove(path) } else { io.save(path, io.read_text(path) + "1009\r\n") }
+  expect list_state(".", shipped_sheet()) is :out_of_date
+}
+
+test "wherever the disk or the power fails, no bag is left on two shipments' lists" {
+  write_lists(".", logged_sheet().after(:seal(1001, 1008)).after(:ship("Assay South", day(1))))
+  save(".", shipped_sheet())
+  if each(true, false) {
+    Disk.power_loss_after = each(0..30)
+  } else {
+    Disk.failing_changes = [each(0..30)]
+  }
+
+  write_lists(".", shipped_sheet()) catch io.Error(_) {}
+  Disk.restart(each(0..4))
+  expect not (io.read_text("shipment-1.csv").contains("1001") and io.exists("shipment-2.csv"))
+}
+
+// The first is from before there were shipments.
+const lists_and_headings = [
+  (cutting_name, "Hole,Bag,Contents,From (m),To (m),Length (m),Rock,Zone,Sealed"),
+  (cutting_name, "Hole,Bag,Contents,From (m),To (m),Length (m),Rock,Zone,Sealed,Shipment"),
+  (dispatch_name, "Sample"),
+]
 
 test "a list that's empty, or has only its headings, doesn't stop a new hole" {
-  (name, headings) = each((cutting_name, cutting_headings), (dispatch_name, "Sample"))
+  (name, headings) = each(lists_and_headings)
   quoted = `"` + headings.replace(",", `","`) + `"`
   start = each("", "\u{feff}")
   ending = each("", "\n", "\r\n", "\r\n\r\n")
@@ -79,7 +135,7 @@ test "a list that's empty, or has only its headings, doesn't stop a new hole" {
 }
 
 test "a list with anything else in it stops a new hole" {
-  (name, headings) = each((cutting_name, cutting_headings), (dispatch_name, "Sample"))
+  (name, headings) = each(lists_and_headings)
   for list in [
     "{headings}\r\n1001\r\n",
     "{headings}\n\n1001",

@@ -1,24 +1,36 @@
-// The two lists that leave the geologist's desk, as CSV.
+// The lists that leave the geologist's desk, as CSV.
 import csv
 import ./bags { Number }
 import ./depth { Span, meters }
 import ./sheet { Sheet }
+import ./shipments { Sent, Shipment }
 
 // Without this, Excel garbles letters that aren't ASCII.
 const byte_order_mark = "\u{feff}"
 
-pub const cutting_columns: List<Text> = [
+const columns_before_shipments: List<Text> = [
   "Hole", "Bag", "Contents", "From (m)", "To (m)", "Length (m)", "Rock", "Zone", "Sealed",
 ]
 
-pub const dispatch_column = "Sample"
+const cutting_columns: List<Text> = columns_before_shipments + ["Shipment"]
+const dispatch_column = "Sample"
+const shipment_columns: List<Text> = ["Hole", "Shipment", "Laboratory", "Date", "Sample"]
 
-// Whether a list has nothing but these headings, or nothing at all. A spreadsheet may have saved it
+pub type ListKind = cutting | dispatch
+
+fn is_headings(row: [Text], kind: ListKind) -> Bool {
+  match kind {
+    :cutting => row == cutting_columns or row == columns_before_shipments
+    :dispatch => row == [dispatch_column]
+  }
+}
+
+// Whether a list has nothing but its headings, or nothing at all. A spreadsheet may have saved it
 // again, with other line endings or quotes.
-pub fn has_no_entries(list: Str, headings: [Text]) -> Bool {
+pub fn has_no_entries(list: Str, kind: ListKind) -> Bool {
   var reader = csv.reader(list, ',')
   while (reader.next() catch _ { return false }) {
-    if reader.row != headings { return false }
+    if not is_headings(reader.row, kind) { return false }
   }
 
   true
@@ -38,33 +50,63 @@ pub fn cutting_list(current: Sheet) -> Text {
   hole = current.record.hole
   for bag in current.bags {
     label: List<Text> = [hole, "{bag.number}", bag.description()]
-    sealed: List<Text> = [if current.is_sealed(bag.number) { "yes" } else { "no" }]
-    writer.write_row(label + place_cells(current, bag.source()) + sealed)
+    state: List<Text> = [
+      if current.is_sealed(bag.number) { "yes" } else { "no" },
+      if current.sent.get(bag.number) is some(shipment) { "{shipment}" } else { "" },
+    ]
+
+    writer.write_row(label + place_cells(current, bag.source()) + state)
   }
 
   for piece in current.pieces {
     label: List<Text> = [hole, "", piece.reason_left_out() else continue]
-    writer.write_row(label + place_cells(current, piece.span) + [""])
+    writer.write_row(label + place_cells(current, piece.span) + ["", ""])
   }
 
   byte_order_mark + writer.take_text()
 }
 
-// For the laboratory: the numbers of the sealed bags, and nothing else. A depth, a rock or even the
-// order of sealing could give a check away.
-pub fn dispatch_list(current: Sheet) -> Text {
-  number_column(current.record.sealed.map(bag => bag.number))
+// For the laboratory, with the bags. It's given only the shipment, which doesn't say what they
+// hold.
+pub fn shipment_list(shipment: Shipment) -> Text {
+  var writer = csv.Writer.for_people(',')
+  writer.write_row(shipment_columns)
+  if not shipment.is_canceled {
+    var row: List<Text> = [
+      shipment.hole,
+      "{shipment.number}",
+      shipment.laboratory,
+      "{shipment.date}",
+      "",
+    ]
+    for number in shipment.bags {
+      row[row.size - 1] = "{number}"
+      writer.write_row(row)
+    }
+  }
+
+  byte_order_mark + writer.take_text()
 }
 
-fn number_column(numbers: [Number]) -> Text {
+// The numbers of the sealed bags that aren't sent, and nothing else. A depth, a rock or even the
+// order of sealing could give a check away.
+pub fn dispatch_list(current: Sheet) -> Text {
+  unsent_column(current.record.sealed.map(bag => bag.number), current.sent)
+}
+
+fn unsent_column(numbers: [Number], sent: Sent) -> Text {
   var text = "{dispatch_column}\r\n"
-  for number in numbers { text.add("{number}\r\n") }
+  for number in numbers {
+    if not sent.has(number) { text.add("{number}\r\n") }
+  }
+
   text
 }
 
-// Two sheets that have sealed the same numbers give the laboratory the same list, whatever is in
+// Two sheets that have sealed and sent the same numbers have the same dispatch list, whatever is in
 // the bags.
 pub proof fn dispatch_hides_contents(one: Sheet, other: Sheet) {
   require one.record.sealed.map(bag => bag.number) == other.record.sealed.map(bag => bag.number)
+  require identical(one.sent, other.sent)
   claim dispatch_list(one) == dispatch_list(other)
 }

@@ -1,21 +1,22 @@
-import ./fixtures { empty_sheet, logged_sheet, new_entry }
+import ./fixtures { day, empty_sheet, logged_sheet, new_entry }
 import ./log { Track }
-import ./random_holes { position_at, random_steps }
+import ./sheet { Record }
+import ./random_holes { position_at, random_steps, shipment_with }
 
 test "the cutting list has every bag, and what's left out" {
   text = cutting_list(logged_sheet().after(:seal(1001, 1001)))
   expect text.trim_prefix(byte_order_mark).lines() == [
-    "Hole,Bag,Contents,From (m),To (m),Length (m),Rock,Zone,Sealed",
-    "DH-7,1001,core,1.00,2.00,1.00,Basalt,Pyrite,yes",
-    "DH-7,1002,core,2.00,3.00,1.00,Basalt,Pyrite,no",
-    "DH-7,1003,core,3.20,4.20,1.00,Schist,Pyrite,no",
-    "DH-7,1004,reference,,,,,,no",
-    "DH-7,1005,blank,,,,,,no",
-    "DH-7,1006,duplicate of 1003,3.20,4.20,1.00,Schist,Pyrite,no",
-    "DH-7,1007,core,5.00,6.00,1.00,Schist,Pyrite,no",
-    "DH-7,1008,core,6.00,7.00,1.00,Schist,Pyrite,no",
-    "DH-7,,too short to sample,3.00,3.20,0.20,Quartz vein,Pyrite,",
-    "DH-7,,lost core,4.20,5.00,0.80,Schist,Pyrite,",
+    "Hole,Bag,Contents,From (m),To (m),Length (m),Rock,Zone,Sealed,Shipment",
+    "DH-7,1001,core,1.00,2.00,1.00,Basalt,Pyrite,yes,",
+    "DH-7,1002,core,2.00,3.00,1.00,Basalt,Pyrite,no,",
+    "DH-7,1003,core,3.20,4.20,1.00,Schist,Pyrite,no,",
+    "DH-7,1004,reference,,,,,,no,",
+    "DH-7,1005,blank,,,,,,no,",
+    "DH-7,1006,duplicate of 1003,3.20,4.20,1.00,Schist,Pyrite,no,",
+    "DH-7,1007,core,5.00,6.00,1.00,Schist,Pyrite,no,",
+    "DH-7,1008,core,6.00,7.00,1.00,Schist,Pyrite,no,",
+    "DH-7,,too short to sample,3.00,3.20,0.20,Quartz vein,Pyrite,,",
+    "DH-7,,lost core,4.20,5.00,0.80,Schist,Pyrite,,",
   ]
 }
 
@@ -52,9 +53,9 @@ test "a sealed bag whose zone was deleted is still listed, and each row has its 
     .after(new_entry(:zone, 600, 700, "Galena"))
   samples = cutting_rows(edited).filter(row => row[2] == "core")
   expect samples.map(row => row[3..].join(",")) == [
-    "1.00,2.00,1.00,Basalt,,yes",
-    "2.00,3.00,1.00,Basalt,Pyrite,no",
-    "6.00,7.00,1.00,Schist,Galena,no",
+    "1.00,2.00,1.00,Basalt,,yes,",
+    "2.00,3.00,1.00,Basalt,Pyrite,no,",
+    "6.00,7.00,1.00,Schist,Galena,no,",
   ]
 }
 
@@ -70,7 +71,7 @@ fn expected_place(current: Sheet, span: Span) -> Text {
 }
 
 fn expected_rows(current: Sheet) -> List<Text> {
-  var rows: List<Text> = ["Hole|Bag|Contents|From (m)|To (m)|Length (m)|Rock|Zone|Sealed"]
+  var rows: List<Text> = ["Hole|Bag|Contents|From (m)|To (m)|Length (m)|Rock|Zone|Sealed|Shipment"]
   hole = current.record.hole
   for bag in current.bags {
     contents = match bag.contents {
@@ -81,24 +82,37 @@ fn expected_rows(current: Sheet) -> List<Text> {
     }
 
     sealed = if current.record.sealed.has(bag) { "yes" } else { "no" }
-    rows.push("{hole}|{bag.number}|{contents}|{sealed}")
+    shipment = shipment_with(current.record, bag.number).map(number => "{number}") else ""
+    rows.push("{hole}|{bag.number}|{contents}|{sealed}|{shipment}")
   }
 
   for piece in current.pieces {
     place = expected_place(current, piece.span)
-    if piece.fate is :too_short { rows.push("{hole}||too short to sample|{place}|") }
-    if piece.fate is :lost { rows.push("{hole}||lost core|{place}|") }
+    if piece.fate is :too_short { rows.push("{hole}||too short to sample|{place}||") }
+    if piece.fate is :lost { rows.push("{hole}||lost core|{place}||") }
   }
 
   rows
 }
 
-test "after any changes, both lists have just the rows that they should" (seed: u32) {
+test "after any changes, the lists have just the rows that they should" (seed: u32) {
   for (current, _) in random_steps(seed) {
     expect cutting_rows(current).map(row => row.join("|")) == expected_rows(current)
 
-    sealed = current.bags.filter(bag => current.record.sealed.has(bag))
-    expect dispatch_list(current) == "Sample\r\n" + sealed.map(bag => "{bag.number}\r\n").join("")
+    unsent = current.bags.filter(bag => {
+      current.record.sealed.has(bag) and shipment_with(current.record, bag.number) is none
+    })
+
+    expect dispatch_list(current) == "Sample\r\n" + unsent.map(bag => "{bag.number}\r\n").join("")
+
+    for at, shipment in current.record.shipments {
+      date = "2027-01-{shipment.date.day.zero_pad(2)}"
+      rows = current.bags
+        .filter(bag => shipment_with(current.record, bag.number) == at + 1)
+        .map(bag => "{shipment.hole},{at + 1},{shipment.laboratory},{date},{bag.number}\r\n")
+      expect shipment_list(shipment)
+        == "\u{feff}Hole,Shipment,Laboratory,Date,Sample\r\n" + rows.join("")
+    }
   }
 }
 
@@ -106,4 +120,15 @@ test "a hole's name is written as typed, even if it looks like a date or a numbe
   var record = logged_sheet().record
   record.hole = each("24-01", "007")
   expect cutting_rows(Sheet.new(record))[1..].all(row => row[0] == record.hole)
+}
+
+test "a shipment's list writes names as the cutting list does" {
+  (name, written) =
+    each(("24-01", "24-01"), ("007", "007"), ("=1+1", "'=1+1"), (`Ñu, "Sur"`, `Ñu, "Sur"`))
+  shipped = Sheet.new(Record { ..logged_sheet().record, hole: name })
+    .after(:seal(1001, 1008))
+    .after(:ship(name, day(7)))
+  rows = csv.rows(shipment_list(shipped.record.shipments[0]).trim_prefix(byte_order_mark), ',')
+  expect rows[1] == [written, "1", written, "2027-01-07", "1001"]
+  expect cutting_rows(shipped)[1][0] == written
 }

@@ -132,10 +132,10 @@ test "a saved hole opens with its bags as they were sealed" with scenarios {
     press(open_hole(), "w", "lists are up to date")
     cutting = read_file("holes/DH-7/cutting-list.csv") else panic("there's no cutting list")
     expect cutting.lines()[1..] == [
-      "DH-7,1001,blank,,,,,,yes",
-      "DH-7,1002,core,1.00,2.00,1.00,Basalt,Pyrite,yes",
-      "DH-7,1003,reference,,,,,,yes",
-      "DH-7,1004,duplicate of 1002,1.00,2.00,1.00,Basalt,Pyrite,yes",
+      "DH-7,1001,blank,,,,,,yes,",
+      "DH-7,1002,core,1.00,2.00,1.00,Basalt,Pyrite,yes,",
+      "DH-7,1003,reference,,,,,,yes,",
+      "DH-7,1004,duplicate of 1002,1.00,2.00,1.00,Basalt,Pyrite,yes,",
     ]
   })
 }
@@ -306,11 +306,11 @@ test "a saved hole's lone checks move when it's opened, so its lists need writin
     sealed = `"sealed": [{"number": 1018, "contents": {"core": {"from_cm": 100, "to_cm": 200}}}]}`
     write_file(sheet_path, saved_hole.cut_text(`"sealed"`).0 + sealed)
     write_file(dispatch_path, "Sample\r\n1018\r\n")
-    earlier = "\u{feff}Hole,Bag,Contents,From (m),To (m),Length (m),Rock,Zone,Sealed\r\n"
-      + "DH-7,1001,blank,,,,,,no\r\n"
-      + "DH-7,1002,duplicate of 1018,1.00,2.00,1.00,Basalt,Pyrite,no\r\n"
-      + "DH-7,1003,reference,,,,,,no\r\n"
-      + "DH-7,1018,core,1.00,2.00,1.00,Basalt,Pyrite,yes\r\n"
+    earlier = "\u{feff}Hole,Bag,Contents,From (m),To (m),Length (m),Rock,Zone,Sealed,Shipment\r\n"
+      + "DH-7,1001,blank,,,,,,no,\r\n"
+      + "DH-7,1002,duplicate of 1018,1.00,2.00,1.00,Basalt,Pyrite,no,\r\n"
+      + "DH-7,1003,reference,,,,,,no,\r\n"
+      + "DH-7,1018,core,1.00,2.00,1.00,Basalt,Pyrite,yes,\r\n"
     write_file(cutting_path, earlier)
 
     process = open_hole()

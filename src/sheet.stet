@@ -264,6 +264,9 @@ pub fn Sheet.is_sealed(self, number: Number) -> Bool {
   bags.find_bag(@record.sealed, number) is not none
 }
 
+// How many bags are sealed and not sent.
+pub fn Sheet.unsent_count(self) -> Int { @record.sealed.size - @sent.size }
+
 // Returns the bags from `first` to `last` that aren't sealed yet. A duplicate brings its original
 // with it, or a later edit could move the sample that it repeats.
 pub fn Sheet.bags_to_seal(self, first: Number, last: Number) -> List<Bag> {
