@@ -11,6 +11,13 @@ pub const dispatch_name = "dispatch-list.csv"
 
 pub fn shipment_name(number: ShipmentNumber) -> Text { "shipment-{number}.csv" }
 
+// Returns the shipment whose list this name could be, on a disk that ignores case.
+fn shipment_named(name: Str) -> ShipmentNumber? {
+  lower = name.lower_ascii()
+  digits = try (try lower.strip_prefix("shipment-")).strip_suffix(".csv")
+  ShipmentNumber.of(try digits.to_int())
+}
+
 fn path_of(folder: Path, name: Str) -> Path { "{folder}/{name}" }
 
 fn read_record(folder: Path) -> Record? {
@@ -42,9 +49,21 @@ fn is_unused(path: Path, kind: ListKind) -> Bool {
   (not io.exists(path) or lists.has_no_entries(io.read_text(path), kind)) catch _ { false }
 }
 
+// With no sheet, only the folder can say which shipments there were.
+fn has_used_shipment_lists(folder: Path) -> Bool {
+  names = io.list_names(folder) catch _ { return true }
+  for name in names {
+    number = shipment_named(name) else continue
+    if not is_unused(path_of(folder, shipment_name(number)), :shipment) { return true }
+  }
+
+  false
+}
+
 pub fn has_used_lists(folder: Path) -> Bool {
   not is_unused(path_of(folder, cutting_name), :cutting)
     or not is_unused(path_of(folder, dispatch_name), :dispatch)
+    or has_used_shipment_lists(folder)
 }
 
 // Returns none if a new hole can start in the folder.
@@ -53,6 +72,16 @@ pub fn load(folder: Path) -> Sheet? {
   claim if succeeds and result is none {
     was_found_unused(folder, "cutting-list.csv", :cutting)
       and was_found_unused(folder, "dispatch-list.csv", :dispatch)
+  }
+
+  claim if succeeds and result is none {
+    any io.list_names(listed) returned names {
+      identical(listed, folder) and every name in names {
+        if shipment_named(name) is some(number) {
+          was_found_unused(folder, shipment_name(number), :shipment)
+        }
+      }
+    }
   }
 
   if read_record(folder) is some(record) { return Sheet.new(record) }

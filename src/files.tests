@@ -121,6 +121,8 @@ const lists_and_headings = [
   (cutting_name, "Hole,Bag,Contents,From (m),To (m),Length (m),Rock,Zone,Sealed"),
   (cutting_name, "Hole,Bag,Contents,From (m),To (m),Length (m),Rock,Zone,Sealed,Shipment"),
   (dispatch_name, "Sample"),
+  ("shipment-1.csv", "Hole,Shipment,Laboratory,Date,Sample"),
+  ("shipment-307.csv", "Hole,Shipment,Laboratory,Date,Sample"),
 ]
 
 test "a list that's empty, or has only its headings, doesn't stop a new hole" {
@@ -150,7 +152,7 @@ test "a list with anything else in it stops a new hole" {
 }
 
 test "a list that can't be read stops a new hole" {
-  name = each(cutting_name, dispatch_name)
+  name = each(cutting_name, dispatch_name, "shipment-2.csv")
   match each("denied", "not text", "a folder", "a broken link") {
     "denied" => {
       io.save("./{name}", "")
@@ -162,6 +164,18 @@ test "a list that can't be read stops a new hole" {
   }
 
   expect load(".") fails EarlierLists {}
+}
+
+test "a file that no hole would write doesn't stop a new hole" {
+  name = each("shipment-notes.csv", "shipment-0.csv", "shipment-01.csv", "shipment-1.csv.bak")
+  io.save("./{name}", "1001\r\n")
+  expect load(".") is none
+}
+
+test "wherever the disk fails, a shipment's list isn't overlooked" {
+  io.save("shipment-2.csv", "1001\r\n")
+  Disk.failing_calls = [each(0..20)]
+  expect load(".") fails _
 }
 
 test "a sheet that can't be read isn't taken for a new hole" {

@@ -16,12 +16,13 @@ const cutting_columns: List<Text> = columns_before_shipments + ["Shipment"]
 const dispatch_column = "Sample"
 const shipment_columns: List<Text> = ["Hole", "Shipment", "Laboratory", "Date", "Sample"]
 
-pub type ListKind = cutting | dispatch
+pub type ListKind = cutting | dispatch | shipment
 
 fn is_headings(row: [Text], kind: ListKind) -> Bool {
   match kind {
     :cutting => row == cutting_columns or row == columns_before_shipments
     :dispatch => row == [dispatch_column]
+    :shipment => row == shipment_columns
   }
 }
 

@@ -166,10 +166,10 @@ test "a new hole is named after its folder, however the path is spelled" with sc
 const sheet_path = "holes/DH-7/sheet.json"
 const cutting_path = "holes/DH-7/cutting-list.csv"
 const dispatch_path = "holes/DH-7/dispatch-list.csv"
+const shipment_path = "holes/DH-7/shipment-1.csv"
+const hole_paths = [sheet_path, cutting_path, dispatch_path, shipment_path]
 
-fn hole_files() -> List<Text?> {
-  [sheet_path, cutting_path, dispatch_path].map(path => read_file(path))
-}
+fn hole_files() -> List<Text?> { hole_paths.map(path => read_file(path)) }
 
 fn quit(process: HostProcess) {
   process.type_text("q")
@@ -226,7 +226,7 @@ test "w saves an empty sheet too, and its lists don't keep a new hole out" with 
     process = open_hole()
     press(process, "w", "lists are up to date")
     quit(process)
-    expect hole_files().all(file => file is not none)
+    expect hole_files()[..3].all(file => file is not none)
     remove_file(sheet_path)
     press(open_hole(), "", "0 of 0 sealed")
   })
@@ -242,7 +242,7 @@ test "w puts back a sheet that was deleted while the hole was open" with scenari
   })
 }
 
-type HoleFile = sheet | cutting | dispatch
+type HoleFile = sheet | cutting | dispatch | shipment
 
 type Event =
   | mark_zone
@@ -251,6 +251,7 @@ type Event =
   | open_again
   | lose(HoleFile)
   | restore_list(is_cutting: Bool)
+  | restore_shipment_list
 
 fn lists_have_rows() -> Bool {
   hole_files()[1..].any(list => list is some(text) and text.lines().size > 1)
@@ -275,9 +276,10 @@ test "whatever files come and go, a new hole leaves an earlier one's lists alone
         :mark_zone => keys = "z0\r2\r\r\x1b"
         :seal_bag => keys = "2s"
         :write => keys = "w"
-        :lose(file) => remove_file([sheet_path, cutting_path, dispatch_path][Int(file)])
+        :lose(file) => remove_file(hole_paths[Int(file)])
         :restore_list(true) => write_file(cutting_path, "Hole,Bag\r\nDH-6,7001\r\n")
         :restore_list(false) => write_file(dispatch_path, "Sample\r\n7001\r\n")
+        :restore_shipment_list => write_file(shipment_path, "Hole,Sample\r\nDH-6,7001\r\n")
         :open_again => {
           if window is some(process) { quit(process) }
           (window, is_new) = (try_to_open(), read_file(sheet_path) is none)
@@ -294,7 +296,7 @@ test "whatever files come and go, a new hole leaves an earlier one's lists alone
         expect (read_file(sheet_path) is none) == (before[0] is none)
       } else if event is :write {
         press(process, "", "lists are up to date")
-        expect hole_files().all(file => file is some(text) and not text.contains("7001\r"))
+        expect hole_files()[..3].all(file => file is some(text) and not text.contains("7001\r"))
         is_new = false
       }
     }
