@@ -1,11 +1,14 @@
 // The state of the interface, and what the user can do to it.
+import system
+import time
+import zone
 import ./bags { Bag }
 import ./cuts { Piece }
 import ./depth { Span }
 import ./files { EarlierLists, ListState }
 import ./form { Form }
 import ./log { Entry, Layer }
-import ./sheet { Change, Sheet }
+import ./sheet { Change, Refusal, Sheet }
 
 pub table Page | title: Str {
   log          | "Log"
@@ -136,9 +139,33 @@ fn App.go_to_entry(edit self, row: LogRow) {
   @select(@contents.log_rows.find(row) else panic("the entry has just been added"))
 }
 
+// Returns none if the machine's time zone isn't known, since another zone's date could be wrong.
+fn local_date() -> time.Date? {
+  here = zone.local(system.time_zone()) catch _ { return none }
+  here.to_local(Clock.now()).date
+}
+
+pub fn App.ask_to_ship(edit self) {
+  current = @contents.sheet
+  going = current.bags_to_ship()
+  if going.is_empty() {
+    open = current.bags.first_where(bag => not current.is_sealed(bag.number))
+    hint = if open is some(bag) { " The lowest open bag is {bag.number}." } else { "" }
+    @notice = Notice { text: Refusal.nothing_ready.message() + hint, is_problem: true }
+    return
+  }
+
+  var blank = Form.shipment(current.record, going, current.unsent_count() - going.size)
+  blank.suggest_date(local_date())
+  @dialog = :form(blank)
+}
+
 // Closes the form if it's accepted. Otherwise it stays open with the reason, and this returns the
 // position of the field to correct.
 pub fn App.submit_form(edit self) -> Size? {
+  // The form may have been left open overnight.
+  if edit @dialog is :form(open) and open.purpose is :shipment { open.suggest_date(local_date()) }
+
   :form(filled) = copy @dialog else panic("a form is open")
   change = filled.change() catch mistake {
     @dialog = :form(Form { ..filled, problem: mistake.message })
@@ -152,6 +179,13 @@ pub fn App.submit_form(edit self) -> Size? {
 
   @dialog = :closed
   if change is :put_entry(layer, _, entry) { @go_to_entry(LogRow { layer, entry }) }
+  if change is :ship(_, _) {
+    number = @contents.sheet.record.shipments.size
+    @notice = Notice {
+      text: "Saved shipment {number}. Press w, and send {files.shipment_name(number)} with the bags.",
+    }
+  }
+
   none
 }
 
@@ -211,6 +245,11 @@ pub fn App.ask_to_seal_through(edit self, last: Bag) {
 }
 
 pub fn App.ask_to_reopen(edit self, bag: Bag) {
+  if @contents.sheet.refusal_to_reopen(bag.number) is some(refusal) {
+    @notice = Notice { text: refusal.message(), is_problem: true }
+    return
+  }
+
   reopened = @contents.sheet.record.sealed.filter(each => sheet.is_reopened_with(each, bag.number))
   if reopened.is_empty() {
     @notice = Notice { text: "Bag {bag.number} isn't sealed." }

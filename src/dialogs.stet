@@ -29,6 +29,7 @@ fn form_fields(edit filled: Form) -> Bool {
 fn form_dialog(edit state: App, title: Str) {
   ui.dialog("form", title, width: width, () => {
     :form(filled) = edit state.dialog else return
+    if not filled.summary.is_empty() { ui.text(filled.summary) }
     is_submitted = form_fields(edit filled)
     ui.text(filled.problem, style: Style { color: :red })
     ui.label("Enter: next field, then save   Ctrl-U: clear   Esc: cancel", style: ui.theme().muted)

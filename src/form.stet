@@ -1,18 +1,25 @@
 // The forms that the geologist fills in, and how their text becomes a change to the sheet.
+import time
 import unicode
-import ./bags { max_typed_number, min_block_size }
+import ./bags { Number, max_typed_number, min_block_size }
 import ./depth { Depth, Length, Span, max_depth, meters, parse_depth }
 import ./log { Entry, Layer }
 import ./sheet { Change, Record, Setup }
 import ./stretch { Limits }
 
-pub type Purpose = entry(layer: Layer, replaced: Span?) | setup
+pub type Purpose = entry(layer: Layer, replaced: Span?) | setup | shipment
 
 // `suggestion` is used if nothing is typed.
 pub data Field { label: Text, value: Text = "", suggestion: Text = "" }
 
-// `problem` says why the form was last refused.
-pub data Form { title: Text, purpose: Purpose, fields: List<Field>, problem: Text = "" }
+// `summary` says what saving the form will do, and `problem` says why it was last refused.
+pub data Form {
+  title: Text,
+  purpose: Purpose,
+  summary: Text = "",
+  fields: List<Field>,
+  problem: Text = "",
+}
 
 // `field` is the position of the field to correct.
 pub data Mistake { field: Size, message: Text }
@@ -54,6 +61,30 @@ pub fn Form.setup(record: Record) -> Form {
   ]
 
   Form { title: "Preferences", purpose: :setup, fields }
+}
+
+// `going` has the bags that will go, in order. `waiting` counts the sealed ones that won't.
+pub fn Form.shipment(record: Record, going: [Number], waiting: Int) -> Form {
+  require not going.is_empty()
+
+  staying = if waiting == 0 { "none" } else { waiting.with_noun("sealed bag", "sealed bags") }
+  Form {
+    title: "Shipment {record.shipments.size + 1}",
+    purpose: :shipment,
+    summary: "{going.size} bags will go, {going[0]} to {going[going.size - 1]}, "
+      + "and {staying} will wait.",
+    fields: [
+      Field { label: "Laboratory", suggestion: record.shipments.last()?.laboratory else "" },
+      Field { label: "Date" },
+    ],
+  }
+}
+
+// Sets the day that a shipment's empty Date stands for.
+pub fn Form.suggest_date(edit self, today: time.Date?) {
+  require @purpose is :shipment
+
+  @fields[1].suggestion = if today is some(date) { "{date}" } else { "" }
 }
 
 fn Form.text(self, field: Size) -> Str {
@@ -99,10 +130,18 @@ fn Form.read_setup(self) -> Setup {
   Setup { hole: @text(0), limits: Limits { shortest, preferred, longest }, first, block_size }
 }
 
+fn Form.read_shipment(self) -> Change {
+  if @text(0).is_empty() { fail Mistake { field: 0, message: "Name the laboratory." } }
+  date = time.Date.parse(@text(1))
+    else fail Mistake { field: 1, message: "Give a real day, written as 2027-01-07." }
+  :ship(@text(0), date)
+}
+
 // Returns the change that the form asks for, or fails with a Mistake.
 pub fn Form.change(self) -> Change {
   match @purpose {
     :entry(layer, replaced) => :put_entry(layer, replaced, @read_entry(layer))
     :setup => :set_up(@read_setup())
+    :shipment => @read_shipment()
   }
 }

@@ -1,8 +1,9 @@
 // These tests run the real main on a simulated machine.
 import tasks
+import time
 import extra/tui
 import server/scenarios {
-  HostProcess, becomes_true, read_file, remove_file, start_command, write_file,
+  HostProcess, becomes_true, move_clock, read_file, remove_file, start_command, write_file,
 }
 
 fn screen(process: HostProcess) -> Text {
@@ -320,5 +321,33 @@ test "a saved hole's lone checks move when it's opened, so its lists need writin
     press(process, "w", "lists are up to date")
     cutting = read_file(cutting_path) else panic("there's no cutting list")
     expect cutting.lines()[1..].map(row => row[5..9]) == ["1015", "1016", "1017", "1018"]
+  })
+}
+
+// Moves the clock on to the next time that it's this hour in UTC, and returns the date there.
+fn move_to_hour(hour: Int) -> time.Date {
+  tomorrow = time.date(Clock.now() + 24h)
+  move_clock(tomorrow.start_of_day() + 1h * hour - Clock.now())
+  tomorrow
+}
+
+test "an empty Date is the local day on which the form is saved" with scenarios {
+  (zone, days_ahead) = each(("TZ=AAA-13", 1), ("TZ=UTC", 0), ("TZ=BBB+12", -1))
+  scenarios.run(main, autostart: false, settings: [zone], () => {
+    process = open_sealed_hole()
+    press(process, "xAssay North\r", "24 bags will go")
+    _ = move_to_hour(11)
+    today = move_to_hour(11).plus_days(days_ahead) else panic("that's a date")
+    press(process, "\r", "Saved shipment 1")
+    press(process, "w", "lists are up to date")
+    expect read_file(shipment_path) is some(list) and list.contains("Assay North,{today},1001")
+  })
+}
+
+test "the Date has to be typed if the time zone isn't known" with scenarios {
+  scenarios.run(main, autostart: false, settings: ["TZ=Nowhere/Special"], () => {
+    process = open_sealed_hole()
+    press(process, "xAssay North\r\r", "Give a real day")
+    press(process, "2027-01-07\r", "Saved shipment 1")
   })
 }

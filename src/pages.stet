@@ -66,7 +66,8 @@ fn bag_row(contents: Contents, at: Size) -> Row {
   current = contents.sheet
   bag = current.bags[at]
   is_sealed = current.is_sealed(bag.number)
-  label: List<Text> = ["{bag.number}", if is_sealed { "sealed" } else { "open" }, bag.description()]
+  state = if current.sent.has(bag.number) { "sent" } else if is_sealed { "sealed" } else { "open" }
+  label: List<Text> = ["{bag.number}", state, bag.description()]
   place: List<Text> = if bag.source() is some(span) {
     span_cells(span) + [current.record.log.rock_name(span)]
   } else {

@@ -23,6 +23,7 @@ pub fn show(edit state: App) {
   page_keys(edit state)
   log_keys(edit state)
   bag_keys(edit state)
+  if ui.is_pressed(:char('x'), help: "ship") { state.ask_to_ship() }
   if ui.is_pressed(:char('w'), help: "write") { state.write_lists() }
   if ui.is_pressed(:char('q'), help: "quit") { ui.quit() }
   ui.key_help()
@@ -80,7 +81,7 @@ fn log_keys(edit state: App) {
   if ui.is_pressed(:char('r'), help: "rock") { state.dialog = :form(Form.new_entry(:rock, record)) }
   if ui.is_pressed(:char('z'), help: "zone") { state.dialog = :form(Form.new_entry(:zone, record)) }
   if ui.is_pressed(:char('l'), help: "lost") { state.dialog = :form(Form.new_entry(:lost, record)) }
-  if ui.is_pressed(:char('p'), help: "prefs") { state.dialog = :form(Form.setup(record)) }
+  if ui.is_pressed(:char('p'), help: "pref") { state.dialog = :form(Form.setup(record)) }
 
   row = state.selected_entry() else return
   if ui.is_pressed(:char('e'), help: "edit") or ui.is_pressed(:enter) {
@@ -95,6 +96,6 @@ fn log_keys(edit state: App) {
 fn bag_keys(edit state: App) {
   bag = state.selected_bag() else return
   if ui.is_pressed(:char('s'), help: "seal") { state.seal(bag) }
-  if ui.is_pressed(:char('a'), help: "all above") { state.ask_to_seal_through(bag) }
-  if ui.is_pressed(:char('o'), help: "reopen") { state.ask_to_reopen(bag) }
+  if ui.is_pressed(:char('a'), help: "above") { state.ask_to_seal_through(bag) }
+  if ui.is_pressed(:char('o'), help: "open") { state.ask_to_reopen(bag) }
 }

@@ -3,10 +3,10 @@ import io
 import system { FakeDisk }
 import ./depth { Span, meters }
 import ./files
-import ./fixtures { empty_sheet, logged_sheet }
+import ./fixtures { basalt_hole, empty_sheet, logged_sheet, new_entry }
 import ./lists
 import ./log { Entry }
-import ./random_holes { random_steps }
+import ./random_holes { random_steps, shipment_with }
 import ./sheet { Record, Sheet }
 import ./stretch { Limits }
 
@@ -179,7 +179,7 @@ test "the picture follows the selection, and the keys fit on one line" {
   var window = Window.new(logged_sheet())
   screen = window.press("2{down.repeat(7)}")
   expect screen.contains("▏9 m") and not screen.contains("▏0 m")
-  expect screen.contains("r rock z zone l lost p prefs s seal a all above o reopen w write q quit")
+  expect screen.contains("r rock z zone l lost p pref s seal a above o open x ship w write q quit")
 }
 
 test "on opening, the lists are up to date only if both are just as they'd be written" {
@@ -289,7 +289,8 @@ test "after any changes, the pages list every bag and all that's left out" (seed
   (current, _) = random_steps(seed).last() else panic("there are no steps")
   var window = Window.new(current, (80, 24 + current.bags.size + current.pieces.size))
   bag_rows = current.bags.map(bag => {
-    state = if current.record.sealed.has(bag) { "sealed" } else { "open" }
+    unsent_state = if current.record.sealed.has(bag) { "sealed" } else { "open" }
+    state = if shipment_with(current.record, bag.number) is none { unsent_state } else { "sent" }
     place = if bag.source() is some(span) { " {window.place(span)}" } else { "" }
     "{bag.number} {state} {bag.description()}{place}"
   })
@@ -468,4 +469,122 @@ fn check_picture(current: Sheet) {
   }
 
   expect cuts == expected
+}
+
+const last_row = "\x1b[F"
+const ship_north = "xAssay North\r2027-01-07\r"
+const shipment_headings = "\u{feff}Hole,Shipment,Laboratory,Date,Sample\r\n"
+
+// Returns a list's rows, without its headings.
+fn rows_of(name: Str) -> List<Text> { io.read_text("./{name}").lines()[1..].map(row => "{row}") }
+
+fn numbers(first: Int, last: Int) -> List<Text> {
+  List.filled_by(last - first + 1, at => "{first + at}")
+}
+
+fn samples_of(name: Str) -> List<Text> {
+  rows_of(name).map(row => "{row.split(',').last() else ""}")
+}
+
+// Shows page 2 of a hole with 31 bags, on a screen that's tall enough for the later ones too.
+fn marked_window(seed: u32 = 5) -> Window {
+  var window = Window.new(basalt_hole(seed), (80, 60))
+  _ = window.press("z0\r25\r\r2")
+  window
+}
+
+// Has sent its 31 bags, and written its lists.
+fn shipped_window() -> Window {
+  var window = marked_window()
+  expect window.press("{last_row}ay{ship_north}w").contains("lists are up to date")
+  window
+}
+
+fn Window.states(edit self) -> List<Text> {
+  @table_rows("2").map(row => "{row.words().get(1) else ""}")
+}
+
+test "x ships every sealed block, and w writes its list" {
+  var window = marked_window()
+  expect window.press("{last_row}aywx")
+    .contains("31 bags will go, 1001 to 1031, and none will wait.")
+  screen = window.press("Assay North\r2027-01-07\r")
+  expect screen.contains("lists need writing") and screen.contains("send shipment-1.csv with")
+  expect window.states() == List.filled(31, "sent") and files.load(".") == window.sheet()
+  expect not io.exists("shipment-1.csv")
+
+  expect window.press("w").replace("\n", " ").contains("(the 0 sealed and not sent) and shipment-1")
+  expect io.read_text("shipment-1.csv").starts_with(shipment_headings)
+  expect rows_of("shipment-1.csv")
+    == numbers(1001, 1031).map(number => "DH-7,1,Assay North,2027-01-07,{number}")
+  expect io.read_text("dispatch-list.csv") == "Sample\r\n"
+  expect rows_of("cutting-list.csv").map(row => row.ends_with(",yes,1")) == List.filled(31, true)
+  expect window.press("x").lines().has("No block is ready to ship.")
+}
+
+test "a block waits for its last check, and shipping it changes no bag" (seed: u32) {
+  var window = marked_window(seed)
+  before = window.sheet().bags
+  blank = before.find_where(bag => bag.kind() is :blank) else panic("there's no blank")
+  later = before.find_where(bag => bag.sample()?.from == 1700) else panic("there's no such sample")
+  for row in List.filled_by(20, at => at) + [later] {
+    window.state.select(row)
+    if row != blank { _ = window.press("s") }
+  }
+
+  expect window.press("x")
+    .contains("No block is ready to ship. The lowest open bag is {before[blank].number}.")
+  window.state.select(blank)
+  expect window.press("sx").contains("20 bags will go, 1001 to 1020, and 1 sealed bag will wait.")
+  _ = window.press("Assay North\r2027-01-07\rw")
+  expect window.sheet().bags == before
+  expect samples_of("shipment-1.csv") == numbers(1001, 1020)
+  expect rows_of("dispatch-list.csv") == ["{before[later].number}"]
+}
+
+test "a sent bag can't be reopened or spoiled, and outlasts its zone" {
+  var window = shipped_window()
+  (list, before) = (io.read_text("shipment-1.csv"), window.sheet().bags)
+  window.state.select(4)
+  screen = window.press("o")
+  expect screen.contains("Bag 1005 was sent in shipment 1") and not screen.contains("y yes")
+
+  holder = before.first_where(bag => bag.source()?.from == 200) else panic("no bag has that core")
+  expect window.press("l2.2\r2.4\r\r").contains("Bag {holder.number} of shipment 1, 2.00 to 3.00 m")
+  expect window.press("{escape}1{last_row}dyw").contains("Log (1)")
+  expect window.sheet().record.log.zones.entries == [] and window.sheet().bags == before
+  expect window.states() == List.filled(31, "sent") and io.read_text("shipment-1.csv") == list
+}
+
+test "a shipment needs a laboratory and a real day" {
+  var window = Window.new(basalt_hole(5).after(new_entry(:zone, 0, 500)).after(:seal(1001, 1008)))
+  before = window.sheet()
+  (keys, reason) = each(
+    ("\r2027-01-07\r", "Name the laboratory."),
+    ("Assay North\r2027-02-30\r", "Give a real day"),
+    ("Assay North\r7/1/2027\r", "Give a real day"),
+    ("Assay North\r2027-1-7\r", "Give a real day"),
+  )
+  screen = window.press("x{keys}")
+  expect screen.contains(reason) and screen.contains("8 bags will go")
+  expect not window.press(escape).contains("will go") and window.sheet() == before
+}
+
+test "a check isn't shipped by itself" {
+  var current = basalt_hole(5).after(new_entry(:zone, 0, 500)).after(:seal(1001, 1008))
+  for bag in copy current.bags {
+    if bag.kind() is not :blank { current = current.after(:reopen(bag.number)) }
+  }
+
+  var window = Window.new(current)
+  expect window.press("{last_row}dyx").lines().has("No block is ready to ship.")
+  expect window.sheet().bags.map(bag => bag.kind()) == [:blank]
+}
+
+test "a shipment that can't be saved isn't made, and can be tried again" {
+  var window = Window.new(logged_sheet().after(:seal(1001, 1008)))
+  Fs.free_bytes = 0
+  expect window.press(ship_north).contains("Can't save") and window.sheet().sent.is_empty()
+  Fs.free_bytes = 1 << 20
+  expect window.press("\r\r").contains("Saved shipment 1.") and files.load(".") == window.sheet()
 }
