@@ -9,11 +9,13 @@ import ./files { EarlierLists, ListState }
 import ./form { Form }
 import ./log { Entry, Layer }
 import ./sheet { Change, Refusal, Sheet }
+import ./shipments { Shipment }
 
 pub table Page | title: Str {
   log          | "Log"
   bags         | "Bags"
   left_out     | "Left out"
+  shipments    | "Shipments"
 }
 
 pub data LogRow { layer: Layer, entry: Entry }
@@ -61,7 +63,7 @@ pub type App {
   pub readonly list_state: ListState,
   pub page: Page = :log,
   // The selected row of each page.
-  selections: [Size; 3] = [0; 3],
+  selections: [Size; 4] = [0; 4],
   pub dialog: Dialog = :closed,
   pub notice: Notice? = none,
 }
@@ -92,6 +94,7 @@ pub fn App.row_count(self, page: Page) -> Size {
     :log => @contents.log_rows.size
     :bags => @contents.sheet.bags.size
     :left_out => @contents.left_out.size
+    :shipments => @contents.sheet.record.shipments.size
   }
 }
 
@@ -260,6 +263,25 @@ pub fn App.ask_to_reopen(edit self, bag: Bag) {
     title: "Reopen {reopened.map(each => "{each.number}").join(" and ")}?",
     text: "An open bag's number can go to another sample. Don't reopen one that has been sent.",
     change: :reopen(bag.number),
+  })
+}
+
+pub fn App.selected_shipment(self) -> read Shipment? {
+  if @page is :shipments { @contents.sheet.record.shipments.get(@selected()) } else { none }
+}
+
+pub fn App.ask_to_cancel(edit self) {
+  shipment = @selected_shipment() else panic("a shipment is selected")
+  if shipment.is_canceled {
+    @notice = Notice { text: "Shipment {shipment.number} is already canceled." }
+    return
+  }
+
+  @dialog = :question(Question {
+    title: "Cancel shipment {shipment.number}?",
+    text: "Its {shipment.bags.size} bags will be merely sealed again.\n"
+      + "Open bags may be renumbered.\nDon't cancel a shipment that has left.",
+    change: :cancel(shipment.number),
   })
 }
 

@@ -1,4 +1,4 @@
-// The three tables: the log, the bags and what's left out.
+// The four tables: the log, the bags, what's left out and the shipments.
 import extra/term_ui as ui
 import extra/tui { Style }
 import ./app { App, Contents, Page }
@@ -35,10 +35,21 @@ const left_out_columns = [
   ui.TableColumn { title: "Rock" },
 ]
 
+const shipment_columns = [
+  ui.TableColumn { title: "No.", width: :fit },
+  ui.TableColumn { title: "Date", width: :fixed(10) },
+  ui.TableColumn { title: "Laboratory" },
+  ui.TableColumn { title: "Bags", width: :fit, align: :right },
+  ui.TableColumn { title: "First", width: :fit, align: :right },
+  ui.TableColumn { title: "Last", width: :fit, align: :right },
+  ui.TableColumn { title: "State", width: :fixed(8) },
+]
+
 table empty_message(page: Page) -> Str {
-  :log      => "Nothing is logged yet. Press r to log a rock, and z to mark a zone for sampling."
-  :bags     => "There are no bags yet. Press z to mark a zone, and it will be cut into samples."
-  :left_out => "Nothing is left out. Parts of a zone that are lost or too short will be listed here."
+  :log       => "Nothing is logged yet. Press r to log a rock, and z to mark a zone for sampling."
+  :bags      => "There are no bags yet. Press z to mark a zone, and it will be cut into samples."
+  :left_out  => "Nothing is left out. Parts of a zone that are lost or too short will be listed here."
+  :shipments => "Nothing has been shipped. Press x once all of a block's bags are sealed."
 }
 
 table layer_color(layer: Layer) -> tui.Color {
@@ -94,6 +105,23 @@ fn left_out_row(contents: Contents, at: Size) -> Row {
   }
 }
 
+fn shipment_row(contents: Contents, at: Size) -> Row {
+  shipment = contents.sheet.record.shipments[at]
+  count = shipment.bags.size
+  Row {
+    cells: [
+      "{shipment.number}",
+      "{shipment.date}",
+      shipment.laboratory,
+      "{count}",
+      "{shipment.bags[0]}",
+      "{shipment.bags[count - 1]}",
+      if shipment.is_canceled { "canceled" } else { "sent" },
+    ],
+    color: if shipment.is_canceled { :red } else { :green },
+  }
+}
+
 fn draw_table(state: App, columns: [ui.TableColumn], row_at: fn(Contents, Size) -> Row) -> Size {
   ui.table_list(
     state.page.name,
@@ -116,6 +144,7 @@ pub fn show(edit state: App) {
     :log => draw_table(state, log_columns, log_row)
     :bags => draw_table(state, bag_columns, bag_row)
     :left_out => draw_table(state, left_out_columns, left_out_row)
+    :shipments => draw_table(state, shipment_columns, shipment_row)
   }
 
   state.select(selected)

@@ -93,6 +93,7 @@ fn selected_span(state: App) -> Span? {
     :log => state.selected_entry()?.entry.span
     :bags => (try state.selected_bag()).source()
     :left_out => state.contents.left_out.get(state.selected())?.span
+    :shipments => none
   }
 }
 

@@ -23,6 +23,7 @@ pub fn show(edit state: App) {
   page_keys(edit state)
   log_keys(edit state)
   bag_keys(edit state)
+  shipment_keys(edit state)
   if ui.is_pressed(:char('x'), help: "ship") { state.ask_to_ship() }
   if ui.is_pressed(:char('w'), help: "write") { state.write_lists() }
   if ui.is_pressed(:char('q'), help: "quit") { ui.quit() }
@@ -51,15 +52,29 @@ fn page_tabs(state: App) {
     style: Style { reverse: page == state.page },
   })
 
-  ui.row(() => {
-    ui.styled_text(runs, wraps: false, width: :fill)
-    has_something_to_list = state.row_count(:log) > 0 or state.row_count(:bags) > 0
-    if state.list_state is :up_to_date {
-      ui.label("lists are up to date ", style: Style { color: :green })
-    } else if state.list_state is :out_of_date or has_something_to_list {
-      ui.label("lists need writing ", style: Style { color: :yellow })
+  ui.with_size(height: :fit, (columns, _) => {
+    // This goes by the longer label, so that the table doesn't jump when the lists are written.
+    if runs.sum(run => run.text.size) + up_to_date_label.size <= columns {
+      ui.row(() => {
+        ui.styled_text(runs, wraps: false, width: :fill)
+        list_state_label(state)
+      })
+    } else {
+      ui.styled_text(runs, wraps: false)
+      list_state_label(state)
     }
   })
+}
+
+const up_to_date_label = "lists are up to date "
+
+fn list_state_label(state: App) {
+  has_something_to_list = Page.all.any(page => state.row_count(page) > 0)
+  if state.list_state is :up_to_date {
+    ui.label(up_to_date_label, style: Style { color: :green }, align: :right)
+  } else if state.list_state is :out_of_date or has_something_to_list {
+    ui.label("lists need writing ", style: Style { color: :yellow }, align: :right)
+  }
 }
 
 fn notice_line(state: App) {
@@ -68,7 +83,7 @@ fn notice_line(state: App) {
 }
 
 fn page_keys(edit state: App) {
-  for at, digit in ['1', '2', '3'] {
+  for at, digit in ['1', '2', '3', '4'] {
     if ui.is_pressed(:char(digit)) { state.page = Page.all[at] }
   }
 
@@ -98,4 +113,9 @@ fn bag_keys(edit state: App) {
   if ui.is_pressed(:char('s'), help: "seal") { state.seal(bag) }
   if ui.is_pressed(:char('a'), help: "above") { state.ask_to_seal_through(bag) }
   if ui.is_pressed(:char('o'), help: "open") { state.ask_to_reopen(bag) }
+}
+
+fn shipment_keys(edit state: App) {
+  if state.selected_shipment() is none { return }
+  if ui.is_pressed(:char('d'), help: "cancel") or ui.is_pressed(:delete) { state.ask_to_cancel() }
 }

@@ -3,7 +3,7 @@ import io
 import system { FakeDisk }
 import ./depth { Span, meters }
 import ./files
-import ./fixtures { basalt_hole, empty_sheet, logged_sheet, new_entry }
+import ./fixtures { basalt_hole, day, empty_sheet, logged_sheet, new_entry }
 import ./lists
 import ./log { Entry }
 import ./random_holes { random_steps, shipment_with }
@@ -56,7 +56,7 @@ test "each page keeps its selection" {
 
 test "a screen of any size can be drawn" (columns: u8, rows: u8) {
   var window = Window.new(logged_sheet(), (Int(columns), Int(rows)))
-  for keys in ["1", "2", "3"] { _ = window.press(keys) }
+  for keys in ["1", "2", "3", "4"] { _ = window.press(keys) }
 }
 
 fn Window.sheet(self) -> Sheet { @state.contents.sheet }
@@ -277,7 +277,11 @@ test "only w writes the lists" {
 fn Window.table_rows(edit self, page_key: Str) -> List<Text> {
   lines = @press(page_key).lines().filter(line => line.starts_with("│"))
   rows = lines.map(line => "{line.replace("│", "").trim()}").filter(row => not row.is_empty())
-  if rows[0].contains("From To Length") { copy rows[1..] } else { [] }
+  if rows[0].contains("From To Length") or rows[0].starts_with("No. Date") {
+    copy rows[1..]
+  } else {
+    []
+  }
 }
 
 fn Window.place(self, span: Span) -> Text {
@@ -287,7 +291,10 @@ fn Window.place(self, span: Span) -> Text {
 
 test "after any changes, the pages list every bag and all that's left out" (seed: u32) {
   (current, _) = random_steps(seed).last() else panic("there are no steps")
-  var window = Window.new(current, (80, 24 + current.bags.size + current.pieces.size))
+  var window = Window.new(
+    current,
+    (80, 24 + current.bags.size + current.pieces.size + current.record.shipments.size),
+  )
   bag_rows = current.bags.map(bag => {
     unsent_state = if current.record.sealed.has(bag) { "sealed" } else { "open" }
     state = if shipment_with(current.record, bag.number) is none { unsent_state } else { "sent" }
@@ -304,6 +311,10 @@ test "after any changes, the pages list every bag and all that's left out" (seed
 
   expect window.table_rows("2") == bag_rows
   expect window.table_rows("3") == left_out_rows
+  expect window.table_rows("4") == current.record.shipments.map(each => {
+    "{each.number} {each.date} {each.laboratory} {each.bags.size} {each.bags.min() else 0} "
+      + "{each.bags.max() else 0} {if each.is_canceled { "canceled" } else { "sent" }}"
+  })
 }
 
 test "n and Esc answer no to each question" {
@@ -587,4 +598,65 @@ test "a shipment that can't be saved isn't made, and can be tried again" {
   expect window.press(ship_north).contains("Can't save") and window.sheet().sent.is_empty()
   Fs.free_bytes = 1 << 20
   expect window.press("\r\r").contains("Saved shipment 1.") and files.load(".") == window.sheet()
+}
+
+test "canceling a shipment opens its blocks, and keeps its row and its number" {
+  var window = shipped_window()
+  cancel = each("d", "\x1b[3~")
+  screen = window.press("z30\r39\r\rw4{cancel}")
+  expect screen.contains("Cancel shipment 1?") and screen.contains("Open bags may be renumbered.")
+  expect window.press("y").contains("lists need writing") and files.load(".") == window.sheet()
+  expect window.states() == List<Text>.filled(31, "sealed") + List<Text>.filled(9, "open")
+  expect window.sheet().bags.map(bag => "{bag.number}") == numbers(1001, 1040)
+  expect window.sheet().bags[31..].all(bag => bag.kind() is :core)
+
+  _ = window.press("w")
+  expect io.read_text("shipment-1.csv") == shipment_headings
+  expect rows_of("dispatch-list.csv") == numbers(1001, 1031)
+  expect window.press("4{cancel}").contains("Shipment 1 is already canceled.")
+
+  expect window.press("x").contains("20 bags will go, 1001 to 1020, and 11 sealed bags will wait.")
+  expect window.press("\r2027-01-14\rw").contains("shipment-1.csv to shipment-2.csv.")
+  expect window.table_rows("4") == [
+    "1 2027-01-07 Assay North 31 1001 1031 canceled",
+    "2 2027-01-14 Assay North 20 1001 1020 sent",
+  ]
+}
+
+test "only the selected shipment is canceled, and only after y" {
+  var window = shipped_window()
+  _ = window.press("z30\r39\r\r2{last_row}ayxAssay South\r2027-01-14\r")
+  before = window.sheet()
+  expect window.press("4{down}d").contains("Cancel shipment 2?")
+  expect not window.press(each("n", escape)).contains("y yes") and window.sheet() == before
+  _ = window.press("dy")
+  expect window.sheet().record.shipments.map(shipment => shipment.is_canceled) == [false, true]
+
+  // It's the last laboratory that's suggested, and not the last one that got its bags.
+  _ = window.press("x\r2027-01-15\r")
+  expect window.table_rows("4")[2] == "3 2027-01-15 Assay South 12 1041 1052 sent"
+}
+
+test "the tabs, the state of the lists, the keys and a shipment's row fit 80 columns" {
+  var record = basalt_hole(5).record
+  record.numbering.first = 999_999_999
+  (meters_sampled, bag_count) = each((25, 31), (850, 1000), (8500, 10_000))
+  current = Sheet.new(record)
+    .after(new_entry(:zone, 0, meters_sampled * 100))
+    .after(:seal(1, 2_000_000_000))
+    .after(:ship("A laboratory with a very long name indeed", day(7)))
+  var window = Window.new(current)
+  for (keys, state) in [("", "lists need writing"), ("w", "lists are up to date")] {
+    _ = window.press(keys)
+    for page in ["1", "2", "3", "4"] {
+      lines = window.press(page).lines().map(line => "{line}")
+      expect lines[1].starts_with("1 Log (2) 2 Bags ({bag_count}) 3 Left out (0) 4 Shipments (1)")
+      expect lines[if bag_count < 10_000 { 1 } else { 2 }].ends_with(state)
+      expect lines[23].starts_with("r rock") and lines[23].ends_with("x ship w write q quit")
+    }
+  }
+
+  row = window.table_rows("4")[0]
+  expect row.starts_with("1 2027-01-07 A laboratory")
+  expect row.ends_with("{bag_count} 999999999 {999_999_998 + bag_count} sent")
 }
