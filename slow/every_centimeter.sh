@@ -1,5 +1,5 @@
 #!/bin/sh
-# The largest sheet that the limits allow: 8 million bags. It needs 3 GB of memory and 1.5 GB of
+# The largest sheet that the limits allow: 8 million bags. It needs 5 GB of memory and 2.5 GB of
 # disk. Run it with the built program's whole path in PROGRAM.
 set -e
 script="$(cd "$(dirname "$0")/../test" && pwd)/largest.py"

@@ -3,7 +3,8 @@ import tasks
 import time
 import extra/tui
 import server/scenarios {
-  HostProcess, becomes_true, move_clock, read_file, remove_file, start_command, write_file,
+  HostProcess, becomes_true, move_clock, read_file, read_file_bytes, remove_file, start_command,
+  write_file,
 }
 
 fn screen(process: HostProcess) -> Text {
@@ -349,5 +350,129 @@ test "the Date has to be typed if the time zone isn't known" with scenarios {
     process = open_sealed_hole()
     press(process, "xAssay North\r\r", "Give a real day")
     press(process, "2027-01-07\r", "Saved shipment 1")
+  })
+}
+
+// Leaves a new hole open, with its 31 bags sent and its lists written.
+fn open_shipped_hole() -> HostProcess {
+  process = open_hole()
+  press(process, "r0\r60\rBasalt\rz0\r25\r\r2\x1b[FayxAssay North\r2027-01-07\r", "shipment 1")
+  press(process, "w", "lists are up to date")
+  process
+}
+
+test "a second shipment has its own block and name, and leaves the first alone" with scenarios {
+  scenarios.run(main, autostart: false, () => {
+    process = open_shipped_hole()
+    first_list = read_file_bytes(shipment_path)
+    press(process, "z30\r39\r\r", "34 samples · 9 checks")
+    press(process, "2\x1b[FaypA\r\r\r\r\r\rx", "12 bags will go, 1041 to 1052, and none will wait")
+    press(process, "\r2027-01-14\r", "Saved shipment 2")
+    press(process, "w", "lists are up to date")
+    second_list = read_file("holes/DH-7/shipment-2.csv") else panic("there's no second list")
+    expect second_list.lines()[1..].map(row => "{row}")
+      == List.filled_by(12, at => "DH-7A,2,Assay North,2027-01-14,{1041 + at}")
+    expect read_file_bytes(shipment_path) == first_list
+    quit(process)
+
+    again = open_hole()
+    press(again, "", "43 of 43 sealed")
+    press(again, "4", "2027-01-14")
+    expect screen(again).contains("2027-01-07") and screen(again).contains("lists are up to date")
+  })
+}
+
+test "a shipment's list is written again as it was, and keeps a new hole out" with scenarios {
+  scenarios.run(main, autostart: false, () => {
+    quit(open_shipped_hole())
+    before = hole_files()
+    remove_file(shipment_path)
+    process = open_hole()
+    press(process, "", "lists need writing")
+    press(process, "w", "lists are up to date")
+    quit(process)
+    expect hole_files() == before
+
+    for path in [sheet_path, cutting_path, dispatch_path] { remove_file(path) }
+
+    expect_refusal_for_missing_sheet()
+  })
+}
+
+test "a sheet whose shipment contradicts its bags is reported and left alone" with scenarios {
+  scenarios.run(main, autostart: false, () => {
+    quit(open_shipped_hole())
+    saved = read_file(sheet_path) else panic("there's no sheet")
+    write_file(sheet_path, saved.replace(`"block_size": 20`, `"block_size": 30`))
+    before = hole_files()
+    process = start_command("holes/DH-7", has_terminal: true)
+    expect process.wait_for_exit(1s) == 1 and hole_files() == before
+    expect (process.stderr() + process.terminal_output()).contains("The block of bag 1031 was sent")
+  })
+}
+
+// What the program saved before there were shipments, less its spaces.
+const hole_before_shipments = """
+  \{
+  "hole":"DH-7",
+  "limits":\{"shortest":30,"preferred":100,"longest":150},
+  "numbering":\{"first":1001,"block_size":20,"seed":190106211},
+  "log":\{
+    "rocks":\{"entries":[\{"span":\{"from_cm":0,"to_cm":6000},"note":"Basalt"}]},
+    "zones":\{"entries":[\{"span":\{"from_cm":0,"to_cm":1800},"note":""}]},
+    "lost":\{"entries":[]}
+  },
+  "sealed":[
+    \{"number":1001,"contents":\{"duplicate":[1002,\{"from_cm":0,"to_cm":100}]}},
+    \{"number":1002,"contents":\{"core":\{"from_cm":0,"to_cm":100}}},
+    \{"number":1003,"contents":\{"core":\{"from_cm":100,"to_cm":200}}},
+    \{"number":1004,"contents":"blank"},
+    \{"number":1005,"contents":\{"core":\{"from_cm":200,"to_cm":300}}},
+    \{"number":1006,"contents":\{"core":\{"from_cm":300,"to_cm":400}}},
+    \{"number":1007,"contents":\{"core":\{"from_cm":400,"to_cm":500}}},
+    \{"number":1008,"contents":\{"core":\{"from_cm":500,"to_cm":600}}},
+    \{"number":1009,"contents":\{"core":\{"from_cm":600,"to_cm":700}}},
+    \{"number":1010,"contents":\{"core":\{"from_cm":700,"to_cm":800}}},
+    \{"number":1011,"contents":\{"core":\{"from_cm":800,"to_cm":900}}},
+    \{"number":1012,"contents":"reference"},
+    \{"number":1013,"contents":\{"core":\{"from_cm":900,"to_cm":1000}}},
+    \{"number":1014,"contents":\{"core":\{"from_cm":1000,"to_cm":1100}}},
+    \{"number":1015,"contents":\{"core":\{"from_cm":1100,"to_cm":1200}}},
+    \{"number":1016,"contents":\{"core":\{"from_cm":1200,"to_cm":1300}}},
+    \{"number":1017,"contents":\{"core":\{"from_cm":1300,"to_cm":1400}}},
+    \{"number":1018,"contents":\{"core":\{"from_cm":1400,"to_cm":1500}}},
+    \{"number":1019,"contents":\{"core":\{"from_cm":1500,"to_cm":1600}}},
+    \{"number":1020,"contents":\{"core":\{"from_cm":1600,"to_cm":1700}}},
+    \{"number":1021,"contents":\{"duplicate":[1024,\{"from_cm":1700,"to_cm":1800}]}},
+    \{"number":1022,"contents":"blank"},
+    \{"number":1023,"contents":"reference"},
+    \{"number":1024,"contents":\{"core":\{"from_cm":1700,"to_cm":1800}}}
+  ]}
+  """
+
+test "a hole from before shipments has the same bags, and x offers them all" with scenarios {
+  scenarios.run(main, autostart: false, () => {
+    write_file(sheet_path, hole_before_shipments)
+    process = open_hole()
+    press(process, "", "24 of 24 sealed")
+    press(process, "4", "Shipments (0)")
+    press(process, "x", "24 bags will go, 1001 to 1024, and none will wait.")
+    press(process, "Assay North\r2027-01-07\r", "Shipments (1)")
+    saved = read_file(sheet_path) else panic("there's no sheet")
+    expect saved.words()
+      .list()
+      .join("")
+      .starts_with(hole_before_shipments.words().list().join("").trim_suffix("}"))
+  })
+}
+
+test "the empty lists of a hole from before shipments don't keep a new hole out" with scenarios {
+  scenarios.run(main, autostart: false, () => {
+    write_file(
+      cutting_path,
+      "\u{feff}Hole,Bag,Contents,From (m),To (m),Length (m),Rock,Zone,Sealed\r\n",
+    )
+    write_file(dispatch_path, "Sample\r\n")
+    press(open_hole(), "z0\r2\r\rw", "lists are up to date")
   })
 }

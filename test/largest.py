@@ -1,5 +1,5 @@
 #!/usr/bin/env python3
-"""Logs the deepest hole on a pseudo-terminal, seals it, and checks the lists from the outside.
+"""Logs the deepest hole on a pseudo-terminal, seals and ships it, and checks the lists from the outside.
 
 With no arguments the samples are 1 m long. `largest.py 1 4` cuts every centimeter and has the most
 checks, which is the largest sheet that there can be.
@@ -59,6 +59,15 @@ preferences = "p\r" + f"{clear}{length}\r" * 3 + f"\r{clear}{block_size}\r"
 window.press(preferences + "r\r20000\rGranite\rz0\r20000\r\r", f"0 of {bag_count} sealed")
 window.press(f"2{end}ay", f"{bag_count} of {bag_count} sealed")
 window.press("w", "Wrote")
+for at, waiting in enumerate(rows("dispatch-list.csv")):
+    assert waiting == {"Sample": str(1001 + at)}, waiting
+assert at + 1 == bag_count
+
+window.press("x", f"{bag_count} bags will go")
+window.press("Assay North\r2027-01-07\r", "Saved")
+window.press("4dy", "canceled")
+window.press("x\r2027-01-14\r", "Saved")
+window.press("w", "Wrote")
 window.quit()
 
 # w puts a missing sheet back, and without one the folder is refused.
@@ -70,9 +79,12 @@ os.remove("deep/sheet.json")
 refused = subprocess.run([os.environ["PROGRAM"], "deep"], capture_output=True, timeout=120)
 assert refused.returncode == 1 and b"sheet.json is missing" in refused.stderr, refused
 
+assert not any(rows("dispatch-list.csv")) and not any(rows("shipment-1.csv"))
+details = {"Hole": "deep", "Shipment": "2", "Laboratory": "Assay North", "Date": "2027-01-14"}
 reached = "0.00"
-for at, (bag, sent) in enumerate(zip(rows("cutting-list.csv"), rows("dispatch-list.csv"))):
-    assert sent == {"Sample": bag["Bag"]} and int(bag["Bag"]) == 1001 + at, (bag, sent)
+for at, (bag, sent) in enumerate(zip(rows("cutting-list.csv"), rows("shipment-2.csv"))):
+    assert sent == {**details, "Sample": bag["Bag"]} and int(bag["Bag"]) == 1001 + at, (bag, sent)
+    assert bag["Shipment"] == "2", bag
     if bag["Contents"] == "core":
         assert bag["From (m)"] == reached and bag["Length (m)"] == length, bag
         reached = bag["To (m)"]
