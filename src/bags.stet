@@ -97,6 +97,33 @@ spec fn block_of(number: Int, numbering: Numbering) -> Int {
   (number - numbering.first) / numbering.block_size
 }
 
+pub spec fn share_block(one: Bag, other: Bag, numbering: Numbering) -> Bool {
+  block_of(one.number, numbering) == block_of(other.number, numbering)
+}
+
+// Whether these bags have a sample, a duplicate, a blank and a reference in this one's block.
+pub spec fn is_in_complete_block(bag: Bag, bags: [Bag], numbering: Numbering) -> Bool {
+  (any other in bags {
+    share_block(bag, other, numbering) and other.contents is :core(_)
+  })
+    and (any other in bags {
+      share_block(bag, other, numbering) and other.contents is :duplicate(_, _)
+    })
+    and (any other in bags {
+      share_block(bag, other, numbering) and other.contents is :blank
+    })
+    and any other in bags {
+      share_block(bag, other, numbering) and other.contents is :reference
+    }
+}
+
+// Whether `block` is all of `bags` that are in one block.
+pub spec fn is_block_of(block: [Bag], bags: [Bag], numbering: Numbering) -> Bool {
+  (every bag in block { bags.has(bag) }) and every bag in block {
+    every other in bags { block.has(other) == share_block(bag, other, numbering) }
+  }
+}
+
 spec fn is_block_start(number: Int, numbering: Numbering) -> Bool {
   number >= numbering.first and (number - numbering.first) % numbering.block_size == 0
 }
@@ -182,7 +209,53 @@ pub fn find_bag(sorted: [Bag], number: Number) -> Bag? {
 
 // Divides bags that are in order of number into their blocks.
 pub fn blocks(sorted: [Bag], numbering: Numbering) -> List<[Bag]> {
+  proved require is_ascending(sorted)
+  claim every block in result { block.size > 0 and is_block_of(block, sorted, numbering) }
+  claim every bag in sorted {
+    any block in result { block.has(bag) }
+  }
+
+  proof runs_are_blocks(sorted, numbering)
   sorted.chunks_by(bag => (bag.number - numbering.first) / numbering.block_size)
+}
+
+proof fn later_numbers_have_later_blocks(one: Int, other: Int, numbering: Numbering) {
+  require one <= other
+  claim block_of(one, numbering) <= block_of(other, numbering)
+}
+
+proof fn runs_are_blocks(sorted: [Bag], numbering: Numbering) {
+  require is_ascending(sorted)
+  claim every run in sorted.chunks_by(bag => block_of(bag.number, numbering)) {
+    is_block_of(run, sorted, numbering)
+  }
+
+  runs = sorted.chunks_by(bag => block_of(bag.number, numbering))
+  if sorted.size > 0 {
+    size = runs[0].size
+    rest = sorted[size..]
+    runs_are_blocks(rest, numbering)
+    prove runs[0] == sorted[..size]
+    prove runs[1..] == rest.chunks_by(bag => block_of(bag.number, numbering))
+    prove every i in 0..size { share_block(sorted[0], sorted[i], numbering) }
+    prove size == sorted.size or not share_block(sorted[0], sorted[size], numbering)
+    prove every i in size..sorted.size { not share_block(sorted[0], sorted[i], numbering) } by {
+      later_numbers_have_later_blocks(sorted[0].number, sorted[size].number, numbering)
+      later_numbers_have_later_blocks(sorted[size].number, sorted[i].number, numbering)
+    }
+
+    prove is_block_of(runs[0], sorted, numbering)
+    prove every run in runs[1..] { is_block_of(run, sorted, numbering) }
+  }
+}
+
+pub proof fn block_stays_complete(bag: Bag, before: [Bag], after: [Bag], numbering: Numbering) {
+  require is_in_complete_block(bag, before, numbering)
+  require every other in before {
+    if share_block(bag, other, numbering) { after.has(other) }
+  }
+
+  claim is_in_complete_block(bag, after, numbering)
 }
 
 // Whether every number from `low` to `high` is one of these, or else is sealed.
@@ -416,6 +489,23 @@ fn fill_block(
   (added, numbers.size)
 }
 
+// Whether this bag is in no block that has a sent one.
+pub spec fn avoids_sent(bag: Bag, sealed: [Bag], sent: Sent, numbering: Numbering) -> Bool {
+  every other in sealed {
+    not (sent.has(other.number) and share_block(bag, other, numbering))
+  }
+}
+
+proof fn block_holds_its_numbers(start: Int, numbering: Numbering) {
+  require is_block_start(start, numbering)
+  claim every number: Number {
+    if number >= numbering.first {
+      (block_of(number, numbering) == block_of(start, numbering))
+        == (start <= number < start + numbering.block_size)
+    }
+  }
+}
+
 // Returns every bag in order of number: the sealed ones as they are, and new ones for `samples` and
 // the checks. A block with a bag that's `sent` is closed, and gets no new one.
 pub fn number_bags(
@@ -432,6 +522,7 @@ pub fn number_bags(
     sealed.has(bag) or is_in_run_with_sample(bag, result, numbering)
   }
 
+  claim every bag in result { sealed.has(bag) or avoids_sent(bag, sealed, sent, numbering) }
   claim every bag in result { bag.number >= numbering.first }
   claim every number: Int { count_numbered(result, number) <= 1 }
   claim every depth: Int {
@@ -445,6 +536,7 @@ pub fn number_bags(
     invariant every bag in added { is_drawn_from(bag, samples, sealed) }
     invariant every bag in added { has_original(bag, sealed) or has_original(bag, added) }
     invariant every bag in added { is_in_run_with_sample(bag, sealed + added, numbering) }
+    invariant every bag in added { avoids_sent(bag, sealed, sent, numbering) }
     invariant is_block_start(start, numbering)
     invariant every bag in added { bag.number >= numbering.first }
     invariant every bag in added {
@@ -475,6 +567,8 @@ pub fn number_bags(
     (new_bags, taken) = fill_block(start, block, samples[samples_done..], numbering)
     proof more_bags_break_no_run(sealed + added, sealed + (added + new_bags), numbering)
     proof more_bags_break_no_run(block + new_bags, sealed + (added + new_bags), numbering)
+    proof block_holds_its_numbers(start, numbering)
+    prove every bag in new_bags { avoids_sent(bag, sealed, sent, numbering) }
     added.append(new_bags)
     (start, samples_done, sealed_done) = (end, samples_done + taken, sealed_end)
   }

@@ -1,10 +1,10 @@
 // What each change has to do, and why one may be refused. `Sheet.after` is proved against these
 // terms, so they mustn't call the helpers that it uses.
-import ./bags { Bag }
+import ./bags { Bag, Number, is_in_complete_block, share_block }
 import ./depth { Span }
 import ./log { Entry, Layer, Log, Obstacle }
 import ./sheet { Change, Record, Refusal }
-import ./shipments { is_sent_in }
+import ./shipments { Shipment, is_sent, is_sent_in }
 
 spec fn is_logged(entry: Entry, layer: Layer, log: Log) -> Bool {
   match layer {
@@ -62,6 +62,46 @@ pub spec fn are_preferences_as_asked(before: Record, change: Change, after: Reco
     and after.numbering.seed == before.numbering.seed
 }
 
+// Whether this bag's block isn't already sent, has no open bag, and has a sample and all three
+// checks.
+pub spec fn is_ready(bag: Bag, record: Record, all: [Bag]) -> Bool {
+  is_in_complete_block(bag, all, record.numbering) and every other in all {
+    if share_block(bag, other, record.numbering) {
+      record.sealed.has(other) and not is_sent(other.number, record.shipments)
+    }
+  }
+}
+
+pub spec fn are_ready_numbers(numbers: [Number], record: Record, all: [Bag]) -> Bool {
+  every number: Number {
+    numbers.has(number) == any bag in all { bag.number == number and is_ready(bag, record, all) }
+  }
+}
+
+// `all` has the bags from before the change.
+pub spec fn are_shipments_as_asked(
+  before: Record,
+  all: [Bag],
+  change: Change,
+  after: [Shipment],
+) -> Bool {
+  earlier = before.shipments
+  match change {
+    :ship(laboratory, date) => after.size == earlier.size + 1
+      and after[..earlier.size] == earlier
+      and after.last() is some(added)
+      and added.number == after.size
+      and (added.hole, added.laboratory, added.date) == (before.hole, laboratory, date)
+      and not added.is_canceled
+      and are_ready_numbers(added.bags, before, all)
+    :cancel(number) => after.size == earlier.size and every i in 0..earlier.size {
+      is_canceled = earlier[i].is_canceled or earlier[i].number == number
+      after[i] == Shipment { ..earlier[i], is_canceled }
+    }
+    else => after == earlier
+  }
+}
+
 spec fn share_core(one: Span, other: Span) -> Bool { one.from < other.to and other.from < one.to }
 
 // Whether the log would have this obstacle inside the sample once the change had been made.
@@ -77,7 +117,7 @@ spec fn would_spoil(sample: Span, obstacle: Obstacle, before: Log, change: Chang
 }
 
 // Whether what this refusal tells the user is true.
-pub spec fn is_fair(refusal: Refusal, before: Record, change: Change) -> Bool {
+pub spec fn is_fair(refusal: Refusal, before: Record, all: [Bag], change: Change) -> Bool {
   match refusal {
     :overlap(layer, existing) => change is :put_entry(edited, replaced, added)
       and edited == layer
@@ -103,7 +143,7 @@ pub spec fn is_fair(refusal: Refusal, before: Record, change: Change) -> Bool {
     :numbering_is_fixed => change is :set_up(setup)
       and before.sealed.size > 0
       and (setup.first != before.numbering.first or setup.block_size != before.numbering.block_size)
-    :nothing_ready => change is :ship(_, _)
+    :nothing_ready => change is :ship(_, _) and every bag in all { not is_ready(bag, before, all) }
     :out_of_order(_) | :sampled_twice(_) | :no_original(_) | :contradiction(_) => false
   }
 }

@@ -44,6 +44,20 @@ spec fn was_found_unused(folder: Path, name: Str, kind: ListKind) -> Bool {
     }
 }
 
+spec fn were_found_unused(folder: Path, names: [Text]) -> Bool {
+  every name in names {
+    if shipment_named(name) is some(number) {
+      was_found_unused(folder, shipment_name(number), :shipment)
+    }
+  }
+}
+
+spec fn were_shipment_lists_unused(folder: Path) -> Bool {
+  any io.list_names(listed) returned names {
+    identical(listed, folder) and were_found_unused(folder, names)
+  }
+}
+
 // A list that can't be read may hold anything, so it counts as used.
 fn is_unused(path: Path, kind: ListKind) -> Bool {
   (not io.exists(path) or lists.has_no_entries(io.read_text(path), kind)) catch _ { false }
@@ -51,8 +65,12 @@ fn is_unused(path: Path, kind: ListKind) -> Bool {
 
 // With no sheet, only the folder can say which shipments there were.
 fn has_used_shipment_lists(folder: Path) -> Bool {
+  claim result or were_shipment_lists_unused(folder)
+
   names = io.list_names(folder) catch _ { return true }
-  for name in names {
+  for at, name in names {
+    invariant were_found_unused(folder, names[..at])
+
     number = shipment_named(name) else continue
     if not is_unused(path_of(folder, shipment_name(number)), :shipment) { return true }
   }
@@ -74,15 +92,7 @@ pub fn load(folder: Path) -> Sheet? {
       and was_found_unused(folder, "dispatch-list.csv", :dispatch)
   }
 
-  claim if succeeds and result is none {
-    any io.list_names(listed) returned names {
-      identical(listed, folder) and every name in names {
-        if shipment_named(name) is some(number) {
-          was_found_unused(folder, shipment_name(number), :shipment)
-        }
-      }
-    }
-  }
+  claim if succeeds and result is none { were_shipment_lists_unused(folder) }
 
   if read_record(folder) is some(record) { return Sheet.new(record) }
   if has_used_lists(folder) { fail EarlierLists {} }

@@ -110,6 +110,14 @@ pub type Sheet {
   claim every bag in @bags {
     @record.sealed.has(bag) or bags.is_in_run_with_sample(bag, @bags, @record.numbering)
   }
+  // Shipments are numbered from 1, and a bag is in at most one that isn't canceled.
+  claim shipments.are_numbered_in_order(@record.shipments)
+  claim shipments.share_no_bag(@record.shipments)
+  claim shipments.is_index_of(@sent, @record.shipments)
+  // A sent bag is sealed. All of its block went with it, and that has a sample and all three
+  // checks.
+  claim shipments.carry_only(@record.shipments, @record.sealed)
+  claim shipments.carry_whole_blocks(@record.shipments, @bags, @record.numbering)
 
 spec fn is_sound(bag: Bag, log: Log) -> Bool {
   match bag.contents {
@@ -145,7 +153,7 @@ spec fn is_fault_of(record: Record, refusal: Refusal) -> Bool {
     :spoils_sent(number, span, obstacle, shipment) => record.log.has_obstacle(span, obstacle)
       and (any bag in sealed { bag.number == number and bag.source() == span })
       and shipments.is_sent_in(shipment, number, record.shipments)
-    :contradiction(_) => not record.shipments.is_empty()
+    :contradiction(_) => not shipments.are_consistent(record.shipments, sealed, record.numbering)
     :overlap(_, _) | :reopens_sent(_, _) | :numbering_is_fixed | :nothing_ready => false
   }
 }
@@ -170,6 +178,9 @@ fn check_order(sealed: [Bag], first: FirstNumber) {
 // This comes before `check_sealed`, or the geologist would reopen a bag for an edit that a sent one
 // rules out anyway.
 fn check_sent(record: Record, sent: Sent) {
+  proved require shipments.is_index_of(sent, record.shipments)
+  claim if fails refusal { is_fault_of(record, refusal) }
+
   for bag in record.sealed {
     shipment = sent.get(bag.number) else continue
     span = bag.source() else continue
@@ -255,6 +266,11 @@ pub fn Sheet.new(take record: Record) -> Sheet {
 
   samples = cuts.samples_in(pieces)
   numbered = bags.number_bags(samples, record.sealed, record.numbering, sent)
+  prove every bag in numbered {
+    if sent.has(bag.number) { record.sealed.has(bag) }
+  }
+
+  proof shipments.blocks_stay_whole(record.shipments, record.sealed, numbered, record.numbering)
   Sheet { record, pieces, bags: numbered, sent }
 }
 
@@ -308,6 +324,13 @@ pub fn is_reopened_with(bag: Bag, number: Number) -> Bool {
 }
 
 pub fn Sheet.refusal_to_reopen(self, number: Number) -> Refusal? {
+  claim if result is some(refusal) { changes.is_fair(refusal, @record, @bags, :reopen(number)) }
+  claim if result is none {
+    every bag in @record.sealed {
+      not (is_reopened_with(bag, number) and @sent.has(bag.number))
+    }
+  }
+
   if @sent.get(number) is some(shipment) { return :reopens_sent(number, shipment) }
 
   // Only a file that was edited by hand has a duplicate that was sent without its original.
@@ -321,14 +344,37 @@ pub fn Sheet.refusal_to_reopen(self, number: Number) -> Refusal? {
 }
 
 fn Sheet.is_ready(self, block: [Bag]) -> Bool {
+  proved require bags.is_block_of(block, @bags, @record.numbering)
+  claim every bag in block { result == changes.is_ready(bag, @record, @bags) }
+
+  prove every bag in block { @is_sealed(bag.number) == @record.sealed.has(bag) }
+  prove every bag in block {
+    shipments.has_every_kind(block) == bags.is_in_complete_block(bag, @bags, @record.numbering)
+  }
+
   block.all(bag => @is_sealed(bag.number) and not @sent.has(bag.number))
     and shipments.is_complete(block)
 }
 
 // Returns the numbers of the bags that the next shipment would take, in order.
 pub fn Sheet.bags_to_ship(self) -> List<Number> {
+  claim changes.are_ready_numbers(result, @record, @bags)
+
   var numbers = List<Number>()
-  for block in bags.blocks(@bags, @record.numbering) {
+  blocks = bags.blocks(@bags, @record.numbering)
+  for at, block in blocks {
+    invariant every number in numbers {
+      any bag in @bags {
+        bag.number == number and changes.is_ready(bag, @record, @bags)
+      }
+    }
+
+    invariant every earlier in blocks[..at] {
+      every bag in earlier {
+        if changes.is_ready(bag, @record, @bags) { numbers.has(bag.number) }
+      }
+    }
+
     if @is_ready(block) { numbers.append(block.map(bag => bag.number)) }
   }
 
@@ -353,6 +399,16 @@ pub fn Sheet.after(self, change: Change) -> Sheet {
     }
   }
 
+  // Until a shipment is canceled, nothing changes it, its bags or what they hold.
+  claim if succeeds {
+    every shipment in @record.shipments {
+      change == :cancel(shipment.number)
+        or (result.record.shipments.has(shipment) and every bag in @bags {
+          if shipment.carries(bag.number) { result.record.sealed.has(bag) and result.bags.has(bag) }
+        })
+    }
+  }
+
   // The change that was asked for is made, and nothing else is.
   claim if succeeds {
     changes.is_log_as_asked(@record.log, change, result.record.log)
@@ -368,12 +424,16 @@ pub fn Sheet.after(self, change: Change) -> Sheet {
     }
   }
 
+  claim if succeeds {
+    changes.are_shipments_as_asked(@record, @bags, change, result.record.shipments)
+  }
+
   claim if succeeds and not @record.sealed.is_empty() {
     result.record.numbering == @record.numbering
   }
 
   // A change is refused only for a reason that's true.
-  claim if fails refusal { changes.is_fair(refusal, @record, change) }
+  claim if fails refusal { changes.is_fair(refusal, @record, @bags, change) }
 
   var record = copy @record
   match change {
@@ -405,6 +465,7 @@ pub fn Sheet.after(self, change: Change) -> Sheet {
   }
 
   proof sealed_bags_stay_consistent(self, change, record.sealed)
+  proof shipments_stay_consistent(self, change, record)
   proof changes.obstacles_were_asked_for(@record.log, change, record.log)
   Sheet.new(record)
 }
@@ -427,4 +488,29 @@ proof fn sealed_bags_stay_consistent(before: Sheet, change: Change, sealed: [Bag
       prove before.bags.has(original)
     }
   }
+}
+
+// Nor can the shipments.
+proof fn shipments_stay_consistent(before: Sheet, change: Change, after: Record) {
+  require changes.are_shipments_as_asked(before.record, before.bags, change, after.shipments)
+  require every bag in after.sealed { before.bags.has(bag) }
+  require before.record.sealed.is_empty() or after.numbering == before.record.numbering
+  require every bag in before.record.sealed {
+    if before.sent.has(bag.number) or change is :ship(_, _) { after.sealed.has(bag) }
+  }
+
+  claim shipments.are_consistent(after.shipments, after.sealed, after.numbering)
+
+  numbering = before.record.numbering
+  prove shipments.are_numbered_in_order(after.shipments)
+  prove shipments.share_no_bag(after.shipments)
+  prove every bag in before.bags {
+    if shipments.is_sent(bag.number, after.shipments) {
+      before.record.sealed.has(bag) and after.sealed.has(bag)
+    }
+  }
+
+  prove shipments.carry_only(after.shipments, after.sealed)
+  prove shipments.carry_whole_blocks(after.shipments, before.bags, numbering)
+  shipments.blocks_stay_whole(after.shipments, before.bags, after.sealed, numbering)
 }

@@ -1,6 +1,6 @@
 // The truckloads of bags that have gone to a laboratory.
 import time
-import ./bags { Bag, Kind, Number, Numbering }
+import ./bags { Bag, Kind, Number, Numbering, is_in_complete_block, share_block }
 
 pub type ShipmentNumber = Int where it >= 1
 
@@ -22,11 +22,64 @@ pub data Shipment {
 // The shipment of each bag that's in one which isn't canceled.
 pub type Sent = Map<Number, ShipmentNumber>
 
+pub spec fn Shipment.carries(self, bag: Number) -> Bool { not @is_canceled and @bags.has(bag) }
+
 // Whether the shipment with this number has the bag, and isn't canceled.
 pub spec fn is_sent_in(number: Int, bag: Number, shipments: [Shipment]) -> Bool {
-  any shipment in shipments {
-    shipment.number == number and not shipment.is_canceled and shipment.bags.has(bag)
+  any shipment in shipments { shipment.number == number and shipment.carries(bag) }
+}
+
+pub spec fn is_sent(bag: Number, shipments: [Shipment]) -> Bool {
+  any shipment in shipments { shipment.carries(bag) }
+}
+
+pub spec fn are_numbered_in_order(shipments: [Shipment]) -> Bool {
+  every i in 0..shipments.size { shipments[i].number == i + 1 }
+}
+
+pub spec fn share_no_bag(shipments: [Shipment]) -> Bool {
+  every j in 0..shipments.size {
+    every i in 0..j {
+      every bag: Number {
+        not (shipments[i].carries(bag) and shipments[j].carries(bag))
+      }
+    }
   }
+}
+
+// Whether `sent` has just the bags that these shipments carry, each with the right one.
+pub spec fn is_index_of(sent: Sent, shipments: [Shipment]) -> Bool {
+  (every bag: Number { sent.has(bag) == is_sent(bag, shipments) }) and every shipment in shipments {
+    every bag: Number { shipment.carries(bag) == (sent.get(bag) == shipment.number) }
+  }
+}
+
+pub spec fn carry_only(shipments: [Shipment], bags: [Bag]) -> Bool {
+  every number: Number {
+    if is_sent(number, shipments) {
+      any bag in bags { bag.number == number }
+    }
+  }
+}
+
+// Whether each bag that's sent went with all of its block, which has a sample and all three checks.
+pub spec fn carry_whole_blocks(shipments: [Shipment], bags: [Bag], numbering: Numbering) -> Bool {
+  every shipment in shipments {
+    every bag in bags {
+      if shipment.carries(bag.number) {
+        is_in_complete_block(bag, bags, numbering) and every other in bags {
+          if share_block(bag, other, numbering) { shipment.carries(other.number) }
+        }
+      }
+    }
+  }
+}
+
+pub spec fn are_consistent(shipments: [Shipment], sealed: [Bag], numbering: Numbering) -> Bool {
+  are_numbered_in_order(shipments)
+    and share_no_bag(shipments)
+    and carry_only(shipments, sealed)
+    and carry_whole_blocks(shipments, sealed, numbering)
 }
 
 // Only a file that was edited by hand has these.
@@ -47,17 +100,41 @@ pub fn Contradiction.message(self) -> Text {
   }
 }
 
+pub spec fn has_every_kind(block: [Bag]) -> Bool {
+  (any bag in block { bag.contents is :core(_) })
+    and (any bag in block { bag.contents is :duplicate(_, _) })
+    and (any bag in block { bag.contents is :blank })
+    and any bag in block { bag.contents is :reference }
+}
+
 // Whether a block has a sample and all three checks.
 pub fn is_complete(block: [Bag]) -> Bool {
+  claim result == has_every_kind(block)
+
   Kind.all.all(kind => block.any(bag => bag.kind() == kind))
 }
 
 fn sent_bags(shipments: [Shipment]) -> Sent {
+  claim succeeds == (are_numbered_in_order(shipments) and share_no_bag(shipments))
+  claim if succeeds { is_index_of(result, shipments) }
+
   var sent = Sent()
   for at, shipment in shipments {
+    invariant are_numbered_in_order(shipments[..at]) and share_no_bag(shipments[..at])
+    invariant is_index_of(sent, shipments[..at])
+
     if shipment.number != at + 1 { fail Contradiction.misnumbered(shipment.number) }
     if shipment.is_canceled { continue }
-    for number in shipment.bags {
+    spec earlier = sent
+    for done, number in shipment.bags {
+      invariant every bag: Number {
+        if shipment.bags[..done].has(bag) {
+          sent.get(bag) == shipment.number and not earlier.has(bag)
+        } else {
+          sent.get(bag) == earlier.get(bag)
+        }
+      }
+
       if sent.put(number, shipment.number) is not none { fail Contradiction.sent_twice(number) }
     }
   }
@@ -65,7 +142,18 @@ fn sent_bags(shipments: [Shipment]) -> Sent {
   sent
 }
 
+spec fn is_whole_or_unsent(block: [Bag], sent: Sent) -> Bool {
+  every bag in block {
+    if sent.has(bag.number) {
+      has_every_kind(block)
+        and every other in block { sent.get(other.number) == sent.get(bag.number) }
+    }
+  }
+}
+
 fn check_block(block: [Bag], sent: Sent) {
+  claim succeeds == is_whole_or_unsent(block, sent)
+
   gone = block.first_where(bag => sent.has(bag.number)) else return
   shipment = sent.get(gone.number)
   if block.any(bag => sent.get(bag.number) != shipment) {
@@ -75,16 +163,79 @@ fn check_block(block: [Bag], sent: Sent) {
   if not is_complete(block) { fail Contradiction.incomplete_block(gone.number) }
 }
 
+spec fn went_with_block(bag: Bag, sent: Sent, sealed: [Bag], numbering: Numbering) -> Bool {
+  not sent.has(bag.number)
+    or (is_in_complete_block(bag, sealed, numbering) and every other in sealed {
+      if share_block(bag, other, numbering) { sent.get(other.number) == sent.get(bag.number) }
+    })
+}
+
+proof fn block_decides(block: [Bag], sent: Sent, sealed: [Bag], numbering: Numbering) {
+  require bags.is_block_of(block, sealed, numbering)
+  claim is_whole_or_unsent(block, sent)
+    == every bag in block { went_with_block(bag, sent, sealed, numbering) }
+
+  prove every bag in block {
+    has_every_kind(block) == is_in_complete_block(bag, sealed, numbering)
+  }
+}
+
 // Returns the bags that are sent, or fails if the shipments contradict each other or `sealed`.
 pub fn check(shipments: [Shipment], sealed: [Bag], numbering: Numbering) -> Sent {
   proved require bags.is_ascending(sealed)
+  claim succeeds == are_consistent(shipments, sealed, numbering)
+  claim if succeeds { is_index_of(result, shipments) }
 
   sent = sent_bags(shipments)
   for number, _ in sent {
     if bags.find_bag(sealed, number) is none { fail Contradiction.not_sealed(number) }
   }
 
-  for block in bags.blocks(sealed, numbering) { check_block(block, sent) }
+  blocks = bags.blocks(sealed, numbering)
+  for at, block in blocks {
+    invariant every earlier in blocks[..at] {
+      every bag in earlier { went_with_block(bag, sent, sealed, numbering) }
+    }
 
+    proof block_decides(block, sent, sealed, numbering)
+    check_block(block, sent)
+  }
+
+  prove every bag in sealed { went_with_block(bag, sent, sealed, numbering) }
   sent
+}
+
+// Adding or removing bags in the blocks that aren't sent leaves the sent ones whole.
+pub proof fn blocks_stay_whole(
+  shipments: [Shipment],
+  before: [Bag],
+  after: [Bag],
+  numbering: Numbering,
+) {
+  require carry_whole_blocks(shipments, before, numbering)
+  require every bag in before {
+    if is_sent(bag.number, shipments) { after.has(bag) }
+  }
+
+  require every bag in after {
+    if is_sent(bag.number, shipments) {
+      before.has(bag) and every other in after {
+        if share_block(bag, other, numbering) { before.has(other) }
+      }
+    }
+  }
+
+  claim carry_whole_blocks(shipments, after, numbering)
+
+  prove every bag in after {
+    if is_sent(bag.number, shipments) { is_in_complete_block(bag, after, numbering) }
+  } by {
+    if is_sent(bag.number, shipments) {
+      prove every other in before {
+        if share_block(bag, other, numbering) { is_sent(other.number, shipments) }
+      }
+
+      bags.block_stays_complete(bag, before, after, numbering)
+    }
+  }
 }
