@@ -219,11 +219,6 @@ pub fn blocks(sorted: [Bag], numbering: Numbering) -> List<[Bag]> {
   sorted.chunks_by(bag => (bag.number - numbering.first) / numbering.block_size)
 }
 
-proof fn later_numbers_have_later_blocks(one: Int, other: Int, numbering: Numbering) {
-  require one <= other
-  claim block_of(one, numbering) <= block_of(other, numbering)
-}
-
 proof fn runs_are_blocks(sorted: [Bag], numbering: Numbering) {
   require is_ascending(sorted)
   claim every run in sorted.chunks_by(bag => block_of(bag.number, numbering)) {
@@ -238,24 +233,10 @@ proof fn runs_are_blocks(sorted: [Bag], numbering: Numbering) {
     prove runs[0] == sorted[..size]
     prove runs[1..] == rest.chunks_by(bag => block_of(bag.number, numbering))
     prove every i in 0..size { share_block(sorted[0], sorted[i], numbering) }
-    prove size == sorted.size or not share_block(sorted[0], sorted[size], numbering)
-    prove every i in size..sorted.size { not share_block(sorted[0], sorted[i], numbering) } by {
-      later_numbers_have_later_blocks(sorted[0].number, sorted[size].number, numbering)
-      later_numbers_have_later_blocks(sorted[size].number, sorted[i].number, numbering)
-    }
-
+    prove every i in size..sorted.size { not share_block(sorted[0], sorted[i], numbering) }
     prove is_block_of(runs[0], sorted, numbering)
     prove every run in runs[1..] { is_block_of(run, sorted, numbering) }
   }
-}
-
-pub proof fn block_stays_complete(bag: Bag, before: [Bag], after: [Bag], numbering: Numbering) {
-  require is_in_complete_block(bag, before, numbering)
-  require every other in before {
-    if share_block(bag, other, numbering) { after.has(other) }
-  }
-
-  claim is_in_complete_block(bag, after, numbering)
 }
 
 // Whether every number from `low` to `high` is one of these, or else is sealed.

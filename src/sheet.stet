@@ -266,10 +266,8 @@ pub fn Sheet.new(take record: Record) -> Sheet {
 
   samples = cuts.samples_in(pieces)
   numbered = bags.number_bags(samples, record.sealed, record.numbering, sent)
-  prove every bag in numbered {
-    if sent.has(bag.number) { record.sealed.has(bag) }
-  }
 
+  // Closed blocks get no new bags, so they're still as they were sent.
   proof shipments.blocks_stay_whole(record.shipments, record.sealed, numbered, record.numbering)
   Sheet { record, pieces, bags: numbered, sent }
 }
@@ -502,8 +500,6 @@ proof fn shipments_stay_consistent(before: Sheet, change: Change, after: Record)
   claim shipments.are_consistent(after.shipments, after.sealed, after.numbering)
 
   numbering = before.record.numbering
-  prove shipments.are_numbered_in_order(after.shipments)
-  prove shipments.share_no_bag(after.shipments)
   prove every bag in before.bags {
     if shipments.is_sent(bag.number, after.shipments) {
       before.record.sealed.has(bag) and after.sealed.has(bag)

@@ -191,12 +191,7 @@ pub fn check(shipments: [Shipment], sealed: [Bag], numbering: Numbering) -> Sent
     if bags.find_bag(sealed, number) is none { fail Contradiction.not_sealed(number) }
   }
 
-  blocks = bags.blocks(sealed, numbering)
-  for at, block in blocks {
-    invariant every earlier in blocks[..at] {
-      every bag in earlier { went_with_block(bag, sent, sealed, numbering) }
-    }
-
+  for block in bags.blocks(sealed, numbering) {
     proof block_decides(block, sent, sealed, numbering)
     check_block(block, sent)
   }
@@ -226,16 +221,4 @@ pub proof fn blocks_stay_whole(
   }
 
   claim carry_whole_blocks(shipments, after, numbering)
-
-  prove every bag in after {
-    if is_sent(bag.number, shipments) { is_in_complete_block(bag, after, numbering) }
-  } by {
-    if is_sent(bag.number, shipments) {
-      prove every other in before {
-        if share_block(bag, other, numbering) { is_sent(other.number, shipments) }
-      }
-
-      bags.block_stays_complete(bag, before, after, numbering)
-    }
-  }
 }
