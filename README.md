@@ -2,7 +2,8 @@
 
 A logging form for the terminal. Describe a drill hole by depth, and it divides the promising zones
 into laboratory samples along the rock's own boundaries, numbers the bags, and slips blanks,
-duplicates and reference samples in among them.
+duplicates and reference samples in among them. It also records which bags went to the laboratory,
+and when.
 
     stet build
     tmp/main DH-7
@@ -20,22 +21,30 @@ In a form, Enter goes to the next field, and saves after the last. Depths are in
 3. Press `l` to note lost core: `4.2`, `5`, `Washed out`.
 4. Press `2` to see five samples and three checks, and `3` to see that the vein is too short.
 5. Press `w`, and take DH-7/cutting-list.csv to the shed.
-6. As each bag is closed, select it on page 2 and press `s`. Press `w` again, and send
-   DH-7/dispatch-list.csv to the laboratory with the bags. It lists **only the sealed bags**.
+6. As each bag is closed, select it on page 2 and press `s`.
+7. When all eight are sealed, press `x` to ship them: `Assay North`, and an empty Date for today.
+8. Press `w` again, and send **DH-7/shipment-1.csv** to the laboratory with the bags.
+
+A shipment takes whole blocks of numbers, so that samples travel with their checks. A block waits
+until all its bags are sealed, and once it's sent, later samples pass over its unused numbers.
+dispatch-list.csv has the sealed bags that are still waiting, so it doesn't go with the truck. If
+the truck doesn't leave, cancel the shipment on page 4, and press `w`.
 
 Keep sheet.json and the cutting list from the laboratory, since both say which bags are checks.
 Editing the log can renumber bags that aren't sealed, so seal the ones that are cut before you edit.
 
 | Key | What it does |
 |-|-|
-| `1` `2` `3`, Tab, ← → | Show the log, the bags, or the parts of zones that are left out |
+| `1` `2` `3` `4`, Tab, ← → | Show the log, the bags, the parts of zones that are left out, or the shipments |
 | ↑ ↓, Page Up, Page Down, Home, End | Select a row |
 | `r` `z` `l` | Add a rock, a zone or lost core |
 | `e` or Enter, `d` or Delete | Edit or delete the selected entry of the log |
 | `s`, `a` | Seal the selected bag, or it and all above it |
-| `o` | Reopen a bag that was sealed by mistake |
+| `o` | Reopen a bag that was sealed by mistake, unless it's sent |
+| `x` | Ship every block that's ready |
+| `d` or Delete, on page 4 | Cancel the selected shipment |
 | `p` | Set the hole's name, the sample lengths, the first number and how often checks come |
-| `w` | Write both lists |
+| `w` | Write the cutting list, the dispatch list and each shipment's list |
 | `q` | Quit |
 
 At first, samples are 0.30 to 1.50 m long, with 1.00 m preferred, bags start at 1001, and every 20
@@ -43,16 +52,17 @@ bags have one check of each kind. The picture under the table shows the core aro
 row, where `x` is lost core and `!` is too short to sample.
 
 ## What a laboratory could still guess
-The dispatch list has only numbers, but a laboratory that knows this program can reason from them:
+A shipment's list says nothing of its bags but their numbers, though a laboratory that knows this
+program can reason from them:
 - Every block with a sample has three checks, however few bags it has. So if a list runs from 1001
   to 1024, three of the last four bags are checks, though the list doesn't say which.
-- Once a short block has been sent, the bags that are added to it later are all samples.
-- Open checks stay beside their block's samples, but a sealed check never moves. So one can be left
-  alone if the open samples around it are deleted.
+- Open checks stay beside their block's samples, but a sealed check never moves. So one can stand
+  apart from the rest of its block if the open samples around it are deleted.
 - If a zone above sealed samples is deleted, that block's open checks may gather just below its
   first sample. So the first bags after a gap in the numbers are likelier to be checks.
-- Open bags are left out, so a check that's sealed before its neighbors stands apart on the list,
-  as a sample would. Seal a block's bags together if you can.
+
+The dispatch list can have part of a block, so a check that's sealed before its neighbors stands
+apart there, as a sample would.
 
 ## What's proved
 These hold for every sheet, whether it was typed in or read from a file:
@@ -67,27 +77,39 @@ These hold for every sheet, whether it was typed in or read from a file:
 - No two bags have the same number.
 - No open check is cut off from all the samples of its block by unused numbers.
 - A duplicate names a bag that holds the same core, and is never sealed unless that bag is.
-- The dispatch list depends only on which numbers are sealed, and not on what the bags hold. The
-  numbers themselves can still hint at the checks, as described above.
+- Shipments are numbered in order from 1. A bag is in at most one that isn't canceled, and is then
+  sealed.
+- A sent bag's whole block is in the same shipment, and has a sample, a blank, a duplicate and a
+  reference. So no later bag takes a sent block's unused numbers.
+- The dispatch list depends only on which numbers are sealed and sent, and not on what the bags
+  hold. A shipment's list is made from the shipment alone, which has nothing of its bags but their
+  numbers. The numbers themselves can still hint at the checks, as described above.
 
 These hold for every change:
 - It does what was asked to the log and the preferences, and leaves the rest of them as they were.
 - Only sealing seals a bag, and it seals just the chosen bags and the originals of their duplicates.
 - No change but reopening it, or its original, alters a sealed bag's number or contents. The
   numbering can't change while a bag is sealed.
+- Only shipping adds a shipment. It takes all the ready blocks and no other bag, with the hole's
+  name and the laboratory and date that were given.
+- Until a shipment is canceled, nothing changes it, its bags or what they hold. Canceling it only
+  marks it as canceled, and leaves its bags sealed.
 - It's refused only for a reason that's true: it overlaps the entry that's named, it puts a rock
-  boundary or lost core in the sealed bag that's named, or it changes the numbering while a bag is
-  sealed. So the sheet never refuses to seal, reopen or delete, though saving may fail.
+  boundary or lost core in the sealed bag that's named, it reopens the sent bag that's named, it
+  changes the numbering while a bag is sealed, or it ships when no block is ready. A shipment that's
+  named does have that bag. So the sheet never refuses to seal, delete or cancel, though saving may
+  fail.
 
 And of the program as it runs:
 - A change is shown only after it has been saved to sheet.json.
-- Once the sheet changes, the lists aren't marked up to date until both have been written again.
-- Only the dispatch list is written to dispatch-list.csv, and only the cutting list to
-  cutting-list.csv.
+- Once the sheet changes, the lists aren't marked up to date until all have been written again.
+- Only the dispatch list is written to dispatch-list.csv, only the cutting list to cutting-list.csv,
+  and only shipment 1's list to shipment-1.csv, and so on.
 - No list is written until sheet.json has been found to hold the sheet on the screen, or has been
   found missing and then saved.
 - A folder is taken for a new hole only if each list was found to be missing, or was read and judged
-  to have nothing but headings. That judgment is only tested.
+  to have nothing but headings. That judgment is only tested, as is telling which files are
+  shipments' lists.
 - Each new hole draws the seed that places its checks at random, from some four billion, and no
   change alters it.
 
@@ -101,11 +123,13 @@ Most of the first four are checked on random holes, after random changes.
   zone is reported.
 - That each block of numbers has its three checks, in places that are scattered and differ from hole
   to hole, and that a duplicate repeats the nearest sample.
-- That sealing a bag changes nothing else in the plan, and that open bags take the lowest free
-  numbers unless that would cut checks off.
-- The rows of the two lists, and of pages 2 and 3.
-- The rest of the screen, the forms, and the wording of a refusal.
-- That only `w` writes the lists, and that both are compared with the sheet when a hole is opened.
+- That sealing or shipping a bag changes nothing else in the plan, and that open bags take the
+  lowest free numbers outside sent blocks, unless that would cut checks off.
+- The rows of the lists, and of pages 2 to 4.
+- The rest of the screen, that it fits 80 columns, the forms, and the wording of a refusal. That
+  includes what an empty Laboratory or Date means, and that a refusal names a sent bag ahead of one
+  that's merely sealed.
+- That only `w` writes the lists, and that all are compared with the sheet when a hole is opened.
 - That a new hole leaves alone an earlier hole's lists that arrive before its first `w`. Lists that
   arrive later, or are beside a sheet.json when it's opened, are taken for that hole's own.
 - That a saved sheet reads back the same, and what a full disk, a failing disk or a power cut leaves.
@@ -113,6 +137,6 @@ Most of the first four are checked on random holes, after random changes.
   replaced isn't written over. One that's replaced during a save can still be lost.
 
 ## What's checked at run time
-A sheet.json whose entries overlap, or whose sealed bags break these rules, is refused when it's
-read, and left as it is. Sealed bags are checked against the log at every change, which is how an
-edit that would spoil one is refused.
+A sheet.json whose entries overlap, or whose sealed bags or shipments break these rules, is refused
+when it's read, and left as it is. Sealed bags are checked against the log at every change, which is
+how an edit that would spoil one is refused.
