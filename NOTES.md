@@ -1,9 +1,7 @@
 # Notes
 
 ## Open questions about the spec
-- Should a shipment's list that sheet.json doesn't know of stop the hole from opening? That happens
-  if an older sheet.json is restored. For now it counts as the hole's own, like any list beside a
-  sheet: it's left alone, until a new shipment takes its number and `w` replaces it.
+None.
 
 ## Rules that must always hold
 1. No sample crosses a rock boundary or includes lost core.
@@ -26,6 +24,9 @@
     without a sample of its block.
 16. A shipment's list depends only on its bags' numbers and its own details, and never on what the
     bags hold.
+17. Once a change is taken back, the log is exactly as it was before that change, notes and all.
+18. If I change the log and take that straight back, `w` writes the same lists as it would have
+    before.
 
 ## Other rules
 - Entries of one kind can touch but not overlap. Entries of different kinds can overlap.
@@ -56,6 +57,14 @@
   would spoil a sent bag, the message names that one and its shipment, ahead of any that's merely
   sealed.
 - A sealed bag stays when its zone is deleted or the length limits change.
+- `u`, on page 1 only, takes back the latest entry that was added, edited or deleted since the hole
+  was opened, and then the one before. Nothing else counts as such a change or makes it forget one,
+  and nor does an edit that was refused, wasn't saved or left its entry the same. There's no redo.
+- Taking back changes only the log. The preferences, sealed bags and shipments stay as they are now,
+  so samples and numbers go back only as far as those allow (rules 4 and 14).
+- Taking back is refused, like an edit, if it would put a rock boundary or lost core inside a sealed
+  or sent sample (rule 1). If it's refused or can't be saved, that change is still the next to be
+  taken back, and earlier ones wait behind it.
 - A shipment takes every ready block whole, even a short one. A block is ready if it isn't already
   sent, has a sample and all three checks, and has no open bag. If none is, `x` says so, and names
   the lowest open bag, if any. Shipping changes no bag's number or contents.
@@ -94,6 +103,9 @@
 - Such lists may also arrive after a new hole is opened, as when a folder is still syncing. So the
   hole's first save and its first `w` look for them again, and are refused until they're moved away.
   After that `w`, or once the hole is opened again from its sheet.json, the lists count as its own.
+- A shipment's list that sheet.json doesn't know of, as after an older sheet is restored, doesn't
+  stop the hole from opening. It's left alone, until a new shipment takes its number and `w`
+  replaces it.
 - A new hole is named after its folder.
 - The picture has every sample, even a sealed one outside the zones. A depth or a length that
   doesn't fit there is left out.
