@@ -7,6 +7,7 @@ import ./cuts { Piece }
 import ./depth { Span }
 import ./files { EarlierLists, ListState }
 import ./form { Form }
+import ./history { History }
 import ./log { Entry, Layer }
 import ./sheet { Change, Refusal, Sheet }
 import ./shipments { Shipment }
@@ -43,8 +44,11 @@ fn Contents.new(take current: Sheet) -> Contents {
   Contents { sheet: current, log_rows, left_out, samples }
 }
 
-// A change that's hard to take back waits for a yes.
-pub data Question { title: Text, text: Text, change: Change }
+// `take_back` reverses the latest change to the log.
+pub type Action = make(Change) | take_back
+
+// An action that could do harm by accident waits for a yes.
+pub data Question { title: Text, text: Text, action: Action }
 
 pub type Dialog = closed | form(Form) | question(Question)
 
@@ -58,8 +62,9 @@ pub type App {
   // The hole was started in this window, and hasn't yet tried to write a list. So any that's in the
   // folder is another hole's.
   is_new: Bool,
-  // The whole App is copied at every key, so this is shared.
+  // The whole App is copied at every key, so these two are shared.
   pub readonly contents: Frozen<Contents>,
+  history: Frozen<History>,
   pub readonly list_state: ListState,
   pub page: Page = :log,
   // The selected row of each page.
@@ -86,7 +91,13 @@ pub type App {
 
 pub fn App.new(take folder: Path, take current: Sheet, is_new: Bool) -> App {
   list_state = files.list_state(folder, current)
-  App { folder, is_new, contents: Frozen.of(Contents.new(current)), list_state }
+  App {
+    folder,
+    is_new,
+    history: Frozen.of(History.new()),
+    contents: Frozen.of(Contents.new(current)),
+    list_state,
+  }
 }
 
 pub fn App.row_count(self, page: Page) -> Size {
@@ -110,7 +121,12 @@ pub fn App.selected_entry(self) -> LogRow? {
   if @page is :log { @contents.log_rows.get(@selected()) } else { none }
 }
 
-fn App.commit(edit self, change: Change) {
+fn App.commit(edit self, action: Action) {
+  change = match action {
+    :make(asked) => asked
+    :take_back => (@history.latest() else panic("there's a change to take back")).reversal()
+  }
+
   changed = @contents.sheet.after(change) catch refusal {
     fail NotChanged { message: refusal.message() }
   }
@@ -134,7 +150,13 @@ fn App.commit(edit self, change: Change) {
     @list_state = :out_of_date
   }
 
+  match action {
+    :make(_) => @history.edit_value(past => past.remember(@contents.sheet.record.log, change))
+    :take_back => @history.edit_value(past => past.forget_latest())
+  }
+
   @contents = Frozen.of(Contents.new(changed))
+  if change is :put_entry(layer, _, entry) { @go_to_entry(LogRow { layer, entry }) }
 }
 
 fn App.go_to_entry(edit self, row: LogRow) {
@@ -175,13 +197,12 @@ pub fn App.submit_form(edit self) -> Size? {
     return mistake.field
   }
 
-  @commit(change) catch e {
+  @commit(:make(change)) catch e {
     @dialog = :form(Form { ..filled, problem: e.message })
     return 0
   }
 
   @dialog = :closed
-  if change is :put_entry(layer, _, entry) { @go_to_entry(LogRow { layer, entry }) }
   if change is :ship(_, _) {
     number = @contents.sheet.record.shipments.size
     @notice = Notice {
@@ -196,13 +217,34 @@ pub fn App.ask_to_delete(edit self, row: LogRow) {
   @dialog = :question(Question {
     title: "Delete this {row.layer.title}?",
     text: "{row.entry.span.text()}  {row.entry.note}",
-    change: :remove_entry(row.layer, row.entry.span),
+    action: :make(:remove_entry(row.layer, row.entry.span)),
   })
 }
 
+pub fn App.ask_to_take_back(edit self) {
+  step = @history.latest() else {
+    @notice = Notice { text: "There's nothing to take back." }
+    return
+  }
+
+  (subject, text): (Text, Text) = match step {
+    :added(layer, entry) => ("added {layer.title} at {entry.span.text()}", "It will be removed.")
+    :edited(layer, before, after) => (
+      "edited {layer.title} at {after.span.text()}",
+      "It will go back to {before.span.text()}  {before.note}",
+    )
+    :deleted(layer, entry) => (
+      "deleted {layer.title} at {entry.span.text()}",
+      "It will come back as {entry.span.text()}  {entry.note}",
+    )
+  }
+
+  @dialog = :question(Question { title: "Take back the {subject}?", text, action: :take_back })
+}
+
 // Returns false, and tells the user why, if the change wasn't made.
-fn App.try_commit(edit self, change: Change) -> Bool {
-  @commit(change) catch e {
+fn App.try_commit(edit self, action: Action) -> Bool {
+  @commit(action) catch e {
     @notice = Notice { text: e.message, is_problem: true }
     return false
   }
@@ -212,7 +254,7 @@ fn App.try_commit(edit self, change: Change) -> Bool {
 
 pub fn App.answer_yes(edit self) {
   :question(question) = replace(edit @dialog, :closed) else panic("a question is open")
-  _ = @try_commit(question.change)
+  _ = @try_commit(question.action)
 }
 
 pub fn App.selected_bag(self) -> Bag? {
@@ -225,7 +267,7 @@ pub fn App.seal(edit self, bag: Bag) {
   if to_seal.is_empty() {
     @notice = Notice { text: "Bag {bag.number} is already sealed." }
   } else {
-    if not @try_commit(:seal(bag.number, bag.number)) { return }
+    if not @try_commit(:make(:seal(bag.number, bag.number))) { return }
     @notice = Notice { text: "Sealed {to_seal.map(each => "{each.number}").join(" and ")}." }
   }
 
@@ -243,7 +285,7 @@ pub fn App.ask_to_seal_through(edit self, last: Bag) {
   @dialog = :question(Question {
     title: "Seal {to_seal.size.with_noun("bag", "bags")}?",
     text: "The first is {lowest}, and the last is {highest}.",
-    change: :seal(1, last.number),
+    action: :make(:seal(1, last.number)),
   })
 }
 
@@ -262,7 +304,7 @@ pub fn App.ask_to_reopen(edit self, bag: Bag) {
   @dialog = :question(Question {
     title: "Reopen {reopened.map(each => "{each.number}").join(" and ")}?",
     text: "An open bag's number can go to another sample. Don't reopen one that has been sent.",
-    change: :reopen(bag.number),
+    action: :make(:reopen(bag.number)),
   })
 }
 
@@ -281,7 +323,7 @@ pub fn App.ask_to_cancel(edit self) {
     title: "Cancel shipment {shipment.number}?",
     text: "Its {shipment.bags.size} bags will be merely sealed again.\n"
       + "Open bags may be renumbered.\nDon't cancel a shipment that has left.",
-    change: :cancel(shipment.number),
+    action: :make(:cancel(shipment.number)),
   })
 }
 

@@ -476,3 +476,17 @@ test "the empty lists of a hole from before shipments don't keep a new hole out"
     press(open_hole(), "z0\r2\r\rw", "lists are up to date")
   })
 }
+
+test "what's taken back is saved, and u goes no further than the opening" with scenarios {
+  scenarios.run(main, autostart: false, () => {
+    process = open_hole()
+    press(process, "r0\r60\rBasalt\r", "Log (1)")
+    press(process, "dy", "Nothing is logged yet")
+    press(process, "uy", "Log (1)")
+    quit(process)
+
+    again = open_hole()
+    press(again, "u", "There's nothing to take back.")
+    expect screen(again).words().list().join(" ").contains("rock 0.00 60.00 60.00 Basalt")
+  })
+}

@@ -97,15 +97,14 @@ fn log_keys(edit state: App) {
   if ui.is_pressed(:char('z'), help: "zone") { state.dialog = :form(Form.new_entry(:zone, record)) }
   if ui.is_pressed(:char('l'), help: "lost") { state.dialog = :form(Form.new_entry(:lost, record)) }
   if ui.is_pressed(:char('p'), help: "pref") { state.dialog = :form(Form.setup(record)) }
+  if state.page is :log and ui.is_pressed(:char('u'), help: "undo") { state.ask_to_take_back() }
 
   row = state.selected_entry() else return
   if ui.is_pressed(:char('e'), help: "edit") or ui.is_pressed(:enter) {
     state.dialog = :form(Form.edit_entry(row.layer, row.entry))
   }
 
-  if ui.is_pressed(:char('d'), help: "delete") or ui.is_pressed(:delete) {
-    state.ask_to_delete(row)
-  }
+  if ui.is_pressed(:char('d'), help: "del") or ui.is_pressed(:delete) { state.ask_to_delete(row) }
 }
 
 fn bag_keys(edit state: App) {

@@ -273,9 +273,9 @@ test "only w writes the lists" {
   expect io.list_names(".") == ["sheet.json"]
 }
 
-// Returns the rows of a page's table, which has to be tall enough to show them all.
-fn Window.table_rows(edit self, page_key: Str) -> List<Text> {
-  lines = @press(page_key).lines().filter(line => line.starts_with("│"))
+// Returns the table's rows after these keys. It has to be tall enough to show them all.
+fn Window.table_rows(edit self, keys: Str) -> List<Text> {
+  lines = @press(keys).lines().filter(line => line.starts_with("│"))
   rows = lines.map(line => "{line.replace("│", "").trim()}").filter(row => not row.is_empty())
   if rows[0].contains("From To Length") or rows[0].starts_with("No. Date") {
     copy rows[1..]
@@ -659,4 +659,103 @@ test "the tabs, the state of the lists, the keys and a shipment's row fit 80 col
   row = window.table_rows("4")[0]
   expect row.starts_with("1 2027-01-07 A laboratory")
   expect row.ends_with("{bag_count} 999999999 {999_999_998 + bag_count} sent")
+}
+
+const nothing_to_take_back = "There's nothing to take back."
+
+// A new hole, in which one rock has just been logged.
+fn basalt_window() -> Window {
+  var window = Window.new(empty_sheet(), is_new: true)
+  _ = window.press("r0\r60\rBasalt\r")
+  window
+}
+
+const basalt_row = "rock 0.00 60.00 60.00 Basalt"
+
+fn Window.samples(self) -> List<(Int, Int)> {
+  @state.contents.samples.map(sample => (Int(sample.span.from), Int(sample.span.to)))
+}
+
+test "u takes back an added zone after y, and the bags get their numbers back" {
+  var window = basalt_window()
+  expect window.press("z10\r35\r\rw").contains("Bags (31)")
+  first_list = io.read("cutting-list.csv")
+  expect window.press("z2\r5\r\r{each("", "w")}").contains("Bags (34)")
+  expect window.press("u").contains("Take back the added zone at 2.00 to 5.00 m?")
+  screen = window.press(each("n", escape))
+  expect screen.contains("Bags (34)") and not screen.contains("y yes")
+
+  expect window.press("uy").contains("lists need writing") and files.load(".") == window.sheet()
+  expect window.sheet().bags.map(bag => "{bag.number}") == numbers(1001, 1031)
+  expect window.press("w").contains("lists are up to date")
+  expect io.read("cutting-list.csv") == first_list
+}
+
+test "a deleted entry comes back with its note, and is selected" {
+  var window = basalt_window()
+  expect window.press("z0\r5\r\rl2.2\r2.4\rWashed out\rdy{up}u")
+    .contains("Take back the deleted lost core at 2.20 to 2.40 m?")
+  expect window.press("y").contains("lost core 2.20 2.40 0.20 Washed out")
+  expect ui.highlighted_text(window.render()).contains("Washed out")
+  expect window.samples() == [(0, 110), (110, 220), (240, 327), (327, 414), (414, 500)]
+}
+
+test "an edited entry goes back to its place, and is selected" {
+  var window = Window.new(logged_sheet())
+  screen = window.press("{down}e{clear_field}8\r{clear_field}9\r, moved\ru")
+  expect screen.contains("Take back the edited zone at 8.00 to 9.00 m?")
+  expect screen.contains("It will go back to 1.00 to 7.00 m Pyrite")
+  _ = window.press("y")
+  expect window.sheet() == logged_sheet()
+    and ui.highlighted_text(window.render()).contains("Pyrite")
+}
+
+test "each u goes back one more change, until there's none" {
+  var window = basalt_window()
+  _ = window.press("e\r{clear_field}40\r{clear_field}Gabbro\rz0\r5\r\r")
+  expect window.table_rows("uy") == ["rock 0.00 40.00 40.00 Gabbro"]
+  expect window.table_rows("uy") == [basalt_row]
+  expect window.press("uy").contains("Nothing is logged yet")
+  screen = window.press("u")
+  expect screen.contains(nothing_to_take_back) and not screen.contains("y yes")
+}
+
+test "u passes over a refused edit, an edit that changed nothing, and w" {
+  var window = basalt_window()
+  expect window.press("z0\r6\r\rz5\r8\r\r").contains("That overlaps")
+  _ = window.press(escape)
+  expect window.press("{up}e").contains("Edit rock")
+  expect window.press("\r\r\rw").contains("lists are up to date")
+  expect window.table_rows("uy") == [basalt_row]
+  expect window.press("z20\r22\r\ruyuy").contains("Nothing is logged yet")
+}
+
+test "the preferences stay when a change is taken back, and still apply" {
+  var window = basalt_window()
+  _ = window.press("z0\r6\r\rz10\r12\r\rp\r\r{clear_field}1.5\r\r\r\r")
+  expect window.table_rows("uy") == [basalt_row, "zone 0.00 6.00 6.00"]
+  expect window.sheet().record.limits.preferred == 150
+  expect window.samples() == [(0, 150), (150, 300), (300, 450), (450, 600)]
+}
+
+test "if taking back can't be saved, that change is still the next" {
+  var window = basalt_window()
+  _ = window.press("z0\r5\r\r")
+  Fs.free_bytes = 0
+  screen = window.press("uy")
+  expect screen.contains("Can't save") and screen.contains("zone 0.00 5.00")
+  Fs.free_bytes = 1 << 20
+  expect window.table_rows("uy") == [basalt_row] and files.load(".") == window.sheet()
+}
+
+test "only page 1 has u, even with an empty log, and its keys and question fit 80 columns" {
+  var window = Window.new(empty_sheet())
+  expect window.press("").lines().has("r rock z zone l lost p pref u undo x ship w write q quit")
+  expect window.press("l19999.99\r20000\r{"A long note. ".repeat(20)}\r")
+    .lines()
+    .has("r rock z zone l lost p pref u undo e edit d del x ship w write q quit")
+
+  screen = window.press("dy{each("2", "3", "4")}u")
+  expect not screen.contains("u undo") and not screen.contains("y yes")
+  expect window.press("1u").contains("Take back the deleted lost core at 19999.99 to 20000.00 m?")
 }
