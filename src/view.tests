@@ -1,11 +1,12 @@
 // A Session runs the view with no terminal.
 import io
+import random
 import system { FakeDisk }
 import ./depth { Span, meters }
 import ./files
 import ./fixtures { basalt_hole, day, empty_sheet, logged_sheet, new_entry }
 import ./lists
-import ./log { Entry }
+import ./log { Entry, Log }
 import ./random_holes { random_steps, shipment_with }
 import ./sheet { Record, Sheet }
 import ./stretch { Limits }
@@ -758,4 +759,99 @@ test "only page 1 has u, even with an empty log, and its keys and question fit 8
   screen = window.press("dy{each("2", "3", "4")}u")
   expect not screen.contains("u undo") and not screen.contains("y yes")
   expect window.press("1u").contains("Take back the deleted lost core at 19999.99 to 20000.00 m?")
+}
+
+test "taking back a zone leaves the bags that have been sealed or sent since" {
+  var window = marked_window()
+  _ = window.press("{last_row}ay{each("", ship_north)}")
+  before = window.sheet()
+  expect window.table_rows("1uy") == [basalt_row]
+  expect window.sheet().bags == before.bags and window.sheet().sent == before.sent
+}
+
+test "taking back is refused while it would spoil a sent or sealed bag, and stays the next" {
+  (slip, harm) = each(
+    ("l2.2\r2.4\r\rdy", "2.00 to 3.00 m, would include lost core."),
+    (
+      "e\r{clear_field}2.5\r\re\r{clear_field}60\r\r",
+      "2.00 to 3.00 m, would cross a rock boundary.",
+    ),
+  )
+  var window = basalt_window()
+  _ = window.press("z0\r5\r\r{up}{slip}2{last_row}ay{ship_north}w")
+  shipped = window.sheet()
+  screen = window.press("1uy")
+  expect screen.contains("of shipment 1, {harm}") and screen.contains("lists are up to date")
+  expect window.sheet() == shipped and files.load(".") == shipped
+
+  screen_after_cancel = window.press("4dy1uy")
+  expect screen_after_cancel.contains("Sealed bag") and screen_after_cancel.contains(harm)
+  row = shipped.bags.find_where(bag => bag.sample()?.from == 200) else panic("no bag has that core")
+  _ = window.press("2{up.repeat(7 - row)}oy1uy")
+  expect window.sheet().record.log.obstacle_in(Span { from: 200, to: 300 }) is not none
+}
+
+test "wherever the disk fails in taking back, the screen, the file and the next u agree" {
+  var window = basalt_window()
+  _ = window.press("z0\r5\r\ru")
+  Disk.failing_changes = [each(0..10)]
+  was_refused = window.press("y").contains("Can't save")
+  expect files.load(".") == window.sheet()
+  expect window.sheet().record.log.zones.entries.size == if was_refused { 1 } else { 0 }
+  expect window.press("u").contains(if was_refused { "added zone" } else { "added rock" })
+}
+
+test "taking back doesn't write over a sheet that was copied into the folder" {
+  var window = marked_window()
+  from_the_shed = window.sheet().after(:seal(1001, 1003))
+  files.save(".", from_the_shed)
+  expect window.press("1uy").contains("sheet.json has changed") and files.load(".") == from_the_shed
+}
+
+table Move      | keys: Str {
+  add_zone      | "z0\r5\rPyrite\r"
+  add_lost_core | "l2.2\r2.4\rWashed out\r"
+  edit_note     | "1{down}e\r\r!\r"
+  edit_depth    | "1{up}e\r{clear_field}3.5\r\r"
+  edit_nothing  | "1e\r\r\r"
+  delete        | "1dy"
+  set_length    | "p\r\r{clear_field}1.5\r\r\r\r"
+  seal          | "2{last_row}ay"
+  reopen        | "2{up}oy"
+  ship          | "x9\r2027-01-07\r"
+  cancel        | "4{last_row}dy"
+  write         | "w"
+  take_back     | "1u"
+}
+
+// The plain model keeps a whole copy of each earlier log.
+test "whatever else is done, u goes back through the earlier logs, or says why not" (seed: u32) {
+  var rng = random.new(seed), window = Window.new(basalt_hole(seed)), logs = List<Log>()
+  for _ in 0..24 {
+    move: Move = if rng.below(4) == 0 { :take_back } else { Move.all[rng.below(Move.all.size)] }
+    is_full = rng.below(8) == 0
+    Fs.free_bytes = if is_full { 0 } else { 1 << 20 }
+    before = window.sheet()
+    screen = window.press(move.keys)
+    if move is not :take_back {
+      _ = window.press(escape)
+      if window.sheet().record.log != before.record.log { logs.push(before.record.log) }
+      continue
+    }
+
+    log = logs.last() else {
+      expect screen.contains(nothing_to_take_back) and window.sheet() == before
+      continue
+    }
+
+    answer = window.press("y")
+    expected = Sheet.new(Record { ..before.record, log }) catch refusal {
+      expect answer.contains(refusal.message()) and window.sheet() == before
+      continue
+    }
+
+    expect answer.contains("Can't save") == is_full
+    expect window.sheet() == if is_full { before } else { expected }
+    if not is_full { _ = logs.pop() }
+  }
 }

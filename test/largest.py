@@ -57,6 +57,8 @@ clear, end, length = "\x15", "\x1b[F", f"{length_cm / 100:.2f}"
 window = Window()
 preferences = "p\r" + f"{clear}{length}\r" * 3 + f"\r{clear}{block_size}\r"
 window.press(preferences + "r\r20000\rGranite\rz0\r20000\r\r", f"0 of {bag_count} sealed")
+window.press("dy", "0 of 0 sealed")
+window.press("uy", f"0 of {bag_count} sealed")
 window.press(f"2{end}ay", f"{bag_count} of {bag_count} sealed")
 window.press("w", "Wrote")
 for at, waiting in enumerate(rows("dispatch-list.csv")):
@@ -67,6 +69,8 @@ window.press("x", f"{bag_count} bags will go")
 window.press("Assay North\r2027-01-07\r", "Saved")
 window.press("4dy", "canceled")
 window.press("x\r2027-01-14\r", "Saved")
+window.press("1dy", "Log (1)")
+window.press("uy", "zone     ")  # This is its row, since only the cells that change are drawn.
 window.press("w", "Wrote")
 window.quit()
 
