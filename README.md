@@ -12,6 +12,10 @@ DH-7 is the hole's folder, which is made if it's missing. Every change is saved 
 If its sheet.json is gone and its lists still have bags in them, the folder is refused. Put
 sheet.json back, or move the lists away to start a new hole.
 
+**Copy the lists elsewhere before you restore an older sheet.json.** An older sheet forgets later
+shipments. The hole still opens, but new shipments take those numbers again, and `w` then replaces
+their lists.
+
 ## A first hole
 In a form, Enter goes to the next field, and saves after the last. Depths are in meters.
 

@@ -399,6 +399,27 @@ test "a shipment's list is written again as it was, and keeps a new hole out" wi
   })
 }
 
+test "an older sheet opens beside a later list, which stays until its number is taken"
+    with scenarios {
+  scenarios.run(main, autostart: false, () => {
+    process = open_sealed_hole()
+    older = read_file(sheet_path) else panic("there's no sheet")
+    press(process, "xAssay North\r2027-01-07\r", "Saved shipment 1")
+    press(process, "w", "lists are up to date")
+    quit(process)
+    list = read_file(shipment_path) else panic("there's no list")
+    write_file(sheet_path, older)
+
+    restored = open_hole()
+    press(restored, "w", "Wrote")
+    expect screen(restored).contains("Shipments (0)") and read_file(shipment_path) == list
+    press(restored, "xAssay South\r2027-01-07\r", "Saved shipment 1")
+    expect read_file(shipment_path) == list
+    press(restored, "w", "lists are up to date")
+    expect read_file(shipment_path) == list.replace("North", "South")
+  })
+}
+
 test "a sheet whose shipment contradicts its bags is reported and left alone" with scenarios {
   scenarios.run(main, autostart: false, () => {
     quit(open_shipped_hole())
