@@ -72,6 +72,8 @@ pub type App {
   pub dialog: Dialog = :closed,
   pub notice: Notice? = none,
 }
+  // The history ends with the log that's on the screen.
+  claim @history.logs.last() == @contents.sheet.record.log
   // The sheet on the screen is replaced only by one that has just been saved.
   claim every method {
     identical(@contents, old @contents)
@@ -94,7 +96,7 @@ pub fn App.new(take folder: Path, take current: Sheet, is_new: Bool) -> App {
   App {
     folder,
     is_new,
-    history: Frozen.of(History.new()),
+    history: Frozen.of(History.new(current.record.log)),
     contents: Frozen.of(Contents.new(current)),
     list_state,
   }
@@ -122,6 +124,23 @@ pub fn App.selected_entry(self) -> LogRow? {
 }
 
 fn App.commit(edit self, action: Action) {
+  spec earlier = (old @history).logs
+  claim if fails {
+    @history.logs == earlier and identical(@contents, old @contents)
+  }
+
+  // Every change that alters the log is remembered, and no other.
+  claim if succeeds and action is :make(_) {
+    now = @contents.sheet.record.log
+    @history.logs == if now == (old @contents).sheet.record.log { earlier } else { earlier + [now] }
+  }
+
+  // Once a change is taken back, the log is exactly as it was before that change.
+  claim if succeeds and action is :take_back {
+    @history.logs == earlier[..earlier.size - 1]
+      and @contents.sheet.record.log == earlier[earlier.size - 2]
+  }
+
   change = match action {
     :make(asked) => asked
     :take_back => (@history.latest() else panic("there's a change to take back")).reversal()
@@ -150,9 +169,10 @@ fn App.commit(edit self, action: Action) {
     @list_state = :out_of_date
   }
 
+  (before, after) = (@contents.sheet.record.log, changed.record.log)
   match action {
-    :make(_) => @history.edit_value(past => past.remember(@contents.sheet.record.log, change))
-    :take_back => @history.edit_value(past => past.forget_latest())
+    :make(_) => @history.edit_value(past => past.remember(before, change, after))
+    :take_back => @history.edit_value(past => past.forget_latest(after))
   }
 
   @contents = Frozen.of(Contents.new(changed))

@@ -2,7 +2,7 @@
 // terms, so they mustn't call the helpers that it uses.
 import ./bags { Bag, Number, is_in_complete_block, share_block }
 import ./depth { Span }
-import ./log { Entry, Layer, Log, Obstacle }
+import ./log { Entry, Layer, Log, Obstacle, entries_decide_track }
 import ./sheet { Change, Record, Refusal }
 import ./shipments { Shipment, is_sent, is_sent_in }
 
@@ -31,6 +31,13 @@ pub spec fn is_log_as_asked(before: Log, change: Change, after: Log) -> Bool {
       is_logged(entry, layer, after) == should_be_logged(entry, layer, before, change)
     }
   }
+}
+
+// Whether the change would add an entry that's already there, and that it doesn't replace.
+pub spec fn would_log_twice(before: Log, change: Change) -> Bool {
+  change is :put_entry(layer, replaced, added)
+    and is_logged(added, layer, before)
+    and added.span != replaced
 }
 
 spec fn repeats(bag: Bag, number: Int) -> Bool {
@@ -161,4 +168,26 @@ pub proof fn obstacles_were_asked_for(before: Log, change: Change, after: Log) {
       if before.is_sound(sample) { after.is_sound(sample) }
     }
   }
+}
+
+// Only one log is as a change asks.
+pub proof fn change_decides_log(before: Log, change: Change, one: Log, other: Log) {
+  require is_log_as_asked(before, change, one) and is_log_as_asked(before, change, other)
+  claim one == other
+
+  prove every entry: Entry {
+    is_logged(entry, :rock, one) == is_logged(entry, :rock, other)
+  }
+
+  prove every entry: Entry {
+    is_logged(entry, :zone, one) == is_logged(entry, :zone, other)
+  }
+
+  prove every entry: Entry {
+    is_logged(entry, :lost, one) == is_logged(entry, :lost, other)
+  }
+
+  entries_decide_track(one.rocks, other.rocks)
+  entries_decide_track(one.zones, other.zones)
+  entries_decide_track(one.lost, other.lost)
 }

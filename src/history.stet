@@ -1,6 +1,7 @@
 // The changes that have been made to the log since the hole was opened, and how to take each back.
+import ./changes { is_log_as_asked, would_log_twice }
 import ./depth { Span }
-import ./log { Entry, Layer, Log, Track }
+import ./log { Entry, Layer, Log, Track, span_decides_entry }
 import ./sheet { Change }
 
 // What a change did to the log.
@@ -10,6 +11,11 @@ pub type Step =
   | deleted(layer: Layer, entry: Entry)
 
 fn entry_with(track: Track, span: Span?) -> Entry? {
+  claim every entry: Entry {
+    (result == entry) == (track.entries.has(entry) and entry.span == span)
+  }
+
+  proof span_decides_entry(track)
   track.entries.first_where(entry => entry.span == span)
 }
 
@@ -34,16 +40,49 @@ pub fn Step.reversal(self) -> Change {
   }
 }
 
-// The steps that haven't been taken back, oldest first.
-pub type History { steps: List<Step> = [] }
+proof fn reversal_undoes(before: Log, change: Change, after: Log) {
+  require is_log_as_asked(before, change, after) and not would_log_twice(before, change)
+  claim if step_of(before, change) is some(step) {
+    is_log_as_asked(after, step.reversal(), before) and after != before
+  } else {
+    after == before
+  }
 
-pub fn History.new() -> History { History {} }
+  if step_of(before, change) is none { changes.change_decides_log(before, change, after, before) }
+}
+
+pub type History {
+  // The steps that haven't been taken back, oldest first.
+  steps: List<Step>,
+  // The log before each step, and then as it is now.
+  pub readonly logs: ProofOnly<List<Log>>,
+}
+  claim @logs.size == @steps.size + 1
+  claim every at, step in @steps { is_log_as_asked(@logs[at + 1], step.reversal(), @logs[at]) }
+
+pub fn History.new(log: Log) -> History { History { steps: [], logs: proof_only([log]) } }
 
 pub fn History.latest(self) -> Step? { @steps.last() }
 
 // Remembers a change that has been made, if it altered the log.
-pub fn History.remember(edit self, before: Log, change: Change) {
-  if step_of(before, change) is some(step) { @steps.push(step) }
+pub fn History.remember(edit self, before: Log, change: Change, after: Log) {
+  proved require @logs.last() == before
+  proved require is_log_as_asked(before, change, after) and not would_log_twice(before, change)
+  claim @logs == if after == before { old @logs } else { old @logs + [after] }
+
+  proof reversal_undoes(before, change, after)
+  @steps.push(step_of(before, change) else return)
+  @logs = proof_only(@logs + [after])
 }
 
-pub fn History.forget_latest(edit self) { _ = @steps.pop() }
+// `restored` is the log that the latest step's reversal has made.
+pub fn History.forget_latest(edit self, restored: Log) {
+  proved require @latest() is some(step)
+    and is_log_as_asked(@logs[@logs.size - 1], step.reversal(), restored)
+  claim @logs == (old @logs)[..old @logs.size - 1] and @logs.last() == restored
+
+  spec at = @steps.size - 1
+  proof changes.change_decides_log(@logs[at + 1], @steps[at].reversal(), @logs[at], restored)
+  _ = @steps.pop()
+  @logs = proof_only(@logs[..at + 1])
+}

@@ -29,10 +29,10 @@ test "a change that's taken straight back leaves the same sheet and lists" (seed
 // The plain model keeps a whole copy of each earlier log.
 test "taking back passes through every earlier log, and changes nothing else" (seed: u32) {
   steps = random_steps(seed)
-  var history = History.new(), logs = List<Log>(), current = steps[0].0
+  var current = steps[0].0, history = History.new(current.record.log), logs = List<Log>()
   for (before, change) in steps {
     current = before.after(change) catch _ { continue }
-    history.remember(before.record.log, change)
+    history.remember(before.record.log, change, current.record.log)
     if current.record.log != before.record.log { logs.push(before.record.log) }
   }
 
@@ -51,7 +51,7 @@ test "taking back passes through every earlier log, and changes nothing else" (s
 
     expected = Sheet.new(Record { ..current.record, log })
     current = current.after(reversal)
-    history.forget_latest()
+    history.forget_latest(current.record.log)
     expect current == expected
   }
 

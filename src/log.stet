@@ -53,6 +53,40 @@ proof fn all_in_order(entries: [Entry]) {
   if entries.size > 1 { all_in_order(entries[..entries.size - 1]) }
 }
 
+pub proof fn span_decides_entry(track: Track) {
+  claim every one in track.entries {
+    every other in track.entries {
+      if one.span == other.span { one == other }
+    }
+  }
+
+  all_in_order(track.entries)
+}
+
+// Entries can be in only one order.
+pub proof fn entries_decide_track(one: Track, other: Track) {
+  require every entry: Entry { one.entries.has(entry) == other.entries.has(entry) }
+  claim one == other
+
+  entries_decide_order(one.entries, other.entries)
+}
+
+proof fn entries_decide_order(one: [Entry], other: [Entry]) {
+  require every i in 1..one.size { one[i - 1].span.to <= one[i].span.from }
+  require every i in 1..other.size { other[i - 1].span.to <= other[i].span.from }
+  require every entry: Entry { one.has(entry) == other.has(entry) }
+  claim one == other
+
+  all_in_order(one)
+  all_in_order(other)
+  if one.size > 0 { prove other.has(one[one.size - 1]) }
+  if other.size > 0 { prove one.has(other[other.size - 1]) }
+  if one.size > 0 {
+    prove one[one.size - 1] == other[other.size - 1]
+    entries_decide_order(one[..one.size - 1], other[..other.size - 1])
+  }
+}
+
 // Returns the position of the first entry that reaches below this depth.
 fn Track.first_below(self, depth: Int) -> Size {
   claim result <= @entries.size

@@ -412,6 +412,7 @@ pub fn Sheet.after(self, change: Change) -> Sheet {
     changes.is_log_as_asked(@record.log, change, result.record.log)
   }
 
+  claim if changes.would_log_twice(@record.log, change) { fails }
   claim if succeeds {
     changes.are_preferences_as_asked(@record, change, result.record)
   }
