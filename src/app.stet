@@ -9,7 +9,7 @@ import ./files { EarlierLists, ListState }
 import ./form { Form }
 import ./history { History }
 import ./log { Entry, Layer }
-import ./sheet { Change, Refusal, Sheet }
+import ./sheet { Change, Record, Refusal, Sheet }
 import ./shipments { Shipment }
 
 pub table Page | title: Str {
@@ -138,7 +138,8 @@ fn App.commit(edit self, action: Action) {
   // Once a change is taken back, the log is exactly as it was before that change.
   claim if succeeds and action is :take_back {
     @history.logs == earlier[..earlier.size - 1]
-      and @contents.sheet.record.log == earlier[earlier.size - 2]
+      and @contents.sheet.record
+        == Record { ..(old @contents).sheet.record, log: earlier[earlier.size - 2] }
   }
 
   change = match action {

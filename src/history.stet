@@ -2,7 +2,7 @@
 import ./changes { is_log_as_asked, would_log_twice }
 import ./depth { Span }
 import ./log { Entry, Layer, Log, Track, span_decides_entry }
-import ./sheet { Change }
+import ./sheet { Change, Sheet }
 
 // What a change did to the log.
 pub type Step =
@@ -49,6 +49,25 @@ proof fn reversal_undoes(before: Log, change: Change, after: Log) {
   }
 
   if step_of(before, change) is none { changes.change_decides_log(before, change, after, before) }
+}
+
+// A change that's taken straight back leaves the same record, which is all that the plan and the
+// lists are made from.
+pub proof fn straight_back_restores_sheet(
+  before: Sheet,
+  change: Change,
+  changed: Sheet,
+  step: Step,
+  restored: Sheet,
+) {
+  require step_of(before.record.log, change) == step
+  require identical(before.after(change), changed) catch _ { false }
+  require identical(changed.after(step.reversal()), restored) catch _ { false }
+  claim restored.record == before.record
+
+  log = changed.record.log
+  reversal_undoes(before.record.log, change, log)
+  changes.change_decides_log(log, step.reversal(), before.record.log, restored.record.log)
 }
 
 pub type History {

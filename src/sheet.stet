@@ -431,6 +431,11 @@ pub fn Sheet.after(self, change: Change) -> Sheet {
     result.record.numbering == @record.numbering
   }
 
+  // A change to the log leaves the rest of the record exactly as it was.
+  claim if succeeds and change is :put_entry(_, _, _) | :remove_entry(_, _) {
+    result.record == Record { ..@record, log: result.record.log }
+  }
+
   // A change is refused only for a reason that's true.
   claim if fails refusal { changes.is_fair(refusal, @record, @bags, change) }
 
