@@ -175,18 +175,6 @@ pub proof fn change_decides_log(before: Log, change: Change, one: Log, other: Lo
   require is_log_as_asked(before, change, one) and is_log_as_asked(before, change, other)
   claim one == other
 
-  prove every entry: Entry {
-    is_logged(entry, :rock, one) == is_logged(entry, :rock, other)
-  }
-
-  prove every entry: Entry {
-    is_logged(entry, :zone, one) == is_logged(entry, :zone, other)
-  }
-
-  prove every entry: Entry {
-    is_logged(entry, :lost, one) == is_logged(entry, :lost, other)
-  }
-
   entries_decide_track(one.rocks, other.rocks)
   entries_decide_track(one.zones, other.zones)
   entries_decide_track(one.lost, other.lost)

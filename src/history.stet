@@ -1,7 +1,7 @@
 // The changes that have been made to the log since the hole was opened, and how to take each back.
 import ./changes { is_log_as_asked, would_log_twice }
 import ./depth { Span }
-import ./log { Entry, Layer, Log, Track, span_decides_entry }
+import ./log { Entry, Layer, Log, Track }
 import ./sheet { Change, Sheet }
 
 // What a change did to the log.
@@ -15,7 +15,6 @@ fn entry_with(track: Track, span: Span?) -> Entry? {
     (result == entry) == (track.entries.has(entry) and entry.span == span)
   }
 
-  proof span_decides_entry(track)
   track.entries.first_where(entry => entry.span == span)
 }
 

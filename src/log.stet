@@ -53,16 +53,6 @@ proof fn all_in_order(entries: [Entry]) {
   if entries.size > 1 { all_in_order(entries[..entries.size - 1]) }
 }
 
-pub proof fn span_decides_entry(track: Track) {
-  claim every one in track.entries {
-    every other in track.entries {
-      if one.span == other.span { one == other }
-    }
-  }
-
-  all_in_order(track.entries)
-}
-
 // Entries can be in only one order.
 pub proof fn entries_decide_track(one: Track, other: Track) {
   require every entry: Entry { one.entries.has(entry) == other.entries.has(entry) }
@@ -78,11 +68,7 @@ proof fn entries_decide_order(one: [Entry], other: [Entry]) {
   claim one == other
 
   all_in_order(one)
-  all_in_order(other)
-  if one.size > 0 { prove other.has(one[one.size - 1]) }
-  if other.size > 0 { prove one.has(other[other.size - 1]) }
   if one.size > 0 {
-    prove one[one.size - 1] == other[other.size - 1]
     entries_decide_order(one[..one.size - 1], other[..other.size - 1])
   }
 }
