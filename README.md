@@ -43,6 +43,7 @@ Editing the log can renumber bags that aren't sealed, so seal the ones that are 
 | ↑ ↓, Page Up, Page Down, Home, End | Select a row |
 | `r` `z` `l` | Add a rock, a zone or lost core |
 | `e` or Enter, `d` or Delete | Edit or delete the selected entry of the log |
+| `u`, on page 1 | Take back the latest change to the log |
 | `s`, `a` | Seal the selected bag, or it and all above it |
 | `o` | Reopen a bag that was sealed by mistake, unless it's sent |
 | `x` | Ship every block that's ready |
@@ -54,6 +55,17 @@ Editing the log can renumber bags that aren't sealed, so seal the ones that are 
 At first, samples are 0.30 to 1.50 m long, with 1.00 m preferred, bags start at 1001, and every 20
 bags have one check of each kind. The picture under the table shows the core around the selected
 row, where `x` is lost core and `!` is too short to sample.
+
+## Taking back a slip
+On page 1, `u` says which entry you last added, edited or deleted, and `y` puts the log back as it
+was. The samples and their numbers go back with it. That's saved at once, and then the lists need
+writing. Each further `u` goes back one more change, as far as when the hole was opened. There's no
+redo.
+
+Only the log goes back. The preferences, sealed bags and shipments stay as they are now, so if those
+have changed since, the samples and numbers may differ. Like an edit, taking back is refused if it
+would put a rock boundary or lost core in a sealed bag. Whenever it fails, the screen says why, and
+that change is still the next to be taken back.
 
 ## What a laboratory could still guess
 A shipment's list says nothing of its bags but their numbers, though a laboratory that knows this
@@ -104,6 +116,14 @@ These hold for every change:
   named does have that bag. So the sheet never refuses to seal, delete or cancel, though saving may
   fail.
 
+Taking back is such a change, so all of those hold for it, and so do these:
+- Every change that alters the log is remembered. No other change counts, or makes it forget one.
+- Once a change is taken back, the log is exactly as it was before that change, notes and all, and
+  the change before it is the next. The preferences, sealed bags and shipments stay as they are.
+- If taking back fails, the sheet on the screen is the same, and that change is still the next.
+- A change that's taken straight back leaves the same log, preferences, sealed bags and shipments as
+  before. That those give the same lists again is only tested.
+
 And of the program as it runs:
 - A change is shown only after it has been saved to sheet.json.
 - Once the sheet changes, the lists aren't marked up to date until all have been written again.
@@ -133,6 +153,8 @@ Most of the first four are checked on random holes, after random changes.
 - The rest of the screen, that it fits 80 columns, the forms, and the wording of a refusal. That
   includes what an empty Laboratory or Date means, and that a refusal names a sent bag ahead of one
   that's merely sealed.
+- That a change to the log is never refused when it's taken straight back, unless saving fails, and
+  that the lists are then the same byte for byte. Also what `u` asks, and which entry it selects.
 - That only `w` writes the lists, and that all are compared with the sheet when a hole is opened.
 - That a new hole leaves alone an earlier hole's lists that arrive before its first `w`. Lists that
   arrive later, or are beside a sheet.json when it's opened, are taken for that hole's own.
