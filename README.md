@@ -81,6 +81,9 @@ The dispatch list can have part of a block, so a check that's sealed before its 
 apart there, as a sample would.
 
 ## What's proved
+Each rule is about one hole's sheet, and what this program does to it. None compares two holes, or a
+sheet with an older copy that's put in its place, so those can give one number to different bags.
+
 These hold for every sheet, whether it was typed in or read from a file:
 - No sample or duplicate crosses a rock boundary or includes lost core.
 - No centimeter is in two samples, apart from duplicates. Every selected centimeter that wasn't lost
@@ -104,20 +107,24 @@ These hold for every sheet, whether it was typed in or read from a file:
 These hold for every change:
 - It does what was asked to the log and the preferences, and leaves the rest of them as they were.
 - Only sealing seals a bag, and it seals just the chosen bags and the originals of their duplicates.
-- No change but reopening it, or its original, alters a sealed bag's number or contents. The
-  numbering can't change while a bag is sealed.
-- Only shipping adds a shipment. It takes all the ready blocks and no other bag, with the hole's
-  name and the laboratory and date that were given.
+- A sealed bag keeps its number and what it holds, until it's reopened. A duplicate is also reopened
+  with its original. What a bag holds means its depths, or which check it is. The names of its hole,
+  rock and zone can still be edited, and the cutting list then has the new ones.
+- The first number and the block size can't change while a bag is sealed. Open bags can still be
+  renumbered.
+- Only shipping adds a shipment, with the hole's name and the laboratory and date that were given.
+  It takes all the ready blocks and no other bag. A block is ready if it isn't sent yet, has a
+  sample and all three checks, and has no open bag.
 - Until a shipment is canceled, nothing changes it, its bags or what they hold. Canceling it only
   marks it as canceled, and leaves its bags sealed.
-- It's refused only for a reason that's true: it overlaps the entry that's named, it puts a rock
-  boundary or lost core in the sealed bag that's named, it reopens the sent bag that's named, it
-  changes the numbering while a bag is sealed, or it ships when no block is ready. A shipment that's
-  named does have that bag. So the sheet never refuses to seal, delete or cancel, though saving may
-  fail.
+- A change that can be saved is refused only if it would overlap another entry, put a rock boundary
+  or lost core in a sealed bag, reopen a sent bag, alter the first number or block size while a bag
+  is sealed, or ship when no block is ready. The entry, bag or shipment that a refusal names really
+  is in the way.
 
 Taking back is such a change, so all of those hold for it, and so do these:
-- Every change that alters the log is remembered. No other change counts, or makes it forget one.
+- Every change that alters the log is remembered. Sealing, reopening, shipping, canceling and setting
+  the preferences don't count, or make it forget one. That `w` doesn't either is only tested.
 - Once a change is taken back, the log is exactly as it was before that change, notes and all, and
   the change before it is the next. The preferences, sealed bags and shipments stay as they are.
 - If taking back fails, the sheet on the screen is the same, and that change is still the next.
@@ -134,12 +141,12 @@ And of the program as it runs:
 - A folder is taken for a new hole only if each list was found to be missing, or was read and judged
   to have nothing but headings. That judgment is only tested, as is telling which files are
   shipments' lists.
-- Each new hole draws the seed that places its checks at random, from some four billion, and no
-  change alters it.
+- Each new hole draws a random seed, one of some four billion, and no change alters it. That the
+  seed scatters the checks among the numbers is only tested.
 
 The proofs start at a change and end at the sheet, or at the call that saves a file. They don't
-cover how keys become a change, or how a sheet becomes text. They also don't rule out a panic: an
-index or a sum that couldn't be proved safe is checked at run time.
+cover how keys become a change, or how a sheet becomes text. They also don't rule out a hang, or a
+panic: an index or a sum that couldn't be proved safe is checked at run time.
 
 ## What's only tested
 Most of the first four are checked on random holes, after random changes.
@@ -157,7 +164,8 @@ Most of the first four are checked on random holes, after random changes.
   that the lists are then the same byte for byte. Also what `u` asks, and which entry it selects.
 - That only `w` writes the lists, and that all are compared with the sheet when a hole is opened.
 - That a new hole leaves alone an earlier hole's lists that arrive before its first `w`. Lists that
-  arrive later, or are beside a sheet.json when it's opened, are taken for that hole's own.
+  arrive later, or are beside a sheet.json when it's opened, are taken for that hole's own. A `w`
+  that was refused can count as the first (bug 1 in REVIEWS.md).
 - That a saved sheet reads back the same, and what a full disk, a failing disk or a power cut leaves.
 - That a second window is kept out of a hole, and that a sheet.json which another program has
   replaced isn't written over. One that's replaced during a save can still be lost.
