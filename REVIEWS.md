@@ -66,3 +66,64 @@ README.md or NOTES.md allows each of these. All were tried, and could hurt.
 Set "Bags per 3 checks" to 999999999, and 1,000 times over, mark a 1 m zone, seal it and ship it.
 That uses up the bag numbers, and the next zone hangs the program at full CPU. It was stopped after
 90 s, and nothing that was saved was lost. No real hole would have that setting and so many shipments.
+
+## 2027-01-08, second review, at fbbb202
+One new bug was seen, in how well the checks are hidden. The code hasn't changed since the review
+above, so its bugs and questions are still open.
+
+### What was tried
+All of it was on the built program, in a terminal, and where the first review didn't look.
+- Where the checks fall in a hole that's sealed as it's logged, with zones of 1 to 40 m.
+- Holes saved by three earlier versions. Each kept its bags and rows, and the last version before
+  shipments refuses a sheet of today's.
+- 17 sheets that were altered by hand, with missing, misspelled or repeated names, other encodings,
+  control characters, and values that break the rules. None caused a panic.
+- 100 kills at random moments of saving, shipping and `w`. Every hole opened again. Also a closed
+  terminal, four signals, Ctrl-C, Ctrl-Z with a form open, and a limit on the size of files.
+- A list that's a folder, a pipe or a link, and a hole's folder that's renamed or restored while open.
+- Keys pressed under a question or a form, pastes of several lines, depths such as `1e999999999`,
+  ten-digit bag numbers in 80 columns, and a `u` that a sent bag blocks.
+- A log of 59,999 entries, and a hole with 300 shipments. No step took a second.
+
+### Bugs
+**1. In a hole that's sealed as it's logged, the checks bunch at the start of every block.** A
+laboratory can then tell from the numbers which bags are likely checks, and that most can't be.
+Nothing is lost, but this is an ordinary way to work, and nothing warns of it.
+- Input: in a new hole with the default preferences, log the rock 0–60 Basalt. Mark the zones 0–1,
+  1–18 and 18–34, and after each, seal every bag with `2`, End, `a` and `y`. Then ship, and press `w`.
+  shipment-1.csv has 1001–1040, which is two full blocks with no gap.
+- Right answer: any of those bags could be a check. SPEC.md says that the list conceals the checks,
+  and rule 6 in NOTES.md allows only the guesses that README.md names. Those are about a short block
+  or a gap, and this list has neither. README.md also says that each block's checks are "in places
+  that are scattered", and it advises sealing the cut bags before an edit.
+- What it did: in 20 new holes out of 20, the six checks were among 1001–1004 and 1021–1024.
+  Longer holes do the same. Each row below is five holes of about 340 m, with touching zones and one
+  shipment at the end, and counts the checks in their full blocks.
+
+  | Zones | Sealed | Checks in a block's first 6 bags | In its last 10 |
+  |-|-|-|-|
+  | 3 m | at the end | 78 of 300 | 159 |
+  | 20 to 40 m | after each zone | 133 of 306 | 109 |
+  | 2 to 8 m | after each zone | 268 of 300 | 0 |
+  | 3 m | after each zone | 300 of 300 | 0 |
+  | 1 m | after each zone | 300 of 300 | 0 |
+
+  An even scatter would give about 90 and 150.
+- The owner has ruled that a short last block keeps its three checks, and that a sealed check never
+  moves. Neither ruling mentions this effect on full blocks. If it's an acceptable price, README.md
+  should say so under "What a laboratory could still guess".
+
+### For the owner to decide
+1. **Should a new hole warn that its bags start at 1001, like every other's?** Mark the zone 0–5 in
+   DH-7 and in DH-8, and seal and ship both to one laboratory. Both lists have 1001–1008, and only
+   the Hole column tells them apart. README.md mentions this only under "What's proved".
+2. **Should a newer version's sheet be called damaged?** While a hole is open, add an unknown name
+   to its sheet.json, as a sync from a newer version might. `w` says "sheet.json is damaged. Move it
+   away, and then make a change here to save this copy." That advice would set aside the newer work.
+   Opening such a sheet says, rightly, that a newer version may have saved it.
+
+### Seen, but not counted as a bug
+- If an open hole's folder is renamed, and a copy is put in its place, a second window can open the
+  copy. Once that one saved a change, the first was refused, so nothing was lost.
+- A list that's a link isn't written, and `w` says only "access is denied".
+- The title mixes two styles of number, as in "20,000 samples · 3,531 checks · 0 of 23531 sealed".
