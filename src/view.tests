@@ -2,6 +2,7 @@
 import io
 import random
 import system { FakeDisk }
+import ./bags { Bag, Kind }
 import ./depth { Span, meters }
 import ./files
 import ./fixtures { basalt_hole, day, empty_sheet, logged_sheet, new_entry }
@@ -854,4 +855,81 @@ test "whatever else is done, u goes back through the earlier logs, or says why n
     expect window.sheet() == if is_full { before } else { expected }
     if not is_full { _ = logs.pop() }
   }
+}
+
+const bunch_warning = "will bunch if the block fills later"
+
+// Seals every bag, but answers h wherever that's offered. Returns the screen.
+fn Window.hold(edit self) -> Text {
+  @press(if @press("2{last_row}a").contains("h hold") { "h" } else { "y" })
+}
+
+fn Window.checks(self) -> List<Bag> { @sheet().bags.filter(bag => bag.kind() is not :core) }
+
+fn Window.select_blank(edit self, after: Int = 0) {
+  row = @sheet().bags.find_where(bag => bag.number > after and bag.kind() is :blank)
+  @state.select(row else panic("there's no blank"))
+}
+
+test "a warns of checks in a block that isn't full, and h holds them open" {
+  var window = Window.new(empty_sheet())
+  question = window.press("z0\r1\r\r2{last_row}a")
+  expect question.contains(bunch_warning) and question.contains("y yes h hold n no")
+
+  [one, two, three] = window.checks().map(bag => bag.number) else panic("there are three checks")
+  screen = window.press("h")
+  expect screen.contains("1 of 4 sealed") and screen.contains("Held {one}, {two} and {three} open")
+  held = window.sheet()
+  expect held.record.sealed[0].kind() is :core and files.load(".") == held
+
+  expect window.hold().contains("Held {one}, {two} and {three} open") and window.sheet() == held
+  expect window.press("x").contains("No block is ready to ship.")
+  expect window.press("ay").contains("4 of 4 sealed")
+  expect window.press(ship_north).contains("Saved shipment 1.") and window.sheet().sent.size == 4
+}
+
+test "h seals a full block's checks, and s seals a held one with the warning" (seed: u32) {
+  var window = Window.new(basalt_hole(seed).after(new_entry(:zone, 0, 1800)))
+  files.save(".", window.sheet())
+  before = window.sheet().bags
+  expect window.hold().contains("21 of 24 sealed") and window.sheet().bags == before
+  expect window.sheet().record.sealed
+    == before.filter(bag => bag.number <= 1020 or bag.sample() == Span { from: 1700, to: 1800 })
+
+  window.select_blank(after: 1020)
+  screen = window.press("s")
+  expect screen.contains("22 of 24 sealed") and screen.contains(bunch_warning)
+}
+
+test "a full block is sealed with no warning and no h" {
+  var window = Window.new(empty_sheet())
+  question = window.press("z0\r17\r\r2{last_row}a")
+  expect question.contains("the last is 1020") and not question.contains(each("bunch", "hold"))
+  expect window.press("h").contains("Seal 20 bags?") and window.sheet().record.sealed == []
+
+  window.select_blank()
+  screen = window.press("ns")
+  expect screen.contains("1 of 20 sealed") and not screen.contains("bunch")
+}
+
+test "checks that are held as a hole is logged end up scattered" {
+  set_time_limit(120s)
+  var late_checks = 0
+  for seed in 0..100 {
+    io.remove("sheet.json")
+    var window = Window.new(basalt_hole(u32(seed)))
+    for (top, bottom) in [(0, 1), (1, 18), (18, 34)] {
+      _ = window.press("z{top}\r{bottom}\r\r")
+      _ = window.hold()
+    }
+
+    sealed = window.sheet().record.sealed
+    expect sealed.map(bag => "{bag.number}") == numbers(1001, 1040)
+    for block in sealed.chunks(20) {
+      expect Kind.all.map(kind => block.count(bag => bag.kind() == kind)) == [17, 1, 1, 1]
+      late_checks += block[10..].count(bag => bag.kind() is not :core)
+    }
+  }
+
+  expect 240 <= late_checks <= 360
 }
