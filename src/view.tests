@@ -2,13 +2,13 @@
 import io
 import random
 import system { FakeDisk }
-import ./bags { Bag, Kind }
+import ./bags { Bag, Kind, Numbering }
 import ./depth { Span, meters }
 import ./files
 import ./fixtures { basalt_hole, day, empty_sheet, logged_sheet, new_entry }
 import ./lists
 import ./log { Entry, Log }
-import ./random_holes { random_steps, shipment_with }
+import ./random_holes { block_with, random_steps, shipment_with }
 import ./sheet { Record, Sheet }
 import ./stretch { Limits }
 
@@ -932,4 +932,68 @@ test "checks that are held as a hole is logged end up scattered" {
   }
 
   expect 240 <= late_checks <= 360
+}
+
+// A hole with small blocks, so that a few zones fill several.
+fn small_block_window(edit rng: random.Rng, seed: u32) -> Window {
+  numbering = Numbering { first: 1 + rng.below(9), block_size: 4 + rng.below(5), seed }
+  Window.new(Sheet.new(Record { hole: "DH-7", numbering }))
+}
+
+fn is_check_in_short_block(current: Sheet, bag: Bag) -> Bool {
+  bag.kind() is not :core and block_with(current, bag).size < current.record.numbering.block_size
+}
+
+test "however short the zones are, held checks fall where they would if sealed at the end" (
+  seed: u32,
+) {
+  var rng = random.new(seed), window = small_block_window(edit rng, seed), top = 0
+  for _ in 0..6 {
+    bottom = top + 1 + rng.below(3)
+    _ = window.press("z{top}\r{bottom}\r\r")
+    _ = window.hold()
+    top = bottom
+  }
+
+  held = window.sheet()
+  at_once = Sheet.new(Record { ..held.record, sealed: [] })
+  expect held.bags.map(bag => (bag.number, bag.kind()))
+    == at_once.bags.map(bag => (bag.number, bag.kind()))
+  expect held.record.sealed == held.bags.filter(bag => not is_check_in_short_block(held, bag))
+}
+
+test "a key warns just when it would seal a check in a block that isn't full" (seed: u32) {
+  var rng = random.new(seed), window = small_block_window(edit rng, seed)
+  for step in 0..8 {
+    // Deleting a zone can leave short blocks in the middle of a hole.
+    is_deleted = step > 0 and rng.below(3) == 0
+    _ = window.press(
+      if is_deleted { "1dy2" } else { "z{step * 5}\r{step * 5 + 1 + rng.below(5)}\r\r2" }
+    )
+    before = window.sheet()
+    bag = rng.choice(before.bags) else continue
+    window.state.select(before.bags.find(bag) else panic("it's one of them"))
+
+    is_single = rng.below(2) == 0
+    all_sealed = before.after(:seal(if is_single { bag.number } else { 1 }, bag.number))
+    early = all_sealed.record.sealed.filter(
+      each => not before.record.sealed.has(each) and is_check_in_short_block(before, each)
+    )
+    screen = window.press(if is_single { "s" } else { "a" })
+    expect screen.contains(bunch_warning) == (early != [])
+    expect screen.contains("h hold") == (early != [] and not is_single)
+
+    if screen.contains("h hold") and rng.below(3) > 0 {
+      notice = window.press("h").cut_text("Held").1 else panic("it doesn't say what's held")
+      named = notice.cut_text("open").0.words().filter_map(word => word.trim_suffix(",").to_int())
+      expect named == early.map(each => Int(each.number))
+      expect window.sheet().record.sealed
+        == all_sealed.record.sealed.filter(each => not early.has(each))
+    } else {
+      _ = window.press("y")
+      expect window.sheet() == all_sealed
+    }
+
+    expect window.sheet().bags == before.bags
+  }
 }
