@@ -27,6 +27,8 @@ None.
 17. Once a change is taken back, the log is exactly as it was before that change, notes and all.
 18. If I change the log and take that straight back, `w` writes the same lists as it would have
     before.
+19. If I hold checks until their block is full, they can fall anywhere in it, however short my zones
+    are.
 
 ## Other rules
 - Entries of one kind can touch but not overlap. Entries of different kinds can overlap.
@@ -52,6 +54,9 @@ None.
   might guess.
 - A duplicate repeats the nearest sample before it in its block, or else the first one after it.
 - Sealing a duplicate seals its original, and reopening a sample reopens its duplicate.
+- `h` seals all that `y` would, except the checks in blocks that aren't full. So it seals the
+  original of a held duplicate, even if that's below the selected bag. A held check is an ordinary
+  open one, and nothing records that it was held.
 - An edit that would put a rock boundary or lost core inside a sealed sample is refused, and the
   message names the bag. The geologist can reopen that bag, and then make the edit. If the edit
   would spoil a sent bag, the message names that one and its shipment, ahead of any that's merely

@@ -45,6 +45,7 @@ Editing the log can renumber bags that aren't sealed, so seal the ones that are 
 | `e` or Enter, `d` or Delete | Edit or delete the selected entry of the log |
 | `u`, on page 1 | Take back the latest change to the log |
 | `s`, `a` | Seal the selected bag, or it and all above it |
+| `h`, if `a` offers it | Seal the same bags, but hold open the checks of a block that isn't full |
 | `o` | Reopen a bag that was sealed by mistake, unless it's sent |
 | `x` | Ship every block that's ready |
 | `d` or Delete, on page 4 | Cancel the selected shipment |
@@ -55,6 +56,19 @@ Editing the log can renumber bags that aren't sealed, so seal the ones that are 
 At first, samples are 0.30 to 1.50 m long, with 1.00 m preferred, bags start at 1001, and every 20
 bags have one check of each kind. The picture under the table shows the core around the selected
 row, where `x` is lost core and `!` is too short to sample.
+
+## Sealing as you log
+A block is full when all its numbers are used. Until then its checks are among its few bags, and
+sealing them keeps them there, so they'll bunch at the start of the block if it fills later. `a` and
+`s` warn of that.
+
+**If more core is coming, answer `a` with `h`.** That holds those checks open, seals the rest, and
+names the ones held. **The shed must leave held bags unfilled,** since their numbers can change, and
+go to samples, as you log more. Press `w` for a new cutting list each time. Once the block is full,
+`a` seals its checks with no warning.
+
+A block can't be shipped while its checks are held. So at the end of the hole, or if the truck can't
+wait, answer `y`, which seals everything.
 
 ## Taking back a slip
 On page 1, `u` says which entry you last added, edited or deleted, and `y` puts the log back as it
@@ -72,13 +86,18 @@ A shipment's list says nothing of its bags but their numbers, though a laborator
 program can reason from them:
 - Every block with a sample has three checks, however few bags it has. So if a list runs from 1001
   to 1024, three of the last four bags are checks, though the list doesn't say which.
+- If you seal checks before their block is full, they're among the numbers that it had then. Do that
+  after every short zone, and the first few bags of each block are the likely checks.
+- If you hold them until it's full, they can be anywhere in it, so its numbers give no hint. A block
+  that never fills is still a short one, as above.
 - Open checks stay beside their block's samples, but a sealed check never moves. So one can stand
   apart from the rest of its block if the open samples around it are deleted.
 - If a zone above sealed samples is deleted, that block's open checks may gather just below its
   first sample. So the first bags after a gap in the numbers are likelier to be checks.
 
 The dispatch list can have part of a block, so a check that's sealed before its neighbors stands
-apart there, as a sample would.
+apart there, as a sample would. Held checks leave gaps in it, and some may end up at those numbers,
+so don't show it to the laboratory while you hold any.
 
 ## What's proved
 Each rule is about one hole's sheet, and what this program does to it. None compares two holes, or a

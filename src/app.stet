@@ -2,7 +2,7 @@
 import system
 import time
 import zone
-import ./bags { Bag }
+import ./bags { Bag, Number }
 import ./cuts { Piece }
 import ./depth { Span }
 import ./files { EarlierLists, ListState }
@@ -47,8 +47,11 @@ fn Contents.new(take current: Sheet) -> Contents {
 // `take_back` reverses the latest change to the log.
 pub type Action = make(Change) | take_back
 
+// A third answer to a question, whose change leaves these checks open.
+pub data Hold { change: Change, checks: List<Number> }
+
 // An action that could do harm by accident waits for a yes.
-pub data Question { title: Text, text: Text, action: Action }
+pub data Question { title: Text, text: Text, action: Action, hold: Hold? = none }
 
 pub type Dialog = closed | form(Form) | question(Question)
 
@@ -278,6 +281,24 @@ pub fn App.answer_yes(edit self) {
   _ = @try_commit(question.action)
 }
 
+pub fn App.answer_hold(edit self, hold: Hold) {
+  @dialog = :closed
+  if @try_commit(:make(hold.change)) {
+    @notice = Notice { text: "Held {in_words(hold.checks)} open. Leave a held bag unfilled." }
+  }
+}
+
+// Gives "1", "1 and 2" or "1, 2 and 3".
+fn in_words(numbers: [Number]) -> Text {
+  require not numbers.is_empty()
+
+  earlier = numbers[..numbers.size - 1].map(number => "{number}").join(", ")
+  last = numbers[numbers.size - 1]
+  if earlier.is_empty() { "{last}" } else { "{earlier} and {last}" }
+}
+
+const bunch_warning = "The checks will bunch if the block fills later."
+
 pub fn App.selected_bag(self) -> Bag? {
   if @page is :bags { @contents.sheet.bags.get(@selected()) } else { none }
 }
@@ -289,7 +310,12 @@ pub fn App.seal(edit self, bag: Bag) {
     @notice = Notice { text: "Bag {bag.number} is already sealed." }
   } else {
     if not @try_commit(:make(:seal(bag.number, bag.number))) { return }
-    @notice = Notice { text: "Sealed {to_seal.map(each => "{each.number}").join(" and ")}." }
+    sealed = "Sealed {in_words(to_seal.map(each => each.number))}."
+    @notice = if @contents.sheet.is_early_check(bag) {
+      Notice { text: "{sealed} {bunch_warning}", is_problem: true }
+    } else {
+      Notice { text: sealed }
+    }
   }
 
   if @selected() + 1 < @row_count(:bags) { @select(@selected() + 1) }
@@ -303,11 +329,21 @@ pub fn App.ask_to_seal_through(edit self, last: Bag) {
   }
 
   (lowest, highest) = (to_seal[0].number, to_seal[to_seal.size - 1].number)
-  @dialog = :question(Question {
+  var question = Question {
     title: "Seal {to_seal.size.with_noun("bag", "bags")}?",
     text: "The first is {lowest}, and the last is {highest}.",
     action: :make(:seal(1, last.number)),
-  })
+  }
+
+  checks = to_seal.filter(bag => @contents.sheet.is_early_check(bag)).map(bag => bag.number)
+  if not checks.is_empty() {
+    count = checks.size.with_noun("check", "checks")
+    question.text += "\nThat includes {count} whose block isn't full.\n{bunch_warning}"
+      + "\nPress h to hold the {count} open, and seal the rest."
+    question.hold = Hold { change: :seal_and_hold(1, last.number), checks }
+  }
+
+  @dialog = :question(question)
 }
 
 pub fn App.ask_to_reopen(edit self, bag: Bag) {

@@ -207,6 +207,38 @@ pub fn find_bag(sorted: [Bag], number: Number) -> Bag? {
   if bag.number == number { bag } else { none }
 }
 
+// Whether these bags use all the numbers of this one's block.
+pub spec fn fill_block_of(bag: Bag, bags: [Bag], numbering: Numbering) -> Bool {
+  start = numbering.first + block_of(bag.number, numbering) * numbering.block_size
+  uses_all(start, start + numbering.block_size, bags)
+}
+
+spec fn uses_all(start: Int, end: Int, bags: [Bag]) -> Bool {
+  every number in start..end { count_numbered(bags, number) > 0 }
+}
+
+pub fn is_in_full_block(bag: Bag, sorted: [Bag], numbering: Numbering) -> Bool {
+  proved require is_ascending(sorted)
+  claim result == fill_block_of(bag, sorted, numbering)
+
+  size = numbering.block_size
+  start = numbering.first + (bag.number - numbering.first) / size * size
+  at = sorted.partition_point(each => each.number < start)
+  proof last_number_decides_run(sorted, at, start, size)
+  sorted.get(at + size - 1)?.number == start + size - 1
+}
+
+// `at` is the position of the first bag from `start` up.
+proof fn last_number_decides_run(sorted: [Bag], at: Size, start: Int, size: Int) {
+  require is_ascending(sorted), size >= 1, at <= sorted.size
+  require every i in 0..sorted.size { (i < at) == (sorted[i].number < start) }
+  claim if at + size <= sorted.size { sorted[at + size - 1].number >= start + size - 1 }
+  claim uses_all(start, start + size, sorted)
+    == (at + size <= sorted.size and sorted[at + size - 1].number == start + size - 1)
+
+  if size > 1 { last_number_decides_run(sorted, at, start, size - 1) }
+}
+
 // Divides bags that are in order of number into their blocks.
 pub fn blocks(sorted: [Bag], numbering: Numbering) -> List<[Bag]> {
   proved require is_ascending(sorted)

@@ -44,13 +44,21 @@ spec fn repeats(bag: Bag, number: Int) -> Bool {
   bag.contents is :duplicate(original, _) and original == number
 }
 
-// Whether this bag should be sealed after the change. `sealed` and `all` are from before it.
-pub spec fn should_be_sealed(bag: Bag, sealed: [Bag], all: [Bag], change: Change) -> Bool {
+// Whether this bag has one of these numbers, or its duplicate does.
+spec fn is_chosen(bag: Bag, first: Number, last: Number, all: [Bag]) -> Bool {
+  (all.has(bag) and first <= bag.number <= last)
+    or (all.has(bag)
+      and any other in all { first <= other.number <= last and repeats(other, bag.number) })
+}
+
+// Whether this bag should be sealed after the change. `all` has the bags from before it.
+pub spec fn should_be_sealed(bag: Bag, before: Record, all: [Bag], change: Change) -> Bool {
+  sealed = before.sealed
   match change {
-    :seal(first, last) => sealed.has(bag)
-      or (all.has(bag) and first <= bag.number <= last)
-      or (all.has(bag)
-        and any other in all { first <= other.number <= last and repeats(other, bag.number) })
+    :seal(first, last) => sealed.has(bag) or is_chosen(bag, first, last, all)
+    :seal_and_hold(first, last) => sealed.has(bag)
+      or (is_chosen(bag, first, last, all)
+        and (bag.contents is :core(_) or bags.fill_block_of(bag, all, before.numbering)))
     :reopen(number) => sealed.has(bag) and bag.number != number and not repeats(bag, number)
     else => sealed.has(bag)
   }

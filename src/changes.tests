@@ -62,12 +62,14 @@ fn wanted(current: Sheet, change: Change) -> Model {
       (model.hole, model.limits) = (setup.hole, setup.limits)
       (model.numbering.first, model.numbering.block_size) = (setup.first, setup.block_size)
     }
-    :seal(first, last) => {
+    :seal(first, last) | :seal_and_hold(first, last) => {
       chosen = current.bags.filter(bag => first <= bag.number <= last)
       model.sealed = current.bags.filter(bag => {
-        current.record.sealed.has(bag)
-          or chosen.has(bag)
-          or chosen.any(other => repeats(other, bag.number))
+        is_held = change is :seal_and_hold(_, _)
+          and bag.contents is not :core(_)
+          and block_with(current, bag).size < model.numbering.block_size
+        is_chosen = chosen.has(bag) or chosen.any(other => repeats(other, bag.number))
+        current.record.sealed.has(bag) or (is_chosen and not is_held)
       })
     }
     :reopen(number) => model.sealed.retain(bag => bag.number != number and not repeats(bag, number))

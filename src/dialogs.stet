@@ -42,6 +42,10 @@ fn question_dialog(edit state: App, question: Question) {
   ui.dialog("question", question.title, width: width, gap: 1, () => {
     ui.text(question.text)
     if ui.is_pressed(:char('y'), help: "yes") { state.answer_yes() }
+    if question.hold is some(hold) and ui.is_pressed(:char('h'), help: "hold") {
+      state.answer_hold(hold)
+    }
+
     if ui.is_pressed(:char('n'), help: "no") or ui.is_pressed(:escape) { state.dialog = :closed }
     ui.key_help()
   })

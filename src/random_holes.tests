@@ -38,7 +38,7 @@ fn random_change(edit rng: Rng, current: Sheet) -> Change {
   span = random_span(edit rng, if layer is :lost { 5 } else { 40 })
   note = "{layer.title} {rng.below(9)}"
   number = rng.choice(current.bags)?.number else 1
-  match rng.below(15) {
+  match rng.below(16) {
     0..=2 => :put_entry(layer, none, Entry { span, note })
     3 => :put_entry(layer, existing, Entry { span, note })
     4 => :put_entry(layer, existing, Entry { span: existing else span, note })
@@ -48,6 +48,7 @@ fn random_change(edit rng: Rng, current: Sheet) -> Change {
     9 => :seal(1, number)
     10 | 11 => :ship("Laboratory {rng.below(9)}", day(1 + rng.below(31)))
     12 => :cancel(1 + rng.below(current.record.shipments.size + 1))
+    13 => :seal_and_hold(1, number)
     else => :reopen(rng.choice(current.record.sealed)?.number else number)
   }
 }

@@ -90,7 +90,9 @@ test "the rules hold after any changes" (seed: u32) {
     if change is not :reopen(_) { expect current.record.sealed.all(bag => next.bags.has(bag)) }
 
     // The shed works from a printed list, which sealing and shipping mustn't make wrong.
-    if change is :seal(_, _) | :ship(_, _) { expect next.bags == current.bags }
+    if change is :seal(_, _) | :seal_and_hold(_, _) | :ship(_, _) {
+      expect next.bags == current.bags
+    }
   }
 }
 

@@ -28,6 +28,8 @@ pub type Change =
   | remove_entry(layer: Layer, span: Span)
   | set_up(Setup)
   | seal(first: Number, last: Number)
+  // The same, but a check stays open if its block isn't full.
+  | seal_and_hold(first: Number, last: Number)
   | reopen(Number)
   | ship(laboratory: Text, date: time.Date)
   | cancel(ShipmentNumber)
@@ -286,7 +288,7 @@ pub fn Sheet.unsent_count(self) -> Int { @record.sealed.size - @sent.size }
 pub fn Sheet.bags_to_seal(self, first: Number, last: Number) -> List<Bag> {
   claim every bag: Bag {
     result.has(bag)
-      == (changes.should_be_sealed(bag, @record.sealed, @bags, :seal(first, last))
+      == (changes.should_be_sealed(bag, @record, @bags, :seal(first, last))
         and not @record.sealed.has(bag))
   }
 
@@ -314,6 +316,12 @@ pub fn Sheet.bags_to_seal(self, first: Number, last: Number) -> List<Bag> {
   @bags.filter(bag => {
     (first <= bag.number <= last or originals.has(bag.number)) and not @is_sealed(bag.number)
   })
+}
+
+// Whether this is a check in a block that isn't full. Sealing it would keep it among the block's
+// first numbers, however many samples came later.
+pub fn Sheet.is_early_check(self, bag: Bag) -> Bool {
+  bag.kind() is not :core and not bags.is_in_full_block(bag, @bags, @record.numbering)
 }
 
 // Reopening a sample reopens its duplicate too.
@@ -419,7 +427,7 @@ pub fn Sheet.after(self, change: Change) -> Sheet {
 
   claim if succeeds {
     every bag: Bag {
-      result.record.sealed.has(bag) == changes.should_be_sealed(bag, @record.sealed, @bags, change)
+      result.record.sealed.has(bag) == changes.should_be_sealed(bag, @record, @bags, change)
     }
   }
 
@@ -448,8 +456,10 @@ pub fn Sheet.after(self, change: Change) -> Sheet {
     }
     :remove_entry(layer, span) => record.log.track(layer).remove(span)
     :set_up(setup) => record.set_up(setup)
-    :seal(first, last) => {
-      record.sealed.append(@bags_to_seal(first, last))
+    :seal(first, last) | :seal_and_hold(first, last) => {
+      var chosen = @bags_to_seal(first, last)
+      if change is :seal_and_hold(_, _) { chosen.retain(bag => not @is_early_check(bag)) }
+      record.sealed.append(chosen)
       record.sealed.sort_by_int(bag => bag.number)
       proof bags.sorted_without_repeats_is_ascending(record.sealed)
     }
@@ -478,7 +488,7 @@ pub fn Sheet.after(self, change: Change) -> Sheet {
 proof fn sealed_bags_stay_consistent(before: Sheet, change: Change, sealed: [Bag]) {
   require bags.is_ascending(sealed)
   require every bag: Bag {
-    sealed.has(bag) == changes.should_be_sealed(bag, before.record.sealed, before.bags, change)
+    sealed.has(bag) == changes.should_be_sealed(bag, before.record, before.bags, change)
   }
 
   claim every bag in sealed { before.bags.has(bag) }
