@@ -511,3 +511,108 @@ test "what's taken back is saved, and u goes no further than the opening" with s
     expect screen(again).words().list().join(" ").contains("rock 0.00 60.00 60.00 Basalt")
   })
 }
+
+// Returns the sheet and the two lists of a hole with 8 sealed bags, and leaves its folder empty.
+fn earlier_hole() -> (Text, List<Text>) {
+  process = open_hole()
+  press(process, "z0\r5\r\r2\x1b[Fayw", "lists are up to date")
+  quit(process)
+  saved = hole_files().filter_map(file => file)
+  for path in hole_paths { remove_file(path) }
+
+  (saved[0], copy saved[1..])
+}
+
+fn write_lists(lists: [Text]) {
+  for at, list in lists { write_file(hole_paths[1 + at], list) }
+}
+
+fn read_lists() -> List<Text> { hole_files()[1..].filter_map(file => file) }
+
+const basalt_keys = "r0\r9\rBasalt\r"
+const refused_w = "Can't write the lists: the folder has an earlier hole's lists"
+
+test "after a refused w, a new hole still leaves an earlier hole's lists alone" with scenarios {
+  scenarios.run(main, autostart: false, () => {
+    (earlier_sheet, lists) = earlier_hole()
+    process = open_hole()
+    write_file(sheet_path, earlier_sheet.first_bytes(200))
+    press(process, "w", "sheet.json is damaged")
+
+    write_lists(lists)
+    remove_file(sheet_path)
+    press(process, basalt_keys, "Can't save: the folder has an earlier hole's lists")
+    process.type_text("\x1b")
+    _ = tasks.sleep(1s)
+    press(process, "w", refused_w)
+    expect read_lists() == lists and read_file(sheet_path) is none
+  })
+}
+
+test "an earlier hole's lists are left alone however often a new hole is opened" with scenarios {
+  scenarios.run(main, autostart: false, () => {
+    (_, lists) = earlier_hole()
+    first = open_hole()
+    press(first, basalt_keys, "Log (1)")
+    write_lists(lists)
+    press(first, "w", refused_w)
+    quit(first)
+
+    second = open_hole()
+    press(second, "w", refused_w)
+    expect read_lists() == lists
+    for path in [cutting_path, dispatch_path] { remove_file(path) }
+    press(second, "w", "Wrote cutting-list.csv (0 bags)")
+    press(second, "z0\r5\r\rw", "Wrote cutting-list.csv (8 bags)")
+    quit(second)
+
+    press(open_hole(), "z5\r6\r\rw", "Wrote cutting-list.csv (9 bags)")
+    expect read_lists()[0].lines().size == 1 + 9
+  })
+}
+
+// What the program saved before a sheet said whether it had written a list.
+const hole_before_list_record = """
+  \{
+  "hole":"DH-7",
+  "limits":\{"shortest":30,"preferred":100,"longest":150},
+  "numbering":\{"first":1001,"block_size":20,"seed":940934744},
+  "log":\{
+    "rocks":\{"entries":[]},
+    "zones":\{"entries":[\{"span":\{"from_cm":0,"to_cm":500},"note":""}]},
+    "lost":\{"entries":[]}
+  },
+  "sealed":[
+    \{"number":1001,"contents":"reference"},
+    \{"number":1002,"contents":\{"core":\{"from_cm":0,"to_cm":100}}},
+    \{"number":1003,"contents":\{"core":\{"from_cm":100,"to_cm":200}}},
+    \{"number":1004,"contents":\{"core":\{"from_cm":200,"to_cm":300}}},
+    \{"number":1005,"contents":\{"core":\{"from_cm":300,"to_cm":400}}},
+    \{"number":1006,"contents":\{"core":\{"from_cm":400,"to_cm":500}}},
+    \{"number":1007,"contents":\{"duplicate":[1006,\{"from_cm":400,"to_cm":500}]}},
+    \{"number":1008,"contents":"blank"}
+  ],
+  "shipments":[]}
+  """
+
+test "a hole that an earlier version saved counts as having written its lists" with scenarios {
+  scenarios.run(main, autostart: false, () => {
+    write_file(sheet_path, hole_before_list_record)
+    write_lists([
+      "\u{feff}Hole,Bag,Contents,From (m),To (m),Length (m),Rock,Zone,Sealed,Shipment\r\n"
+        + "DH-7,1001,reference,,,,,,yes,\r\n"
+        + "DH-7,1002,core,0.00,1.00,1.00,rock not logged,,yes,\r\n"
+        + "DH-7,1003,core,1.00,2.00,1.00,rock not logged,,yes,\r\n"
+        + "DH-7,1004,core,2.00,3.00,1.00,rock not logged,,yes,\r\n"
+        + "DH-7,1005,core,3.00,4.00,1.00,rock not logged,,yes,\r\n"
+        + "DH-7,1006,core,4.00,5.00,1.00,rock not logged,,yes,\r\n"
+        + "DH-7,1007,duplicate of 1006,4.00,5.00,1.00,rock not logged,,yes,\r\n"
+        + "DH-7,1008,blank,,,,,,yes,\r\n",
+      "Sample\r\n1001\r\n1002\r\n1003\r\n1004\r\n1005\r\n1006\r\n1007\r\n1008\r\n",
+    ])
+    process = open_hole()
+    press(process, "", "lists are up to date")
+    press(process, "z5\r6\r\rw", "Wrote cutting-list.csv (9 bags)")
+    expect read_lists()[0].lines().size == 1 + 9
+  })
+}
