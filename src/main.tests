@@ -270,7 +270,7 @@ test "whatever files come and go, a new hole leaves an earlier one's lists alone
   events: List<Event>,
 ) with scenarios {
   scenarios.run(main, autostart: false, () => {
-    // A hole that was opened with no sheet is new until it has written lists of its own.
+    // A hole that was started with no sheet is new until it has written lists of its own.
     var window = try_to_open(), is_new = true
     for event in events.first_items(16) {
       var keys = ""
@@ -284,7 +284,7 @@ test "whatever files come and go, a new hole leaves an earlier one's lists alone
         :restore_shipment_list => write_file(shipment_path, "Hole,Sample\r\nDH-6,7001\r\n")
         :open_again => {
           if window is some(process) { quit(process) }
-          (window, is_new) = (try_to_open(), read_file(sheet_path) is none)
+          (window, is_new) = (try_to_open(), is_new or read_file(sheet_path) is none)
         }
       }
 
@@ -293,7 +293,7 @@ test "whatever files come and go, a new hole leaves an earlier one's lists alone
       process.type_text(keys)
       _ = tasks.sleep(1s)
       if has_earlier_lists {
-        // If it gave them a sheet, they would pass for its own when it was next opened.
+        // Its sheet mustn't take the place of theirs either.
         expect hole_files()[1..] == before[1..]
         expect (read_file(sheet_path) is none) == (before[0] is none)
       } else if event is :write {

@@ -997,3 +997,43 @@ test "a key warns just when it would seal a check in a block that isn't full" (s
     expect window.sheet().bags == before.bags
   }
 }
+
+type Mishap = nothing | damaged_sheet | other_sheet | full_disk | failing_call(Int)
+
+// Presses w while something goes wrong, and then puts that right.
+fn Window.write_despite(edit self, mishap: Mishap) {
+  own_sheet = Fs.files.get("sheet.json").map(saved => copy saved)
+  match mishap {
+    :nothing => return
+    :damaged_sheet => io.save("sheet.json", "half an edit")
+    :other_sheet => files.save(".", logged_sheet())
+    :full_disk => Fs.free_bytes = 0
+    :failing_call(after) => Disk.failing_calls = [after]
+  }
+
+  _ = @press("w")
+  (Fs.free_bytes, Disk.failing_calls) = (1 << 20, [])
+  if mishap is :damaged_sheet | :other_sheet {
+    if own_sheet is some(saved) { io.save("sheet.json", saved) } else { io.remove("sheet.json") }
+  }
+}
+
+test "whatever stopped its w, a hole that has written no list replaces none that has rows" {
+  var window = Window.new(empty_sheet(), is_new: true)
+  _ = window.press(each("", "z0\r2\r\r"))
+  window.write_despite(
+    each(
+      [:nothing, :damaged_sheet, :other_sheet, :full_disk]
+        + List.filled_by(60, at => Mishap.failing_call(at))
+    )
+  )
+  if io.list_names(".").any(name => name.ends_with(".csv")) { return }
+
+  if each(true, false) and files.load(".") is some(saved) { window = Window.new(saved) }
+  path: Path = "./{each(files.cutting_name, files.dispatch_name, "shipment-1.csv")}"
+  io.save(path, "Sample\r\n7001\r\n")
+  _ = window.press("z5\r6\r\r")
+  _ = window.press(escape)
+  before = folder_contents()
+  expect window.press("w").contains("an earlier hole's lists") and folder_contents() == before
+}
