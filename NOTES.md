@@ -15,7 +15,7 @@ None.
 8. A change does what I asked and nothing else, or is refused for a reason that's true.
 9. Core is reported as too short only if no way of cutting its stretch would leave less.
 10. A window doesn't write over a sheet that was put in the folder while it was open.
-11. A new hole never replaces lists that record an earlier hole's bags.
+11. A hole that has never written a list never replaces a list that has rows.
 12. No open check is cut off from all the samples of its block by unused numbers.
 13. Sealing a bag changes no other bag, so a cutting list that's been printed stays right.
 14. A bag is in at most one shipment that isn't canceled. Until a shipment is canceled, nothing
@@ -105,9 +105,13 @@ None.
   can't be read or has any row but its headings. That includes a shipment's list, of any number. The
   message says to put sheet.json back, or to move the lists away. Blank lines, quotes and line
   endings make no difference, and nor does a cutting list's lack of the Shipment heading.
-- Such lists may also arrive after a new hole is opened, as when a folder is still syncing. So the
-  hole's first save and its first `w` look for them again, and are refused until they're moved away.
-  After that `w`, or once the hole is opened again from its sheet.json, the lists count as its own.
+- Such lists may also arrive after a new hole is opened, as when a folder is still syncing. So until
+  the hole has written a list, however often it's opened, `w` is refused until they're moved away.
+  So is a change, if there's no sheet.json. A `w` that wrote no list doesn't count.
+- sheet.json says whether the hole has written a list, and one that doesn't say counts as having
+  done so. That's saved just after the first cutting list, and before any other list. If the
+  program is killed between the two, or that save fails and I quit without another `w`, the hole's
+  own cutting list has to be moved away. So do its lists if a sheet from before then is restored.
 - A shipment's list that sheet.json doesn't know of, as after an older sheet is restored, doesn't
   stop the hole from opening. It's left alone, until a new shipment takes its number and `w`
   replaces it.

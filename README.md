@@ -10,7 +10,8 @@ and when.
 
 DH-7 is the hole's folder, which is made if it's missing. Every change is saved there at once.
 If its sheet.json is gone and its lists still have bags in them, the folder is refused. Put
-sheet.json back, or move the lists away to start a new hole.
+sheet.json back, or move the lists away to start a new hole. Until a hole has written a list, any
+that has rows is taken for an earlier hole's, and `w` is refused until it's moved away.
 
 **Copy the lists elsewhere before you restore an older sheet.json.** An older sheet forgets later
 shipments. The hole still opens, but new shipments take those numbers again, and `w` then replaces
@@ -157,6 +158,9 @@ And of the program as it runs:
   and only shipment 1's list to shipment-1.csv, and so on.
 - No list is written until sheet.json has been found to hold the sheet on the screen, or has been
   found missing and then saved.
+- A new hole counts as having written no list, and only writing its cutting list changes that, or
+  finding that list in place after its save has failed. Until then, `w` writes nothing unless it has
+  just looked at the folder's lists and judged that none has rows.
 - A folder is taken for a new hole only if each list was found to be missing, or was read and judged
   to have nothing but headings. That judgment is only tested, as is telling which files are
   shipments' lists.
@@ -182,9 +186,8 @@ Most of the first four are checked on random holes, after random changes.
 - That a change to the log is never refused when it's taken straight back, unless saving fails, and
   that the lists are then the same byte for byte. Also what `u` asks, and which entry it selects.
 - That only `w` writes the lists, and that all are compared with the sheet when a hole is opened.
-- That a new hole leaves alone an earlier hole's lists that arrive before its first `w`. Lists that
-  arrive later, or are beside a sheet.json when it's opened, are taken for that hole's own. A `w`
-  that was refused can count as the first (bug 1 in REVIEWS.md).
+- That a hole still knows whether it has written a list when it's opened again. Once it has, or if
+  an earlier version saved it, any lists in its folder are taken for its own.
 - That a saved sheet reads back the same, and what a full disk, a failing disk or a power cut leaves.
 - That a second window is kept out of a hole, and that a sheet.json which another program has
   replaced isn't written over. One that's replaced during a save can still be lost.

@@ -1,4 +1,5 @@
 // The state of the interface, and what the user can do to it.
+import io
 import system
 import time
 import zone
@@ -60,11 +61,14 @@ pub data Notice { text: Text, is_problem: Bool = false }
 // Why a change wasn't made, in words for the user.
 type NotChanged { message: Text }
 
+NotChanged is Shown {
+  fn text(self) -> Text { @message }
+}
+
 pub type App {
   folder: Path,
-  // The hole was started in this window, and hasn't yet tried to write a list. So any that's in the
-  // folder is another hole's.
-  is_new: Bool,
+  // The sheet says this too, unless the disk failed just after the first list was written.
+  has_written_list: Bool,
   // The whole App is copied at every key, so these two are shared.
   pub readonly contents: Frozen<Contents>,
   history: Frozen<History>,
@@ -75,10 +79,18 @@ pub type App {
   pub dialog: Dialog = :closed,
   pub notice: Notice? = none,
 }
+  // Only writing a list counts as having written one, here or in the sheet that's saved.
+  claim @has_written_list or not @contents.sheet.record.has_written_list
+  claim every method {
+    if @has_written_list and not old @has_written_list {
+      (files.write_cutting_list returned _) or files.has_cutting_list_of returned true
+    }
+  }
   // The history ends with the log that's on the screen.
   claim @history.logs.last() == @contents.sheet.record.log
   // The sheet on the screen is replaced only by one that has just been saved.
-  claim every method {
+  // `write_lists` has its own claim, since it goes on to save that sheet again if it has vanished.
+  claim every method except [write_lists] {
     identical(@contents, old @contents)
       or (last files.save(folder, saved) returned _
         and identical(folder, @folder)
@@ -94,11 +106,13 @@ pub type App {
     }
   }
 
-pub fn App.new(take folder: Path, take current: Sheet, is_new: Bool) -> App {
+pub fn App.new(take folder: Path, take current: Sheet) -> App {
+  claim result.has_written_list == current.record.has_written_list
+
   list_state = files.list_state(folder, current)
   App {
     folder,
-    is_new,
+    has_written_list: current.record.has_written_list,
     history: Frozen.of(History.new(current.record.log)),
     contents: Frozen.of(Contents.new(current)),
     list_state,
@@ -127,6 +141,7 @@ pub fn App.selected_entry(self) -> LogRow? {
 }
 
 fn App.commit(edit self, action: Action) {
+  require @has_written_list or action is not :make(:note_list_written)
   spec earlier = (old @history).logs
   claim if fails {
     @history.logs == earlier and identical(@contents, old @contents)
@@ -145,6 +160,10 @@ fn App.commit(edit self, action: Action) {
         == Record { ..(old @contents).sheet.record, log: earlier[earlier.size - 2] }
   }
 
+  claim if succeeds and action is :make(:note_list_written) {
+    @contents.sheet.record == Record { ..(old @contents).sheet.record, has_written_list: true }
+  }
+
   change = match action {
     :make(asked) => asked
     :take_back => (@history.latest() else panic("there's a change to take back")).reversal()
@@ -158,8 +177,8 @@ fn App.commit(edit self, action: Action) {
     fail NotChanged { message: "Can't save: {e}" }
   }
 
-  // With this sheet beside them, the lists would pass for its own when it was next opened.
-  if @is_new and sheet_file is :missing and files.has_used_lists(@folder) {
+  // This sheet would take the place of the one that those lists were written from.
+  if not @has_written_list and sheet_file is :missing and files.has_used_lists(@folder) {
     fail NotChanged { message: "Can't save: {EarlierLists {}}" }
   }
 
@@ -384,22 +403,48 @@ pub fn App.ask_to_cancel(edit self) {
   })
 }
 
-pub fn App.write_lists(edit self) {
-  claim before files.write_lists(folder, _) {
-    not old @is_new
-      or (last files.has_used_lists(checked) returned false and identical(checked, folder))
-  }
-
-  current = @contents.sheet
-  {
-    if @is_new and files.has_used_lists(@folder) {
+// Writes a new hole's first list, and then saves that it has. In the other order, a failure would
+// leave it free to replace an earlier hole's lists.
+fn App.write_first_list(edit self) {
+  if not @has_written_list {
+    current = @contents.sheet
+    if files.has_used_lists(@folder) {
       // If their sheet has come with them, say that instead.
       _ = files.check_unchanged(@folder, current)
       fail EarlierLists {}
     }
 
-    @is_new = false
-    files.write_lists(@folder, current)
+    files.write_cutting_list(@folder, current) catch io.Error(e) {
+      // A save can fail at its last step, when the list is already in place.
+      if not files.has_cutting_list_of(@folder, current) { fail e }
+    }
+
+    @has_written_list = true
+  }
+
+  @commit(:make(:note_list_written))
+}
+
+pub fn App.write_lists(edit self) {
+  // All that it can change in the sheet is to say that a list was written, and that's saved first.
+  claim identical(@contents, old @contents)
+    or (@contents.sheet.record == Record { ..(old @contents).sheet.record, has_written_list: true }
+      and any files.save(folder, saved) returned _ {
+        identical(folder, @folder) and saved == @contents.sheet
+      })
+
+  // A hole that has never written a list replaces none that has rows.
+  claim before files.write_cutting_list(folder, _) {
+    old @has_written_list
+      or (last files.has_used_lists(checked) returned false and identical(checked, folder))
+  }
+
+  // The other lists wait until the sheet says that they're its own.
+  claim before files.write_lists(_, listed) { listed.record.has_written_list }
+
+  {
+    if not @contents.sheet.record.has_written_list { @write_first_list() }
+    files.write_lists(@folder, @contents.sheet)
   } catch e {
     @list_state = :out_of_date
     @notice = Notice { text: "Can't write the lists: {e}", is_problem: true }
@@ -407,7 +452,7 @@ pub fn App.write_lists(edit self) {
   }
 
   @list_state = :up_to_date
-  @notice = Notice { text: written_message(current) }
+  @notice = Notice { text: written_message(@contents.sheet) }
 }
 
 fn written_message(current: Sheet) -> Text {

@@ -152,6 +152,39 @@ pub fn undo_failed_save(folder: Path, refused: Sheet, kept: Sheet) -> Bool {
   true
 }
 
+spec fn is_known_to_have(folder: Path, current: Sheet) -> Bool {
+  was_saved(folder, "sheet.json")
+    or (last read_record(from) returned found
+      and identical(from, folder)
+      and found == current.record)
+}
+
+// Writes the first of the lists. `write_lists` explains its claims.
+pub fn write_cutting_list(folder: Path, current: Sheet) {
+  claim never uses files except [files.read, io.save]
+  claim before io.save(path, text, _) {
+    (identical(path, path_of(folder, "cutting-list.csv"))
+        and text == lists.cutting_list(current).bytes
+        and is_known_to_have(folder, current))
+      or (identical(path, path_of(folder, "sheet.json"))
+        and text == saved_text(current).bytes
+        and last read_record(_) returned none)
+  }
+
+  claim if succeeds { was_saved(folder, "cutting-list.csv") }
+
+  if check_unchanged(folder, current) is :missing { save(folder, current) }
+  io.save(path_of(folder, cutting_name), lists.cutting_list(current))
+}
+
+// Whether the folder has this sheet's cutting list, with rows in it. An empty one could be
+// anyone's.
+pub fn has_cutting_list_of(folder: Path, current: Sheet) -> Bool {
+  list = lists.cutting_list(current)
+  not lists.has_no_entries(list, :cutting)
+    and state_of(path_of(folder, cutting_name), list) is :up_to_date
+}
+
 pub fn write_lists(folder: Path, current: Sheet) {
   // Each list goes only to its own file, so the laboratory's never gets the shed's. The names are
   // written out, so that a slip in the constants can't change the claim too.
@@ -182,15 +215,10 @@ pub fn write_lists(folder: Path, current: Sheet) {
 
   // No list is written until the folder is known to have its sheet.
   claim before io.save(path, _, _) {
-    identical(path, path_of(folder, "sheet.json"))
-      or was_saved(folder, "sheet.json")
-      or (last read_record(from) returned found
-        and identical(from, folder)
-        and found == current.record)
+    identical(path, path_of(folder, "sheet.json")) or is_known_to_have(folder, current)
   }
 
-  if check_unchanged(folder, current) is :missing { save(folder, current) }
-  io.save(path_of(folder, cutting_name), lists.cutting_list(current))
+  write_cutting_list(folder, current)
   io.save(path_of(folder, dispatch_name), lists.dispatch_list(current))
 
   // In this order, a canceled shipment's list is emptied before its bags are put on another.

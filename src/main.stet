@@ -32,7 +32,14 @@ claim before files.load(_) { lock_folder returned _ }
 claim before new_sheet(_) { last files.load returned none }
 
 // Nothing else writes, renames or removes a file.
-claim never uses files except [files.read, io.make_folders, io.lock, files.save, files.write_lists]
+claim never uses files except [
+  files.read,
+  io.make_folders,
+  io.lock,
+  files.save,
+  files.write_cutting_list,
+  files.write_lists,
+]
 
 // Two windows on one hole would give the same number to different samples.
 fn lock_folder(folder: Path) -> io.Lock {
@@ -81,7 +88,10 @@ fn new_sheet(hole: Str) -> Sheet {
     choices == 1 << 32 and result.record.numbering.seed == drawn
   }
 
-  Sheet.new(Record { hole, numbering: Numbering { seed: u32(Random.below(1 << 32)) } }) catch _ {
+  claim not result.record.has_written_list
+
+  numbering = Numbering { seed: u32(Random.below(1 << 32)) }
+  Sheet.new(Record { hole, numbering, has_written_list: false }) catch _ {
     panic("only a sealed bag can make a record wrong")
   }
 }
@@ -103,9 +113,7 @@ fn run_on_screen(edit state: App) -> ui.Ending {
 
 fn run(folder: cli.File) -> ui.Ending {
   _lock = lock_folder(folder.path())
-  saved = load(folder.path())
-  is_new = saved is none
-  var state = App.new(folder.path(), saved else new_sheet(folder_name(folder)), is_new)
+  var state = App.new(folder.path(), load(folder.path()) else new_sheet(folder_name(folder)))
   run_on_screen(edit state)
 }
 

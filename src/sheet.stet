@@ -17,6 +17,9 @@ pub data Record {
   log: Log = Log {},
   sealed: List<Bag> = [],
   shipments: List<Shipment> = [],
+  // Until it has, a list with rows in its folder is another hole's. The default is for the sheets
+  // that earlier versions saved.
+  has_written_list: Bool = true,
 }
 
 pub Record is Json { is_saved = true }
@@ -33,6 +36,7 @@ pub type Change =
   | reopen(Number)
   | ship(laboratory: Text, date: time.Date)
   | cancel(ShipmentNumber)
+  | note_list_written
 
 pub type Refusal =
   | overlap(layer: Layer, existing: Span)
@@ -435,6 +439,10 @@ pub fn Sheet.after(self, change: Change) -> Sheet {
     changes.are_shipments_as_asked(@record, @bags, change, result.record.shipments)
   }
 
+  claim if succeeds {
+    result.record.has_written_list == (@record.has_written_list or change is :note_list_written)
+  }
+
   claim if succeeds and not @record.sealed.is_empty() {
     result.record.numbering == @record.numbering
   }
@@ -442,6 +450,10 @@ pub fn Sheet.after(self, change: Change) -> Sheet {
   // A change to the log leaves the rest of the record exactly as it was.
   claim if succeeds and change is :put_entry(_, _, _) | :remove_entry(_, _) {
     result.record == Record { ..@record, log: result.record.log }
+  }
+
+  claim if succeeds and change is :note_list_written {
+    result.record == Record { ..@record, has_written_list: true }
   }
 
   // A change is refused only for a reason that's true.
@@ -476,6 +488,7 @@ pub fn Sheet.after(self, change: Change) -> Sheet {
     :cancel(number) => if edit record.shipments.get(number - 1) is some(shipment) {
       shipment.is_canceled = true
     }
+    :note_list_written => record.has_written_list = true
   }
 
   proof sealed_bags_stay_consistent(self, change, record.sealed)

@@ -1,4 +1,5 @@
 // A Session runs the view with no terminal.
+import file_details
 import io
 import random
 import system { FakeDisk }
@@ -22,8 +23,13 @@ const left = "\x1b[D"
 
 type Window { state: App, session: ui.Session }
 
-fn Window.new(current: Sheet, size: (Int, Int) = (80, 24), is_new: Bool = false) -> Window {
-  Window { state: App.new(".", current, is_new), session: ui.Session.new(size) }
+fn Window.new(current: Sheet, size: (Int, Int) = (80, 24)) -> Window {
+  Window { state: App.new(".", current), session: ui.Session.new(size) }
+}
+
+// Shows an empty hole that hasn't written a list.
+fn new_window() -> Window {
+  Window.new(Sheet.new(Record { ..empty_sheet().record, has_written_list: false }))
 }
 
 fn Window.render(edit self) -> tui.Frame {
@@ -385,14 +391,14 @@ test "a sheet that's damaged while the hole is open is left alone until it's mov
 }
 
 test "a new hole isn't saved beside lists that have come since it was opened" {
-  var window = Window.new(empty_sheet(), is_new: true)
+  var window = new_window()
   io.save("dispatch-list.csv", "Sample\r\n7001\r\n")
   expect window.press(each("z0\r2\r\r", "w")).contains("an earlier hole's lists")
   expect folder_contents() == ["Sample\r\n7001\r\n"]
 }
 
 test "a new hole's first w waits until an earlier hole's lists are moved away" {
-  var window = Window.new(empty_sheet(), is_new: true)
+  var window = new_window()
   _ = window.press("z0\r2\r\r")
   io.save("dispatch-list.csv", "Sample\r\n7001\r\n")
   before = folder_contents()
@@ -402,18 +408,44 @@ test "a new hole's first w waits until an earlier hole's lists are moved away" {
 }
 
 test "a new hole is told to open the folder again if lists have come with their sheet" {
-  var window = Window.new(empty_sheet(), is_new: true)
+  var window = new_window()
   files.write_lists(".", logged_sheet())
   expect window.press(each("z0\r2\r\r", "w")).contains("sheet.json has changed")
 }
 
 test "a new hole's first w can be tried again, wherever the disk failed" {
-  var window = Window.new(empty_sheet(), is_new: true)
+  var window = new_window()
   _ = window.press("z0\r2\r\r")
-  Disk.failing_changes = [each(0..16)]
+  Disk.failing_changes = [each(0..32)]
   _ = window.press("w")
   Disk.failing_changes = []
   expect window.press("2sw").contains("lists are up to date")
+  expect files.load(".")?.record.has_written_list == true
+}
+
+test "wherever the power fails in a first w, the sheet claims no list that it hasn't written" {
+  var window = new_window()
+  _ = window.press("z0\r2\r\r2s")
+  Disk.power_loss_after = each(0..32)
+  _ = window.press("w")
+  Disk.restart(each(0..4))
+  saved = files.load(".") else panic("it was saved")
+  if saved.record.has_written_list {
+    expect io.read_text("cutting-list.csv") == lists.cutting_list(saved)
+  } else {
+    expect not io.exists("dispatch-list.csv")
+  }
+}
+
+test "a first w that wrote only the cutting list counts, even after the hole is opened again" {
+  var window = new_window()
+  _ = window.press("z0\r2\r\r")
+  io.save("theirs.csv", "Sample\r\n")
+  file_details.make_symlink("theirs.csv", "dispatch-list.csv")
+  expect window.press("w").contains("Can't write the lists") and io.exists("cutting-list.csv")
+  io.remove("dispatch-list.csv")
+  var again = Window.new(files.load(".") else panic("it was saved"))
+  expect again.press("2sw").contains("lists are up to date")
 }
 
 test "the picture shows a sealed sample whole, whatever has become of its zone" {
@@ -667,7 +699,7 @@ const nothing_to_take_back = "There's nothing to take back."
 
 // A new hole, in which one rock has just been logged.
 fn basalt_window() -> Window {
-  var window = Window.new(empty_sheet(), is_new: true)
+  var window = new_window()
   _ = window.press("r0\r60\rBasalt\r")
   window
 }
@@ -1019,7 +1051,7 @@ fn Window.write_despite(edit self, mishap: Mishap) {
 }
 
 test "whatever stopped its w, a hole that has written no list replaces none that has rows" {
-  var window = Window.new(empty_sheet(), is_new: true)
+  var window = new_window()
   _ = window.press(each("", "z0\r2\r\r"))
   window.write_despite(
     each(
