@@ -616,3 +616,13 @@ test "a hole that an earlier version saved counts as having written its lists" w
     expect read_lists()[0].lines().size == 1 + 9
   })
 }
+
+test "a newer version's sheet is reported as that, and left alone" with scenarios {
+  scenarios.run(main, autostart: false, () => {
+    newer = saved_hole.replace(`"hole"`, `"extra": 1, "hole"`)
+    write_file(sheet_path, newer)
+    process = start_command("holes/DH-7", has_terminal: true)
+    expect process.wait_for_exit(1s) == 1 and read_file(sheet_path) == newer
+    expect (process.stderr() + process.terminal_output()).contains("a newer version may have saved")
+  })
+}

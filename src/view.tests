@@ -1069,3 +1069,19 @@ test "whatever stopped its w, a hole that has written no list replaces none that
   before = folder_contents()
   expect window.press("w").contains("an earlier hole's lists") and folder_contents() == before
 }
+
+fn says_newer_version(screen: Str) -> Bool {
+  screen.contains("a newer version may have saved")
+    and screen.contains("Quit")
+    and not screen.contains("damaged")
+    and not screen.lower_ascii().contains("move")
+}
+
+test "a newer version's sheet that arrives while the hole is open isn't called damaged" {
+  var window = new_window()
+  _ = window.press("z0\r1\r\r")
+  newer = io.read_text("sheet.json").replace(`"hole"`, `"extra": 1, "hole"`)
+  io.save("sheet.json", newer)
+  expect says_newer_version(window.press(each("w", "r0\r9\rBasalt\r")))
+  expect folder_contents() == [newer] and window.sheet().record.log.rocks.entries == []
+}
