@@ -184,3 +184,45 @@ test "a sheet that can't be read isn't taken for a new hole" {
   loaded = load(".") catch io.Error(_) { return }
   expect loaded == sealed_sheet()
 }
+
+// Returns what the user is told of this sheet.json, if it arrives while a hole is open.
+fn conflict_with(saved: Str) -> Text {
+  io.save("sheet.json", saved)
+  _ = check_unchanged(".", shipped_sheet()) catch e { return "{e}" }
+  "nothing"
+}
+
+test "a name that isn't known, anywhere in a sheet, is put down to a newer version" {
+  saved = json.encode(shipped_sheet().record)
+  var newer = List<Text>()
+  for at, byte in saved.bytes {
+    if byte == '{' and not saved[..at].ends_with(`"contents":`) {
+      newer.push(saved[..at + 1] + `"extra":1,` + saved[at + 1..])
+    }
+
+    // This renames a field, or a kind of bag.
+    if saved[at..].starts_with(`":`) { newer.push(saved[..at] + "_2" + saved[at..]) }
+  }
+
+  start = each("", "\u{feff}")
+  for text in newer + [saved.replace(`"blank"`, `"coarse_blank"`)] {
+    expect conflict_with(start + text).contains("a newer version may have saved")
+  }
+}
+
+test "a sheet that's cut short, or has a wrong value, is called damaged" {
+  saved = json.encode(shipped_sheet().record)
+  newer = saved.replace(`"hole"`, `"extra":1,"hole"`)
+  for size in 0..newer.size by 7 { expect conflict_with(newer[..size]).contains("is damaged") }
+
+  for (good, bad) in [
+    (`"shortest":30`, `"shortest":300`),
+    (`"number":1001`, `"number":"1001"`),
+    (`,"seed":5`, ""),
+    (`,"contents":"blank"`, ""),
+    (`"core":{"from_cm":100`, `"core":{"from_cm":"100"`),
+    (`"duplicate":[1003`, `"duplicate":[true`),
+  ] {
+    expect conflict_with(saved.replace(good, bad)).contains("is damaged")
+  }
+}
