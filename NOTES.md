@@ -100,6 +100,9 @@ None.
 - A hole can be open in only one window on a machine at a time.
 - If sheet.json is no longer the sheet on the screen, as after the folder is synced or restored,
   changes and `w` are refused, and the file is left alone. If it's gone, the next change saves it.
+- A sheet.json with a field or a kind of bag that this version doesn't know is refused as one that a
+  newer version may have saved, with no advice to move it. It's called damaged if it's cut short, or
+  has a wrong value before that name.
 - `w` first saves sheet.json if it's missing. If that fails, it writes no list, and says why.
 - A folder with no sheet.json is refused, with exit code 1 and no file changed, if any list
   can't be read or has any row but its headings. That includes a shipment's list, of any number. The

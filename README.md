@@ -191,6 +191,7 @@ Most of the first four are checked on random holes, after random changes.
 - That a saved sheet reads back the same, and what a full disk, a failing disk or a power cut leaves.
 - That a second window is kept out of a hole, and that a sheet.json which another program has
   replaced isn't written over. One that's replaced during a save can still be lost.
+- That a sheet which a newer version may have saved is told apart from a damaged one.
 
 ## What's checked at run time
 A sheet.json whose entries overlap, or whose sealed bags or shipments break these rules, is refused

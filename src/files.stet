@@ -1,6 +1,7 @@
 // A hole's folder, which holds its sheet and its lists.
 import io
 import json
+import ./bags { Kind }
 import ./lists { ListKind }
 import ./sheet { Record, Sheet }
 import ./shipments { ShipmentNumber }
@@ -20,12 +21,41 @@ fn shipment_named(name: Str) -> ShipmentNumber? {
 
 fn path_of(folder: Path, name: Str) -> Path { "{folder}/{name}" }
 
+// The saved sheet has a name that this version doesn't know. `path` says where.
+pub data NewerSheet { path: Text }
+
+pub NewerSheet is Shown {
+  fn text(self) -> Text {
+    "a newer version may have saved {sheet_name}. Quit, and open the hole in that version."
+  }
+}
+
+// `decode_saved` doesn't say whether this is why it failed, so the text is read again.
+fn has_unknown_field(saved: [u8]) -> Bool {
+  text = saved.utf8() else return false
+  _ = json.decode_known<Record>(text.trim_prefix("\u{feff}"), :known, false, false) catch stop {
+    return stop.unknown
+  }
+
+  false
+}
+
+// Whether the error is about what kind of thing a bag holds, and not about its depths or original.
+fn is_unknown_kind(problem: json.Error) -> Bool {
+  inside = problem.path.cut_text(".contents").1 else return false
+  name = inside.trim_prefix(".").cut('.').0.cut('[').0
+  problem.cause is :invalid and problem.has_wrong_form() and Kind.from_name(name) is none
+}
+
 fn read_record(folder: Path) -> Record? {
   saved = io.read(path_of(folder, sheet_name)) catch io.Error { reason: :missing, .. } {
     return none
   }
 
-  json.decode_saved<Record>(saved)
+  json.decode_saved<Record>(saved) catch e {
+    if is_unknown_kind(e) or has_unknown_field(saved) { fail NewerSheet { path: e.path } }
+    fail e
+  }
 }
 
 // A new hole mustn't replace the lists, since they may be the last record of an earlier one's bags.

@@ -60,6 +60,8 @@ fn load(folder: Path) -> Sheet? {
     reason: LogLine = match e {
       io.Error(problem) => "{problem}"
       json.Error(problem) => "{problem}"
+      files.NewerSheet(newer) =>
+        "a newer version may have saved it, since this one doesn't know {newer.path}"
       sheet.Refusal(refusal) => "{refusal.message()}"
       files.EarlierLists(_) => fail Failure {
         message: "sheet.json is missing. Put it back, or move the lists away to start a new hole.",
