@@ -132,3 +132,19 @@ test "a shipment's list writes names as the cutting list does" {
   expect rows[1] == [written, "1", written, "2027-01-07", "1001"]
   expect cutting_rows(shipped)[1][0] == written
 }
+
+test "a comma brings no apostrophe, though a semicolon or the start of a cell does" {
+  shipped = empty_sheet()
+    .after(new_entry(:rock, 0, 900, "Basalt,+/-olivine"))
+    .after(new_entry(:zone, 0, 100, "py,+/-cpy"))
+    .after(new_entry(:zone, 100, 200, "qtz;-carb"))
+    .after(new_entry(:zone, 200, 300, "=1+1"))
+    .after(:seal(1001, 1006))
+    .after(:ship("ALS,@Perth", day(7)))
+  samples = cutting_rows(shipped).filter(row => row[2] == "core")
+  expect samples.all(row => row[6] == "Basalt,+/-olivine")
+  expect samples.map(row => row[7]) == ["py,+/-cpy", "qtz;'-carb", "'=1+1"]
+
+  rows = csv.rows(shipment_list(shipped.record.shipments[0]), ',')
+  expect rows[1..].map(row => row[2]) == List<Text>.filled(6, "ALS,@Perth")
+}
