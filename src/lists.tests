@@ -148,3 +148,86 @@ test "a comma brings no apostrophe, though a semicolon or the start of a cell do
   rows = csv.rows(shipment_list(shipped.record.shipments[0]), ',')
   expect rows[1..].map(row => row[2]) == List<Text>.filled(6, "ALS,@Perth")
 }
+
+// Returns these rows as the library writes them for a spreadsheet.
+fn for_spreadsheet(rows: [List<Text>]) -> Text {
+  var writer = csv.Writer.for_people(',')
+  for row in rows { writer.write_row(row) }
+
+  byte_order_mark + writer.take_text()
+}
+
+// Returns the text with each apostrophe that the library adds, unless the nearest character before
+// it, apart from quotes and apostrophes, is a comma.
+fn expected_cell(typed: Str) -> Text {
+  wanted = typed.char_list()
+  var cell = "", done = 0, is_after_comma = false
+  for char in csv.rows(for_spreadsheet([["a", typed]]), ',')[0][1].chars {
+    is_typed = wanted.get(done) == char
+    if is_typed { done += 1 }
+    if is_typed or not is_after_comma { cell.push_char(char) }
+    if char is not '"' | '\'' { is_after_comma = char == ',' }
+  }
+
+  cell
+}
+
+const awkward_pieces = [
+  ",",
+  ";",
+  "=",
+  "-",
+  "'",
+  `"`,
+  "1",
+  "a",
+  " ",
+  "\t",
+  "+",
+  "@",
+  "＝",
+  "\n",
+  "ID",
+]
+
+fn check_shipment_name(name: Str) {
+  shipment = Shipment { number: 1, hole: name, laboratory: name, date: day(7), bags: [1, 2] }
+  cell = expected_cell(name)
+  list = shipment_list(shipment)
+  rows = csv.rows(list, ',')
+  expect rows[1..] == [[cell, "1", cell, "2027-01-07", "1"], [cell, "1", cell, "2027-01-07", "2"]]
+
+  // The quotes guard against formulas too, so they have to be just where the library puts them.
+  guarded = for_spreadsheet([
+    rows[0],
+    [name, "1", name, "2027-01-07", "1"],
+    [name, "1", name, "2027-01-07", "2"],
+  ])
+  expect list.replace("'", "") == guarded.replace("'", "")
+}
+
+test "every short name gets the library's apostrophes, except those after a comma" {
+  pieces = awkward_pieces[..10]
+  start = each(pieces) + each(pieces)
+  for third in pieces {
+    check_shipment_name(start + third)
+    for fourth in pieces { check_shipment_name(start + third + fourth) }
+  }
+}
+
+test "any text gets those apostrophes and no others, in every cell of every list" (
+  choices: List<u8>,
+) {
+  text = choices.map(choice => awkward_pieces[choice % awkward_pieces.size]).join("")
+  check_shipment_name(text)
+
+  // This has a sample, and a sliver that's left out.
+  noted = Sheet.new(Record { ..empty_sheet().record, hole: text })
+    .after(new_entry(:rock, 0, 900, text))
+    .after(new_entry(:zone, 0, 100, text))
+    .after(new_entry(:zone, 100, 110, text))
+  cell = expected_cell(text)
+  for row in cutting_rows(noted)[1..] {
+    expect row[0] == cell and (row[3].is_empty() or row[6..8] == [cell, cell])
+  }
+}
