@@ -89,8 +89,8 @@ None.
 - The dispatch list has the sealed bags that aren't sent, and no others.
 - The cutting list's last column has a sent bag's shipment number, and is otherwise empty.
 - A hole's or a laboratory's name, such as 24-01 or 007, is written as typed, with no apostrophe,
-  since the lists are also read into databases. Only a cell that a spreadsheet would run as a
-  formula, such as =1+1, gets one.
+  since the lists are also read into databases. README.md says which text does get one. A tab or a
+  line break in a cell counts as a semicolon there.
 - A row of the cutting list has the note of the zone at its top, or none if that isn't in a zone.
 - A reopened bag's number is free again, and can go to another sample.
 - The first number and the block size can't change while any bag is sealed. Each is at most

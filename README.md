@@ -82,6 +82,12 @@ have changed since, the samples and numbers may differ. Like an edit, taking bac
 would put a rock boundary or lost core in a sealed bag. Whenever it fails, the screen says why, and
 that change is still the next to be taken back.
 
+## Text in the lists
+Names and notes are written as typed, with one limit. If a spreadsheet could run what's at the start
+of a cell or after a semicolon as a formula, that gets an apostrophe, which a database will keep. So
+`=1+1` becomes `'=1+1`, and `qtz;-carb` becomes `qtz;'-carb`. A comma never brings one, so
+`py,+/-cpy` stays as it is.
+
 ## What a laboratory could still guess
 A shipment's list says nothing of its bags but their numbers, though a laboratory that knows this
 program can reason from them:
@@ -179,7 +185,7 @@ Most of the first four are checked on random holes, after random changes.
   to hole, and that a duplicate repeats the nearest sample.
 - That sealing or shipping a bag changes nothing else in the plan, and that open bags take the
   lowest free numbers outside sent blocks, unless that would cut checks off.
-- The rows of the lists, and of pages 2 to 4.
+- The rows of the lists, including their apostrophes, and those of pages 2 to 4.
 - The rest of the screen, that it fits 80 columns, the forms, and the wording of a refusal. That
   includes what an empty Laboratory or Date means, and that a refusal names a sent bag ahead of one
   that's merely sealed.

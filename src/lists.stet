@@ -2,11 +2,9 @@
 import csv
 import ./bags { Number }
 import ./depth { Span, meters }
+import ./list_writer { ListWriter }
 import ./sheet { Sheet }
 import ./shipments { Sent, Shipment }
-
-// Without this, Excel garbles letters that aren't ASCII.
-const byte_order_mark = "\u{feff}"
 
 const columns_before_shipments: List<Text> = [
   "Hole", "Bag", "Contents", "From (m)", "To (m)", "Length (m)", "Rock", "Zone", "Sealed",
@@ -46,8 +44,7 @@ fn place_cells(current: Sheet, source: Span?) -> List<Text> {
 
 // For the shed: every bag with what goes in it, and then the parts of the zones that aren't cut.
 pub fn cutting_list(current: Sheet) -> Text {
-  var writer = csv.Writer.for_people(',')
-  writer.write_row(cutting_columns)
+  var writer = ListWriter.new(cutting_columns)
   hole = current.record.hole
   for bag in current.bags {
     label: List<Text> = [hole, "{bag.number}", bag.description()]
@@ -64,14 +61,13 @@ pub fn cutting_list(current: Sheet) -> Text {
     writer.write_row(label + place_cells(current, piece.span) + ["", ""])
   }
 
-  byte_order_mark + writer.take_text()
+  writer.finish()
 }
 
 // For the laboratory, with the bags. It's given only the shipment, which doesn't say what they
 // hold.
 pub fn shipment_list(shipment: Shipment) -> Text {
-  var writer = csv.Writer.for_people(',')
-  writer.write_row(shipment_columns)
+  var writer = ListWriter.new(shipment_columns)
   if not shipment.is_canceled {
     var row: List<Text> = [
       shipment.hole,
@@ -86,7 +82,7 @@ pub fn shipment_list(shipment: Shipment) -> Text {
     }
   }
 
-  byte_order_mark + writer.take_text()
+  writer.finish()
 }
 
 // The numbers of the sealed bags that aren't sent, and nothing else. A depth, a rock or even the

@@ -1,4 +1,5 @@
 import ./fixtures { day, empty_sheet, logged_sheet, new_entry }
+import ./list_writer { byte_order_mark }
 import ./log { Track }
 import ./sheet { Record }
 import ./random_holes { position_at, random_steps, shipment_with }
