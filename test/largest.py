@@ -56,9 +56,11 @@ def rows(name):
 clear, end, length = "\x15", "\x1b[F", f"{length_cm / 100:.2f}"
 window = Window()
 preferences = "p\r" + f"{clear}{length}\r" * 3 + f"\r{clear}{block_size}\r"
-window.press(preferences + "r\r20000\rGranite\rz0\r20000\r\r", f"0 of {bag_count} sealed")
+window.press(preferences + "r\r20000\rGranite,+/-biotite\rz0\r20000\r\r", f"0 of {bag_count} sealed")
 window.press("dy", "0 of 0 sealed")
 window.press("uy", f"0 of {bag_count} sealed")
+if bag_count % block_size:
+    window.press(f"2{end}ah", "Held")
 window.press(f"2{end}ay", f"{bag_count} of {bag_count} sealed")
 window.press("w", "Wrote")
 for at, waiting in enumerate(rows("dispatch-list.csv")):
@@ -91,5 +93,6 @@ for at, (bag, sent) in enumerate(zip(rows("cutting-list.csv"), rows("shipment-2.
     assert bag["Shipment"] == "2", bag
     if bag["Contents"] == "core":
         assert bag["From (m)"] == reached and bag["Length (m)"] == length, bag
+        assert bag["Rock"] == "Granite,+/-biotite", bag
         reached = bag["To (m)"]
 assert reached == "20000.00" and at + 1 == bag_count
