@@ -15,20 +15,27 @@ that has rows is taken for an earlier hole's, and `w` is refused until it's move
 
 **Copy the lists elsewhere before you restore an older sheet.json.** An older sheet forgets later
 shipments. The hole still opens, but new shipments take those numbers again, and `w` then replaces
-their lists.
+their lists. It also forgets later seals, so a sent bag's number can go to other core. And if it's
+from before the hole's first `w`, the lists have to be moved away before `w` will write any.
+
+The lists aren't watched while a hole is open, so one that's altered or deleted is noticed only when
+the hole is next opened. A sheet.json that's synced or copied in during a save can be lost.
 
 ## A first hole
 In a form, Enter goes to the next field, and saves after the last. Depths are in meters.
 
-1. Press `r` to log a rock: `0`, `3`, `Basalt`. Log two more: `3`, `3.2`, `Quartz vein`, and `3.2`,
+1. Every hole starts at bag 1001, so press `p`, and set a first bag number that no other hole uses.
+   Do that before sealing, since it can't change while a bag is sealed.
+2. Press `r` to log a rock: `0`, `3`, `Basalt`. Log two more: `3`, `3.2`, `Quartz vein`, and `3.2`,
    `9`, `Schist`. If From is left empty, a rock starts where the deepest one ends.
-2. Press `z` to mark a zone for sampling: `1`, `7`, `Pyrite`.
-3. Press `l` to note lost core: `4.2`, `5`, `Washed out`.
-4. Press `2` to see five samples and three checks, and `3` to see that the vein is too short.
-5. Press `w`, and take DH-7/cutting-list.csv to the shed.
-6. As each bag is closed, select it on page 2 and press `s`.
-7. When all eight are sealed, press `x` to ship them: `Assay North`, and an empty Date for today.
-8. Press `w` again, and send **DH-7/shipment-1.csv** to the laboratory with the bags.
+3. Press `z` to mark a zone for sampling: `1`, `7`, `Pyrite`.
+4. Press `l` to note lost core: `4.2`, `5`, `Washed out`.
+5. Press `2` to see five samples and three checks, and `3` to see that the vein is too short.
+6. Press `w`, and take DH-7/cutting-list.csv to the shed.
+7. As each bag is closed, select it on page 2 and press `s`. The checks bring a warning, which
+   matters only if more core is coming (see "Sealing as you log").
+8. When all eight are sealed, press `x` to ship them: `Assay North`, and an empty Date for today.
+9. Press `w` again, and send **DH-7/shipment-1.csv** to the laboratory with the bags.
 
 A shipment takes whole blocks of numbers, so that samples travel with their checks. A block waits
 until all its bags are sealed, and once it's sent, later samples pass over its unused numbers.
@@ -37,6 +44,7 @@ the truck doesn't leave, cancel the shipment on page 4, and press `w`.
 
 Keep sheet.json and the cutting list from the laboratory, since both say which bags are checks.
 Editing the log can renumber bags that aren't sealed, so seal the ones that are cut before you edit.
+The cutting list has today's names, even for sent bags, so match it to a shipment by bag number.
 
 | Key | What it does |
 |-|-|
@@ -133,6 +141,7 @@ These hold for every sheet, whether it was typed in or read from a file:
 These hold for every change:
 - It does what was asked to the log and the preferences, and leaves the rest of them as they were.
 - Only sealing seals a bag, and it seals just the chosen bags and the originals of their duplicates.
+  Holding seals the same bags, except that it leaves open every check whose block isn't full.
 - A sealed bag keeps its number and what it holds, until it's reopened. A duplicate is also reopened
   with its original. What a bag holds means its depths, or which check it is. The names of its hole,
   rock and zone can still be edited, and the cutting list then has the new ones.
@@ -178,12 +187,14 @@ cover how keys become a change, or how a sheet becomes text. They also don't rul
 panic: an index or a sum that couldn't be proved safe is checked at run time.
 
 ## What's only tested
-Most of the first four are checked on random holes, after random changes.
+Most of the first five are checked on random holes, after random changes.
 - That cuts are as close to the preferred length as they can be, and that all the lost core in a
   zone is reported.
 - That each block of numbers has its three checks, in places that are scattered and differ from hole
   to hole, and that a duplicate repeats the nearest sample.
-- That sealing or shipping a bag changes nothing else in the plan, and that open bags take the
+- That checks which are held until their block is full fall just where they would if the hole were
+  sealed at the end, and that `a` and `s` warn just when they'd seal one sooner.
+- That sealing, holding or shipping changes nothing else in the plan, and that open bags take the
   lowest free numbers outside sent blocks, unless that would cut checks off.
 - The rows of the lists, including their apostrophes, and those of pages 2 to 4.
 - The rest of the screen, that it fits 80 columns, the forms, and the wording of a refusal. That
