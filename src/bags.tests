@@ -1,4 +1,4 @@
-import ./fixtures { has_lone_checks }
+import ./inspect { has_lone_checks }
 
 type SampleCount = Int where 1 <= it <= 60
 type SmallBlock = Int where 4 <= it <= 25

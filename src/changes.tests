@@ -2,8 +2,9 @@
 // NOTES.md, and shares no logic with the code.
 import ./bags { Bag, Number, Numbering }
 import ./depth { Span }
+import ./inspect { block_with, shipment_with }
 import ./log { Entry, Layer, Obstacle }
-import ./random_holes { block_with, random_steps, shipment_with }
+import ./random_holes { random_steps }
 import ./sheet { Change, Record, Refusal, Sheet }
 import ./shipments { Shipment }
 import ./stretch { Limits }

@@ -1,6 +1,6 @@
-// Sheets for the other tests to start from, and a way to look at their bags.
+// Sheets for the other tests to start from.
 import time
-import ./bags { Bag, Numbering }
+import ./bags { Numbering }
 import ./depth { Depth, Span }
 import ./log { Entry, Layer }
 import ./sheet { Change, Record, Sheet }
@@ -37,21 +37,4 @@ pub fn basalt_hole(seed: u32) -> Sheet {
 // A day in January 2027.
 pub fn day(of_month: Int) -> time.Date {
   time.Date.of(2027, 1, of_month) else panic("January has no such day")
-}
-
-// Divides the bags wherever a number is unused.
-pub fn runs_of(bags: [Bag]) -> List<List<Bag>> {
-  var runs = List<List<Bag>>()
-  for at, bag in bags {
-    if at == 0 or bag.number != bags[at - 1].number + 1 { runs.push([]) }
-    runs[runs.size - 1].push(bag)
-  }
-
-  runs
-}
-
-// Whether an open bag is in a run that has none of this block's samples.
-pub fn has_lone_checks(block: [Bag], sealed: [Bag]) -> Bool {
-  runs_of(block)
-    .any(run => run.all(bag => bag.kind() is not :core) and run.any(bag => not sealed.has(bag)))
 }

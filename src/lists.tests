@@ -1,8 +1,9 @@
 import ./fixtures { day, empty_sheet, logged_sheet, new_entry }
+import ./inspect { position_at, shipment_with }
 import ./list_writer { byte_order_mark }
 import ./log { Track }
 import ./sheet { Record }
-import ./random_holes { position_at, random_steps, shipment_with }
+import ./random_holes { random_steps }
 
 test "the cutting list has every bag, and what's left out" {
   text = cutting_list(logged_sheet().after(:seal(1001, 1001)))

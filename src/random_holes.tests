@@ -1,9 +1,9 @@
 // Random changes to a short hole, for the tests that check a rule after each of them.
 import random { Rng }
-import ./bags { Bag, Number, Numbering }
+import ./bags { Numbering }
 import ./depth { Span }
 import ./fixtures { day }
-import ./log { Entry, Layer, Track }
+import ./log { Entry, Layer }
 import ./sheet { Change, Record, Setup, Sheet }
 import ./stretch { Limits }
 
@@ -65,21 +65,4 @@ pub fn random_steps(seed: u32) -> List<(Sheet, Change)> {
   }
 
   steps
-}
-
-// Returns the position of the entry that has this centimeter.
-pub fn position_at(track: Track, depth: Int) -> Int? {
-  track.entries.find_where(entry => entry.span.from <= depth and depth < entry.span.to)
-}
-
-// Returns the number of the shipment that has this bag and isn't canceled, by a plain search.
-pub fn shipment_with(record: Record, bag: Number) -> Int? {
-  record.shipments.first_where(each => not each.is_canceled and each.bags.has(bag))?.number
-}
-
-// Returns the bags of this one's block.
-pub fn block_with(current: Sheet, bag: Bag) -> List<Bag> {
-  Numbering { first, block_size, .. } = current.record.numbering
-  start = bag.number - (bag.number - first) % block_size
-  current.bags.filter(other => start <= other.number < start + block_size)
 }

@@ -1,8 +1,8 @@
 // Makes random changes to a short hole, and checks the rules in NOTES.md after each of them, one
 // centimeter at a time.
 import ./bags { Kind }
-import ./fixtures { has_lone_checks }
-import ./random_holes { block_with, hole_depth, position_at, random_steps }
+import ./inspect { block_with, has_lone_checks, position_at }
+import ./random_holes { hole_depth, random_steps }
 import ./sheet { Record, Sheet }
 
 fn check_samples(current: Sheet) {

@@ -1,5 +1,6 @@
 import random
-import ./fixtures { basalt_hole, logged_sheet, new_entry, runs_of }
+import ./fixtures { basalt_hole, logged_sheet, new_entry }
+import ./inspect { expect_scattered_checks, runs_of }
 import ./lists
 
 fn Sheet.bag_from(self, depth: Int) -> Bag {
@@ -182,20 +183,13 @@ test "a sealed check stays where it is, even if it's left alone" {
 }
 
 test "checks that are held through 34 zones of a meter end up scattered" {
-  var late_checks = 0
-  for seed in 0..100 {
-    var current = basalt_hole(u32(seed))
+  expect_scattered_checks(seed => {
+    var current = basalt_hole(seed)
     for top in 0..34 {
       current =
         current.after(new_entry(:zone, top * 100, top * 100 + 100)).after(:seal_and_hold(1, 1040))
     }
 
-    expect current.record.sealed.map(bag => Int(bag.number)) == List.filled_by(40, at => 1001 + at)
-    for block in current.record.sealed.chunks(20) {
-      expect bags.Kind.all.map(kind => block.count(bag => bag.kind() == kind)) == [17, 1, 1, 1]
-      late_checks += block[10..].count(bag => bag.kind() is not :core)
-    }
-  }
-
-  expect 240 <= late_checks <= 360
+    current
+  })
 }

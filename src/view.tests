@@ -3,13 +3,14 @@ import file_details
 import io
 import random
 import system { FakeDisk }
-import ./bags { Bag, Kind, Numbering }
+import ./bags { Bag, Numbering }
 import ./depth { Span, meters }
 import ./files
 import ./fixtures { basalt_hole, day, empty_sheet, logged_sheet, new_entry }
+import ./inspect { expect_scattered_checks, is_check_in_short_block, shipment_with }
 import ./lists
 import ./log { Entry, Log }
-import ./random_holes { block_with, random_steps, shipment_with }
+import ./random_holes { random_steps }
 import ./sheet { Record, Sheet }
 import ./stretch { Limits }
 
@@ -946,34 +947,22 @@ test "a full block is sealed with no warning and no h" {
 
 test "checks that are held as a hole is logged end up scattered" {
   set_time_limit(120s)
-  var late_checks = 0
-  for seed in 0..100 {
+  expect_scattered_checks(seed => {
     io.remove("sheet.json")
-    var window = Window.new(basalt_hole(u32(seed)))
+    var window = Window.new(basalt_hole(seed))
     for (top, bottom) in [(0, 1), (1, 18), (18, 34)] {
       _ = window.press("z{top}\r{bottom}\r\r")
       _ = window.hold()
     }
 
-    sealed = window.sheet().record.sealed
-    expect sealed.map(bag => "{bag.number}") == numbers(1001, 1040)
-    for block in sealed.chunks(20) {
-      expect Kind.all.map(kind => block.count(bag => bag.kind() == kind)) == [17, 1, 1, 1]
-      late_checks += block[10..].count(bag => bag.kind() is not :core)
-    }
-  }
-
-  expect 240 <= late_checks <= 360
+    window.sheet()
+  })
 }
 
 // A hole with small blocks, so that a few zones fill several.
 fn small_block_window(edit rng: random.Rng, seed: u32) -> Window {
   numbering = Numbering { first: 1 + rng.below(9), block_size: 4 + rng.below(5), seed }
   Window.new(Sheet.new(Record { hole: "DH-7", numbering }))
-}
-
-fn is_check_in_short_block(current: Sheet, bag: Bag) -> Bool {
-  bag.kind() is not :core and block_with(current, bag).size < current.record.numbering.block_size
 }
 
 test "however short the zones are, held checks fall where they would if sealed at the end" (
