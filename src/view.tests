@@ -13,43 +13,20 @@ import ./log { Entry, Log }
 import ./random_holes { random_steps }
 import ./sheet { Record, Sheet }
 import ./stretch { Limits }
+import ./view_tests/window {
+  Window, down, up, left, last_row, escape, clear_field, ship_north, folder_contents, numbers,
+  rows_of, marked_after_first_list,
+}
 
 with Fs, Disk, FileInfo, FileControl = FakeDisk.new()
 
-const down = "\x1b[B"
-const up = "\x1b[A"
-const escape = "\x1b"
-const clear_field = "\x15"
-const left = "\x1b[D"
-
-type Window { state: App, session: ui.Session }
-
-fn Window.new(current: Sheet, size: (Int, Int) = (80, 24)) -> Window {
-  Window { state: App.new(".", current), session: ui.Session.new(size) }
-}
-
-// Shows an empty hole that hasn't written a list.
-fn new_window() -> Window {
-  Window.new(Sheet.new(Record { ..empty_sheet().record, has_written_list: false }))
-}
-
-fn Window.render(edit self) -> tui.Frame {
-  @session.render((edit provider) => with ui.View = edit provider { show(edit @state) })
-}
-
-// Returns the screen after these keys, with each run of spaces made one.
-fn Window.press(edit self, keys: Str) -> Text {
-  @session.send_keys(keys, uses_alt: false)
-  @render().text().lines().map(line => line.words().list().join(" ")).join("\n")
-}
-
 test "an empty sheet says how to begin" {
-  var window = Window.new(empty_sheet())
+  var window = Window.after_first_list(empty_sheet())
   expect window.press("").contains("Press r to log a rock")
 }
 
 test "each page lists its rows" {
-  var window = Window.new(logged_sheet())
+  var window = Window.after_first_list(logged_sheet())
   expect window.press("").contains("5 samples · 3 checks · 0 of 8 sealed")
   expect window.press("").contains("lost core 4.20 5.00 0.80 Washed out")
   expect window.press("\t").contains("1006 open duplicate of 1003 3.20 4.20 1.00 Schist")
@@ -58,20 +35,18 @@ test "each page lists its rows" {
 }
 
 test "each page keeps its selection" {
-  var window = Window.new(logged_sheet())
+  var window = Window.after_first_list(logged_sheet())
   _ = window.press("2{down}{down}1{down}2")
   expect ui.highlighted_text(window.render()).contains("1003")
 }
 
 test "a screen of any size can be drawn" (columns: u8, rows: u8) {
-  var window = Window.new(logged_sheet(), (Int(columns), Int(rows)))
+  var window = Window.after_first_list(logged_sheet(), (Int(columns), Int(rows)))
   for keys in ["1", "2", "3", "4"] { _ = window.press(keys) }
 }
 
-fn Window.sheet(self) -> Sheet { @state.contents.sheet }
-
 test "a log that's typed in is planned and saved" {
-  var window = Window.new(empty_sheet())
+  var window = Window.after_first_list(empty_sheet())
   _ = window.press("r\r3\rBasalt\rr\r3.2\rQuartz vein\rr3.2\r9\rSchist\r")
   _ = window.press("z1\r7\rPyrite\rl4.2\r5\rWashed out\r")
   expect window.sheet() == logged_sheet() and files.load(".") == logged_sheet()
@@ -79,24 +54,24 @@ test "a log that's typed in is planned and saved" {
 }
 
 test "a mistake keeps the form open at the field to correct" {
-  var window = Window.new(empty_sheet())
+  var window = Window.after_first_list(empty_sheet())
   expect window.press("z5\r4\r\r").contains("To has to be deeper than From.")
   expect window.press("0\r\r").contains("zone 5.00 40.00 35.00")
 }
 
 test "an overlap is explained, and Esc leaves the sheet as it was" {
-  var window = Window.new(logged_sheet())
+  var window = Window.after_first_list(logged_sheet())
   expect window.press("z6\r8\r\r").contains("That overlaps the zone at 1.00 to 7.00 m.")
   expect not window.press(escape).contains("New zone") and window.sheet() == logged_sheet()
 }
 
 test "an entry can be edited" {
-  var window = Window.new(logged_sheet())
+  var window = Window.after_first_list(logged_sheet())
   expect window.press("{down}\r\r{clear_field}9\r\r").contains("zone 1.00 9.00 8.00 Pyrite")
 }
 
 test "an entry is deleted only after y" {
-  var window = Window.new(logged_sheet())
+  var window = Window.after_first_list(logged_sheet())
   expect window.press("d").contains("Delete this rock?")
   expect window.press("n").contains("rock 0.00 3.00")
   expect not window.press("dy").contains("rock 0.00 3.00")
@@ -104,12 +79,12 @@ test "an entry is deleted only after y" {
 }
 
 test "new limits cut the samples again" {
-  var window = Window.new(logged_sheet())
+  var window = Window.after_first_list(logged_sheet())
   expect window.press("p\r{clear_field}.2\r{clear_field}.5\r\r\r\r").contains("11 samples")
 }
 
 test "a change that can't be saved isn't made, and can be tried again" {
-  var window = Window.new(logged_sheet())
+  var window = Window.after_first_list(logged_sheet())
   Fs.free_bytes = 0
   expect window.press("dy").contains("Can't save")
   expect window.press("z8\r9\r\r").contains("Can't save") and window.sheet() == logged_sheet()
@@ -118,7 +93,7 @@ test "a change that can't be saved isn't made, and can be tried again" {
 }
 
 test "s seals a bag and moves to the next" {
-  var window = Window.new(logged_sheet())
+  var window = Window.after_first_list(logged_sheet())
   screen = window.press("2ss")
   expect screen.contains("1002 sealed core") and screen.contains("1003 open core")
   expect window.press("{down}{down}{down}s").contains("Sealed 1003 and 1006.")
@@ -126,14 +101,14 @@ test "s seals a bag and moves to the next" {
 }
 
 test "a seals every bag down to the selected one, after y" {
-  var window = Window.new(logged_sheet())
+  var window = Window.after_first_list(logged_sheet())
   expect window.press("2{down}{down}a").contains("Seal 3 bags?")
   expect window.press("y").contains("3 of 8 sealed")
   expect window.press("a").contains("already sealed")
 }
 
 test "an edit inside a sealed sample names the bag, and is accepted once that's reopened" {
-  var window = Window.new(logged_sheet())
+  var window = Window.after_first_list(logged_sheet())
   lose_core = "l1.5\r1.6\r\r"
   expect window.press("2s{lose_core}").contains("Sealed bag 1001, 1.00 to 2.00 m, would include")
   expect window.press("{escape}o").contains("Bag 1002 isn't sealed.")
@@ -142,14 +117,14 @@ test "an edit inside a sealed sample names the bag, and is accepted once that's 
 }
 
 test "a seal that can't be saved isn't shown" {
-  var window = Window.new(logged_sheet())
+  var window = Window.after_first_list(logged_sheet())
   Fs.free_bytes = 0
   screen = window.press("2s")
   expect screen.contains("Can't save") and screen.contains("0 of 8 sealed")
 }
 
 test "whatever is pressed or clicked, the screen shows the sheet that's saved" (choices: List<u8>) {
-  var window = Window.new(logged_sheet().after(:seal(1001, 1002)))
+  var window = Window.after_first_list(logged_sheet().after(:seal(1001, 1002)))
   files.save(".", window.sheet())
   _ = window.render()
   for choice in choices.first_items(40) {
@@ -162,7 +137,7 @@ test "whatever is pressed or clicked, the screen shows the sheet that's saved" (
 }
 
 test "the screen says when the lists need writing" {
-  var window = Window.new(logged_sheet())
+  var window = Window.after_first_list(logged_sheet())
   expect window.press("").contains("lists need writing")
   expect window.press("w")
     .contains("cutting-list.csv (8 bags) and dispatch-list.csv (the 0 sealed)")
@@ -174,7 +149,7 @@ test "the screen says when the lists need writing" {
 }
 
 test "the picture shows the rocks, the zone and the cuts to scale" {
-  var window = Window.new(logged_sheet())
+  var window = Window.after_first_list(logged_sheet())
   lines = window.render().text().lines().map(line => "{line.trim_end()}")
   expect lines[18..22] == [
     "      ▏0 m      ▏1 m      ▏2 m      ▏3 m      ▏4 m      ▏5 m      ▏6 m      ▏7 m",
@@ -185,7 +160,7 @@ test "the picture shows the rocks, the zone and the cuts to scale" {
 }
 
 test "the picture follows the selection, and the keys fit on one line" {
-  var window = Window.new(logged_sheet())
+  var window = Window.after_first_list(logged_sheet())
   screen = window.press("2{down.repeat(7)}")
   expect screen.contains("▏9 m") and not screen.contains("▏0 m")
   expect screen.contains("r rock z zone l lost p pref s seal a above o open x ship w write q quit")
@@ -194,7 +169,7 @@ test "the picture follows the selection, and the keys fit on one line" {
 test "on opening, the lists are up to date only if both are just as they'd be written" {
   current = logged_sheet().after(:seal(1001, 1002))
   files.write_lists(".", current)
-  var before = Window.new(current)
+  var before = Window.after_first_list(current)
   expect before.press("").contains("lists are up to date")
 
   path: Path = "./{each(files.cutting_name, files.dispatch_name)}"
@@ -206,22 +181,22 @@ test "on opening, the lists are up to date only if both are just as they'd be wr
     else => io.save(path, written.replace("1002", "1003"))
   }
 
-  var after = Window.new(current)
+  var after = Window.after_first_list(current)
   expect after.press("").contains("lists need writing")
 }
 
 test "lists that were written for a log that's since been deleted need writing" {
-  var window = Window.new(empty_sheet())
+  var window = Window.after_first_list(empty_sheet())
   expect not window.press("").contains("lists")
   expect window.press("z0\r2\r\rw").contains("lists are up to date")
   expect window.press("dy").contains("lists need writing")
-  var reopened = Window.new(window.sheet())
+  var reopened = Window.after_first_list(window.sheet())
   expect reopened.press("").contains("lists need writing")
 }
 
 test "wherever the disk fails in w, the lists are written or the screen says that they aren't" {
   files.write_lists(".", logged_sheet())
-  var window = Window.new(logged_sheet())
+  var window = Window.after_first_list(logged_sheet())
   _ = window.press("2s")
   Disk.failing_changes = [each(0..16)]
   screen = window.press("w")
@@ -235,7 +210,7 @@ test "wherever the disk fails in w, the lists are written or the screen says tha
 }
 
 test "if w can't save a missing sheet, it writes neither list, and says why" {
-  var window = Window.new(logged_sheet())
+  var window = Window.after_first_list(logged_sheet())
   _ = window.press("w2s")
   io.remove("sheet.json")
   before = folder_contents()
@@ -246,7 +221,7 @@ test "if w can't save a missing sheet, it writes neither list, and says why" {
 }
 
 test "after any kind of change, the lists need writing" {
-  var window = Window.new(logged_sheet().after(:seal(1001, 1001)))
+  var window = Window.after_first_list(logged_sheet().after(:seal(1001, 1001)))
   expect window.press("w").contains("lists are up to date")
   keys = each("z8\r9\r\r", "e\r\r, altered\r", "dy", "pa\r\r\r\r\r\r", "2{down}s", "2oy")
   expect window.press(keys).contains("lists need writing")
@@ -255,7 +230,7 @@ test "after any kind of change, the lists need writing" {
 test "wherever the disk fails in a save, the screen and the file agree about the change" {
   before = logged_sheet().after(:seal(1001, 1001))
   files.save(".", before)
-  var window = Window.new(before)
+  var window = Window.after_first_list(before)
   _ = window.press("2o")
   Disk.failing_changes = [each(0..10)]
   was_refused = window.press("y").contains("Can't save")
@@ -268,7 +243,7 @@ test "wherever the disk fails in a save, the screen and the file agree about the
 test "if the disk keeps failing, the screen warns of a refused change that's in the file" {
   before = logged_sheet().after(:seal(1001, 1001))
   files.save(".", before)
-  var window = Window.new(before)
+  var window = Window.after_first_list(before)
   _ = window.press("2o")
   Disk.syncs_before_failure = each(0, 1)
   screen = window.press("y")
@@ -277,20 +252,9 @@ test "if the disk keeps failing, the screen warns of a refused change that's in 
 }
 
 test "only w writes the lists" {
-  var window = Window.new(logged_sheet())
+  var window = Window.after_first_list(logged_sheet())
   expect window.press("z8\r9\r\rdyp\r\r\r\r\r\r2ssay{up}oy").contains("2 of 8 sealed")
   expect io.list_names(".") == ["sheet.json"]
-}
-
-// Returns the table's rows after these keys. It has to be tall enough to show them all.
-fn Window.table_rows(edit self, keys: Str) -> List<Text> {
-  lines = @press(keys).lines().filter(line => line.starts_with("│"))
-  rows = lines.map(line => "{line.replace("│", "").trim()}").filter(row => not row.is_empty())
-  if rows[0].contains("From To Length") or rows[0].starts_with("No. Date") {
-    copy rows[1..]
-  } else {
-    []
-  }
 }
 
 fn Window.place(self, span: Span) -> Text {
@@ -300,7 +264,7 @@ fn Window.place(self, span: Span) -> Text {
 
 test "after any changes, the pages list every bag and all that's left out" (seed: u32) {
   (current, _) = random_steps(seed).last() else panic("there are no steps")
-  var window = Window.new(
+  var window = Window.after_first_list(
     current,
     (80, 24 + current.bags.size + current.pieces.size + current.record.shipments.size),
   )
@@ -328,7 +292,7 @@ test "after any changes, the pages list every bag and all that's left out" (seed
 
 test "n and Esc answer no to each question" {
   before = logged_sheet().after(:seal(1001, 1001))
-  var window = Window.new(before)
+  var window = Window.after_first_list(before)
   expect window.press(each("d", "2o", "2{down}a")).contains("y yes")
   expect not window.press(each("n", escape)).contains("y yes") and window.sheet() == before
 }
@@ -336,20 +300,20 @@ test "n and Esc answer no to each question" {
 test "a starts from the first bag, whatever its number is" {
   var record = logged_sheet().record
   record.numbering.first = 1
-  var window = Window.new(Sheet.new(record))
+  var window = Window.after_first_list(Sheet.new(record))
   expect window.press("2{down.repeat(7)}a").contains("The first is 1, and the last is 8.")
   expect window.press("y").contains("8 of 8 sealed")
 }
 
 test "reopening a sample asks about its duplicate too" {
-  var window = Window.new(logged_sheet().after(:seal(1001, 1008)))
+  var window = Window.after_first_list(logged_sheet().after(:seal(1001, 1008)))
   expect window.press("2{down}{down}o").contains("Reopen 1003 and 1006?")
   expect window.press("y").contains("6 of 8 sealed")
 }
 
 test "an edit keeps the bags that are sealed in a sheet that was copied into the folder" {
   files.save(".", logged_sheet())
-  var window = Window.new(logged_sheet())
+  var window = Window.after_first_list(logged_sheet())
   from_the_shed = logged_sheet().after(:seal(1001, 1003))
   files.save(".", from_the_shed)
   screen = window.press("z0\r1\r\r")
@@ -357,15 +321,13 @@ test "an edit keeps the bags that are sealed in a sheet that was copied into the
   expect screen.contains("sheet.json has changed")
 }
 
-fn folder_contents() -> List<Text> { io.list_names(".").map(name => io.read_text("./{name}")) }
-
 // These windows take no lock, like two on different machines that share a folder.
 test "a window writes to the folder only while it shows the sheet that's there" (
   turns: List<(Bool, u8)>,
 ) {
   actions = ["2s", "2ay", "2{up}oy", "1dy", "z8\r9\r\r", "1e\r\rx\r", "px\r\r\r\r\r\r", "w"]
   files.save(".", logged_sheet())
-  var windows = [Window.new(logged_sheet()), Window.new(logged_sheet())]
+  var windows = [Window.after_first_list(logged_sheet()), Window.after_first_list(logged_sheet())]
   for (is_first, choice) in turns.first_items(12) {
     edit window = windows[if is_first { 0 } else { 1 }]
     saved = files.load(".") else panic("it was saved")
@@ -375,7 +337,7 @@ test "a window writes to the folder only while it shows the sheet that's there" 
     _ = window.press(escape)
     if is_behind {
       expect folder_contents() == before
-      window = Window.new(saved)
+      window = Window.reopened()
     } else {
       expect files.load(".") == window.sheet() and not screen.contains("Can't")
     }
@@ -383,7 +345,7 @@ test "a window writes to the folder only while it shows the sheet that's there" 
 }
 
 test "a sheet that's damaged while the hole is open is left alone until it's moved away" {
-  var window = Window.new(logged_sheet())
+  var window = Window.after_first_list(logged_sheet())
   io.save("sheet.json", "half an edit")
   expect window.press(each("2s", "2w")).contains("sheet.json is damaged")
   expect folder_contents() == ["half an edit"]
@@ -392,14 +354,14 @@ test "a sheet that's damaged while the hole is open is left alone until it's mov
 }
 
 test "a new hole isn't saved beside lists that have come since it was opened" {
-  var window = new_window()
+  var window = Window.before_first_list(empty_sheet())
   io.save("dispatch-list.csv", "Sample\r\n7001\r\n")
   expect window.press(each("z0\r2\r\r", "w")).contains("an earlier hole's lists")
   expect folder_contents() == ["Sample\r\n7001\r\n"]
 }
 
 test "a new hole's first w waits until an earlier hole's lists are moved away" {
-  var window = new_window()
+  var window = Window.before_first_list(empty_sheet())
   _ = window.press("z0\r2\r\r")
   io.save("dispatch-list.csv", "Sample\r\n7001\r\n")
   before = folder_contents()
@@ -409,13 +371,13 @@ test "a new hole's first w waits until an earlier hole's lists are moved away" {
 }
 
 test "a new hole is told to open the folder again if lists have come with their sheet" {
-  var window = new_window()
+  var window = Window.before_first_list(empty_sheet())
   files.write_lists(".", logged_sheet())
   expect window.press(each("z0\r2\r\r", "w")).contains("sheet.json has changed")
 }
 
 test "a new hole's first w can be tried again, wherever the disk failed" {
-  var window = new_window()
+  var window = Window.before_first_list(empty_sheet())
   _ = window.press("z0\r2\r\r")
   Disk.failing_changes = [each(0..32)]
   _ = window.press("w")
@@ -425,7 +387,7 @@ test "a new hole's first w can be tried again, wherever the disk failed" {
 }
 
 test "wherever the power fails in a first w, the sheet claims no list that it hasn't written" {
-  var window = new_window()
+  var window = Window.before_first_list(empty_sheet())
   _ = window.press("z0\r2\r\r2s")
   Disk.power_loss_after = each(0..32)
   _ = window.press("w")
@@ -439,24 +401,24 @@ test "wherever the power fails in a first w, the sheet claims no list that it ha
 }
 
 test "a first w that wrote only the cutting list counts, even after the hole is opened again" {
-  var window = new_window()
+  var window = Window.before_first_list(empty_sheet())
   _ = window.press("z0\r2\r\r")
   io.save("theirs.csv", "Sample\r\n")
   file_details.make_symlink("theirs.csv", "dispatch-list.csv")
   expect window.press("w").contains("Can't write the lists") and io.exists("cutting-list.csv")
   io.remove("dispatch-list.csv")
-  var again = Window.new(files.load(".") else panic("it was saved"))
+  var again = Window.reopened()
   expect again.press("2sw").contains("lists are up to date")
 }
 
 test "the picture shows a sealed sample whole, whatever has become of its zone" {
-  var window = Window.new(empty_sheet())
+  var window = Window.after_first_list(empty_sheet())
   screen = window.press("z0\r3\r\r2{down.repeat(5)}ay1e\r{clear_field}1.5\r\r")
   expect screen.lines().has("Cuts ▏1.00 ▏1.00 ▏1.00")
 }
 
 test "the picture doesn't cut a number down to a different one" {
-  var window = Window.new(empty_sheet())
+  var window = Window.after_first_list(empty_sheet())
   words = window.press("z1200\r1200.45\r\r").words().map(word => "{word}")
   expect not words.has(each("▏0.4", "▏120"))
 }
@@ -497,7 +459,7 @@ test "the picture has each meter and each sample in its place, with its whole nu
 
 // The picture starts at column 6 of 80, with 10 cm to a column.
 fn check_picture(current: Sheet) {
-  var window = Window.new(current)
+  var window = Window.after_first_list(current)
   _ = window.press("2")
   rows = window.render().text().lines().map(line => marks_in(line))
   (scale, cuts) = (rows[18], rows[21])
@@ -517,31 +479,15 @@ fn check_picture(current: Sheet) {
   expect cuts == expected
 }
 
-const last_row = "\x1b[F"
-const ship_north = "xAssay North\r2027-01-07\r"
 const shipment_headings = "\u{feff}Hole,Shipment,Laboratory,Date,Sample\r\n"
-
-// Returns a list's rows, without its headings.
-fn rows_of(name: Str) -> List<Text> { io.read_text("./{name}").lines()[1..].map(row => "{row}") }
-
-fn numbers(first: Int, last: Int) -> List<Text> {
-  List.filled_by(last - first + 1, at => "{first + at}")
-}
 
 fn samples_of(name: Str) -> List<Text> {
   rows_of(name).map(row => "{row.split(',').last() else ""}")
 }
 
-// Shows page 2 of a hole with 31 bags, on a screen that's tall enough for the later ones too.
-fn marked_window(seed: u32 = 5) -> Window {
-  var window = Window.new(basalt_hole(seed), (80, 60))
-  _ = window.press("z0\r25\r\r2")
-  window
-}
-
 // Has sent its 31 bags, and written its lists.
 fn shipped_window() -> Window {
-  var window = marked_window()
+  var window = marked_after_first_list()
   expect window.press("{last_row}ay{ship_north}w").contains("lists are up to date")
   window
 }
@@ -551,7 +497,7 @@ fn Window.states(edit self) -> List<Text> {
 }
 
 test "x ships every sealed block, and w writes its list" {
-  var window = marked_window()
+  var window = marked_after_first_list()
   expect window.press("{last_row}aywx")
     .contains("31 bags will go, 1001 to 1031, and none will wait.")
   screen = window.press("Assay North\r2027-01-07\r")
@@ -569,7 +515,7 @@ test "x ships every sealed block, and w writes its list" {
 }
 
 test "a block waits for its last check, and shipping it changes no bag" (seed: u32) {
-  var window = marked_window(seed)
+  var window = marked_after_first_list(seed)
   before = window.sheet().bags
   blank = before.find_where(bag => bag.kind() is :blank) else panic("there's no blank")
   later = before.find_where(bag => bag.sample()?.from == 1700) else panic("there's no such sample")
@@ -603,7 +549,8 @@ test "a sent bag can't be reopened or spoiled, and outlasts its zone" {
 }
 
 test "a shipment needs a laboratory and a real day" {
-  var window = Window.new(basalt_hole(5).after(new_entry(:zone, 0, 500)).after(:seal(1001, 1008)))
+  var window =
+    Window.after_first_list(basalt_hole(5).after(new_entry(:zone, 0, 500)).after(:seal(1001, 1008)))
   before = window.sheet()
   (keys, reason) = each(
     ("\r2027-01-07\r", "Name the laboratory."),
@@ -622,13 +569,13 @@ test "a check isn't shipped by itself" {
     if bag.kind() is not :blank { current = current.after(:reopen(bag.number)) }
   }
 
-  var window = Window.new(current)
+  var window = Window.after_first_list(current)
   expect window.press("{last_row}dyx").lines().has("No block is ready to ship.")
   expect window.sheet().bags.map(bag => bag.kind()) == [:blank]
 }
 
 test "a shipment that can't be saved isn't made, and can be tried again" {
-  var window = Window.new(logged_sheet().after(:seal(1001, 1008)))
+  var window = Window.after_first_list(logged_sheet().after(:seal(1001, 1008)))
   Fs.free_bytes = 0
   expect window.press(ship_north).contains("Can't save") and window.sheet().sent.is_empty()
   Fs.free_bytes = 1 << 20
@@ -680,7 +627,7 @@ test "the tabs, the state of the lists, the keys and a shipment's row fit 80 col
     .after(new_entry(:zone, 0, meters_sampled * 100))
     .after(:seal(1, 2_000_000_000))
     .after(:ship("A laboratory with a very long name indeed", day(7)))
-  var window = Window.new(current)
+  var window = Window.after_first_list(current)
   for (keys, state) in [("", "lists need writing"), ("w", "lists are up to date")] {
     _ = window.press(keys)
     for page in ["1", "2", "3", "4"] {
@@ -699,8 +646,8 @@ test "the tabs, the state of the lists, the keys and a shipment's row fit 80 col
 const nothing_to_take_back = "There's nothing to take back."
 
 // A new hole, in which one rock has just been logged.
-fn basalt_window() -> Window {
-  var window = new_window()
+fn basalt_before_first_list() -> Window {
+  var window = Window.before_first_list(empty_sheet())
   _ = window.press("r0\r60\rBasalt\r")
   window
 }
@@ -712,7 +659,7 @@ fn Window.samples(self) -> List<(Int, Int)> {
 }
 
 test "u takes back an added zone after y, and the bags get their numbers back" {
-  var window = basalt_window()
+  var window = basalt_before_first_list()
   expect window.press("z10\r35\r\rw").contains("Bags (31)")
   first_list = io.read("cutting-list.csv")
   expect window.press("z2\r5\r\r{each("", "w")}").contains("Bags (34)")
@@ -727,7 +674,7 @@ test "u takes back an added zone after y, and the bags get their numbers back" {
 }
 
 test "a deleted entry comes back with its note, and is selected" {
-  var window = basalt_window()
+  var window = basalt_before_first_list()
   expect window.press("z0\r5\r\rl2.2\r2.4\rWashed out\rdy{up}u")
     .contains("Take back the deleted lost core at 2.20 to 2.40 m?")
   expect window.press("y").contains("lost core 2.20 2.40 0.20 Washed out")
@@ -736,7 +683,7 @@ test "a deleted entry comes back with its note, and is selected" {
 }
 
 test "an edited entry goes back to its place, and is selected" {
-  var window = Window.new(logged_sheet())
+  var window = Window.after_first_list(logged_sheet())
   screen = window.press("{down}e{clear_field}8\r{clear_field}9\r, moved\ru")
   expect screen.contains("Take back the edited zone at 8.00 to 9.00 m?")
   expect screen.contains("It will go back to 1.00 to 7.00 m Pyrite")
@@ -746,7 +693,7 @@ test "an edited entry goes back to its place, and is selected" {
 }
 
 test "each u goes back one more change, until there's none" {
-  var window = basalt_window()
+  var window = basalt_before_first_list()
   _ = window.press("e\r{clear_field}40\r{clear_field}Gabbro\rz0\r5\r\r")
   expect window.table_rows("uy") == ["rock 0.00 40.00 40.00 Gabbro"]
   expect window.table_rows("uy") == [basalt_row]
@@ -756,7 +703,7 @@ test "each u goes back one more change, until there's none" {
 }
 
 test "u passes over a refused edit, an edit that changed nothing, and w" {
-  var window = basalt_window()
+  var window = basalt_before_first_list()
   expect window.press("z0\r6\r\rz5\r8\r\r").contains("That overlaps")
   _ = window.press(escape)
   expect window.press("{up}e").contains("Edit rock")
@@ -766,7 +713,7 @@ test "u passes over a refused edit, an edit that changed nothing, and w" {
 }
 
 test "the preferences stay when a change is taken back, and still apply" {
-  var window = basalt_window()
+  var window = basalt_before_first_list()
   _ = window.press("z0\r6\r\rz10\r12\r\rp\r\r{clear_field}1.5\r\r\r\r")
   expect window.table_rows("uy") == [basalt_row, "zone 0.00 6.00 6.00"]
   expect window.sheet().record.limits.preferred == 150
@@ -774,7 +721,7 @@ test "the preferences stay when a change is taken back, and still apply" {
 }
 
 test "if taking back can't be saved, that change is still the next" {
-  var window = basalt_window()
+  var window = basalt_before_first_list()
   _ = window.press("z0\r5\r\r")
   Fs.free_bytes = 0
   screen = window.press("uy")
@@ -784,7 +731,7 @@ test "if taking back can't be saved, that change is still the next" {
 }
 
 test "only page 1 has u, even with an empty log, and its keys and question fit 80 columns" {
-  var window = Window.new(empty_sheet())
+  var window = Window.after_first_list(empty_sheet())
   expect window.press("").lines().has("r rock z zone l lost p pref u undo x ship w write q quit")
   expect window.press("l19999.99\r20000\r{"A long note. ".repeat(20)}\r")
     .lines()
@@ -796,7 +743,7 @@ test "only page 1 has u, even with an empty log, and its keys and question fit 8
 }
 
 test "taking back a zone leaves the bags that have been sealed or sent since" {
-  var window = marked_window()
+  var window = marked_after_first_list()
   _ = window.press("{last_row}ay{each("", ship_north)}")
   before = window.sheet()
   expect window.table_rows("1uy") == [basalt_row]
@@ -811,7 +758,7 @@ test "taking back is refused while it would spoil a sent or sealed bag, and stay
       "2.00 to 3.00 m, would cross a rock boundary.",
     ),
   )
-  var window = basalt_window()
+  var window = basalt_before_first_list()
   _ = window.press("z0\r5\r\r{up}{slip}2{last_row}ay{ship_north}w")
   shipped = window.sheet()
   screen = window.press("1uy")
@@ -826,7 +773,7 @@ test "taking back is refused while it would spoil a sent or sealed bag, and stay
 }
 
 test "wherever the disk fails in taking back, the screen, the file and the next u agree" {
-  var window = basalt_window()
+  var window = basalt_before_first_list()
   _ = window.press("z0\r5\r\ru")
   Disk.failing_changes = [each(0..10)]
   was_refused = window.press("y").contains("Can't save")
@@ -836,7 +783,7 @@ test "wherever the disk fails in taking back, the screen, the file and the next 
 }
 
 test "taking back doesn't write over a sheet that was copied into the folder" {
-  var window = marked_window()
+  var window = marked_after_first_list()
   from_the_shed = window.sheet().after(:seal(1001, 1003))
   files.save(".", from_the_shed)
   expect window.press("1uy").contains("sheet.json has changed") and files.load(".") == from_the_shed
@@ -860,7 +807,9 @@ table Move      | keys: Str {
 
 // The plain model keeps a whole copy of each earlier log.
 test "whatever else is done, u goes back through the earlier logs, or says why not" (seed: u32) {
-  var rng = random.new(seed), window = Window.new(basalt_hole(seed)), logs = List<Log>()
+  var rng = random.new(seed)
+  var window = Window.after_first_list(basalt_hole(seed))
+  var logs = List<Log>()
   for _ in 0..24 {
     move: Move = if rng.below(4) == 0 { :take_back } else { Move.all[rng.below(Move.all.size)] }
     is_full = rng.below(8) == 0
@@ -905,7 +854,7 @@ fn Window.select_blank(edit self, after: Int = 0) {
 }
 
 test "a warns of checks in a block that isn't full, and h holds them open" {
-  var window = Window.new(empty_sheet())
+  var window = Window.after_first_list(empty_sheet())
   question = window.press("z0\r1\r\r2{last_row}a")
   expect question.contains(bunch_warning) and question.contains("y yes h hold n no")
 
@@ -922,7 +871,7 @@ test "a warns of checks in a block that isn't full, and h holds them open" {
 }
 
 test "h seals a full block's checks, and s seals a held one with the warning" (seed: u32) {
-  var window = Window.new(basalt_hole(seed).after(new_entry(:zone, 0, 1800)))
+  var window = Window.after_first_list(basalt_hole(seed).after(new_entry(:zone, 0, 1800)))
   files.save(".", window.sheet())
   before = window.sheet().bags
   expect window.hold().contains("21 of 24 sealed") and window.sheet().bags == before
@@ -935,7 +884,7 @@ test "h seals a full block's checks, and s seals a held one with the warning" (s
 }
 
 test "a full block is sealed with no warning and no h" {
-  var window = Window.new(empty_sheet())
+  var window = Window.after_first_list(empty_sheet())
   question = window.press("z0\r17\r\r2{last_row}a")
   expect question.contains("the last is 1020") and not question.contains(each("bunch", "hold"))
   expect window.press("h").contains("Seal 20 bags?") and window.sheet().record.sealed == []
@@ -949,7 +898,7 @@ test "checks that are held as a hole is logged end up scattered" {
   set_time_limit(120s)
   expect_scattered_checks(seed => {
     io.remove("sheet.json")
-    var window = Window.new(basalt_hole(seed))
+    var window = Window.after_first_list(basalt_hole(seed))
     for (top, bottom) in [(0, 1), (1, 18), (18, 34)] {
       _ = window.press("z{top}\r{bottom}\r\r")
       _ = window.hold()
@@ -962,7 +911,7 @@ test "checks that are held as a hole is logged end up scattered" {
 // A hole with small blocks, so that a few zones fill several.
 fn small_block_window(edit rng: random.Rng, seed: u32) -> Window {
   numbering = Numbering { first: 1 + rng.below(9), block_size: 4 + rng.below(5), seed }
-  Window.new(Sheet.new(Record { hole: "DH-7", numbering }))
+  Window.after_first_list(Sheet.new(Record { hole: "DH-7", numbering }))
 }
 
 test "however short the zones are, held checks fall where they would if sealed at the end" (
@@ -1040,7 +989,7 @@ fn Window.write_despite(edit self, mishap: Mishap) {
 }
 
 test "whatever stopped its w, a hole that has written no list replaces none that has rows" {
-  var window = new_window()
+  var window = Window.before_first_list(empty_sheet())
   _ = window.press(each("", "z0\r2\r\r"))
   window.write_despite(
     each(
@@ -1050,7 +999,7 @@ test "whatever stopped its w, a hole that has written no list replaces none that
   )
   if io.list_names(".").any(name => name.ends_with(".csv")) { return }
 
-  if each(true, false) and files.load(".") is some(saved) { window = Window.new(saved) }
+  if each(true, false) and files.load(".") is not none { window = Window.reopened() }
   path: Path = "./{each(files.cutting_name, files.dispatch_name, "shipment-1.csv")}"
   io.save(path, "Sample\r\n7001\r\n")
   _ = window.press("z5\r6\r\r")
@@ -1067,7 +1016,7 @@ fn says_newer_version(screen: Str) -> Bool {
 }
 
 test "a newer version's sheet that arrives while the hole is open isn't called damaged" {
-  var window = new_window()
+  var window = Window.before_first_list(empty_sheet())
   _ = window.press("z0\r1\r\r")
   newer = io.read_text("sheet.json").replace(`"hole"`, `"extra": 1, "hole"`)
   io.save("sheet.json", newer)
