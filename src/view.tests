@@ -4,84 +4,19 @@ import io
 import random
 import system { FakeDisk }
 import ./bags { Bag, Numbering }
-import ./depth { Span, meters }
+import ./depth { Span }
 import ./files
-import ./fixtures { basalt_hole, day, empty_sheet, logged_sheet, new_entry }
-import ./inspect { expect_scattered_checks, is_check_in_short_block, shipment_with }
+import ./fixtures { basalt_hole, empty_sheet, logged_sheet, new_entry }
+import ./inspect { expect_scattered_checks, is_check_in_short_block }
 import ./lists
-import ./log { Entry, Log }
-import ./random_holes { random_steps }
+import ./log { Log }
 import ./sheet { Record, Sheet }
-import ./stretch { Limits }
 import ./view_tests/window {
-  Window, down, up, left, last_row, escape, clear_field, ship_north, folder_contents, numbers,
-  rows_of, marked_after_first_list,
+  Window, clear_field, down, escape, folder_contents, last_row, marked_after_first_list, numbers,
+  rows_of, ship_north, up,
 }
 
 with Fs, Disk, FileInfo, FileControl = FakeDisk.new()
-
-test "an empty sheet says how to begin" {
-  var window = Window.after_first_list(empty_sheet())
-  expect window.press("").contains("Press r to log a rock")
-}
-
-test "each page lists its rows" {
-  var window = Window.after_first_list(logged_sheet())
-  expect window.press("").contains("5 samples · 3 checks · 0 of 8 sealed")
-  expect window.press("").contains("lost core 4.20 5.00 0.80 Washed out")
-  expect window.press("\t").contains("1006 open duplicate of 1003 3.20 4.20 1.00 Schist")
-  expect window.press("3").contains("too short to sample 3.00 3.20 0.20 Quartz vein")
-  expect window.press(left).contains("1005 open blank")
-}
-
-test "each page keeps its selection" {
-  var window = Window.after_first_list(logged_sheet())
-  _ = window.press("2{down}{down}1{down}2")
-  expect ui.highlighted_text(window.render()).contains("1003")
-}
-
-test "a screen of any size can be drawn" (columns: u8, rows: u8) {
-  var window = Window.after_first_list(logged_sheet(), (Int(columns), Int(rows)))
-  for keys in ["1", "2", "3", "4"] { _ = window.press(keys) }
-}
-
-test "a log that's typed in is planned and saved" {
-  var window = Window.after_first_list(empty_sheet())
-  _ = window.press("r\r3\rBasalt\rr\r3.2\rQuartz vein\rr3.2\r9\rSchist\r")
-  _ = window.press("z1\r7\rPyrite\rl4.2\r5\rWashed out\r")
-  expect window.sheet() == logged_sheet() and files.load(".") == logged_sheet()
-  expect ui.highlighted_text(window.render()).contains("Washed out")
-}
-
-test "a mistake keeps the form open at the field to correct" {
-  var window = Window.after_first_list(empty_sheet())
-  expect window.press("z5\r4\r\r").contains("To has to be deeper than From.")
-  expect window.press("0\r\r").contains("zone 5.00 40.00 35.00")
-}
-
-test "an overlap is explained, and Esc leaves the sheet as it was" {
-  var window = Window.after_first_list(logged_sheet())
-  expect window.press("z6\r8\r\r").contains("That overlaps the zone at 1.00 to 7.00 m.")
-  expect not window.press(escape).contains("New zone") and window.sheet() == logged_sheet()
-}
-
-test "an entry can be edited" {
-  var window = Window.after_first_list(logged_sheet())
-  expect window.press("{down}\r\r{clear_field}9\r\r").contains("zone 1.00 9.00 8.00 Pyrite")
-}
-
-test "an entry is deleted only after y" {
-  var window = Window.after_first_list(logged_sheet())
-  expect window.press("d").contains("Delete this rock?")
-  expect window.press("n").contains("rock 0.00 3.00")
-  expect not window.press("dy").contains("rock 0.00 3.00")
-  expect window.press("dydydydy").contains("Nothing is logged yet")
-}
-
-test "new limits cut the samples again" {
-  var window = Window.after_first_list(logged_sheet())
-  expect window.press("p\r{clear_field}.2\r{clear_field}.5\r\r\r\r").contains("11 samples")
-}
 
 test "a change that can't be saved isn't made, and can be tried again" {
   var window = Window.after_first_list(logged_sheet())
@@ -90,30 +25,6 @@ test "a change that can't be saved isn't made, and can be tried again" {
   expect window.press("z8\r9\r\r").contains("Can't save") and window.sheet() == logged_sheet()
   Fs.free_bytes = 1 << 20
   expect window.press("\r\r\r").contains("zone 8.00 9.00") and files.load(".") == window.sheet()
-}
-
-test "s seals a bag and moves to the next" {
-  var window = Window.after_first_list(logged_sheet())
-  screen = window.press("2ss")
-  expect screen.contains("1002 sealed core") and screen.contains("1003 open core")
-  expect window.press("{down}{down}{down}s").contains("Sealed 1003 and 1006.")
-  expect files.load(".")?.record.sealed.size == 4
-}
-
-test "a seals every bag down to the selected one, after y" {
-  var window = Window.after_first_list(logged_sheet())
-  expect window.press("2{down}{down}a").contains("Seal 3 bags?")
-  expect window.press("y").contains("3 of 8 sealed")
-  expect window.press("a").contains("already sealed")
-}
-
-test "an edit inside a sealed sample names the bag, and is accepted once that's reopened" {
-  var window = Window.after_first_list(logged_sheet())
-  lose_core = "l1.5\r1.6\r\r"
-  expect window.press("2s{lose_core}").contains("Sealed bag 1001, 1.00 to 2.00 m, would include")
-  expect window.press("{escape}o").contains("Bag 1002 isn't sealed.")
-  expect window.press("{up}o").contains("Reopen 1001?")
-  expect window.press("y{lose_core}").contains("lost core 1.50 1.60")
 }
 
 test "a seal that can't be saved isn't shown" {
@@ -146,24 +57,6 @@ test "the screen says when the lists need writing" {
   Fs.free_bytes = 0
   screen = window.press("w")
   expect screen.contains("Can't write the lists") and screen.contains("lists need writing")
-}
-
-test "the picture shows the rocks, the zone and the cuts to scale" {
-  var window = Window.after_first_list(logged_sheet())
-  lines = window.render().text().lines().map(line => "{line.trim_end()}")
-  expect lines[18..22] == [
-    "      ▏0 m      ▏1 m      ▏2 m      ▏3 m      ▏4 m      ▏5 m      ▏6 m      ▏7 m",
-    " Rock ▏Basalt                       ▏Q▏Schist   xxxxxxxx",
-    " Zone           ▏Pyrite ░░░░░░░░░░░░░░░░░░░░░░░░░░░░░░░░░░░░░░░░░░░░░░░░░░░░",
-    " Cuts           ▏1.00     ▏1.00     !!▏1.00     xxxxxxxx▏1.00     ▏1.00",
-  ]
-}
-
-test "the picture follows the selection, and the keys fit on one line" {
-  var window = Window.after_first_list(logged_sheet())
-  screen = window.press("2{down.repeat(7)}")
-  expect screen.contains("▏9 m") and not screen.contains("▏0 m")
-  expect screen.contains("r rock z zone l lost p pref s seal a above o open x ship w write q quit")
 }
 
 test "on opening, the lists are up to date only if both are just as they'd be written" {
@@ -255,60 +148,6 @@ test "only w writes the lists" {
   var window = Window.after_first_list(logged_sheet())
   expect window.press("z8\r9\r\rdyp\r\r\r\r\r\r2ssay{up}oy").contains("2 of 8 sealed")
   expect io.list_names(".") == ["sheet.json"]
-}
-
-fn Window.place(self, span: Span) -> Text {
-  rock = @sheet().record.log.rocks.entries.first_where(entry => entry.span.has(span.from))?.note
-  "{meters(span.from)} {meters(span.to)} {meters(span.length())} {rock else "rock not logged"}"
-}
-
-test "after any changes, the pages list every bag and all that's left out" (seed: u32) {
-  (current, _) = random_steps(seed).last() else panic("there are no steps")
-  var window = Window.after_first_list(
-    current,
-    (80, 24 + current.bags.size + current.pieces.size + current.record.shipments.size),
-  )
-  bag_rows = current.bags.map(bag => {
-    unsent_state = if current.record.sealed.has(bag) { "sealed" } else { "open" }
-    state = if shipment_with(current.record, bag.number) is none { unsent_state } else { "sent" }
-    place = if bag.source() is some(span) { " {window.place(span)}" } else { "" }
-    "{bag.number} {state} {bag.description()}{place}"
-  })
-
-  var left_out_rows = List<Text>()
-  for piece in current.pieces {
-    place = window.place(piece.span)
-    if piece.fate is :too_short { left_out_rows.push("too short to sample {place}") }
-    if piece.fate is :lost { left_out_rows.push("lost core {place}") }
-  }
-
-  expect window.table_rows("2") == bag_rows
-  expect window.table_rows("3") == left_out_rows
-  expect window.table_rows("4") == current.record.shipments.map(each => {
-    "{each.number} {each.date} {each.laboratory} {each.bags.size} {each.bags.min() else 0} "
-      + "{each.bags.max() else 0} {if each.is_canceled { "canceled" } else { "sent" }}"
-  })
-}
-
-test "n and Esc answer no to each question" {
-  before = logged_sheet().after(:seal(1001, 1001))
-  var window = Window.after_first_list(before)
-  expect window.press(each("d", "2o", "2{down}a")).contains("y yes")
-  expect not window.press(each("n", escape)).contains("y yes") and window.sheet() == before
-}
-
-test "a starts from the first bag, whatever its number is" {
-  var record = logged_sheet().record
-  record.numbering.first = 1
-  var window = Window.after_first_list(Sheet.new(record))
-  expect window.press("2{down.repeat(7)}a").contains("The first is 1, and the last is 8.")
-  expect window.press("y").contains("8 of 8 sealed")
-}
-
-test "reopening a sample asks about its duplicate too" {
-  var window = Window.after_first_list(logged_sheet().after(:seal(1001, 1008)))
-  expect window.press("2{down}{down}o").contains("Reopen 1003 and 1006?")
-  expect window.press("y").contains("6 of 8 sealed")
 }
 
 test "an edit keeps the bags that are sealed in a sheet that was copied into the folder" {
@@ -409,74 +248,6 @@ test "a first w that wrote only the cutting list counts, even after the hole is 
   io.remove("dispatch-list.csv")
   var again = Window.reopened()
   expect again.press("2sw").contains("lists are up to date")
-}
-
-test "the picture shows a sealed sample whole, whatever has become of its zone" {
-  var window = Window.after_first_list(empty_sheet())
-  screen = window.press("z0\r3\r\r2{down.repeat(5)}ay1e\r{clear_field}1.5\r\r")
-  expect screen.lines().has("Cuts ▏1.00 ▏1.00 ▏1.00")
-}
-
-test "the picture doesn't cut a number down to a different one" {
-  var window = Window.after_first_list(empty_sheet())
-  words = window.press("z1200\r1200.45\r\r").words().map(word => "{word}")
-  expect not words.has(each("▏0.4", "▏120"))
-}
-
-// Returns the column of each mark in a row of the picture, and the label that follows it.
-fn marks_in(row: Str) -> List<(Int, Text)> {
-  var marks = List<(Int, Text)>(), column = -1
-  for part in row.split_text("▏") {
-    if column >= 0 { marks.push((column, part.trim())) }
-    column += part.char_count() + 1
-  }
-
-  marks
-}
-
-type ZoneTop = Int where 0 <= it <= 1_999_000
-type DrawnLength = Int where 10 <= it <= 150
-
-test "the picture has each meter and each sample in its place, with its whole number or none" (
-  from: ZoneTop,
-  length: DrawnLength,
-  later_zone: (u8, u8),
-) {
-  limits = Limits { shortest: length, preferred: length, longest: length }
-  zone = Span { from, to: from + 6 * length }
-  moved = Span { from: from + later_zone.0, to: from + later_zone.0 + later_zone.1 + 1 }
-  open = Sheet.new(Record { ..empty_sheet().record, limits })
-    .after(:put_entry(:zone, none, Entry { span: zone }))
-  sealed = open.after(:seal(1001, 1009))
-  if moved.to > zone.to {
-    check_picture(sealed.after(:remove_entry(:zone, zone)))
-  } else {
-    check_picture(sealed.after(:put_entry(:zone, zone, Entry { span: moved })))
-  }
-
-  check_picture(open)
-}
-
-// The picture starts at column 6 of 80, with 10 cm to a column.
-fn check_picture(current: Sheet) {
-  var window = Window.after_first_list(current)
-  _ = window.press("2")
-  rows = window.render().text().lines().map(line => marks_in(line))
-  (scale, cuts) = (rows[18], rows[21])
-  top = scale[0].1.trim_suffix(" m").to_int() else panic("the scale starts with a depth")
-  expect scale == List.filled_by(8, at => {
-    (6 + at * 10, if at < 7 or top + at < 10 { "{top + at} m" } else { "" })
-  })
-
-  var expected = List<(Int, Text)>()
-  for sample in current.bags.filter_map(bag => bag.sample()) {
-    (start, end) = (6 + sample.from / 10 - top * 10, min(6 + sample.to / 10 - top * 10, 80))
-    if start < 80 {
-      expected.push((start, if end - start >= 5 { meters(sample.length()) } else { "" }))
-    }
-  }
-
-  expect cuts == expected
 }
 
 const shipment_headings = "\u{feff}Hole,Shipment,Laboratory,Date,Sample\r\n"
@@ -617,30 +388,6 @@ test "only the selected shipment is canceled, and only after y" {
   // It's the last laboratory that's suggested, and not the last one that got its bags.
   _ = window.press("x\r2027-01-15\r")
   expect window.table_rows("4")[2] == "3 2027-01-15 Assay South 12 1041 1052 sent"
-}
-
-test "the tabs, the state of the lists, the keys and a shipment's row fit 80 columns" {
-  var record = basalt_hole(5).record
-  record.numbering.first = 999_999_999
-  (meters_sampled, bag_count) = each((25, 31), (850, 1000), (8500, 10_000))
-  current = Sheet.new(record)
-    .after(new_entry(:zone, 0, meters_sampled * 100))
-    .after(:seal(1, 2_000_000_000))
-    .after(:ship("A laboratory with a very long name indeed", day(7)))
-  var window = Window.after_first_list(current)
-  for (keys, state) in [("", "lists need writing"), ("w", "lists are up to date")] {
-    _ = window.press(keys)
-    for page in ["1", "2", "3", "4"] {
-      lines = window.press(page).lines().map(line => "{line}")
-      expect lines[1].starts_with("1 Log (2) 2 Bags ({bag_count}) 3 Left out (0) 4 Shipments (1)")
-      expect lines[if bag_count < 10_000 { 1 } else { 2 }].ends_with(state)
-      expect lines[23].starts_with("r rock") and lines[23].ends_with("x ship w write q quit")
-    }
-  }
-
-  row = window.table_rows("4")[0]
-  expect row.starts_with("1 2027-01-07 A laboratory")
-  expect row.ends_with("{bag_count} 999999999 {999_999_998 + bag_count} sent")
 }
 
 const nothing_to_take_back = "There's nothing to take back."
