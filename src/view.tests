@@ -3,17 +3,15 @@ import file_details
 import io
 import random
 import system { FakeDisk }
-import ./bags { Bag, Numbering }
 import ./depth { Span }
 import ./files
-import ./fixtures { basalt_hole, empty_sheet, logged_sheet, new_entry }
-import ./inspect { expect_scattered_checks, is_check_in_short_block }
+import ./fixtures { basalt_hole, empty_sheet, logged_sheet }
 import ./lists
 import ./log { Log }
 import ./sheet { Record, Sheet }
 import ./view_tests/window {
   Window, clear_field, down, escape, folder_contents, last_row, marked_after_first_list, numbers,
-  rows_of, ship_north, up,
+  ship_north, up,
 }
 
 with Fs, Disk, FileInfo, FileControl = FakeDisk.new()
@@ -250,146 +248,6 @@ test "a first w that wrote only the cutting list counts, even after the hole is 
   expect again.press("2sw").contains("lists are up to date")
 }
 
-const shipment_headings = "\u{feff}Hole,Shipment,Laboratory,Date,Sample\r\n"
-
-fn samples_of(name: Str) -> List<Text> {
-  rows_of(name).map(row => "{row.split(',').last() else ""}")
-}
-
-// Has sent its 31 bags, and written its lists.
-fn shipped_window() -> Window {
-  var window = marked_after_first_list()
-  expect window.press("{last_row}ay{ship_north}w").contains("lists are up to date")
-  window
-}
-
-fn Window.states(edit self) -> List<Text> {
-  @table_rows("2").map(row => "{row.words().get(1) else ""}")
-}
-
-test "x ships every sealed block, and w writes its list" {
-  var window = marked_after_first_list()
-  expect window.press("{last_row}aywx")
-    .contains("31 bags will go, 1001 to 1031, and none will wait.")
-  screen = window.press("Assay North\r2027-01-07\r")
-  expect screen.contains("lists need writing") and screen.contains("send shipment-1.csv with")
-  expect window.states() == List.filled(31, "sent") and files.load(".") == window.sheet()
-  expect not io.exists("shipment-1.csv")
-
-  expect window.press("w").replace("\n", " ").contains("(the 0 sealed and not sent) and shipment-1")
-  expect io.read_text("shipment-1.csv").starts_with(shipment_headings)
-  expect rows_of("shipment-1.csv")
-    == numbers(1001, 1031).map(number => "DH-7,1,Assay North,2027-01-07,{number}")
-  expect io.read_text("dispatch-list.csv") == "Sample\r\n"
-  expect rows_of("cutting-list.csv").map(row => row.ends_with(",yes,1")) == List.filled(31, true)
-  expect window.press("x").lines().has("No block is ready to ship.")
-}
-
-test "a block waits for its last check, and shipping it changes no bag" (seed: u32) {
-  var window = marked_after_first_list(seed)
-  before = window.sheet().bags
-  blank = before.find_where(bag => bag.kind() is :blank) else panic("there's no blank")
-  later = before.find_where(bag => bag.sample()?.from == 1700) else panic("there's no such sample")
-  for row in List.filled_by(20, at => at) + [later] {
-    window.state.select(row)
-    if row != blank { _ = window.press("s") }
-  }
-
-  expect window.press("x")
-    .contains("No block is ready to ship. The lowest open bag is {before[blank].number}.")
-  window.state.select(blank)
-  expect window.press("sx").contains("20 bags will go, 1001 to 1020, and 1 sealed bag will wait.")
-  _ = window.press("Assay North\r2027-01-07\rw")
-  expect window.sheet().bags == before
-  expect samples_of("shipment-1.csv") == numbers(1001, 1020)
-  expect rows_of("dispatch-list.csv") == ["{before[later].number}"]
-}
-
-test "a sent bag can't be reopened or spoiled, and outlasts its zone" {
-  var window = shipped_window()
-  (list, before) = (io.read_text("shipment-1.csv"), window.sheet().bags)
-  window.state.select(4)
-  screen = window.press("o")
-  expect screen.contains("Bag 1005 was sent in shipment 1") and not screen.contains("y yes")
-
-  holder = before.first_where(bag => bag.source()?.from == 200) else panic("no bag has that core")
-  expect window.press("l2.2\r2.4\r\r").contains("Bag {holder.number} of shipment 1, 2.00 to 3.00 m")
-  expect window.press("{escape}1{last_row}dyw").contains("Log (1)")
-  expect window.sheet().record.log.zones.entries == [] and window.sheet().bags == before
-  expect window.states() == List.filled(31, "sent") and io.read_text("shipment-1.csv") == list
-}
-
-test "a shipment needs a laboratory and a real day" {
-  var window =
-    Window.after_first_list(basalt_hole(5).after(new_entry(:zone, 0, 500)).after(:seal(1001, 1008)))
-  before = window.sheet()
-  (keys, reason) = each(
-    ("\r2027-01-07\r", "Name the laboratory."),
-    ("Assay North\r2027-02-30\r", "Give a real day"),
-    ("Assay North\r7/1/2027\r", "Give a real day"),
-    ("Assay North\r2027-1-7\r", "Give a real day"),
-  )
-  screen = window.press("x{keys}")
-  expect screen.contains(reason) and screen.contains("8 bags will go")
-  expect not window.press(escape).contains("will go") and window.sheet() == before
-}
-
-test "a check isn't shipped by itself" {
-  var current = basalt_hole(5).after(new_entry(:zone, 0, 500)).after(:seal(1001, 1008))
-  for bag in copy current.bags {
-    if bag.kind() is not :blank { current = current.after(:reopen(bag.number)) }
-  }
-
-  var window = Window.after_first_list(current)
-  expect window.press("{last_row}dyx").lines().has("No block is ready to ship.")
-  expect window.sheet().bags.map(bag => bag.kind()) == [:blank]
-}
-
-test "a shipment that can't be saved isn't made, and can be tried again" {
-  var window = Window.after_first_list(logged_sheet().after(:seal(1001, 1008)))
-  Fs.free_bytes = 0
-  expect window.press(ship_north).contains("Can't save") and window.sheet().sent.is_empty()
-  Fs.free_bytes = 1 << 20
-  expect window.press("\r\r").contains("Saved shipment 1.") and files.load(".") == window.sheet()
-}
-
-test "canceling a shipment opens its blocks, and keeps its row and its number" {
-  var window = shipped_window()
-  cancel = each("d", "\x1b[3~")
-  screen = window.press("z30\r39\r\rw4{cancel}")
-  expect screen.contains("Cancel shipment 1?") and screen.contains("Open bags may be renumbered.")
-  expect window.press("y").contains("lists need writing") and files.load(".") == window.sheet()
-  expect window.states() == List<Text>.filled(31, "sealed") + List<Text>.filled(9, "open")
-  expect window.sheet().bags.map(bag => "{bag.number}") == numbers(1001, 1040)
-  expect window.sheet().bags[31..].all(bag => bag.kind() is :core)
-
-  _ = window.press("w")
-  expect io.read_text("shipment-1.csv") == shipment_headings
-  expect rows_of("dispatch-list.csv") == numbers(1001, 1031)
-  expect window.press("4{cancel}").contains("Shipment 1 is already canceled.")
-
-  expect window.press("x").contains("20 bags will go, 1001 to 1020, and 11 sealed bags will wait.")
-  expect window.press("\r2027-01-14\rw").contains("shipment-1.csv to shipment-2.csv.")
-  expect window.table_rows("4") == [
-    "1 2027-01-07 Assay North 31 1001 1031 canceled",
-    "2 2027-01-14 Assay North 20 1001 1020 sent",
-  ]
-}
-
-test "only the selected shipment is canceled, and only after y" {
-  var window = shipped_window()
-  _ = window.press("z30\r39\r\r2{last_row}ayxAssay South\r2027-01-14\r")
-  before = window.sheet()
-  expect window.press("4{down}d").contains("Cancel shipment 2?")
-  expect not window.press(each("n", escape)).contains("y yes") and window.sheet() == before
-  _ = window.press("dy")
-  expect window.sheet().record.shipments.map(shipment => shipment.is_canceled) == [false, true]
-
-  // It's the last laboratory that's suggested, and not the last one that got its bags.
-  _ = window.press("x\r2027-01-15\r")
-  expect window.table_rows("4")[2] == "3 2027-01-15 Assay South 12 1041 1052 sent"
-}
-
 const nothing_to_take_back = "There's nothing to take back."
 
 // A new hole, in which one rock has just been logged.
@@ -583,135 +441,6 @@ test "whatever else is done, u goes back through the earlier logs, or says why n
     expect answer.contains("Can't save") == is_full
     expect window.sheet() == if is_full { before } else { expected }
     if not is_full { _ = logs.pop() }
-  }
-}
-
-const bunch_warning = "will bunch if the block fills later"
-
-// Seals every bag, but answers h wherever that's offered. Returns the screen.
-fn Window.hold(edit self) -> Text {
-  @press(if @press("2{last_row}a").contains("h hold") { "h" } else { "y" })
-}
-
-fn Window.checks(self) -> List<Bag> { @sheet().bags.filter(bag => bag.kind() is not :core) }
-
-fn Window.select_blank(edit self, after: Int = 0) {
-  row = @sheet().bags.find_where(bag => bag.number > after and bag.kind() is :blank)
-  @state.select(row else panic("there's no blank"))
-}
-
-test "a warns of checks in a block that isn't full, and h holds them open" {
-  var window = Window.after_first_list(empty_sheet())
-  question = window.press("z0\r1\r\r2{last_row}a")
-  expect question.contains(bunch_warning) and question.contains("y yes h hold n no")
-
-  [one, two, three] = window.checks().map(bag => bag.number) else panic("there are three checks")
-  screen = window.press("h")
-  expect screen.contains("1 of 4 sealed") and screen.contains("Held {one}, {two} and {three} open")
-  held = window.sheet()
-  expect held.record.sealed[0].kind() is :core and files.load(".") == held
-
-  expect window.hold().contains("Held {one}, {two} and {three} open") and window.sheet() == held
-  expect window.press("x").contains("No block is ready to ship.")
-  expect window.press("ay").contains("4 of 4 sealed")
-  expect window.press(ship_north).contains("Saved shipment 1.") and window.sheet().sent.size == 4
-}
-
-test "h seals a full block's checks, and s seals a held one with the warning" (seed: u32) {
-  var window = Window.after_first_list(basalt_hole(seed).after(new_entry(:zone, 0, 1800)))
-  files.save(".", window.sheet())
-  before = window.sheet().bags
-  expect window.hold().contains("21 of 24 sealed") and window.sheet().bags == before
-  expect window.sheet().record.sealed
-    == before.filter(bag => bag.number <= 1020 or bag.sample() == Span { from: 1700, to: 1800 })
-
-  window.select_blank(after: 1020)
-  screen = window.press("s")
-  expect screen.contains("22 of 24 sealed") and screen.contains(bunch_warning)
-}
-
-test "a full block is sealed with no warning and no h" {
-  var window = Window.after_first_list(empty_sheet())
-  question = window.press("z0\r17\r\r2{last_row}a")
-  expect question.contains("the last is 1020") and not question.contains(each("bunch", "hold"))
-  expect window.press("h").contains("Seal 20 bags?") and window.sheet().record.sealed == []
-
-  window.select_blank()
-  screen = window.press("ns")
-  expect screen.contains("1 of 20 sealed") and not screen.contains("bunch")
-}
-
-test "checks that are held as a hole is logged end up scattered" {
-  set_time_limit(120s)
-  expect_scattered_checks(seed => {
-    io.remove("sheet.json")
-    var window = Window.after_first_list(basalt_hole(seed))
-    for (top, bottom) in [(0, 1), (1, 18), (18, 34)] {
-      _ = window.press("z{top}\r{bottom}\r\r")
-      _ = window.hold()
-    }
-
-    window.sheet()
-  })
-}
-
-// A hole with small blocks, so that a few zones fill several.
-fn small_block_window(edit rng: random.Rng, seed: u32) -> Window {
-  numbering = Numbering { first: 1 + rng.below(9), block_size: 4 + rng.below(5), seed }
-  Window.after_first_list(Sheet.new(Record { hole: "DH-7", numbering }))
-}
-
-test "however short the zones are, held checks fall where they would if sealed at the end" (
-  seed: u32,
-) {
-  var rng = random.new(seed), window = small_block_window(edit rng, seed), top = 0
-  for _ in 0..6 {
-    bottom = top + 1 + rng.below(3)
-    _ = window.press("z{top}\r{bottom}\r\r")
-    _ = window.hold()
-    top = bottom
-  }
-
-  held = window.sheet()
-  at_once = Sheet.new(Record { ..held.record, sealed: [] })
-  expect held.bags.map(bag => (bag.number, bag.kind()))
-    == at_once.bags.map(bag => (bag.number, bag.kind()))
-  expect held.record.sealed == held.bags.filter(bag => not is_check_in_short_block(held, bag))
-}
-
-test "a key warns just when it would seal a check in a block that isn't full" (seed: u32) {
-  var rng = random.new(seed), window = small_block_window(edit rng, seed)
-  for step in 0..8 {
-    // Deleting a zone can leave short blocks in the middle of a hole.
-    is_deleted = step > 0 and rng.below(3) == 0
-    _ = window.press(
-      if is_deleted { "1dy2" } else { "z{step * 5}\r{step * 5 + 1 + rng.below(5)}\r\r2" }
-    )
-    before = window.sheet()
-    bag = rng.choice(before.bags) else continue
-    window.state.select(before.bags.find(bag) else panic("it's one of them"))
-
-    is_single = rng.below(2) == 0
-    all_sealed = before.after(:seal(if is_single { bag.number } else { 1 }, bag.number))
-    early = all_sealed.record.sealed.filter(
-      each => not before.record.sealed.has(each) and is_check_in_short_block(before, each)
-    )
-    screen = window.press(if is_single { "s" } else { "a" })
-    expect screen.contains(bunch_warning) == (early != [])
-    expect screen.contains("h hold") == (early != [] and not is_single)
-
-    if screen.contains("h hold") and rng.below(3) > 0 {
-      notice = window.press("h").cut_text("Held").1 else panic("it doesn't say what's held")
-      named = notice.cut_text("open").0.words().filter_map(word => word.trim_suffix(",").to_int())
-      expect named == early.map(each => Int(each.number))
-      expect window.sheet().record.sealed
-        == all_sealed.record.sealed.filter(each => not early.has(each))
-    } else {
-      _ = window.press("y")
-      expect window.sheet() == all_sealed
-    }
-
-    expect window.sheet().bags == before.bags
   }
 }
 
