@@ -1,0 +1,108 @@
+// A hole's first list, and the earlier hole's lists that it has to leave alone until then.
+import file_details
+import io
+import system { FakeDisk }
+import ../files
+import ../fixtures { empty_sheet, logged_sheet }
+import ../lists
+import ./window { Window, escape, folder_contents }
+
+with Fs, Disk, FileInfo, FileControl = FakeDisk.new()
+
+test "a new hole isn't saved beside lists that have come since it was opened" {
+  var window = Window.before_first_list(empty_sheet())
+  io.save("dispatch-list.csv", "Sample\r\n7001\r\n")
+  expect window.press(each("z0\r2\r\r", "w")).contains("an earlier hole's lists")
+  expect folder_contents() == ["Sample\r\n7001\r\n"]
+}
+
+test "a new hole's first w waits until an earlier hole's lists are moved away" {
+  var window = Window.before_first_list(empty_sheet())
+  _ = window.press("z0\r2\r\r")
+  io.save("dispatch-list.csv", "Sample\r\n7001\r\n")
+  before = folder_contents()
+  expect window.press("ww").contains("an earlier hole's lists") and folder_contents() == before
+  io.remove("dispatch-list.csv")
+  expect window.press("w").contains("lists are up to date")
+}
+
+test "a new hole is told to open the folder again if lists have come with their sheet" {
+  var window = Window.before_first_list(empty_sheet())
+  files.write_lists(".", logged_sheet())
+  expect window.press(each("z0\r2\r\r", "w")).contains("sheet.json has changed")
+}
+
+test "a new hole's first w can be tried again, wherever the disk failed" {
+  var window = Window.before_first_list(empty_sheet())
+  _ = window.press("z0\r2\r\r")
+  Disk.failing_changes = [each(0..32)]
+  _ = window.press("w")
+  Disk.failing_changes = []
+  expect window.press("2sw").contains("lists are up to date")
+  expect files.load(".")?.record.has_written_list == true
+}
+
+test "wherever the power fails in a first w, the sheet claims no list that it hasn't written" {
+  var window = Window.before_first_list(empty_sheet())
+  _ = window.press("z0\r2\r\r2s")
+  Disk.power_loss_after = each(0..32)
+  _ = window.press("w")
+  Disk.restart(each(0..4))
+  saved = files.load(".") else panic("it was saved")
+  if saved.record.has_written_list {
+    expect io.read_text("cutting-list.csv") == lists.cutting_list(saved)
+  } else {
+    expect not io.exists("dispatch-list.csv")
+  }
+}
+
+test "a first w that wrote only the cutting list counts, even after the hole is opened again" {
+  var window = Window.before_first_list(empty_sheet())
+  _ = window.press("z0\r2\r\r")
+  io.save("theirs.csv", "Sample\r\n")
+  file_details.make_symlink("theirs.csv", "dispatch-list.csv")
+  expect window.press("w").contains("Can't write the lists") and io.exists("cutting-list.csv")
+  io.remove("dispatch-list.csv")
+  var again = Window.reopened()
+  expect again.press("2sw").contains("lists are up to date")
+}
+
+type Mishap = nothing | damaged_sheet | other_sheet | full_disk | failing_call(Int)
+
+// Presses w while something goes wrong, and then puts that right.
+fn Window.write_despite(edit self, mishap: Mishap) {
+  own_sheet = Fs.files.get("sheet.json").map(saved => copy saved)
+  match mishap {
+    :nothing => return
+    :damaged_sheet => io.save("sheet.json", "half an edit")
+    :other_sheet => files.save(".", logged_sheet())
+    :full_disk => Fs.free_bytes = 0
+    :failing_call(after) => Disk.failing_calls = [after]
+  }
+
+  _ = @press("w")
+  (Fs.free_bytes, Disk.failing_calls) = (1 << 20, [])
+  if mishap is :damaged_sheet | :other_sheet {
+    if own_sheet is some(saved) { io.save("sheet.json", saved) } else { io.remove("sheet.json") }
+  }
+}
+
+test "whatever stopped its w, a hole that has written no list replaces none that has rows" {
+  var window = Window.before_first_list(empty_sheet())
+  _ = window.press(each("", "z0\r2\r\r"))
+  window.write_despite(
+    each(
+      [:nothing, :damaged_sheet, :other_sheet, :full_disk]
+        + List.filled_by(60, at => Mishap.failing_call(at))
+    )
+  )
+  if io.list_names(".").any(name => name.ends_with(".csv")) { return }
+
+  if each(true, false) and files.load(".") is not none { window = Window.reopened() }
+  path: Path = "./{each(files.cutting_name, files.dispatch_name, "shipment-1.csv")}"
+  io.save(path, "Sample\r\n7001\r\n")
+  _ = window.press("z5\r6\r\r")
+  _ = window.press(escape)
+  before = folder_contents()
+  expect window.press("w").contains("an earlier hole's lists") and folder_contents() == before
+}
