@@ -38,20 +38,15 @@ test "q quits, and Ctrl-C isn't a success" with scenarios {
 test "a hole can't be open in two windows" with scenarios {
   scenarios.run(main, autostart: false, () => {
     first = open_hole()
-    second = start_command("holes/DH-7", has_terminal: true)
-    expect second.wait_for_exit(1s) == 1
-    expect (second.stderr() + second.terminal_output()).contains("open in another window")
+    expect refused_start().contains("open in another window")
     press(first, "2", "no bags yet")
   })
 }
 
 test "a damaged sheet is reported and left alone" with scenarios {
   scenarios.run(main, autostart: false, () => {
-    write_file("hole/sheet.json", "shopping list")
-    process = start_command("hole", has_terminal: true)
-    expect process.wait_for_exit(1s) == 1
-    expect (process.stderr() + process.terminal_output()).contains("can't use sheet.json")
-    expect read_file("hole/sheet.json") == "shopping list"
+    write_file(sheet_path, "shopping list")
+    expect refused_start().contains("can't use sheet.json")
   })
 }
 
@@ -96,8 +91,7 @@ fn cutting_list_of_new_hole(folder: Str) -> Text {
   process = start_command(folder, has_terminal: true)
   press(process, "", "Hole DH-7")
   press(process, "z0\r60\r\rw", "lists are up to date")
-  process.type_text("q")
-  expect process.wait_for_exit(1s) == 0
+  quit(process)
   read_file("{folder}/cutting-list.csv") else panic("there's no cutting list")
 }
 
@@ -145,11 +139,8 @@ test "a saved hole opens with its bags as they were sealed" with scenarios {
 test "a sheet that breaks a rule is reported and left alone" with scenarios {
   scenarios.run(main, autostart: false, () => {
     broken = saved_hole.replace(`"to_cm": 300`, `"to_cm": 150`)
-    write_file("hole/sheet.json", broken)
-    process = start_command("hole", has_terminal: true)
-    expect process.wait_for_exit(1s) == 1
-    expect (process.stderr() + process.terminal_output()).contains("Sealed bag 1002, 1.00 to 2.00")
-    expect read_file("hole/sheet.json") == broken
+    write_file(sheet_path, broken)
+    expect refused_start().contains("Sealed bag 1002, 1.00 to 2.00")
   })
 }
 
@@ -159,8 +150,7 @@ test "a new hole is named after its folder, however the path is spelled" with sc
     for path in ["holes/DH-7", "./holes/DH-7//", "holes/DH-7/.", "holes/DH-7/photos/../"] {
       process = start_command(path, has_terminal: true)
       press(process, "", "Hole DH-7")
-      process.type_text("q")
-      expect process.wait_for_exit(1s) == 0
+      quit(process)
     }
   })
 }
@@ -186,15 +176,19 @@ fn open_sealed_hole() -> HostProcess {
   process
 }
 
-fn expect_refusal_for_missing_sheet() {
+// Expects the program to exit with 1 and leave the hole's files alone. Returns what it said.
+fn refused_start() -> Text {
   before = hole_files()
   process = start_command("holes/DH-7", has_terminal: true)
-  expect process.wait_for_exit(1s) == 1
-  for words in ["sheet.json is missing", "Put it back", "move the lists away to start a new hole"] {
-    expect (process.stderr() + process.terminal_output()).contains(words)
-  }
+  expect process.wait_for_exit(1s) == 1 and hole_files() == before
+  process.stderr() + process.terminal_output()
+}
 
-  expect hole_files() == before
+fn expect_refusal_for_missing_sheet() {
+  message = refused_start()
+  for words in ["sheet.json is missing", "Put it back", "move the lists away to start a new hole"] {
+    expect message.contains(words)
+  }
 }
 
 test "a hole whose sheet is missing is refused until that's put back" with scenarios {
@@ -425,10 +419,7 @@ test "a sheet whose shipment contradicts its bags is reported and left alone" wi
     quit(open_shipped_hole())
     saved = read_file(sheet_path) else panic("there's no sheet")
     write_file(sheet_path, saved.replace(`"block_size": 20`, `"block_size": 30`))
-    before = hole_files()
-    process = start_command("holes/DH-7", has_terminal: true)
-    expect process.wait_for_exit(1s) == 1 and hole_files() == before
-    expect (process.stderr() + process.terminal_output()).contains("The block of bag 1031 was sent")
+    expect refused_start().contains("The block of bag 1031 was sent")
   })
 }
 
@@ -523,7 +514,8 @@ fn earlier_hole() -> (Text, List<Text>) {
   (saved[0], copy saved[1..])
 }
 
-fn write_lists(lists: [Text]) {
+// Puts a cutting list and a dispatch list in the folder, as another program might.
+fn plant_lists(lists: [Text]) {
   for at, list in lists { write_file(hole_paths[1 + at], list) }
 }
 
@@ -539,7 +531,7 @@ test "after a refused w, a new hole still leaves an earlier hole's lists alone" 
     write_file(sheet_path, earlier_sheet.first_bytes(200))
     press(process, "w", "sheet.json is damaged")
 
-    write_lists(lists)
+    plant_lists(lists)
     remove_file(sheet_path)
     press(process, basalt_keys, "Can't save: the folder has an earlier hole's lists")
     process.type_text("\x1b")
@@ -554,7 +546,7 @@ test "an earlier hole's lists are left alone however often a new hole is opened"
     (_, lists) = earlier_hole()
     first = open_hole()
     press(first, basalt_keys, "Log (1)")
-    write_lists(lists)
+    plant_lists(lists)
     press(first, "w", refused_w)
     quit(first)
 
@@ -598,7 +590,7 @@ const hole_before_list_record = """
 test "a hole that an earlier version saved counts as having written its lists" with scenarios {
   scenarios.run(main, autostart: false, () => {
     write_file(sheet_path, hole_before_list_record)
-    write_lists([
+    plant_lists([
       "\u{feff}Hole,Bag,Contents,From (m),To (m),Length (m),Rock,Zone,Sealed,Shipment\r\n"
         + "DH-7,1001,reference,,,,,,yes,\r\n"
         + "DH-7,1002,core,0.00,1.00,1.00,rock not logged,,yes,\r\n"
@@ -621,8 +613,6 @@ test "a newer version's sheet is reported as that, and left alone" with scenario
   scenarios.run(main, autostart: false, () => {
     newer = saved_hole.replace(`"hole"`, `"extra": 1, "hole"`)
     write_file(sheet_path, newer)
-    process = start_command("holes/DH-7", has_terminal: true)
-    expect process.wait_for_exit(1s) == 1 and read_file(sheet_path) == newer
-    expect (process.stderr() + process.terminal_output()).contains("a newer version may have saved")
+    expect refused_start().contains("a newer version may have saved")
   })
 }
