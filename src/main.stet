@@ -119,7 +119,7 @@ fn run(folder: cli.File) -> ui.Ending {
   run_on_screen(edit state)
 }
 
-fn main() -> u8 {
+pub fn main() -> u8 {
   options = cli.read<Options>("coresheet") catch e { return cli.report(e) }
   ending = run(options.folder) catch e { return io.report(1, "coresheet: {e.message}") }
   match ending {
