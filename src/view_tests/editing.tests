@@ -3,7 +3,7 @@ import system { FakeDisk }
 import extra/term_ui as ui
 import ../files
 import ../fixtures { empty_sheet, logged_sheet }
-import ./window { Window, clear_field, down, escape }
+import ./window { Window, clear_field, delete, down, escape }
 
 with Fs, Disk, FileInfo, FileControl = FakeDisk.new()
 
@@ -38,6 +38,14 @@ test "an entry is deleted only after y" {
   expect window.press("n").contains("rock 0.00 3.00")
   expect not window.press("dy").contains("rock 0.00 3.00")
   expect window.press("dydydydy").contains("Nothing is logged yet")
+}
+
+test "the Delete key shows the entry that it would delete" {
+  var window = Window.before_first_list(empty_sheet())
+  question = window.press("l2.2\r2.4\rWashed out\r{delete}")
+  expect question.contains("Delete this lost core?")
+  expect question.contains("2.20 to 2.40 m Washed out")
+  expect window.press("y").contains("Nothing is logged yet")
 }
 
 test "new limits cut the samples again" {

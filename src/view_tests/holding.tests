@@ -73,6 +73,42 @@ test "a full block is sealed with no warning and no h" {
   expect screen.contains("1 of 20 sealed") and not screen.contains("bunch")
 }
 
+test "holding a reopened check seals nothing, and leaves the lists up to date" (seed: u32) {
+  var window =
+    Window.before_first_list(Sheet.new(Record { hole: "DH-7", numbering: Numbering { seed } }))
+  _ = window.press("z0\r1\r\r2{last_row}ay")
+  window.select_blank()
+  blank = window.state.selected_bag() else panic("it's selected")
+  question = window.press("oyw{last_row}a")
+  expect question.contains("Seal 1 bag?")
+  expect question.contains("That includes 1 check whose block isn't full.")
+
+  screen = window.press("h")
+  expect screen.contains("Held {blank.number} open. Leave a held bag unfilled.")
+  expect screen.contains("3 of 4 sealed") and screen.contains("lists are up to date")
+}
+
+test "held checks are still open in the next window, and are sealed once their block is full" {
+  var window = Window.before_first_list(empty_sheet())
+  _ = window.press("z0\r1\r\r2{last_row}ahw")
+
+  var again = Window.reopened()
+  screen = again.press("")
+  expect screen.contains("1 of 4 sealed") and screen.contains("lists are up to date")
+  question = again.press("z1\r17\r\r2{last_row}a")
+  expect question.contains("Seal 19 bags?") and not question.contains(each("bunch", "hold"))
+  expect again.press("y").contains("20 of 20 sealed")
+}
+
+test "if h can't be saved, the screen doesn't say that anything is held" {
+  var window = Window.before_first_list(empty_sheet())
+  _ = window.press("z0\r1\r\r")
+  io.save("sheet.json", io.read_text("sheet.json").replace("DH-7", "DH-8"))
+  screen = window.press("2{last_row}ah")
+  expect screen.contains("Can't save: sheet.json has changed. Quit, and open the hole again.")
+  expect screen.contains("0 of 4 sealed") and not screen.contains("Held")
+}
+
 test "checks that are held as a hole is logged end up scattered" {
   set_time_limit(120s)
   expect_scattered_checks(seed => {

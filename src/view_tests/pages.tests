@@ -6,7 +6,7 @@ import ../fixtures { basalt_hole, day, empty_sheet, logged_sheet, new_entry }
 import ../inspect { shipment_with }
 import ../random_holes { random_steps }
 import ../sheet { Sheet }
-import ./window { Window, down, left }
+import ./window { Window, down, left, right, shift_tab }
 
 with Fs, Disk, FileInfo, FileControl = FakeDisk.new()
 
@@ -22,6 +22,15 @@ test "each page lists its rows" {
   expect window.press("\t").contains("1006 open duplicate of 1003 3.20 4.20 1.00 Schist")
   expect window.press("3").contains("too short to sample 3.00 3.20 0.20 Quartz vein")
   expect window.press(left).contains("1005 open blank")
+}
+
+test "Tab, Shift-Tab and the arrows turn the pages, and go round at either end" {
+  var window = Window.before_first_list(empty_sheet())
+  (first_page, last_page) = ("Nothing is logged yet", "Nothing has been shipped")
+  expect window.press(shift_tab).contains(last_page)
+  expect window.press(right).contains(first_page)
+  expect window.press(left).contains(last_page)
+  expect window.press("\t").contains(first_page)
 }
 
 test "each page keeps its selection" {

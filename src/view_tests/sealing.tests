@@ -1,9 +1,10 @@
 // Sealing bags, and reopening them.
+import io
 import system { FakeDisk }
 import ../files
-import ../fixtures { logged_sheet }
+import ../fixtures { empty_sheet, logged_sheet }
 import ../sheet { Sheet }
-import ./window { Window, down, escape, up }
+import ./window { Window, down, escape, first_row, last_row, up }
 
 with Fs, Disk, FileInfo, FileControl = FakeDisk.new()
 
@@ -13,6 +14,17 @@ test "s seals a bag and moves to the next" {
   expect screen.contains("1002 sealed core") and screen.contains("1003 open core")
   expect window.press("{down}{down}{down}s").contains("Sealed 1003 and 1006.")
   expect files.load(".")?.record.sealed.size == 4
+}
+
+test "s passes over a sealed bag, stops at the last, and changes nothing" {
+  var window = Window.before_first_list(empty_sheet())
+  _ = window.press("z0\r17\r\r2{last_row}ayw")
+  saved = io.read_text("sheet.json")
+  for (move, number) in [(first_row, 1001), ("", 1002), (last_row, 1020), ("", 1020)] {
+    screen = window.press("{move}s")
+    expect screen.contains("Bag {number} is already sealed.")
+    expect screen.contains("lists are up to date") and io.read_text("sheet.json") == saved
+  }
 }
 
 test "a seals every bag down to the selected one, after y" {

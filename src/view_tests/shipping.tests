@@ -2,9 +2,9 @@
 import io
 import system { FakeDisk }
 import ../files
-import ../fixtures { basalt_hole, logged_sheet, new_entry }
+import ../fixtures { basalt_hole, empty_sheet, logged_sheet, new_entry }
 import ./window {
-  Window, down, escape, last_row, marked_after_first_list, numbers, rows_of, ship_north,
+  Window, delete, down, escape, last_row, marked_after_first_list, numbers, rows_of, ship_north,
 }
 
 with Fs, Disk, FileInfo, FileControl = FakeDisk.new()
@@ -42,6 +42,18 @@ test "x ships every sealed block, and w writes its list" {
   expect io.read_text("dispatch-list.csv") == "Sample\r\n"
   expect rows_of("cutting-list.csv").map(row => row.ends_with(",yes,1")) == List.filled(31, true)
   expect window.press("x").lines().has("No block is ready to ship.")
+}
+
+test "a first w writes the list of a shipment that was made before it" {
+  var window = Window.before_first_list(empty_sheet())
+  _ = window.press("z0\r5\r\r2{last_row}ay{ship_north}")
+  expect io.list_names(".") == ["sheet.json"]
+
+  _ = window.press("w")
+  expect rows_of("cutting-list.csv").size == 8 and rows_of("dispatch-list.csv") == []
+  expect samples_of("shipment-1.csv") == numbers(1001, 1008)
+  var again = Window.reopened()
+  expect again.press("").contains("lists are up to date")
 }
 
 test "a block waits for its last check, and shipping it changes no bag" (seed: u32) {
@@ -106,7 +118,7 @@ test "a sent bag can't be reopened or spoiled, and outlasts its zone" {
 
 test "canceling a shipment opens its blocks, and keeps its row and its number" {
   var window = shipped_window()
-  cancel = each("d", "\x1b[3~")
+  cancel = each("d", delete)
   screen = window.press("z30\r39\r\rw4{cancel}")
   expect screen.contains("Cancel shipment 1?") and screen.contains("Open bags may be renumbered.")
   expect window.press("y").contains("lists need writing") and files.load(".") == window.sheet()

@@ -11,7 +11,11 @@ import ../view
 pub const down = "\x1b[B"
 pub const up = "\x1b[A"
 pub const left = "\x1b[D"
+pub const right = "\x1b[C"
+pub const first_row = "\x1b[H"
 pub const last_row = "\x1b[F"
+pub const shift_tab = "\x1b[Z"
+pub const delete = "\x1b[3~"
 pub const escape = "\x1b"
 pub const clear_field = "\x15"
 pub const ship_north = "xAssay North\r2027-01-07\r"

@@ -4,7 +4,7 @@ import system { FakeDisk }
 import ../files
 import ../fixtures { empty_sheet, logged_sheet }
 import ../lists
-import ./window { Window, down, folder_contents, up }
+import ./window { Window, down, folder_contents, last_row, up }
 
 with Fs, Disk, FileInfo, FileControl = FakeDisk.new()
 
@@ -31,6 +31,16 @@ test "after any kind of change, the lists need writing" {
   expect window.press("w").contains("lists are up to date")
   keys = each("z8\r9\r\r", "e\r\r, altered\r", "dy", "pa\r\r\r\r\r\r", "2{down}s", "2oy")
   expect window.press(keys).contains("lists need writing")
+}
+
+test "a form that's saved with nothing altered leaves the lists up to date" {
+  var window = Window.before_first_list(empty_sheet())
+  _ = window.press("z0\r17\r\r2{last_row}ayw")
+  for (keys, title, field_count) in [("p", "Preferences", 6), ("1e", "Edit zone", 3)] {
+    expect window.press(keys).contains(title)
+    screen = window.press("\r".repeat(field_count))
+    expect screen.contains("lists are up to date") and not screen.contains(title)
+  }
 }
 
 test "lists that were written for a log that's since been deleted need writing" {
