@@ -9,6 +9,26 @@ import ./window { Window, escape, folder_contents }
 
 with Fs, Disk, FileInfo, FileControl = FakeDisk.new()
 
+fn is_first_list_recorded() -> Bool {
+  io.read_text("sheet.json").contains(`"has_written_list": true`)
+}
+
+// Shows a hole whose first w wrote the cutting list, and then couldn't save that it had.
+fn window_with_unrecorded_list() -> Window {
+  for failing in 0..32 {
+    for name in io.list_names(".") { io.remove("./{name}") }
+
+    var window = Window.before_first_list(empty_sheet())
+    _ = window.press("z0\r2\r\r")
+    Disk.failing_changes = [failing]
+    screen = window.press("w")
+    Disk.failing_changes = []
+    if screen.contains(`Can't write the lists: Can't save: "./sheet.json": `) { return window }
+  }
+
+  panic("that save never failed")
+}
+
 test "a new hole isn't saved beside lists that have come since it was opened" {
   var window = Window.before_first_list(empty_sheet())
   io.save("dispatch-list.csv", "Sample\r\n7001\r\n")
@@ -65,6 +85,49 @@ test "a first w that wrote only the cutting list counts, even after the hole is 
   io.remove("dispatch-list.csv")
   var again = Window.reopened()
   expect again.press("2sw").contains("lists are up to date")
+}
+
+test "wherever the disk failed, a first w that succeeds has lists that outlast a power cut" {
+  var window = Window.before_first_list(empty_sheet())
+  _ = window.press("z0\r2\r\r")
+  Disk.failing_changes = [each(0..32)]
+  if window.press("w").contains("Can't write the lists") { return }
+
+  Disk.restart(each(0..4))
+  var again = Window.reopened()
+  expect again.press("").contains("lists are up to date") and is_first_list_recorded()
+}
+
+test "if a first w can't save that it wrote a list, the next w does, and a change doesn't" {
+  var window = window_with_unrecorded_list()
+  expect io.list_names(".") == ["cutting-list.csv", "sheet.json"]
+  if each(true, false) { io.remove("sheet.json") }
+  expect window.press("2s").contains("Sealed") and not is_first_list_recorded()
+  expect window.press("w").contains("lists are up to date") and is_first_list_recorded()
+  expect io.read_text("cutting-list.csv") == lists.cutting_list(window.sheet())
+}
+
+test "a first list that wasn't recorded is an earlier hole's to the next window" {
+  _ = window_with_unrecorded_list()
+  var again = Window.reopened()
+  expect again.press("w").contains("an earlier hole's lists")
+}
+
+test "a first list isn't recorded over a sheet that has been copied into the folder" {
+  var window = window_with_unrecorded_list()
+  io.save("sheet.json", io.read_text("sheet.json").replace("DH-7", "DH-8"))
+  before = folder_contents()
+  expect window.press("w").contains("Can't write the lists: Can't save: sheet.json has changed.")
+  expect folder_contents() == before
+}
+
+test "a sheet that's restored from before the first w has changed, even if nothing else has" {
+  var window = Window.before_first_list(empty_sheet())
+  _ = window.press("z0\r2\r\r")
+  older = io.read_text("sheet.json")
+  _ = window.press("w")
+  io.save("sheet.json", older)
+  expect window.press(each("w", "2s")).contains("sheet.json has changed")
 }
 
 type Mishap = nothing | damaged_sheet | other_sheet | full_disk | failing_call(Int)
