@@ -2,7 +2,7 @@
 import io
 import json
 import ./bags { Kind }
-import ./lists { ListKind }
+import ./lists { ListId }
 import ./sheet { Record, Sheet }
 import ./shipments { ShipmentNumber }
 
@@ -11,6 +11,14 @@ pub const cutting_name = "cutting-list.csv"
 pub const dispatch_name = "dispatch-list.csv"
 
 pub fn shipment_name(number: ShipmentNumber) -> Text { "shipment-{number}.csv" }
+
+fn name_of(list: ListId) -> Text {
+  match list {
+    :cutting => cutting_name
+    :dispatch => dispatch_name
+    :shipment(number) => shipment_name(number)
+  }
+}
 
 // Returns the shipment whose list this name could be, on a disk that ignores case.
 fn shipment_named(name: Str) -> ShipmentNumber? {
@@ -67,62 +75,54 @@ pub EarlierLists is Shown {
   }
 }
 
-spec fn was_found_unused(folder: Path, name: Str, kind: ListKind) -> Bool {
+// Whether this one file was found to be missing, or to have nothing but its headings.
+spec fn had_no_rows(folder: Path, name: Str, list: ListId) -> Bool {
   (any io.exists(path) returned false { identical(path, path_of(folder, name)) })
-    or any io.read_text(path, _) returned list {
-      identical(path, path_of(folder, name)) and lists.has_no_entries(list, kind)
+    or any io.read_text(path, _) returned text {
+      identical(path, path_of(folder, name)) and lists.has_no_entries(text, list)
     }
 }
 
-spec fn were_found_unused(folder: Path, names: [Text]) -> Bool {
-  every name in names {
-    if shipment_named(name) is some(number) {
-      was_found_unused(folder, shipment_name(number), :shipment)
+// Whether that was found of every list that a hole could have left in the folder.
+spec fn was_folder_clear(folder: Path) -> Bool {
+  had_no_rows(folder, "cutting-list.csv", :cutting)
+    and had_no_rows(folder, "dispatch-list.csv", :dispatch)
+    and any io.list_names(listed) returned names {
+      identical(listed, folder) and every name in names {
+        if shipment_named(name) is some(number) {
+          had_no_rows(folder, "shipment-{number}.csv", :shipment(number))
+        }
+      }
     }
-  }
-}
-
-spec fn were_shipment_lists_unused(folder: Path) -> Bool {
-  any io.list_names(listed) returned names {
-    identical(listed, folder) and were_found_unused(folder, names)
-  }
 }
 
 // A list that can't be read may hold anything, so it counts as used.
-fn is_unused(path: Path, kind: ListKind) -> Bool {
-  (not io.exists(path) or lists.has_no_entries(io.read_text(path), kind)) catch _ { false }
+fn is_used(folder: Path, list: ListId) -> Bool {
+  claim result or had_no_rows(folder, name_of(list), list)
+
+  path = path_of(folder, name_of(list))
+  (io.exists(path) and not lists.has_no_entries(io.read_text(path), list)) catch _ { true }
 }
 
-// With no sheet, only the folder can say which shipments there were.
-fn has_used_shipment_lists(folder: Path) -> Bool {
-  claim result or were_shipment_lists_unused(folder)
+pub fn has_used_lists(folder: Path) -> Bool {
+  claim result or was_folder_clear(folder)
 
+  // With no sheet, only the folder can say which shipments there were.
   names = io.list_names(folder) catch _ { return true }
-  for at, name in names {
-    invariant were_found_unused(folder, names[..at])
+  possible = lists.with_shipments(names.filter_map(name => shipment_named(name)))
+  for at, list in possible {
+    invariant every earlier in possible[..at] { had_no_rows(folder, name_of(earlier), earlier) }
 
-    number = shipment_named(name) else continue
-    if not is_unused(path_of(folder, shipment_name(number)), :shipment) { return true }
+    if is_used(folder, list) { return true }
   }
 
   false
 }
 
-pub fn has_used_lists(folder: Path) -> Bool {
-  not is_unused(path_of(folder, cutting_name), :cutting)
-    or not is_unused(path_of(folder, dispatch_name), :dispatch)
-    or has_used_shipment_lists(folder)
-}
-
 // Returns none if a new hole can start in the folder.
 pub fn load(folder: Path) -> Sheet? {
   claim never uses files except [files.read]
-  claim if succeeds and result is none {
-    was_found_unused(folder, "cutting-list.csv", :cutting)
-      and was_found_unused(folder, "dispatch-list.csv", :dispatch)
-  }
-
-  claim if succeeds and result is none { were_shipment_lists_unused(folder) }
+  claim if succeeds and result is none { was_folder_clear(folder) }
 
   if read_record(folder) is some(record) { return Sheet.new(record) }
   if has_used_lists(folder) { fail EarlierLists {} }
@@ -189,6 +189,10 @@ spec fn is_known_to_have(folder: Path, current: Sheet) -> Bool {
       and found == current.record)
 }
 
+fn write(folder: Path, list: ListId, current: Sheet) {
+  io.save(path_of(folder, name_of(list)), lists.text_of(list, current))
+}
+
 // Writes the first of the lists. `write_lists` explains its claims.
 pub fn write_cutting_list(folder: Path, current: Sheet) {
   claim never uses files except [files.read, io.save]
@@ -204,15 +208,14 @@ pub fn write_cutting_list(folder: Path, current: Sheet) {
   claim if succeeds { was_saved(folder, "cutting-list.csv") }
 
   if check_unchanged(folder, current) is :missing { save(folder, current) }
-  io.save(path_of(folder, cutting_name), lists.cutting_list(current))
+  write(folder, :cutting, current)
 }
 
 // Whether the folder has this sheet's cutting list, with rows in it. An empty one could be
 // anyone's.
 pub fn has_cutting_list_of(folder: Path, current: Sheet) -> Bool {
-  list = lists.cutting_list(current)
-  not lists.has_no_entries(list, :cutting)
-    and state_of(path_of(folder, cutting_name), list) is :up_to_date
+  text = lists.cutting_list(current)
+  not lists.has_no_entries(text, :cutting) and state_of(folder, :cutting, text) is :up_to_date
 }
 
 pub fn write_lists(folder: Path, current: Sheet) {
@@ -249,11 +252,13 @@ pub fn write_lists(folder: Path, current: Sheet) {
   }
 
   write_cutting_list(folder, current)
-  io.save(path_of(folder, dispatch_name), lists.dispatch_list(current))
 
   // In this order, a canceled shipment's list is emptied before its bags are put on another.
-  for shipment in current.record.shipments {
-    io.save(path_of(folder, shipment_name(shipment.number)), lists.shipment_list(shipment))
+  all = lists.all_of(current)
+  for at, list in all {
+    invariant every earlier in all[..at] { was_saved(folder, name_of(earlier)) }
+
+    if list is not :cutting { write(folder, list, current) }
   }
 }
 
@@ -261,8 +266,8 @@ pub fn write_lists(folder: Path, current: Sheet) {
 pub type ListState = unwritten | out_of_date | up_to_date
 
 // A list that can't be read has to be written again, whatever the reason is.
-fn state_of(path: Path, expected: Str) -> ListState {
-  contents = io.read(path) catch e {
+fn state_of(folder: Path, list: ListId, expected: Str) -> ListState {
+  contents = io.read(path_of(folder, name_of(list))) catch e {
     return if e.reason is :missing { :unwritten } else { :out_of_date }
   }
 
@@ -270,15 +275,6 @@ fn state_of(path: Path, expected: Str) -> ListState {
 }
 
 pub fn list_state(folder: Path, current: Sheet) -> ListState {
-  cutting = state_of(path_of(folder, cutting_name), lists.cutting_list(current))
-  dispatch = state_of(path_of(folder, dispatch_name), lists.dispatch_list(current))
-  shipped = current.record.shipments.map(shipment => {
-    state_of(path_of(folder, shipment_name(shipment.number)), lists.shipment_list(shipment))
-  })
-
-  if cutting == dispatch and shipped.all(state => state == cutting) {
-    cutting
-  } else {
-    :out_of_date
-  }
+  states = lists.all_of(current).map(list => state_of(folder, list, lists.text_of(list, current)))
+  if states.all(state => state == states[0]) { states[0] } else { :out_of_date }
 }

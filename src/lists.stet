@@ -4,7 +4,7 @@ import ./bags { Number }
 import ./depth { Span, meters }
 import ./list_writer { ListWriter }
 import ./sheet { Sheet }
-import ./shipments { Sent, Shipment }
+import ./shipments { Sent, Shipment, ShipmentNumber }
 
 const columns_before_shipments: List<Text> = [
   "Hole", "Bag", "Contents", "From (m)", "To (m)", "Length (m)", "Rock", "Zone", "Sealed",
@@ -14,22 +14,44 @@ const cutting_columns: List<Text> = columns_before_shipments + ["Shipment"]
 const dispatch_column = "Sample"
 const shipment_columns: List<Text> = ["Hole", "Shipment", "Laboratory", "Date", "Sample"]
 
-pub type ListKind = cutting | dispatch | shipment
+pub type ListId = cutting | dispatch | shipment(ShipmentNumber)
 
-fn is_headings(row: [Text], kind: ListKind) -> Bool {
-  match kind {
+// Returns the lists of a hole that has these shipments.
+pub fn with_shipments(numbers: [ShipmentNumber]) -> List<ListId> {
+  claim every list: ListId {
+    result.has(list) == if list is :shipment(number) { numbers.has(number) } else { true }
+  }
+
+  always: List<ListId> = [:cutting, :dispatch]
+  always + numbers.map(number => ListId.shipment(number))
+}
+
+pub fn all_of(current: Sheet) -> List<ListId> {
+  with_shipments(current.record.shipments.map(shipment => shipment.number))
+}
+
+pub fn text_of(list: ListId, current: Sheet) -> Text {
+  match list {
+    :cutting => cutting_list(current)
+    :dispatch => dispatch_list(current)
+    :shipment(number) => shipment_list(current.record.shipments[number - 1])
+  }
+}
+
+fn is_headings(row: [Text], list: ListId) -> Bool {
+  match list {
     :cutting => row == cutting_columns or row == columns_before_shipments
     :dispatch => row == [dispatch_column]
-    :shipment => row == shipment_columns
+    :shipment(_) => row == shipment_columns
   }
 }
 
 // Whether a list has nothing but its headings, or nothing at all. A spreadsheet may have saved it
 // again, with other line endings or quotes.
-pub fn has_no_entries(list: Str, kind: ListKind) -> Bool {
-  var reader = csv.reader(list, ',')
+pub fn has_no_entries(text: Str, list: ListId) -> Bool {
+  var reader = csv.reader(text, ',')
   while (reader.next() catch _ { return false }) {
-    if not is_headings(reader.row, kind) { return false }
+    if not is_headings(reader.row, list) { return false }
   }
 
   true
