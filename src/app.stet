@@ -3,10 +3,13 @@ import io
 import system
 import time
 import zone
+import ./earlier_lists { EarlierLists }
+import ./list_files { ListState }
+import ./sheet_file
 import ./bags { Bag, Number }
 import ./cuts { Piece }
 import ./depth { Span }
-import ./files { EarlierLists, ListState }
+import ./files
 import ./form { Form }
 import ./history { History }
 import ./log { Entry, Layer }
@@ -83,7 +86,7 @@ pub type App {
   claim @has_written_list or not @contents.sheet.record.has_written_list
   claim every method {
     if @has_written_list and not old @has_written_list {
-      (files.write_cutting_list returned _) or files.has_cutting_list_of returned true
+      (files.write_cutting_list returned _) or list_files.has_cutting_list_of returned true
     }
   }
   // The history ends with the log that's on the screen.
@@ -92,7 +95,7 @@ pub type App {
   // `write_lists` has its own claim, since it goes on to save that sheet again if it has vanished.
   claim every method except [write_lists] {
     identical(@contents, old @contents)
-      or (last files.save(folder, saved) returned _
+      or (last sheet_file.save(folder, saved) returned _
         and identical(folder, @folder)
         and saved == @contents.sheet)
   }
@@ -109,7 +112,7 @@ pub type App {
 pub fn App.new(take folder: Path, take current: Sheet) -> App {
   claim result.has_written_list == current.record.has_written_list
 
-  list_state = files.list_state(folder, current)
+  list_state = list_files.list_state(folder, current)
   App {
     folder,
     has_written_list: current.record.has_written_list,
@@ -173,17 +176,17 @@ fn App.commit(edit self, action: Action) {
     fail NotChanged { message: refusal.message() }
   }
 
-  sheet_file = files.check_unchanged(@folder, @contents.sheet) catch e {
+  presence = sheet_file.check_unchanged(@folder, @contents.sheet) catch e {
     fail NotChanged { message: "Can't save: {e}" }
   }
 
   // This sheet would take the place of the one that those lists were written from.
-  if not @has_written_list and sheet_file is :missing and files.has_used_lists(@folder) {
+  if not @has_written_list and presence is :missing and earlier_lists.has_used_lists(@folder) {
     fail NotChanged { message: "Can't save: {EarlierLists {}}" }
   }
 
-  files.save(@folder, changed) catch e {
-    is_undone = files.undo_failed_save(@folder, changed, @contents.sheet)
+  sheet_file.save(@folder, changed) catch e {
+    is_undone = sheet_file.undo_failed_save(@folder, changed, @contents.sheet)
     warning = if is_undone { "" } else { ". The change may be there when the hole is next opened." }
     fail NotChanged { message: "Can't save: {e}{warning}" }
   }
@@ -249,7 +252,7 @@ pub fn App.submit_form(edit self) -> Size? {
   if change is :ship(_, _) {
     number = @contents.sheet.record.shipments.size
     @notice = Notice {
-      text: "Saved shipment {number}. Press w, and send {files.shipment_name(number)} with the bags.",
+      text: "Saved shipment {number}. Press w, and send {list_files.shipment_name(number)} with the bags.",
     }
   }
 
@@ -408,15 +411,15 @@ pub fn App.ask_to_cancel(edit self) {
 fn App.write_first_list(edit self) {
   if not @has_written_list {
     current = @contents.sheet
-    if files.has_used_lists(@folder) {
+    if earlier_lists.has_used_lists(@folder) {
       // If their sheet has come with them, say that instead.
-      _ = files.check_unchanged(@folder, current)
+      _ = sheet_file.check_unchanged(@folder, current)
       fail EarlierLists {}
     }
 
     files.write_cutting_list(@folder, current) catch io.Error(e) {
       // A save can fail at its last step, when the list is already in place.
-      if not files.has_cutting_list_of(@folder, current) { fail e }
+      if not list_files.has_cutting_list_of(@folder, current) { fail e }
     }
 
     @has_written_list = true
@@ -429,14 +432,14 @@ pub fn App.write_lists(edit self) {
   // All that it can change in the sheet is to say that a list was written, and that's saved first.
   claim identical(@contents, old @contents)
     or (@contents.sheet.record == Record { ..(old @contents).sheet.record, has_written_list: true }
-      and any files.save(folder, saved) returned _ {
+      and any sheet_file.save(folder, saved) returned _ {
         identical(folder, @folder) and saved == @contents.sheet
       })
 
   // A hole that has never written a list replaces none that has rows.
   claim before files.write_cutting_list(folder, _) {
     old @has_written_list
-      or (last files.has_used_lists(checked) returned false and identical(checked, folder))
+      or (last earlier_lists.has_used_lists(checked) returned false and identical(checked, folder))
   }
 
   // The other lists wait until the sheet says that they're its own.
@@ -456,9 +459,9 @@ pub fn App.write_lists(edit self) {
 }
 
 fn written_message(current: Sheet) -> Text {
-  cutting = "{files.cutting_name} ({current.bags.size.with_noun("bag", "bags")})"
-  dispatch = "{files.dispatch_name} (the {current.unsent_count()} sealed"
+  cutting = "{list_files.cutting_name} ({current.bags.size.with_noun("bag", "bags")})"
+  dispatch = "{list_files.dispatch_name} (the {current.unsent_count()} sealed"
   last = current.record.shipments.last() else return "Wrote {cutting} and {dispatch})."
-  earlier = if last.number > 1 { "{files.shipment_name(1)} to " } else { "" }
-  "Wrote {cutting}, {dispatch} and not sent) and {earlier}{files.shipment_name(last.number)}."
+  earlier = if last.number > 1 { "{list_files.shipment_name(1)} to " } else { "" }
+  "Wrote {cutting}, {dispatch} and not sent) and {earlier}{list_files.shipment_name(last.number)}."
 }

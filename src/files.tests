@@ -1,4 +1,5 @@
 import file_details
+import json
 import system { FakeDisk }
 import ./fixtures { day, logged_sheet, new_entry }
 import ./sheet { Change }
@@ -9,12 +10,12 @@ fn sealed_sheet() -> Sheet { logged_sheet().after(:seal(1001, 1006)) }
 
 test "a saved sheet comes back with the same plan" {
   expect load(".") is none
-  save(".", sealed_sheet())
+  sheet_file.save(".", sealed_sheet())
   expect load(".") == sealed_sheet()
 }
 
 test "a file that breaks the rules isn't loaded" {
-  save(".", sealed_sheet())
+  sheet_file.save(".", sealed_sheet())
   saved = io.read_text("sheet.json")
   (good, bad) = each(
     (`"to_cm": 300`, `"to_cm": 310`),    // Two rocks overlap.
@@ -30,10 +31,10 @@ test "a file that breaks the rules isn't loaded" {
 }
 
 test "a power cut while saving leaves the old sheet or the new one" {
-  save(".", logged_sheet())
+  sheet_file.save(".", logged_sheet())
   Disk.power_loss_after = each(0..10)
   was_saved = {
-    save(".", sealed_sheet())
+    sheet_file.save(".", sealed_sheet())
     true
   } catch _ {
     false
@@ -45,10 +46,11 @@ test "a power cut while saving leaves the old sheet or the new one" {
 }
 
 test "the lists are current until the plan changes" {
-  expect list_state(".", sealed_sheet()) is :unwritten
+  expect list_files.list_state(".", sealed_sheet()) is :unwritten
   write_lists(".", sealed_sheet())
-  expect list_state(".", sealed_sheet()) is :up_to_date
-  expect list_state(".", sealed_sheet().after(new_entry(:zone, 700, 800))) is :out_of_date
+  expect list_files.list_state(".", sealed_sheet()) is :up_to_date
+  expect list_files.list_state(".", sealed_sheet().after(new_entry(:zone, 700, 800)))
+    is :out_of_date
 }
 
 test "wherever the disk or the power fails, no list is left without a sheet" {
@@ -73,12 +75,12 @@ fn shipped_sheet() -> Sheet {
 }
 
 test "saved shipments come back the same" {
-  save(".", shipped_sheet())
+  sheet_file.save(".", shipped_sheet())
   expect load(".") == shipped_sheet()
 }
 
 test "a file whose shipments break the rules isn't loaded" {
-  save(".", shipped_sheet())
+  sheet_file.save(".", shipped_sheet())
   saved = json.encode(shipped_sheet().record)
   (good, bad) = each(
     (`"is_canceled":true`, `"is_canceled":false`),
@@ -96,15 +98,15 @@ test "a file whose shipments break the rules isn't loaded" {
 
 test "the lists are out of date if a shipment's is missing or altered" {
   write_lists(".", shipped_sheet())
-  expect list_state(".", shipped_sheet()) is :up_to_date
+  expect list_files.list_state(".", shipped_sheet()) is :up_to_date
   path: Path = "./{each("shipment-1.csv", "shipment-2.csv")}"
   if each(true, false) { io.remove(path) } else { io.save(path, io.read_text(path) + "1009\r\n") }
-  expect list_state(".", shipped_sheet()) is :out_of_date
+  expect list_files.list_state(".", shipped_sheet()) is :out_of_date
 }
 
 test "wherever the disk or the power fails, no bag is left on two shipments' lists" {
   write_lists(".", logged_sheet().after(:seal(1001, 1008)).after(:ship("Assay South", day(1))))
-  save(".", shipped_sheet())
+  sheet_file.save(".", shipped_sheet())
   if each(true, false) {
     Disk.power_loss_after = each(0..30)
   } else {
@@ -118,9 +120,12 @@ test "wherever the disk or the power fails, no bag is left on two shipments' lis
 
 // The first is from before there were shipments.
 const lists_and_headings = [
-  (cutting_name, "Hole,Bag,Contents,From (m),To (m),Length (m),Rock,Zone,Sealed"),
-  (cutting_name, "Hole,Bag,Contents,From (m),To (m),Length (m),Rock,Zone,Sealed,Shipment"),
-  (dispatch_name, "Sample"),
+  (list_files.cutting_name, "Hole,Bag,Contents,From (m),To (m),Length (m),Rock,Zone,Sealed"),
+  (
+    list_files.cutting_name,
+    "Hole,Bag,Contents,From (m),To (m),Length (m),Rock,Zone,Sealed,Shipment",
+  ),
+  (list_files.dispatch_name, "Sample"),
   ("shipment-1.csv", "Hole,Shipment,Laboratory,Date,Sample"),
   ("shipment-307.csv", "Hole,Shipment,Laboratory,Date,Sample"),
 ]
@@ -152,7 +157,7 @@ test "a list with anything else in it stops a new hole" {
 }
 
 test "a list that can't be read stops a new hole" {
-  name = each(cutting_name, dispatch_name, "shipment-2.csv")
+  name = each(list_files.cutting_name, list_files.dispatch_name, "shipment-2.csv")
   match each("denied", "not text", "a folder", "a broken link") {
     "denied" => {
       io.save("./{name}", "")
@@ -179,7 +184,7 @@ test "wherever the disk fails, a shipment's list isn't overlooked" {
 }
 
 test "a sheet that can't be read isn't taken for a new hole" {
-  save(".", sealed_sheet())
+  sheet_file.save(".", sealed_sheet())
   Disk.failing_calls = [each(0..6)]
   loaded = load(".") catch io.Error(_) { return }
   expect loaded == sealed_sheet()
@@ -188,7 +193,7 @@ test "a sheet that can't be read isn't taken for a new hole" {
 // Returns what the user is told of this sheet.json, if it arrives while a hole is open.
 fn conflict_with(saved: Str) -> Text {
   io.save("sheet.json", saved)
-  _ = check_unchanged(".", shipped_sheet()) catch e { return "{e}" }
+  _ = sheet_file.check_unchanged(".", shipped_sheet()) catch e { return "{e}" }
   "nothing"
 }
 

@@ -9,8 +9,10 @@ import terminal
 import extra/term_ui as ui
 import ./app { App }
 import ./bags { Numbering }
+import ./earlier_lists
 import ./files
 import ./sheet { Record, Sheet }
+import ./sheet_file
 import ./view
 
 // Logs drill core, and divides it into numbered samples.
@@ -36,7 +38,7 @@ claim never uses files except [
   files.read,
   io.make_folders,
   io.lock,
-  files.save,
+  sheet_file.save,
   files.write_cutting_list,
   files.write_lists,
 ]
@@ -60,15 +62,15 @@ fn load(folder: Path) -> Sheet? {
     reason: LogLine = match e {
       io.Error(problem) => "{problem}"
       json.Error(problem) => "{problem}"
-      files.NewerSheet(newer) =>
+      sheet_file.NewerSheet(newer) =>
         "a newer version may have saved it, since this one doesn't know {newer.path}"
       sheet.Refusal(refusal) => "{refusal.message()}"
-      files.EarlierLists(_) => fail Failure {
+      earlier_lists.EarlierLists(_) => fail Failure {
         message: "sheet.json is missing. Put it back, or move the lists away to start a new hole.",
       }
     }
 
-    fail Failure { message: "can't use {files.sheet_name}: {reason}" }
+    fail Failure { message: "can't use {sheet_file.sheet_name}: {reason}" }
   }
 }
 

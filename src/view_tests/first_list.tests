@@ -4,7 +4,9 @@ import io
 import system { FakeDisk }
 import ../files
 import ../fixtures { empty_sheet, logged_sheet }
+import ../list_files
 import ../lists
+import ../sheet_file
 import ./window { Window, escape, folder_contents }
 
 with Fs, Disk, FileInfo, FileControl = FakeDisk.new()
@@ -138,7 +140,7 @@ fn Window.write_despite(edit self, mishap: Mishap) {
   match mishap {
     :nothing => return
     :damaged_sheet => io.save("sheet.json", "half an edit")
-    :other_sheet => files.save(".", logged_sheet())
+    :other_sheet => sheet_file.save(".", logged_sheet())
     :full_disk => Fs.free_bytes = 0
     :failing_call(after) => Disk.failing_calls = [after]
   }
@@ -162,7 +164,7 @@ test "whatever stopped its w, a hole that has written no list replaces none that
   if io.list_names(".").any(name => name.ends_with(".csv")) { return }
 
   if each(true, false) and files.load(".") is not none { window = Window.reopened() }
-  path: Path = "./{each(files.cutting_name, files.dispatch_name, "shipment-1.csv")}"
+  path: Path = "./{each(list_files.cutting_name, list_files.dispatch_name, "shipment-1.csv")}"
   io.save(path, "Sample\r\n7001\r\n")
   _ = window.press("z5\r6\r\r")
   _ = window.press(escape)

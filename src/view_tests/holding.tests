@@ -8,6 +8,7 @@ import ../files
 import ../fixtures { basalt_hole, empty_sheet, new_entry }
 import ../inspect { expect_scattered_checks, is_check_in_short_block }
 import ../sheet { Record, Sheet }
+import ../sheet_file
 import ./window { Window, last_row, ship_north }
 
 with Fs, Disk, FileInfo, FileControl = FakeDisk.new()
@@ -51,7 +52,7 @@ test "a warns of checks in a block that isn't full, and h holds them open" {
 
 test "h seals a full block's checks, and s seals a held one with the warning" (seed: u32) {
   var window = Window.after_first_list(basalt_hole(seed).after(new_entry(:zone, 0, 1800)))
-  files.save(".", window.sheet())
+  sheet_file.save(".", window.sheet())
   before = window.sheet().bags
   expect window.hold().contains("21 of 24 sealed") and window.sheet().bags == before
   expect window.sheet().record.sealed

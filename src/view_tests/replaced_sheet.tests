@@ -3,15 +3,16 @@ import io
 import system { FakeDisk }
 import ../files
 import ../fixtures { empty_sheet, logged_sheet }
+import ../sheet_file
 import ./window { Window, escape, folder_contents, up }
 
 with Fs, Disk, FileInfo, FileControl = FakeDisk.new()
 
 test "an edit keeps the bags that are sealed in a sheet that was copied into the folder" {
-  files.save(".", logged_sheet())
+  sheet_file.save(".", logged_sheet())
   var window = Window.after_first_list(logged_sheet())
   from_the_shed = logged_sheet().after(:seal(1001, 1003))
-  files.save(".", from_the_shed)
+  sheet_file.save(".", from_the_shed)
   screen = window.press("z0\r1\r\r")
   expect files.load(".") == from_the_shed
   expect screen.contains("sheet.json has changed")
@@ -22,7 +23,7 @@ test "a window writes to the folder only while it shows the sheet that's there" 
   turns: List<(Bool, u8)>,
 ) {
   actions = ["2s", "2ay", "2{up}oy", "1dy", "z8\r9\r\r", "1e\r\rx\r", "px\r\r\r\r\r\r", "w"]
-  files.save(".", logged_sheet())
+  sheet_file.save(".", logged_sheet())
   var windows = [Window.after_first_list(logged_sheet()), Window.after_first_list(logged_sheet())]
   for (is_first, choice) in turns.first_items(12) {
     edit window = windows[if is_first { 0 } else { 1 }]

@@ -2,13 +2,14 @@
 import system { FakeDisk }
 import ../files
 import ../fixtures { logged_sheet }
+import ../sheet_file
 import ./window { Window }
 
 with Fs, Disk, FileInfo, FileControl = FakeDisk.new()
 
 test "whatever is pressed or clicked, the screen shows the sheet that's saved" (choices: List<u8>) {
   var window = Window.after_first_list(logged_sheet().after(:seal(1001, 1002)))
-  files.save(".", window.sheet())
+  sheet_file.save(".", window.sheet())
   _ = window.render()
   for choice in choices.first_items(40) {
     events = window.session.active_events()
@@ -37,7 +38,7 @@ test "a seal that can't be saved isn't shown" {
 
 test "wherever the disk fails in a save, the screen and the file agree about the change" {
   before = logged_sheet().after(:seal(1001, 1001))
-  files.save(".", before)
+  sheet_file.save(".", before)
   var window = Window.after_first_list(before)
   _ = window.press("2o")
   Disk.failing_changes = [each(0..10)]
@@ -50,7 +51,7 @@ test "wherever the disk fails in a save, the screen and the file agree about the
 
 test "if the disk keeps failing, the screen warns of a refused change that's in the file" {
   before = logged_sheet().after(:seal(1001, 1001))
-  files.save(".", before)
+  sheet_file.save(".", before)
   var window = Window.after_first_list(before)
   _ = window.press("2o")
   Disk.syncs_before_failure = each(0, 1)

@@ -8,6 +8,7 @@ import ../files
 import ../fixtures { basalt_hole, empty_sheet, logged_sheet }
 import ../log { Log }
 import ../sheet { Record, Sheet }
+import ../sheet_file
 import ./window {
   Window, clear_field, down, escape, last_row, marked_after_first_list, numbers, ship_north, up,
 }
@@ -155,7 +156,7 @@ test "wherever the disk fails in taking back, the screen, the file and the next 
 test "taking back doesn't write over a sheet that was copied into the folder" {
   var window = marked_after_first_list()
   from_the_shed = window.sheet().after(:seal(1001, 1003))
-  files.save(".", from_the_shed)
+  sheet_file.save(".", from_the_shed)
   expect window.press("1uy").contains("sheet.json has changed") and files.load(".") == from_the_shed
 }
 

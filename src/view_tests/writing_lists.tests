@@ -3,6 +3,7 @@ import io
 import system { FakeDisk }
 import ../files
 import ../fixtures { empty_sheet, logged_sheet }
+import ../list_files
 import ../lists
 import ./window { Window, down, folder_contents, last_row, up }
 
@@ -58,7 +59,7 @@ test "on opening, the lists are up to date only if both are just as they'd be wr
   var before = Window.after_first_list(current)
   expect before.press("").contains("lists are up to date")
 
-  path: Path = "./{each(files.cutting_name, files.dispatch_name)}"
+  path: Path = "./{each(list_files.cutting_name, list_files.dispatch_name)}"
   written = io.read_text(path)
   match each("removed", "cut short", "added to", "altered") {
     "removed" => io.remove(path)

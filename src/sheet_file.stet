@@ -1,0 +1,99 @@
+// Reads and saves a hole's sheet.json.
+import io
+import json
+import ./bags { Kind }
+import ./sheet { Record, Sheet }
+
+pub const sheet_name = "sheet.json"
+
+pub fn path_of(folder: Path, name: Str) -> Path { "{folder}/{name}" }
+
+// The saved sheet has a name that this version doesn't know. `path` says where.
+pub data NewerSheet { path: Text }
+
+pub NewerSheet is Shown {
+  fn text(self) -> Text {
+    "a newer version may have saved {sheet_name}. Quit, and open the hole in that version."
+  }
+}
+
+// `decode_saved` doesn't say whether this is why it failed, so the text is read again.
+fn has_unknown_field(saved: [u8]) -> Bool {
+  text = saved.utf8() else return false
+  _ = json.decode_known<Record>(text.trim_prefix("\u{feff}"), :known, false, false) catch stop {
+    return stop.unknown
+  }
+
+  false
+}
+
+// Whether the error is about what kind of thing a bag holds, and not about its depths or original.
+fn is_unknown_kind(problem: json.Error) -> Bool {
+  inside = problem.path.cut_text(".contents").1 else return false
+  name = inside.trim_prefix(".").cut('.').0.cut('[').0
+  problem.cause is :invalid and problem.has_wrong_form() and Kind.from_name(name) is none
+}
+
+pub fn read_record(folder: Path) -> Record? {
+  saved = io.read(path_of(folder, sheet_name)) catch io.Error { reason: :missing, .. } {
+    return none
+  }
+
+  json.decode_saved<Record>(saved) catch e {
+    if is_unknown_kind(e) or has_unknown_field(saved) { fail NewerSheet { path: e.path } }
+    fail e
+  }
+}
+
+pub table Conflict | advice: Str {
+  changed          | "has changed. Quit, and open the hole again."
+  damaged          | "is damaged. Move it away, and then make a change here to save this copy."
+}
+
+pub Conflict is Shown {
+  fn text(self) -> Text { "{sheet_name} {@advice}" }
+}
+
+pub type Presence = present | missing
+
+// Fails if the folder has any sheet but this one. The lock doesn't keep out a program that syncs or
+// restores the folder, and the sheet that it brings may have more bags sealed.
+pub fn check_unchanged(folder: Path, shown: Sheet) -> Presence {
+  saved = read_record(folder) catch json.Error(_) { fail Conflict.damaged }
+  record = saved else return :missing
+  if record != shown.record { fail Conflict.changed }
+  :present
+}
+
+pub fn saved_text(current: Sheet) -> Text { json.pretty(json.encode(current.record)) + "\n" }
+
+pub spec fn was_saved(folder: Path, name: Str) -> Bool {
+  any io.save(path, _, is_durable) returned _ {
+    identical(path, path_of(folder, name)) and is_durable
+  }
+}
+
+pub fn save(folder: Path, current: Sheet) {
+  claim never uses files except [io.save]
+  claim before io.save(path, saved, _) {
+    identical(path, path_of(folder, "sheet.json")) and saved == saved_text(current).bytes
+  }
+
+  claim if succeeds { was_saved(folder, "sheet.json") }
+
+  io.save(path_of(folder, sheet_name), saved_text(current))
+}
+
+// A save can fail at its last step, when the new file has already taken the old one's place. This
+// puts `kept` back if so, and returns false if the file may still hold `refused`.
+pub fn undo_failed_save(folder: Path, refused: Sheet, kept: Sheet) -> Bool {
+  may_hold_refused = (io.read(path_of(folder, sheet_name)) == saved_text(refused).bytes) catch e {
+    e.reason is not :missing
+  }
+
+  if may_hold_refused {
+    save(folder, kept) catch _ { return false }
+  }
+
+  true
+}
