@@ -113,6 +113,8 @@ pub fn dispatch_list(current: Sheet) -> Text {
   unsent_column(current.record.sealed.map(bag => bag.number), current.sent)
 }
 
+// This doesn't use a ListWriter, since it has no typed text: digits can't run as a formula, and
+// need no byte order mark. Adding a mark now would put every saved hole's lists out of date.
 fn unsent_column(numbers: [Number], sent: Sent) -> Text {
   var text = "{dispatch_column}\r\n"
   for number in numbers {

@@ -2,6 +2,7 @@
 import io
 import json
 import ./bags { Kind }
+import ./list_writer { byte_order_mark }
 import ./sheet { Record, Sheet }
 
 pub const sheet_name = "sheet.json"
@@ -17,10 +18,17 @@ pub NewerSheet is Shown {
   }
 }
 
-// `decode_saved` doesn't say whether this is why it failed, so the text is read again.
+// `decode_saved` doesn't say whether this is why it failed, so the text is read again, by a reader
+// that does. That has to accept just the same text, or it could stop somewhere else. So it's as
+// strict, and isn't shown the byte order mark that an editor may add, which `decode_saved` skips.
 fn has_unknown_field(saved: [u8]) -> Bool {
   text = saved.utf8() else return false
-  _ = json.decode_known<Record>(text.trim_prefix("\u{feff}"), :known, false, false) catch stop {
+  _ = json.decode_known<Record>(
+    text.trim_prefix(byte_order_mark),
+    :known,
+    accepts_quoted_numbers: false,
+    accepts_null_as_empty: false,
+  ) catch stop {
     return stop.unknown
   }
 
@@ -28,6 +36,11 @@ fn has_unknown_field(saved: [u8]) -> Bool {
 }
 
 // Whether the error is about what kind of thing a bag holds, and not about its depths or original.
+// Only its path tells those apart, by the name after `contents`:
+//   sealed[0].contents               an unknown kind that's a bare word, as "blank" is
+//   sealed[0].contents.pulp          an unknown kind that has values
+//   sealed[0].contents.core.from_cm  a known kind with a wrong depth
+//   sealed[0].contents.duplicate[0]  a known kind with a wrong original
 fn is_unknown_kind(problem: json.Error) -> Bool {
   inside = problem.path.cut_text(".contents").1 else return false
   name = inside.trim_prefix(".").cut('.').0.cut('[').0
