@@ -3,17 +3,17 @@ import io
 import system
 import time
 import zone
-import ./earlier_lists { EarlierLists }
-import ./list_files { ListState }
-import ./sheet_file
 import ./bags { Bag, Number }
 import ./cuts { Piece }
 import ./depth { Span }
-import ./files
+import ./earlier_lists { EarlierLists }
 import ./form { Form }
 import ./history { History }
+import ./hole_folder
+import ./list_files { ListState }
 import ./log { Entry, Layer }
 import ./sheet { Change, Record, Refusal, Sheet }
+import ./sheet_file
 import ./shipments { Shipment }
 
 pub table Page | title: Str {
@@ -86,7 +86,7 @@ pub type App {
   claim @has_written_list or not @contents.sheet.record.has_written_list
   claim every method {
     if @has_written_list and not old @has_written_list {
-      (files.write_cutting_list returned _) or list_files.has_cutting_list_of returned true
+      (hole_folder.write_cutting_list returned _) or list_files.has_cutting_list_of returned true
     }
   }
   // The history ends with the log that's on the screen.
@@ -103,7 +103,7 @@ pub type App {
   claim every method {
     if @list_state is :up_to_date {
       (old @list_state is :up_to_date and @contents.sheet.record == (old @contents).sheet.record)
-        or (last files.write_lists(folder, listed) returned _
+        or (last hole_folder.write_lists(folder, listed) returned _
           and identical(folder, @folder)
           and listed == @contents.sheet)
     }
@@ -417,7 +417,7 @@ fn App.write_first_list(edit self) {
       fail EarlierLists {}
     }
 
-    files.write_cutting_list(@folder, current) catch io.Error(e) {
+    hole_folder.write_cutting_list(@folder, current) catch io.Error(e) {
       // A save can fail at its last step, when the list is already in place.
       if not list_files.has_cutting_list_of(@folder, current) { fail e }
     }
@@ -437,17 +437,17 @@ pub fn App.write_lists(edit self) {
       })
 
   // A hole that has never written a list replaces none that has rows.
-  claim before files.write_cutting_list(folder, _) {
+  claim before hole_folder.write_cutting_list(folder, _) {
     old @has_written_list
       or (last earlier_lists.has_used_lists(checked) returned false and identical(checked, folder))
   }
 
   // The other lists wait until the sheet says that they're its own.
-  claim before files.write_lists(_, listed) { listed.record.has_written_list }
+  claim before hole_folder.write_lists(_, listed) { listed.record.has_written_list }
 
   {
     if not @contents.sheet.record.has_written_list { @write_first_list() }
-    files.write_lists(@folder, @contents.sheet)
+    hole_folder.write_lists(@folder, @contents.sheet)
   } catch e {
     @list_state = :out_of_date
     @notice = Notice { text: "Can't write the lists: {e}", is_problem: true }

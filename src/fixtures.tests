@@ -29,6 +29,15 @@ pub fn logged_sheet() -> Sheet {
   logged
 }
 
+// The same, with six of its eight bags sealed.
+pub fn sealed_sheet() -> Sheet { logged_sheet().after(:seal(1001, 1006)) }
+
+// Shipment 1 was canceled, and shipment 2 has its eight bags.
+pub fn shipped_sheet() -> Sheet {
+  ship = Change.ship("Assay North", day(7))
+  logged_sheet().after(:seal(1001, 1008)).after(ship).after(:cancel(1)).after(ship)
+}
+
 pub fn basalt_hole(seed: u32) -> Sheet {
   Sheet.new(Record { hole: "DH-7", numbering: Numbering { seed } })
     .after(new_entry(:rock, 0, 6000, "Basalt"))

@@ -10,7 +10,7 @@ import extra/term_ui as ui
 import ./app { App }
 import ./bags { Numbering }
 import ./earlier_lists
-import ./files
+import ./hole_folder
 import ./sheet { Record, Sheet }
 import ./sheet_file
 import ./view
@@ -28,10 +28,10 @@ const time_to_stop = 5s
 type Failure { message: LogLine }
 
 // The sheet isn't read until this window has the hole to itself.
-claim before files.load(_) { lock_folder returned _ }
+claim before hole_folder.load(_) { lock_folder returned _ }
 
 // A hole is started only if its folder was found to have no record of an earlier one.
-claim before new_sheet(_) { last files.load returned none }
+claim before new_sheet(_) { last hole_folder.load returned none }
 
 // Nothing else writes, renames or removes a file.
 claim never uses files except [
@@ -39,8 +39,8 @@ claim never uses files except [
   io.make_folders,
   io.lock,
   sheet_file.save,
-  files.write_cutting_list,
-  files.write_lists,
+  hole_folder.write_cutting_list,
+  hole_folder.write_lists,
 ]
 
 // Two windows on one hole would give the same number to different samples.
@@ -58,7 +58,7 @@ fn lock_folder(folder: Path) -> io.Lock {
 }
 
 fn load(folder: Path) -> Sheet? {
-  files.load(folder) catch e {
+  hole_folder.load(folder) catch e {
     reason: LogLine = match e {
       io.Error(problem) => "{problem}"
       json.Error(problem) => "{problem}"

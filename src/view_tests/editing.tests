@@ -1,7 +1,7 @@
 // Editing the log and the preferences, and answering a question.
 import system { FakeDisk }
 import extra/term_ui as ui
-import ../files
+import ../disk { is_on_disk }
 import ../fixtures { empty_sheet, logged_sheet }
 import ./window { Window, clear_field, delete, down, escape }
 
@@ -11,7 +11,7 @@ test "a log that's typed in is planned and saved" {
   var window = Window.after_first_list(empty_sheet())
   _ = window.press("r\r3\rBasalt\rr\r3.2\rQuartz vein\rr3.2\r9\rSchist\r")
   _ = window.press("z1\r7\rPyrite\rl4.2\r5\rWashed out\r")
-  expect window.sheet() == logged_sheet() and files.load(".") == logged_sheet()
+  expect window.sheet() == logged_sheet() and is_on_disk(logged_sheet())
   expect ui.highlighted_text(window.render()).contains("Washed out")
 }
 

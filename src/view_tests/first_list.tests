@@ -2,11 +2,11 @@
 import file_details
 import io
 import system { FakeDisk }
-import ../files
+import ../disk { save_sheet, write_lists_of }
 import ../fixtures { empty_sheet, logged_sheet }
+import ../hole_folder
 import ../list_files
 import ../lists
-import ../sheet_file
 import ./window { Window, escape, folder_contents }
 
 with Fs, Disk, FileInfo, FileControl = FakeDisk.new()
@@ -50,7 +50,7 @@ test "a new hole's first w waits until an earlier hole's lists are moved away" {
 
 test "a new hole is told to open the folder again if lists have come with their sheet" {
   var window = Window.before_first_list(empty_sheet())
-  files.write_lists(".", logged_sheet())
+  write_lists_of(logged_sheet())
   expect window.press(each("z0\r2\r\r", "w")).contains("sheet.json has changed")
 }
 
@@ -61,7 +61,7 @@ test "a new hole's first w can be tried again, wherever the disk failed" {
   _ = window.press("w")
   Disk.failing_changes = []
   expect window.press("2sw").contains("lists are up to date")
-  expect files.load(".")?.record.has_written_list == true
+  expect hole_folder.load(".")?.record.has_written_list == true
 }
 
 test "wherever the power fails in a first w, the sheet claims no list that it hasn't written" {
@@ -70,7 +70,7 @@ test "wherever the power fails in a first w, the sheet claims no list that it ha
   Disk.power_loss_after = each(0..32)
   _ = window.press("w")
   Disk.restart(each(0..4))
-  saved = files.load(".") else panic("it was saved")
+  saved = hole_folder.load(".") else panic("it was saved")
   if saved.record.has_written_list {
     expect io.read_text("cutting-list.csv") == lists.cutting_list(saved)
   } else {
@@ -140,7 +140,7 @@ fn Window.write_despite(edit self, mishap: Mishap) {
   match mishap {
     :nothing => return
     :damaged_sheet => io.save("sheet.json", "half an edit")
-    :other_sheet => sheet_file.save(".", logged_sheet())
+    :other_sheet => save_sheet(logged_sheet())
     :full_disk => Fs.free_bytes = 0
     :failing_call(after) => Disk.failing_calls = [after]
   }
@@ -163,7 +163,7 @@ test "whatever stopped its w, a hole that has written no list replaces none that
   )
   if io.list_names(".").any(name => name.ends_with(".csv")) { return }
 
-  if each(true, false) and files.load(".") is not none { window = Window.reopened() }
+  if each(true, false) and hole_folder.load(".") is not none { window = Window.reopened() }
   path: Path = "./{each(list_files.cutting_name, list_files.dispatch_name, "shipment-1.csv")}"
   io.save(path, "Sample\r\n7001\r\n")
   _ = window.press("z5\r6\r\r")

@@ -4,11 +4,10 @@ import random
 import system { FakeDisk }
 import ../bags { Bag, Numbering }
 import ../depth { Span }
-import ../files
+import ../disk { is_on_disk, save_sheet }
 import ../fixtures { basalt_hole, empty_sheet, new_entry }
 import ../inspect { expect_scattered_checks, is_check_in_short_block }
 import ../sheet { Record, Sheet }
-import ../sheet_file
 import ./window { Window, last_row, ship_north }
 
 with Fs, Disk, FileInfo, FileControl = FakeDisk.new()
@@ -42,7 +41,7 @@ test "a warns of checks in a block that isn't full, and h holds them open" {
   screen = window.press("h")
   expect screen.contains("1 of 4 sealed") and screen.contains("Held {one}, {two} and {three} open")
   held = window.sheet()
-  expect held.record.sealed[0].kind() is :core and files.load(".") == held
+  expect held.record.sealed[0].kind() is :core and is_on_disk(held)
 
   expect window.hold().contains("Held {one}, {two} and {three} open") and window.sheet() == held
   expect window.press("x").contains("No block is ready to ship.")
@@ -52,7 +51,7 @@ test "a warns of checks in a block that isn't full, and h holds them open" {
 
 test "h seals a full block's checks, and s seals a held one with the warning" (seed: u32) {
   var window = Window.after_first_list(basalt_hole(seed).after(new_entry(:zone, 0, 1800)))
-  sheet_file.save(".", window.sheet())
+  save_sheet(window.sheet())
   before = window.sheet().bags
   expect window.hold().contains("21 of 24 sealed") and window.sheet().bags == before
   expect window.sheet().record.sealed

@@ -1,20 +1,20 @@
 // A sheet.json that another program replaces while the hole is open.
 import io
 import system { FakeDisk }
-import ../files
+import ../disk { is_on_disk, save_sheet }
 import ../fixtures { empty_sheet, logged_sheet }
-import ../sheet_file
+import ../hole_folder
 import ./window { Window, escape, folder_contents, up }
 
 with Fs, Disk, FileInfo, FileControl = FakeDisk.new()
 
 test "an edit keeps the bags that are sealed in a sheet that was copied into the folder" {
-  sheet_file.save(".", logged_sheet())
+  save_sheet(logged_sheet())
   var window = Window.after_first_list(logged_sheet())
   from_the_shed = logged_sheet().after(:seal(1001, 1003))
-  sheet_file.save(".", from_the_shed)
+  save_sheet(from_the_shed)
   screen = window.press("z0\r1\r\r")
-  expect files.load(".") == from_the_shed
+  expect is_on_disk(from_the_shed)
   expect screen.contains("sheet.json has changed")
 }
 
@@ -23,11 +23,11 @@ test "a window writes to the folder only while it shows the sheet that's there" 
   turns: List<(Bool, u8)>,
 ) {
   actions = ["2s", "2ay", "2{up}oy", "1dy", "z8\r9\r\r", "1e\r\rx\r", "px\r\r\r\r\r\r", "w"]
-  sheet_file.save(".", logged_sheet())
+  save_sheet(logged_sheet())
   var windows = [Window.after_first_list(logged_sheet()), Window.after_first_list(logged_sheet())]
   for (is_first, choice) in turns.first_items(12) {
     edit window = windows[if is_first { 0 } else { 1 }]
-    saved = files.load(".") else panic("it was saved")
+    saved = hole_folder.load(".") else panic("it was saved")
     before = folder_contents()
     is_behind = window.sheet() != saved
     screen = window.press(actions[choice % actions.size])
@@ -36,7 +36,7 @@ test "a window writes to the folder only while it shows the sheet that's there" 
       expect folder_contents() == before
       window = Window.reopened()
     } else {
-      expect files.load(".") == window.sheet() and not screen.contains("Can't")
+      expect window.is_saved() and not screen.contains("Can't")
     }
   }
 }
@@ -47,7 +47,7 @@ test "a sheet that's damaged while the hole is open is left alone until it's mov
   expect window.press(each("2s", "2w")).contains("sheet.json is damaged")
   expect folder_contents() == ["half an edit"]
   io.remove("sheet.json")
-  expect window.press("s").contains("Sealed 1001.") and files.load(".") == window.sheet()
+  expect window.press("s").contains("Sealed 1001.") and window.is_saved()
 }
 
 fn says_newer_version(screen: Str) -> Bool {

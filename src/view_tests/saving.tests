@@ -1,15 +1,14 @@
 // Saving each change, and what happens if the disk fails.
 import system { FakeDisk }
-import ../files
+import ../disk { is_on_disk, save_sheet }
 import ../fixtures { logged_sheet }
-import ../sheet_file
 import ./window { Window }
 
 with Fs, Disk, FileInfo, FileControl = FakeDisk.new()
 
 test "whatever is pressed or clicked, the screen shows the sheet that's saved" (choices: List<u8>) {
   var window = Window.after_first_list(logged_sheet().after(:seal(1001, 1002)))
-  sheet_file.save(".", window.sheet())
+  save_sheet(window.sheet())
   _ = window.render()
   for choice in choices.first_items(40) {
     events = window.session.active_events()
@@ -17,7 +16,7 @@ test "whatever is pressed or clicked, the screen shows the sheet that's saved" (
     _ = window.render()
   }
 
-  expect files.load(".") == window.sheet()
+  expect window.is_saved()
 }
 
 test "a change that can't be saved isn't made, and can be tried again" {
@@ -26,7 +25,7 @@ test "a change that can't be saved isn't made, and can be tried again" {
   expect window.press("dy").contains("Can't save")
   expect window.press("z8\r9\r\r").contains("Can't save") and window.sheet() == logged_sheet()
   Fs.free_bytes = 1 << 20
-  expect window.press("\r\r\r").contains("zone 8.00 9.00") and files.load(".") == window.sheet()
+  expect window.press("\r\r\r").contains("zone 8.00 9.00") and window.is_saved()
 }
 
 test "a seal that can't be saved isn't shown" {
@@ -38,24 +37,24 @@ test "a seal that can't be saved isn't shown" {
 
 test "wherever the disk fails in a save, the screen and the file agree about the change" {
   before = logged_sheet().after(:seal(1001, 1001))
-  sheet_file.save(".", before)
+  save_sheet(before)
   var window = Window.after_first_list(before)
   _ = window.press("2o")
   Disk.failing_changes = [each(0..10)]
   was_refused = window.press("y").contains("Can't save")
   expect window.sheet() == if was_refused { before } else { logged_sheet() }
-  expect files.load(".") == window.sheet()
+  expect window.is_saved()
   Disk.restart(each(0..4))
-  expect files.load(".") == window.sheet()
+  expect window.is_saved()
 }
 
 test "if the disk keeps failing, the screen warns of a refused change that's in the file" {
   before = logged_sheet().after(:seal(1001, 1001))
-  sheet_file.save(".", before)
+  save_sheet(before)
   var window = Window.after_first_list(before)
   _ = window.press("2o")
   Disk.syncs_before_failure = each(0, 1)
   screen = window.press("y")
   expect screen.contains("Can't save") and window.sheet() == before
-  expect screen.contains("The change may be") == (files.load(".") != before)
+  expect screen.contains("The change may be") != is_on_disk(before)
 }

@@ -1,7 +1,6 @@
 // Shipping bags, and canceling a shipment.
 import io
 import system { FakeDisk }
-import ../files
 import ../fixtures { basalt_hole, empty_sheet, logged_sheet, new_entry }
 import ./window {
   Window, delete, down, escape, last_row, marked_after_first_list, numbers, rows_of, ship_north,
@@ -32,7 +31,7 @@ test "x ships every sealed block, and w writes its list" {
     .contains("31 bags will go, 1001 to 1031, and none will wait.")
   screen = window.press("Assay North\r2027-01-07\r")
   expect screen.contains("lists need writing") and screen.contains("send shipment-1.csv with")
-  expect window.states() == List.filled(31, "sent") and files.load(".") == window.sheet()
+  expect window.states() == List.filled(31, "sent") and window.is_saved()
   expect not io.exists("shipment-1.csv")
 
   expect window.press("w").replace("\n", " ").contains("(the 0 sealed and not sent) and shipment-1")
@@ -121,7 +120,7 @@ test "canceling a shipment opens its blocks, and keeps its row and its number" {
   cancel = each("d", delete)
   screen = window.press("z30\r39\r\rw4{cancel}")
   expect screen.contains("Cancel shipment 1?") and screen.contains("Open bags may be renumbered.")
-  expect window.press("y").contains("lists need writing") and files.load(".") == window.sheet()
+  expect window.press("y").contains("lists need writing") and window.is_saved()
   expect window.states() == List<Text>.filled(31, "sealed") + List<Text>.filled(9, "open")
   expect window.sheet().bags.map(bag => "{bag.number}") == numbers(1001, 1040)
   expect window.sheet().bags[31..].all(bag => bag.kind() is :core)
@@ -158,5 +157,5 @@ test "a shipment that can't be saved isn't made, and can be tried again" {
   Fs.free_bytes = 0
   expect window.press(ship_north).contains("Can't save") and window.sheet().sent.is_empty()
   Fs.free_bytes = 1 << 20
-  expect window.press("\r\r").contains("Saved shipment 1.") and files.load(".") == window.sheet()
+  expect window.press("\r\r").contains("Saved shipment 1.") and window.is_saved()
 }

@@ -4,11 +4,10 @@ import random
 import system { FakeDisk }
 import extra/term_ui as ui
 import ../depth { Span }
-import ../files
+import ../disk { is_on_disk, save_sheet }
 import ../fixtures { basalt_hole, empty_sheet, logged_sheet }
 import ../log { Log }
 import ../sheet { Record, Sheet }
-import ../sheet_file
 import ./window {
   Window, clear_field, down, escape, last_row, marked_after_first_list, numbers, ship_north, up,
 }
@@ -38,7 +37,7 @@ test "u takes back an added zone after y, and the bags get their numbers back" {
   screen = window.press(each("n", escape))
   expect screen.contains("Bags (34)") and not screen.contains("y yes")
 
-  expect window.press("uy").contains("lists need writing") and files.load(".") == window.sheet()
+  expect window.press("uy").contains("lists need writing") and window.is_saved()
   expect window.sheet().bags.map(bag => "{bag.number}") == numbers(1001, 1031)
   expect window.press("w").contains("lists are up to date")
   expect io.read("cutting-list.csv") == first_list
@@ -124,7 +123,7 @@ test "taking back is refused while it would spoil a sent or sealed bag, and stay
   shipped = window.sheet()
   screen = window.press("1uy")
   expect screen.contains("of shipment 1, {harm}") and screen.contains("lists are up to date")
-  expect window.sheet() == shipped and files.load(".") == shipped
+  expect window.sheet() == shipped and window.is_saved()
 
   screen_after_cancel = window.press("4dy1uy")
   expect screen_after_cancel.contains("Sealed bag") and screen_after_cancel.contains(harm)
@@ -140,7 +139,7 @@ test "if taking back can't be saved, that change is still the next" {
   screen = window.press("uy")
   expect screen.contains("Can't save") and screen.contains("zone 0.00 5.00")
   Fs.free_bytes = 1 << 20
-  expect window.table_rows("uy") == [basalt_row] and files.load(".") == window.sheet()
+  expect window.table_rows("uy") == [basalt_row] and window.is_saved()
 }
 
 test "wherever the disk fails in taking back, the screen, the file and the next u agree" {
@@ -148,7 +147,7 @@ test "wherever the disk fails in taking back, the screen, the file and the next 
   _ = window.press("z0\r5\r\ru")
   Disk.failing_changes = [each(0..10)]
   was_refused = window.press("y").contains("Can't save")
-  expect files.load(".") == window.sheet()
+  expect window.is_saved()
   expect window.sheet().record.log.zones.entries.size == if was_refused { 1 } else { 0 }
   expect window.press("u").contains(if was_refused { "added zone" } else { "added rock" })
 }
@@ -156,8 +155,8 @@ test "wherever the disk fails in taking back, the screen, the file and the next 
 test "taking back doesn't write over a sheet that was copied into the folder" {
   var window = marked_after_first_list()
   from_the_shed = window.sheet().after(:seal(1001, 1003))
-  sheet_file.save(".", from_the_shed)
-  expect window.press("1uy").contains("sheet.json has changed") and files.load(".") == from_the_shed
+  save_sheet(from_the_shed)
+  expect window.press("1uy").contains("sheet.json has changed") and is_on_disk(from_the_shed)
 }
 
 table Move      | keys: Str {

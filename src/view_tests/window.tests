@@ -3,8 +3,8 @@ import io
 import extra/term_ui as ui
 import extra/tui
 import ../app { App }
-import ../files
 import ../fixtures { basalt_hole }
+import ../hole_folder
 import ../sheet { Record, Sheet }
 import ../view
 
@@ -36,7 +36,7 @@ pub fn Window.before_first_list(current: Sheet) -> Window {
 
 // Opens the hole that's saved in the folder, whose file says whether it has written a list.
 pub fn Window.reopened() -> Window {
-  saved = files.load(".") else panic("no hole is saved")
+  saved = hole_folder.load(".") else panic("no hole is saved")
   Window { state: App.new(".", saved), session: ui.Session.new((80, 24)) }
 }
 
@@ -58,6 +58,9 @@ pub fn Window.press(edit self, keys: Str) -> Text {
 }
 
 pub fn Window.sheet(self) -> Sheet { @state.contents.sheet }
+
+// Whether the hole would open again just as it's shown.
+pub fn Window.is_saved(self) -> Bool { hole_folder.load(".") == @sheet() }
 
 // Returns the table's rows after these keys. It has to be tall enough to show them all.
 pub fn Window.table_rows(edit self, keys: Str) -> List<Text> {

@@ -1,7 +1,7 @@
 // Writing the lists, and saying whether they're up to date.
 import io
 import system { FakeDisk }
-import ../files
+import ../disk { write_lists_of }
 import ../fixtures { empty_sheet, logged_sheet }
 import ../list_files
 import ../lists
@@ -55,7 +55,7 @@ test "lists that were written for a log that's since been deleted need writing" 
 
 test "on opening, the lists are up to date only if both are just as they'd be written" {
   current = logged_sheet().after(:seal(1001, 1002))
-  files.write_lists(".", current)
+  write_lists_of(current)
   var before = Window.after_first_list(current)
   expect before.press("").contains("lists are up to date")
 
@@ -73,7 +73,7 @@ test "on opening, the lists are up to date only if both are just as they'd be wr
 }
 
 test "wherever the disk fails in w, the lists are written or the screen says that they aren't" {
-  files.write_lists(".", logged_sheet())
+  write_lists_of(logged_sheet())
   var window = Window.after_first_list(logged_sheet())
   _ = window.press("2s")
   Disk.failing_changes = [each(0..16)]

@@ -1,0 +1,10 @@
+// Puts a hole on a test's fake disk, as one that has written a list, and looks for it there.
+import ./hole_folder
+import ./sheet { Sheet }
+import ./sheet_file
+
+pub fn save_sheet(current: Sheet) { sheet_file.save(".", current) }
+
+pub fn write_lists_of(current: Sheet) { hole_folder.write_lists(".", current) }
+
+pub fn is_on_disk(expected: Sheet) -> Bool { hole_folder.load(".") == expected }
