@@ -1,16 +1,14 @@
 // The state of the interface, and what the user can do to it.
-import io
 import system
 import time
 import zone
 import ./bags { Bag, Number }
 import ./cuts { Piece }
 import ./depth { Span }
-import ./earlier_lists { EarlierLists }
 import ./form { Form }
 import ./history { History }
-import ./hole_folder
-import ./list_files { ListState }
+import ./hole_folder { Hole, HoleFolder }
+import ./list_files
 import ./log { Entry, Layer }
 import ./sheet { Change, Record, Refusal, Sheet }
 import ./sheet_file
@@ -61,64 +59,51 @@ pub type Dialog = closed | form(Form) | question(Question)
 
 pub data Notice { text: Text, is_problem: Bool = false }
 
-// Why a change wasn't made, in words for the user.
-type NotChanged { message: Text }
-
-NotChanged is Shown {
-  fn text(self) -> Text { @message }
-}
-
 pub type App {
-  folder: Path,
-  // The sheet says this too, unless the disk failed just after the first list was written.
-  has_written_list: Bool,
+  pub readonly folder: HoleFolder,
   // The whole App is copied at every key, so these two are shared.
   pub readonly contents: Frozen<Contents>,
   history: Frozen<History>,
-  pub readonly list_state: ListState,
   pub page: Page = :log,
   // The selected row of each page.
   selections: [Size; 4] = [0; 4],
   pub dialog: Dialog = :closed,
   pub notice: Notice? = none,
 }
-  // Only writing a list counts as having written one, here or in the sheet that's saved.
-  claim @has_written_list or not @contents.sheet.record.has_written_list
   claim every method {
-    if @has_written_list and not old @has_written_list {
-      (hole_folder.write_cutting_list returned _) or list_files.has_cutting_list_of returned true
-    }
+    hole_folder.is_earned((old @folder).first_list, @folder.first_list)
   }
   // The history ends with the log that's on the screen.
   claim @history.logs.last() == @contents.sheet.record.log
   // The sheet on the screen is replaced only by one that has just been saved.
-  // `write_lists` has its own claim, since it goes on to save that sheet again if it has vanished.
-  claim every method except [write_lists] {
+  claim every method {
     identical(@contents, old @contents)
-      or (last sheet_file.save(folder, saved) returned _
-        and identical(folder, @folder)
+      or (last sheet_file.save(path, saved, _) returned _
+        and identical(path, @folder.path)
         and saved == @contents.sheet)
+  }
+  // Even if it isn't replaced, no other sheet is the last to be saved.
+  claim every method {
+    if last sheet_file.save(_, saved, _) returned _ { saved == @contents.sheet }
   }
   // The lists stop being up to date when the sheet changes, and only writing them makes them so.
   claim every method {
-    if @list_state is :up_to_date {
-      (old @list_state is :up_to_date and @contents.sheet.record == (old @contents).sheet.record)
-        or (last hole_folder.write_lists(folder, listed) returned _
-          and identical(folder, @folder)
+    if @folder.list_state is :up_to_date {
+      ((old @folder).list_state is :up_to_date
+          and @contents.sheet.record == (old @contents).sheet.record)
+        or (last HoleFolder.write_lists(folder, listed) returned _
+          and identical(folder.path, @folder.path)
           and listed == @contents.sheet)
     }
   }
 
-pub fn App.new(take folder: Path, take current: Sheet) -> App {
-  claim result.has_written_list == current.record.has_written_list
+pub fn App.new(take path: Path, take hole: Hole) -> App {
+  claim result.folder.first_list == hole.first_list
 
-  list_state = list_files.list_state(folder, current)
   App {
-    folder,
-    has_written_list: current.record.has_written_list,
-    history: Frozen.of(History.new(current.record.log)),
-    contents: Frozen.of(Contents.new(current)),
-    list_state,
+    folder: HoleFolder.new(path, hole),
+    history: Frozen.of(History.new(hole.sheet.record.log)),
+    contents: Frozen.of(Contents.new(take hole.sheet)),
   }
 }
 
@@ -144,7 +129,6 @@ pub fn App.selected_entry(self) -> LogRow? {
 }
 
 fn App.commit(edit self, action: Action) {
-  require @has_written_list or action is not :make(:note_list_written)
   spec earlier = (old @history).logs
   claim if fails {
     @history.logs == earlier and identical(@contents, old @contents)
@@ -163,37 +147,13 @@ fn App.commit(edit self, action: Action) {
         == Record { ..(old @contents).sheet.record, log: earlier[earlier.size - 2] }
   }
 
-  claim if succeeds and action is :make(:note_list_written) {
-    @contents.sheet.record == Record { ..(old @contents).sheet.record, has_written_list: true }
-  }
-
   change = match action {
     :make(asked) => asked
     :take_back => (@history.latest() else panic("there's a change to take back")).reversal()
   }
 
-  changed = @contents.sheet.after(change) catch refusal {
-    fail NotChanged { message: refusal.message() }
-  }
-
-  presence = sheet_file.check_unchanged(@folder, @contents.sheet) catch e {
-    fail NotChanged { message: "Can't save: {e}" }
-  }
-
-  // This sheet would take the place of the one that those lists were written from.
-  if not @has_written_list and presence is :missing and earlier_lists.has_used_lists(@folder) {
-    fail NotChanged { message: "Can't save: {EarlierLists {}}" }
-  }
-
-  sheet_file.save(@folder, changed) catch e {
-    is_undone = sheet_file.undo_failed_save(@folder, changed, @contents.sheet)
-    warning = if is_undone { "" } else { ". The change may be there when the hole is next opened." }
-    fail NotChanged { message: "Can't save: {e}{warning}" }
-  }
-
-  if changed.record != @contents.sheet.record and @list_state is :up_to_date {
-    @list_state = :out_of_date
-  }
+  changed = @contents.sheet.after(change)
+  @folder.save_change(@contents.sheet, changed)
 
   (before, after) = (@contents.sheet.record.log, changed.record.log)
   match action {
@@ -244,7 +204,7 @@ pub fn App.submit_form(edit self) -> Size? {
   }
 
   @commit(:make(change)) catch e {
-    @dialog = :form(Form { ..filled, problem: e.message })
+    @dialog = :form(Form { ..filled, problem: "{e}" })
     return 0
   }
 
@@ -291,7 +251,7 @@ pub fn App.ask_to_take_back(edit self) {
 // Returns false, and tells the user why, if the change wasn't made.
 fn App.try_commit(edit self, action: Action) -> Bool {
   @commit(action) catch e {
-    @notice = Notice { text: e.message, is_problem: true }
+    @notice = Notice { text: "{e}", is_problem: true }
     return false
   }
 
@@ -406,55 +366,14 @@ pub fn App.ask_to_cancel(edit self) {
   })
 }
 
-// Writes a new hole's first list, and then saves that it has. In the other order, a failure would
-// leave it free to replace an earlier hole's lists.
-fn App.write_first_list(edit self) {
-  if not @has_written_list {
-    current = @contents.sheet
-    if earlier_lists.has_used_lists(@folder) {
-      // If their sheet has come with them, say that instead.
-      _ = sheet_file.check_unchanged(@folder, current)
-      fail EarlierLists {}
-    }
-
-    hole_folder.write_cutting_list(@folder, current) catch io.Error(e) {
-      // A save can fail at its last step, when the list is already in place.
-      if not list_files.has_cutting_list_of(@folder, current) { fail e }
-    }
-
-    @has_written_list = true
-  }
-
-  @commit(:make(:note_list_written))
-}
-
 pub fn App.write_lists(edit self) {
-  // All that it can change in the sheet is to say that a list was written, and that's saved first.
   claim identical(@contents, old @contents)
-    or (@contents.sheet.record == Record { ..(old @contents).sheet.record, has_written_list: true }
-      and any sheet_file.save(folder, saved) returned _ {
-        identical(folder, @folder) and saved == @contents.sheet
-      })
 
-  // A hole that has never written a list replaces none that has rows.
-  claim before hole_folder.write_cutting_list(folder, _) {
-    old @has_written_list
-      or (last earlier_lists.has_used_lists(checked) returned false and identical(checked, folder))
-  }
-
-  // The other lists wait until the sheet says that they're its own.
-  claim before hole_folder.write_lists(_, listed) { listed.record.has_written_list }
-
-  {
-    if not @contents.sheet.record.has_written_list { @write_first_list() }
-    hole_folder.write_lists(@folder, @contents.sheet)
-  } catch e {
-    @list_state = :out_of_date
+  @folder.write_lists(@contents.sheet) catch e {
     @notice = Notice { text: "Can't write the lists: {e}", is_problem: true }
     return
   }
 
-  @list_state = :up_to_date
   @notice = Notice { text: written_message(@contents.sheet) }
 }
 

@@ -83,7 +83,6 @@ fn wanted(current: Sheet, change: Change) -> Model {
     :cancel(number) => for edit shipment in model.shipments {
       if shipment.number == number { shipment.is_canceled = true }
     }
-    :note_list_written => {}
   }
 
   model

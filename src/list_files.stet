@@ -2,7 +2,7 @@
 import io
 import ./lists { ListId }
 import ./sheet { Sheet }
-import ./sheet_file { path_of }
+import ./sheet_file { path_of, was_saved }
 import ./shipments { ShipmentNumber }
 
 pub const cutting_name = "cutting-list.csv"
@@ -26,6 +26,8 @@ pub fn shipment_named(name: Str) -> ShipmentNumber? {
 }
 
 pub fn write(folder: Path, list: ListId, current: Sheet) {
+  claim if succeeds { was_saved(folder, name_of(list)) }
+
   io.save(path_of(folder, name_of(list)), lists.text_of(list, current))
 }
 

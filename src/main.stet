@@ -10,7 +10,7 @@ import extra/term_ui as ui
 import ./app { App }
 import ./bags { Numbering }
 import ./earlier_lists
-import ./hole_folder
+import ./hole_folder { Hole, HoleFolder }
 import ./sheet { Record, Sheet }
 import ./sheet_file
 import ./view
@@ -31,7 +31,7 @@ type Failure { message: LogLine }
 claim before hole_folder.load(_) { lock_folder returned _ }
 
 // A hole is started only if its folder was found to have no record of an earlier one.
-claim before new_sheet(_) { last hole_folder.load returned none }
+claim before new_hole(_) { last hole_folder.load returned none }
 
 // Nothing else writes, renames or removes a file.
 claim never uses files except [
@@ -39,9 +39,10 @@ claim never uses files except [
   io.make_folders,
   io.lock,
   sheet_file.save,
-  hole_folder.write_cutting_list,
-  hole_folder.write_lists,
+  HoleFolder.write_lists,
 ]
+
+claim never uses sheet_file.save except [HoleFolder.save_change, HoleFolder.write_lists]
 
 // Two windows on one hole would give the same number to different samples.
 fn lock_folder(folder: Path) -> io.Lock {
@@ -57,7 +58,7 @@ fn lock_folder(folder: Path) -> io.Lock {
   }
 }
 
-fn load(folder: Path) -> Sheet? {
+fn load(folder: Path) -> Hole? {
   hole_folder.load(folder) catch e {
     reason: LogLine = match e {
       io.Error(problem) => "{problem}"
@@ -86,18 +87,20 @@ fn folder_name(folder: cli.File) -> Text {
   }
 }
 
-fn new_sheet(hole: Str) -> Sheet {
+fn new_hole(name: Str) -> Hole {
   // If holes shared a seed, the laboratory would find the checks at the same numbers in each.
   claim any Random.below(choices) returned drawn {
-    choices == 1 << 32 and result.record.numbering.seed == drawn
+    choices == 1 << 32 and result.sheet.record.numbering.seed == drawn
   }
 
-  claim not result.record.has_written_list
+  claim result.first_list is :unwritten
 
   numbering = Numbering { seed: u32(Random.below(1 << 32)) }
-  Sheet.new(Record { hole, numbering, has_written_list: false }) catch _ {
-    panic("only a sealed bag can make a record wrong")
+  empty = Sheet.new(Record { hole: name, numbering }) catch _ {
+    panic("only a sealed bag or a shipment can make a record wrong")
   }
+
+  Hole { sheet: empty, first_list: :unwritten }
 }
 
 // Takes over the terminal, runs the view until it ends, and then puts the terminal back.
@@ -117,7 +120,7 @@ fn run_on_screen(edit state: App) -> ui.Ending {
 
 fn run(folder: cli.File) -> ui.Ending {
   _lock = lock_folder(folder.path())
-  var state = App.new(folder.path(), load(folder.path()) else new_sheet(folder_name(folder)))
+  var state = App.new(folder.path(), load(folder.path()) else new_hole(folder_name(folder)))
   run_on_screen(edit state)
 }
 

@@ -1,5 +1,4 @@
 // The sample sheet of one hole: what the geologist has entered, and the plan that follows from it.
-import json { Json }
 import time
 import ./bags { Bag, BlockSize, FirstNumber, Number, Numbering, count_numbered, times_bagged }
 import ./changes
@@ -17,12 +16,7 @@ pub data Record {
   log: Log = Log {},
   sealed: List<Bag> = [],
   shipments: List<Shipment> = [],
-  // Until it has, a list with rows in its folder is another hole's. The default is for the sheets
-  // that earlier versions saved.
-  has_written_list: Bool = true,
 }
-
-pub Record is Json { is_saved = true }
 
 pub data Setup { hole: Text, limits: Limits, first: FirstNumber, block_size: BlockSize }
 
@@ -36,7 +30,6 @@ pub type Change =
   | reopen(Number)
   | ship(laboratory: Text, date: time.Date)
   | cancel(ShipmentNumber)
-  | note_list_written
 
 pub type Refusal =
   | overlap(layer: Layer, existing: Span)
@@ -72,6 +65,10 @@ pub fn Refusal.message(self) -> Text {
     :no_original(bag) => "Sealed bag {bag} isn't a duplicate of a sealed sample."
     :contradiction(found) => found.message()
   }
+}
+
+pub Refusal is Shown {
+  fn text(self) -> Text { @message() }
 }
 
 // `pieces` is in order of depth. `bags` has every bag, sealed or not, in order of number.
@@ -439,10 +436,6 @@ pub fn Sheet.after(self, change: Change) -> Sheet {
     changes.are_shipments_as_asked(@record, @bags, change, result.record.shipments)
   }
 
-  claim if succeeds {
-    result.record.has_written_list == (@record.has_written_list or change is :note_list_written)
-  }
-
   claim if succeeds and not @record.sealed.is_empty() {
     result.record.numbering == @record.numbering
   }
@@ -450,10 +443,6 @@ pub fn Sheet.after(self, change: Change) -> Sheet {
   // A change to the log leaves the rest of the record exactly as it was.
   claim if succeeds and change is :put_entry(_, _, _) | :remove_entry(_, _) {
     result.record == Record { ..@record, log: result.record.log }
-  }
-
-  claim if succeeds and change is :note_list_written {
-    result.record == Record { ..@record, has_written_list: true }
   }
 
   // A change is refused only for a reason that's true.
@@ -488,7 +477,6 @@ pub fn Sheet.after(self, change: Change) -> Sheet {
     :cancel(number) => if edit record.shipments.get(number - 1) is some(shipment) {
       shipment.is_canceled = true
     }
-    :note_list_written => record.has_written_list = true
   }
 
   proof sealed_bags_stay_consistent(self, change, record.sealed)

@@ -1,13 +1,32 @@
 // Reads and saves a hole's sheet.json.
 import io
-import json
-import ./bags { Kind }
+import json { Json }
+import ./bags { Bag, Kind, Numbering }
 import ./list_writer { byte_order_mark }
+import ./log { Log }
 import ./sheet { Record, Sheet }
+import ./shipments { Shipment }
+import ./stretch { Limits }
 
 pub const sheet_name = "sheet.json"
 
 pub fn path_of(folder: Path, name: Str) -> Path { "{folder}/{name}" }
+
+// What the file holds: a Record, and whether the hole's first list is recorded (see `FirstList`).
+// The fields are written out, since `format.Flat` is slower to read, and names other mistakes
+// first.
+data SavedSheet {
+  hole: Text,
+  limits: Limits = Limits {},
+  numbering: Numbering,
+  log: Log = Log {},
+  sealed: List<Bag> = [],
+  shipments: List<Shipment> = [],
+  // The default is for the sheets that earlier versions saved.
+  has_written_list: Bool = true,
+}
+
+SavedSheet is Json { is_saved = true }
 
 // The saved sheet has a name that this version doesn't know. `path` says where.
 pub data NewerSheet { path: Text }
@@ -23,7 +42,7 @@ pub NewerSheet is Shown {
 // strict, and isn't shown the byte order mark that an editor may add, which `decode_saved` skips.
 fn has_unknown_field(saved: [u8]) -> Bool {
   text = saved.utf8() else return false
-  _ = json.decode_known<Record>(
+  _ = json.decode_known<SavedSheet>(
     text.trim_prefix(byte_order_mark),
     :known,
     accepts_quoted_numbers: false,
@@ -47,15 +66,19 @@ fn is_unknown_kind(problem: json.Error) -> Bool {
   problem.cause is :invalid and problem.has_wrong_form() and Kind.from_name(name) is none
 }
 
-pub fn read_record(folder: Path) -> Record? {
-  saved = io.read(path_of(folder, sheet_name)) catch io.Error { reason: :missing, .. } {
+// Returns the record, and whether the file says that the hole has written a list.
+pub fn read_saved(folder: Path) -> (Record, Bool)? {
+  text = io.read(path_of(folder, sheet_name)) catch io.Error { reason: :missing, .. } {
     return none
   }
 
-  json.decode_saved<Record>(saved) catch e {
-    if is_unknown_kind(e) or has_unknown_field(saved) { fail NewerSheet { path: e.path } }
+  saved = json.decode_saved<SavedSheet>(text) catch e {
+    if is_unknown_kind(e) or has_unknown_field(text) { fail NewerSheet { path: e.path } }
     fail e
   }
+
+  SavedSheet { hole, limits, numbering, log, sealed, shipments, has_written_list } = take saved
+  (Record { hole, limits, numbering, log, sealed, shipments }, has_written_list)
 }
 
 pub table Conflict | advice: Str {
@@ -71,14 +94,23 @@ pub type Presence = present | missing
 
 // Fails if the folder has any sheet but this one. The lock doesn't keep out a program that syncs or
 // restores the folder, and the sheet that it brings may have more bags sealed.
-pub fn check_unchanged(folder: Path, shown: Sheet) -> Presence {
-  saved = read_record(folder) catch json.Error(_) { fail Conflict.damaged }
-  record = saved else return :missing
-  if record != shown.record { fail Conflict.changed }
+pub fn check_unchanged(folder: Path, shown: Sheet, has_written_list: Bool) -> Presence {
+  saved = read_saved(folder) catch json.Error(_) { fail Conflict.damaged }
+  (record, says_written) = saved else return :missing
+  if record != shown.record or says_written != has_written_list { fail Conflict.changed }
   :present
 }
 
-pub fn saved_text(current: Sheet) -> Text { json.pretty(json.encode(current.record)) + "\n" }
+fn SavedSheet.new(record: Record, has_written_list: Bool) -> SavedSheet {
+  // With no `..` here, a new field of Record can't be left out of the file.
+  Record { hole, limits, numbering, log, sealed, shipments } = record
+  SavedSheet { hole, limits, numbering, log, sealed, shipments, has_written_list }
+}
+
+pub fn saved_text(current: Sheet, has_written_list: Bool) -> Text {
+  compact = json.encode(SavedSheet.new(current.record, has_written_list))
+  json.pretty(compact) + "\n"
+}
 
 pub spec fn was_saved(folder: Path, name: Str) -> Bool {
   any io.save(path, _, is_durable) returned _ {
@@ -86,27 +118,20 @@ pub spec fn was_saved(folder: Path, name: Str) -> Bool {
   }
 }
 
-pub fn save(folder: Path, current: Sheet) {
+pub fn save(folder: Path, current: Sheet, has_written_list: Bool) {
   claim never uses files except [io.save]
   claim before io.save(path, saved, _) {
-    identical(path, path_of(folder, "sheet.json")) and saved == saved_text(current).bytes
+    identical(path, path_of(folder, "sheet.json"))
+      and saved == saved_text(current, has_written_list).bytes
   }
 
   claim if succeeds { was_saved(folder, "sheet.json") }
 
-  io.save(path_of(folder, sheet_name), saved_text(current))
+  io.save(path_of(folder, sheet_name), saved_text(current, has_written_list))
 }
 
-// A save can fail at its last step, when the new file has already taken the old one's place. This
-// puts `kept` back if so, and returns false if the file may still hold `refused`.
-pub fn undo_failed_save(folder: Path, refused: Sheet, kept: Sheet) -> Bool {
-  may_hold_refused = (io.read(path_of(folder, sheet_name)) == saved_text(refused).bytes) catch e {
-    e.reason is not :missing
-  }
-
-  if may_hold_refused {
-    save(folder, kept) catch _ { return false }
-  }
-
-  true
+// Whether the file has this sheet, or can't be read to find out.
+pub fn may_hold(folder: Path, current: Sheet, has_written_list: Bool) -> Bool {
+  text = io.read(path_of(folder, sheet_name)) catch e { return e.reason is not :missing }
+  text == saved_text(current, has_written_list).bytes
 }

@@ -1,9 +1,14 @@
 import system { FakeDisk }
 import ./disk { is_on_disk, save_sheet }
 import ./fixtures { logged_sheet, sealed_sheet, shipped_sheet }
-import ./hole_folder { load }
+import ./hole_folder { Hole, load }
 
 with Fs, Disk, FileInfo, FileControl = FakeDisk.new()
+
+// What's saved of `shipped_sheet`, less its spaces.
+fn shipped_json() -> Text {
+  json.encode(SavedSheet.new(shipped_sheet().record, has_written_list: true))
+}
 
 test "a saved sheet comes back with the same plan" {
   expect load(".") is none
@@ -34,7 +39,7 @@ test "a file that breaks the rules isn't loaded" {
 
 test "a file whose shipments break the rules isn't loaded" {
   save_sheet(shipped_sheet())
-  saved = json.encode(shipped_sheet().record)
+  saved = shipped_json()
   (good, bad) = each(
     (`"is_canceled":true`, `"is_canceled":false`),
     (`"number":2,`, `"number":3,`),
@@ -67,18 +72,18 @@ test "a sheet that can't be read isn't taken for a new hole" {
   save_sheet(sealed_sheet())
   Disk.failing_calls = [each(0..6)]
   loaded = load(".") catch io.Error(_) { return }
-  expect loaded == sealed_sheet()
+  expect loaded == Hole { sheet: sealed_sheet(), first_list: :recorded }
 }
 
 // Returns what the user is told of this sheet.json, if it arrives while a hole is open.
 fn conflict_with(saved: Str) -> Text {
   io.save("sheet.json", saved)
-  _ = check_unchanged(".", shipped_sheet()) catch e { return "{e}" }
+  _ = check_unchanged(".", shipped_sheet(), has_written_list: true) catch e { return "{e}" }
   "nothing"
 }
 
 test "a name that isn't known, anywhere in a sheet, is put down to a newer version" {
-  saved = json.encode(shipped_sheet().record)
+  saved = shipped_json()
   var newer = List<Text>()
   for at, byte in saved.bytes {
     if byte == '{' and not saved[..at].ends_with(`"contents":`) {
@@ -96,7 +101,7 @@ test "a name that isn't known, anywhere in a sheet, is put down to a newer versi
 }
 
 test "a sheet that's cut short, or has a wrong value, is called damaged" {
-  saved = json.encode(shipped_sheet().record)
+  saved = shipped_json()
   newer = saved.replace(`"hole"`, `"extra":1,"hole"`)
   for size in 0..newer.size by 7 { expect conflict_with(newer[..size]).contains("is damaged") }
 

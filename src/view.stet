@@ -70,9 +70,9 @@ const up_to_date_label = "lists are up to date "
 
 fn list_state_label(state: App) {
   has_something_to_list = Page.all.any(page => state.row_count(page) > 0)
-  if state.list_state is :up_to_date {
+  if state.folder.list_state is :up_to_date {
     ui.label(up_to_date_label, style: Style { color: :green }, align: :right)
-  } else if state.list_state is :out_of_date or has_something_to_list {
+  } else if state.folder.list_state is :out_of_date or has_something_to_list {
     ui.label("lists need writing ", style: Style { color: :yellow }, align: :right)
   }
 }

@@ -61,7 +61,7 @@ test "a new hole's first w can be tried again, wherever the disk failed" {
   _ = window.press("w")
   Disk.failing_changes = []
   expect window.press("2sw").contains("lists are up to date")
-  expect hole_folder.load(".")?.record.has_written_list == true
+  expect hole_folder.load(".")?.first_list == :recorded
 }
 
 test "wherever the power fails in a first w, the sheet claims no list that it hasn't written" {
@@ -71,8 +71,8 @@ test "wherever the power fails in a first w, the sheet claims no list that it ha
   _ = window.press("w")
   Disk.restart(each(0..4))
   saved = hole_folder.load(".") else panic("it was saved")
-  if saved.record.has_written_list {
-    expect io.read_text("cutting-list.csv") == lists.cutting_list(saved)
+  if saved.first_list is :recorded {
+    expect io.read_text("cutting-list.csv") == lists.cutting_list(saved.sheet)
   } else {
     expect not io.exists("dispatch-list.csv")
   }

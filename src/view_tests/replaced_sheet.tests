@@ -29,7 +29,7 @@ test "a window writes to the folder only while it shows the sheet that's there" 
     edit window = windows[if is_first { 0 } else { 1 }]
     saved = hole_folder.load(".") else panic("it was saved")
     before = folder_contents()
-    is_behind = window.sheet() != saved
+    is_behind = window.sheet() != saved.sheet
     screen = window.press(actions[choice % actions.size])
     _ = window.press(escape)
     if is_behind {

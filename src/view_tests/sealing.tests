@@ -13,7 +13,7 @@ test "s seals a bag and moves to the next" {
   screen = window.press("2ss")
   expect screen.contains("1002 sealed core") and screen.contains("1003 open core")
   expect window.press("{down}{down}{down}s").contains("Sealed 1003 and 1006.")
-  expect hole_folder.load(".")?.record.sealed.size == 4
+  expect hole_folder.load(".")?.sheet.record.sealed.size == 4
 }
 
 test "s passes over a sealed bag, stops at the last, and changes nothing" {

@@ -4,8 +4,8 @@ import extra/term_ui as ui
 import extra/tui
 import ../app { App }
 import ../fixtures { basalt_hole }
-import ../hole_folder
-import ../sheet { Record, Sheet }
+import ../hole_folder { Hole }
+import ../sheet { Sheet }
 import ../view
 
 pub const down = "\x1b[B"
@@ -22,22 +22,24 @@ pub const ship_north = "xAssay North\r2027-01-07\r"
 
 pub data Window { state: App, session: ui.Session }
 
+fn Window.new(take hole: Hole, size: (Int, Int) = (80, 24)) -> Window {
+  Window { state: App.new(".", hole), session: ui.Session.new(size) }
+}
+
 // Shows a hole that counts as having written a list, so any lists in the folder are its own. This
 // saves and writes nothing.
 pub fn Window.after_first_list(current: Sheet, size: (Int, Int) = (80, 24)) -> Window {
-  Window { state: App.new(".", current), session: ui.Session.new(size) }
+  Window.new(Hole { sheet: current, first_list: :recorded }, size)
 }
 
 // Shows a hole that has never written a list, so any that has rows is an earlier hole's.
 pub fn Window.before_first_list(current: Sheet) -> Window {
-  unlisted = Sheet.new(Record { ..current.record, has_written_list: false })
-  Window { state: App.new(".", unlisted), session: ui.Session.new((80, 24)) }
+  Window.new(Hole { sheet: current, first_list: :unwritten })
 }
 
 // Opens the hole that's saved in the folder, whose file says whether it has written a list.
 pub fn Window.reopened() -> Window {
-  saved = hole_folder.load(".") else panic("no hole is saved")
-  Window { state: App.new(".", saved), session: ui.Session.new((80, 24)) }
+  Window.new(hole_folder.load(".") else panic("no hole is saved"))
 }
 
 // Shows page 2 of a hole with 31 bags, on a screen that's tall enough for the later ones too.
@@ -60,7 +62,9 @@ pub fn Window.press(edit self, keys: Str) -> Text {
 pub fn Window.sheet(self) -> Sheet { @state.contents.sheet }
 
 // Whether the hole would open again just as it's shown.
-pub fn Window.is_saved(self) -> Bool { hole_folder.load(".") == @sheet() }
+pub fn Window.is_saved(self) -> Bool {
+  hole_folder.load(".") == Hole { sheet: @sheet(), first_list: @state.folder.first_list }
+}
 
 // Returns the table's rows after these keys. It has to be tall enough to show them all.
 pub fn Window.table_rows(edit self, keys: Str) -> List<Text> {
