@@ -1,50 +1,14 @@
 // The state of the interface, and what the user can do to it.
-import system
-import time
-import zone
 import ./bags { Bag, Number }
-import ./cuts { Piece }
-import ./depth { Span }
 import ./form { Form }
 import ./history { History }
 import ./hole_folder { Hole, HoleFolder }
 import ./list_files
-import ./log { Entry, Layer }
+import ./local_date
+import ./selection { Selection }
 import ./sheet { Change, Record, Refusal, Sheet }
 import ./sheet_file
-import ./shipments { Shipment }
-
-pub table Page | title: Str {
-  log          | "Log"
-  bags         | "Bags"
-  left_out     | "Left out"
-  shipments    | "Shipments"
-}
-
-pub data LogRow { layer: Layer, entry: Entry }
-
-pub data Sample { span: Span, is_sealed: Bool }
-
-// A sheet, with what the screen needs of it worked out once and not at every key. Each list is in
-// order of depth.
-pub data Contents {
-  sheet: Sheet,
-  log_rows: List<LogRow>,
-  left_out: List<Piece>,
-  samples: List<Sample>,
-}
-
-fn Contents.new(take current: Sheet) -> Contents {
-  log_rows = Layer.all
-    .flat_map(layer => current.record.log.track(layer).entries
-      .map(entry => LogRow { layer, entry }))
-    .sorted_by(row => row.entry.span.from)
-  left_out = current.pieces.filter(piece => piece.reason_left_out() is not none)
-  samples = current.bags
-    .filter_map(bag => Sample { span: try bag.sample(), is_sealed: current.is_sealed(bag.number) })
-    .sorted_by(sample => sample.span.from)
-  Contents { sheet: current, log_rows, left_out, samples }
-}
+import ./shown_sheet { LogRow, ShownSheet }
 
 // `take_back` reverses the latest change to the log.
 pub type Action = make(Change) | take_back
@@ -62,11 +26,9 @@ pub data Notice { text: Text, is_problem: Bool = false }
 pub type App {
   pub readonly folder: HoleFolder,
   // The whole App is copied at every key, so these two are shared.
-  pub readonly contents: Frozen<Contents>,
+  pub readonly shown: Frozen<ShownSheet>,
   history: Frozen<History>,
-  pub page: Page = :log,
-  // The selected row of each page.
-  selections: [Size; 4] = [0; 4],
+  pub selection: Selection = Selection.new(),
   pub dialog: Dialog = :closed,
   pub notice: Notice? = none,
 }
@@ -74,26 +36,25 @@ pub type App {
     hole_folder.is_earned((old @folder).first_list, @folder.first_list)
   }
   // The history ends with the log that's on the screen.
-  claim @history.logs.last() == @contents.sheet.record.log
+  claim @history.logs.last() == @shown.sheet.record.log
   // The sheet on the screen is replaced only by one that has just been saved.
   claim every method {
-    identical(@contents, old @contents)
+    identical(@shown, old @shown)
       or (last sheet_file.save(path, saved, _) returned _
         and identical(path, @folder.path)
-        and saved == @contents.sheet)
+        and saved == @shown.sheet)
   }
   // Even if it isn't replaced, no other sheet is the last to be saved.
   claim every method {
-    if last sheet_file.save(_, saved, _) returned _ { saved == @contents.sheet }
+    if last sheet_file.save(_, saved, _) returned _ { saved == @shown.sheet }
   }
   // The lists stop being up to date when the sheet changes, and only writing them makes them so.
   claim every method {
     if @folder.list_state is :up_to_date {
-      ((old @folder).list_state is :up_to_date
-          and @contents.sheet.record == (old @contents).sheet.record)
+      ((old @folder).list_state is :up_to_date and @shown.sheet.record == (old @shown).sheet.record)
         or (last HoleFolder.write_lists(folder, listed) returned _
           and identical(folder.path, @folder.path)
-          and listed == @contents.sheet)
+          and listed == @shown.sheet)
     }
   }
 
@@ -103,48 +64,26 @@ pub fn App.new(take path: Path, take hole: Hole) -> App {
   App {
     folder: HoleFolder.new(path, hole),
     history: Frozen.of(History.new(hole.sheet.record.log)),
-    contents: Frozen.of(Contents.new(take hole.sheet)),
+    shown: Frozen.of(ShownSheet.new(take hole.sheet)),
   }
 }
 
-pub fn App.row_count(self, page: Page) -> Size {
-  match page {
-    :log => @contents.log_rows.size
-    :bags => @contents.sheet.bags.size
-    :left_out => @contents.left_out.size
-    :shipments => @contents.sheet.record.shipments.size
-  }
-}
-
-pub fn App.selected(self) -> Size { @selections[Int(@page)] }
-
-pub fn App.select(edit self, row: Size) { @selections[Int(@page)] = row }
-
-pub fn App.turn_page(edit self, step: Int) {
-  @page = Page.all[(Int(@page) + step).floor_mod(Page.all.size)]
-}
-
-pub fn App.selected_entry(self) -> LogRow? {
-  if @page is :log { @contents.log_rows.get(@selected()) } else { none }
-}
-
-fn App.commit(edit self, action: Action) {
+// Saves the change that the action stands for, and then shows it. Returns that change.
+fn App.commit(edit self, action: Action) -> Change {
   spec earlier = (old @history).logs
-  claim if fails {
-    @history.logs == earlier and identical(@contents, old @contents)
-  }
+  claim if fails { @history.logs == earlier and identical(@shown, old @shown) }
 
   // Every change that alters the log is remembered, and no other.
   claim if succeeds and action is :make(_) {
-    now = @contents.sheet.record.log
-    @history.logs == if now == (old @contents).sheet.record.log { earlier } else { earlier + [now] }
+    now = @shown.sheet.record.log
+    @history.logs == if now == (old @shown).sheet.record.log { earlier } else { earlier + [now] }
   }
 
   // Once a change is taken back, the log is exactly as it was before that change.
   claim if succeeds and action is :take_back {
     @history.logs == earlier[..earlier.size - 1]
-      and @contents.sheet.record
-        == Record { ..(old @contents).sheet.record, log: earlier[earlier.size - 2] }
+      and @shown.sheet.record
+        == Record { ..(old @shown).sheet.record, log: earlier[earlier.size - 2] }
   }
 
   change = match action {
@@ -152,32 +91,28 @@ fn App.commit(edit self, action: Action) {
     :take_back => (@history.latest() else panic("there's a change to take back")).reversal()
   }
 
-  changed = @contents.sheet.after(change)
-  @folder.save_change(@contents.sheet, changed)
+  changed = @shown.sheet.after(change)
+  @folder.save_change(@shown.sheet, changed)
 
-  (before, after) = (@contents.sheet.record.log, changed.record.log)
+  (before, after) = (@shown.sheet.record.log, changed.record.log)
   match action {
     :make(_) => @history.edit_value(past => past.remember(before, change, after))
     :take_back => @history.edit_value(past => past.forget_latest(after))
   }
 
-  @contents = Frozen.of(Contents.new(changed))
-  if change is :put_entry(layer, _, entry) { @go_to_entry(LogRow { layer, entry }) }
+  @shown = Frozen.of(ShownSheet.new(changed))
+  change
 }
 
-fn App.go_to_entry(edit self, row: LogRow) {
-  @page = :log
-  @select(@contents.log_rows.find(row) else panic("the entry has just been added"))
-}
-
-// Returns none if the machine's time zone isn't known, since another zone's date could be wrong.
-fn local_date() -> time.Date? {
-  here = zone.local(system.time_zone()) catch _ { return none }
-  here.to_local(Clock.now()).date
+// Selects the entry, if the action puts one in the log.
+fn App.carry_out(edit self, action: Action) {
+  if @commit(action) is :put_entry(layer, _, entry) {
+    @selection.go_to_entry(LogRow { layer, entry }, @shown)
+  }
 }
 
 pub fn App.ask_to_ship(edit self) {
-  current = @contents.sheet
+  current = @shown.sheet
   going = current.bags_to_ship()
   if going.is_empty() {
     open = current.bags.first_where(bag => not current.is_sealed(bag.number))
@@ -187,7 +122,7 @@ pub fn App.ask_to_ship(edit self) {
   }
 
   var blank = Form.shipment(current.record, going, current.unsent_count() - going.size)
-  blank.suggest_date(local_date())
+  blank.suggest_date(local_date.today())
   @dialog = :form(blank)
 }
 
@@ -195,7 +130,9 @@ pub fn App.ask_to_ship(edit self) {
 // position of the field to correct.
 pub fn App.submit_form(edit self) -> Size? {
   // The form may have been left open overnight.
-  if edit @dialog is :form(open) and open.purpose is :shipment { open.suggest_date(local_date()) }
+  if edit @dialog is :form(open) and open.purpose is :shipment {
+    open.suggest_date(local_date.today())
+  }
 
   :form(filled) = copy @dialog else panic("a form is open")
   change = filled.change() catch mistake {
@@ -203,14 +140,14 @@ pub fn App.submit_form(edit self) -> Size? {
     return mistake.field
   }
 
-  @commit(:make(change)) catch e {
+  @carry_out(:make(change)) catch e {
     @dialog = :form(Form { ..filled, problem: "{e}" })
     return 0
   }
 
   @dialog = :closed
   if change is :ship(_, _) {
-    number = @contents.sheet.record.shipments.size
+    number = @shown.sheet.record.shipments.size
     @notice = Notice {
       text: "Saved shipment {number}. Press w, and send {list_files.shipment_name(number)} with the bags.",
     }
@@ -249,8 +186,8 @@ pub fn App.ask_to_take_back(edit self) {
 }
 
 // Returns false, and tells the user why, if the change wasn't made.
-fn App.try_commit(edit self, action: Action) -> Bool {
-  @commit(action) catch e {
+fn App.attempt(edit self, action: Action) -> Bool {
+  @carry_out(action) catch e {
     @notice = Notice { text: "{e}", is_problem: true }
     return false
   }
@@ -260,12 +197,12 @@ fn App.try_commit(edit self, action: Action) -> Bool {
 
 pub fn App.answer_yes(edit self) {
   :question(question) = replace(edit @dialog, :closed) else panic("a question is open")
-  _ = @try_commit(question.action)
+  _ = @attempt(question.action)
 }
 
 pub fn App.answer_hold(edit self, hold: Hold) {
   @dialog = :closed
-  if @try_commit(:make(hold.change)) {
+  if @attempt(:make(hold.change)) {
     @notice = Notice { text: "Held {in_words(hold.checks)} open. Leave a held bag unfilled." }
   }
 }
@@ -281,30 +218,26 @@ fn in_words(numbers: [Number]) -> Text {
 
 const bunch_warning = "The checks will bunch if the block fills later."
 
-pub fn App.selected_bag(self) -> Bag? {
-  if @page is :bags { @contents.sheet.bags.get(@selected()) } else { none }
-}
-
 // Seals one bag and moves on, so that a row of bags takes one key each.
 pub fn App.seal(edit self, bag: Bag) {
-  to_seal = @contents.sheet.bags_to_seal(bag.number, bag.number)
+  to_seal = @shown.sheet.bags_to_seal(bag.number, bag.number)
   if to_seal.is_empty() {
     @notice = Notice { text: "Bag {bag.number} is already sealed." }
   } else {
-    if not @try_commit(:make(:seal(bag.number, bag.number))) { return }
+    if not @attempt(:make(:seal(bag.number, bag.number))) { return }
     sealed = "Sealed {in_words(to_seal.map(each => each.number))}."
-    @notice = if @contents.sheet.is_early_check(bag) {
+    @notice = if @shown.sheet.is_early_check(bag) {
       Notice { text: "{sealed} {bunch_warning}", is_problem: true }
     } else {
       Notice { text: sealed }
     }
   }
 
-  if @selected() + 1 < @row_count(:bags) { @select(@selected() + 1) }
+  @selection.move_down(@shown)
 }
 
 pub fn App.ask_to_seal_through(edit self, last: Bag) {
-  to_seal = @contents.sheet.bags_to_seal(1, last.number)
+  to_seal = @shown.sheet.bags_to_seal(1, last.number)
   if to_seal.is_empty() {
     @notice = Notice { text: "Every bag up to {last.number} is already sealed." }
     return
@@ -317,7 +250,7 @@ pub fn App.ask_to_seal_through(edit self, last: Bag) {
     action: :make(:seal(1, last.number)),
   }
 
-  checks = to_seal.filter(bag => @contents.sheet.is_early_check(bag)).map(bag => bag.number)
+  checks = to_seal.filter(bag => @shown.sheet.is_early_check(bag)).map(bag => bag.number)
   if not checks.is_empty() {
     count = checks.size.with_noun("check", "checks")
     question.text += "\nThat includes {count} whose block isn't full.\n{bunch_warning}"
@@ -329,12 +262,12 @@ pub fn App.ask_to_seal_through(edit self, last: Bag) {
 }
 
 pub fn App.ask_to_reopen(edit self, bag: Bag) {
-  if @contents.sheet.refusal_to_reopen(bag.number) is some(refusal) {
+  if @shown.sheet.refusal_to_reopen(bag.number) is some(refusal) {
     @notice = Notice { text: refusal.message(), is_problem: true }
     return
   }
 
-  reopened = @contents.sheet.record.sealed.filter(each => sheet.is_reopened_with(each, bag.number))
+  reopened = @shown.sheet.record.sealed.filter(each => sheet.is_reopened_with(each, bag.number))
   if reopened.is_empty() {
     @notice = Notice { text: "Bag {bag.number} isn't sealed." }
     return
@@ -347,12 +280,8 @@ pub fn App.ask_to_reopen(edit self, bag: Bag) {
   })
 }
 
-pub fn App.selected_shipment(self) -> read Shipment? {
-  if @page is :shipments { @contents.sheet.record.shipments.get(@selected()) } else { none }
-}
-
 pub fn App.ask_to_cancel(edit self) {
-  shipment = @selected_shipment() else panic("a shipment is selected")
+  shipment = @selection.shipment(@shown) else panic("a shipment is selected")
   if shipment.is_canceled {
     @notice = Notice { text: "Shipment {shipment.number} is already canceled." }
     return
@@ -367,14 +296,14 @@ pub fn App.ask_to_cancel(edit self) {
 }
 
 pub fn App.write_lists(edit self) {
-  claim identical(@contents, old @contents)
+  claim identical(@shown, old @shown)
 
-  @folder.write_lists(@contents.sheet) catch e {
+  @folder.write_lists(@shown.sheet) catch e {
     @notice = Notice { text: "Can't write the lists: {e}", is_problem: true }
     return
   }
 
-  @notice = Notice { text: written_message(@contents.sheet) }
+  @notice = Notice { text: written_message(@shown.sheet) }
 }
 
 fn written_message(current: Sheet) -> Text {

@@ -1,9 +1,10 @@
 // The four tables: the log, the bags, what's left out and the shipments.
 import extra/term_ui as ui
 import extra/tui { Style }
-import ./app { App, Contents, Page }
+import ./app { App }
 import ./depth { Span, meters }
 import ./log { Layer }
+import ./shown_sheet { Page, ShownSheet }
 
 const from_column = ui.TableColumn { title: "From", width: :fixed(8), align: :right }
 const to_column = ui.TableColumn { title: "To", width: :fixed(8), align: :right }
@@ -64,8 +65,8 @@ fn span_cells(span: Span) -> List<Text> {
   [meters(span.from), meters(span.to), meters(span.length())]
 }
 
-fn log_row(contents: Contents, at: Size) -> Row {
-  row = contents.log_rows[at]
+fn log_row(shown: ShownSheet, at: Size) -> Row {
+  row = shown.log_rows[at]
   label: List<Text> = [row.layer.title]
   Row {
     cells: label + span_cells(row.entry.span) + [row.entry.note],
@@ -73,8 +74,8 @@ fn log_row(contents: Contents, at: Size) -> Row {
   }
 }
 
-fn bag_row(contents: Contents, at: Size) -> Row {
-  current = contents.sheet
+fn bag_row(shown: ShownSheet, at: Size) -> Row {
+  current = shown.sheet
   bag = current.bags[at]
   is_sealed = current.is_sealed(bag.number)
   state = if current.sent.has(bag.number) { "sent" } else if is_sealed { "sealed" } else { "open" }
@@ -96,17 +97,17 @@ fn bag_row(contents: Contents, at: Size) -> Row {
   Row { cells: label + place, color }
 }
 
-fn left_out_row(contents: Contents, at: Size) -> Row {
-  piece = contents.left_out[at]
+fn left_out_row(shown: ShownSheet, at: Size) -> Row {
+  piece = shown.left_out[at]
   label: List<Text> = [piece.reason_left_out() else panic("only pieces with a reason are listed")]
   Row {
-    cells: label + span_cells(piece.span) + [contents.sheet.record.log.rock_name(piece.span)],
+    cells: label + span_cells(piece.span) + [shown.sheet.record.log.rock_name(piece.span)],
     color: if piece.fate is :lost { :red } else { :yellow },
   }
 }
 
-fn shipment_row(contents: Contents, at: Size) -> Row {
-  shipment = contents.sheet.record.shipments[at]
+fn shipment_row(shown: ShownSheet, at: Size) -> Row {
+  shipment = shown.sheet.record.shipments[at]
   count = shipment.bags.size
   Row {
     cells: [
@@ -122,30 +123,31 @@ fn shipment_row(contents: Contents, at: Size) -> Row {
   }
 }
 
-fn draw_table(state: App, columns: [ui.TableColumn], row_at: fn(Contents, Size) -> Row) -> Size {
+fn draw_table(state: App, columns: [ui.TableColumn], row_at: fn(ShownSheet, Size) -> Row) -> Size {
   ui.table_list(
-    state.page.name,
+    state.selection.page.name,
     columns,
-    state.row_count(state.page),
-    state.selected(),
+    state.shown.row_count(state.selection.page),
+    state.selection.row(),
     (at, column) => {
-      row = row_at(state.contents.value, at)
+      row = row_at(state.shown.value, at)
       ui.label(row.cells[column], style: Style { color: row.color }, align: columns[column].align)
     },
   )
 }
 
 pub fn show(edit state: App) {
-  if state.row_count(state.page) == 0 {
-    return ui.column(height: :fill, padding: (1, 1), () => ui.text(empty_message(state.page)))
+  page = state.selection.page
+  if state.shown.row_count(page) == 0 {
+    return ui.column(height: :fill, padding: (1, 1), () => ui.text(empty_message(page)))
   }
 
-  selected = match state.page {
+  selected = match page {
     :log => draw_table(state, log_columns, log_row)
     :bags => draw_table(state, bag_columns, bag_row)
     :left_out => draw_table(state, left_out_columns, left_out_row)
     :shipments => draw_table(state, shipment_columns, shipment_row)
   }
 
-  state.select(selected)
+  state.selection.select(selected)
 }

@@ -1,10 +1,11 @@
 // A picture of the core around the selected row, laid on its side as it is in the tray.
 import extra/term_ui as ui
 import extra/tui { Frame, Style }
-import ./app { App, Sample }
+import ./app { App }
 import ./cuts { Piece }
 import ./depth { Span, meters }
 import ./log { Log }
+import ./shown_sheet { Sample }
 
 const centimeters_per_column = 10
 const centimeters_per_tick = 100
@@ -89,10 +90,10 @@ fn Window.draw_left_out(self, edit frame: Frame, left_out: [Piece]) {
 }
 
 fn selected_span(state: App) -> Span? {
-  match state.page {
-    :log => state.selected_entry()?.entry.span
-    :bags => (try state.selected_bag()).source()
-    :left_out => state.contents.left_out.get(state.selected())?.span
+  match state.selection.page {
+    :log => state.selection.entry(state.shown)?.entry.span
+    :bags => (try state.selection.bag(state.shown)).source()
+    :left_out => state.shown.left_out.get(state.selection.row())?.span
     :shipments => none
   }
 }
@@ -100,9 +101,9 @@ fn selected_span(state: App) -> Span? {
 // A blank or a reference has no depth, so the picture stays at a sample that's next to it.
 fn depth_in_view(state: App) -> Int {
   if selected_span(state) is some(span) { return span.from }
-  if state.page is not :bags { return 0 }
-  all = state.contents.sheet.bags
-  nearby = all.first_items(state.selected()).last_where(bag => bag.sample() is not none)
+  if state.selection.page is not :bags { return 0 }
+  all = state.shown.sheet.bags
+  nearby = all.first_items(state.selection.row()).last_where(bag => bag.sample() is not none)
     else all.first_where(bag => bag.sample() is not none)
     else return 0
   nearby.sample()?.from else panic("it was chosen for its sample")
@@ -115,10 +116,10 @@ pub fn show(state: App) {
     window = Window { top, bottom: top + length }
     for row, label in labels { frame.put(0, row, label, Style { dim: true }) }
     window.draw_scale(edit frame)
-    window.draw_log(edit frame, state.contents.sheet.record.log)
-    window.draw_samples(edit frame, state.contents.samples, selected_span(state))
+    window.draw_log(edit frame, state.shown.sheet.record.log)
+    window.draw_samples(edit frame, state.shown.samples, selected_span(state))
 
     // These come last, so that a wider neighbor can't hide one.
-    window.draw_left_out(edit frame, state.contents.left_out)
+    window.draw_left_out(edit frame, state.shown.left_out)
   })
 }

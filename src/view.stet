@@ -1,10 +1,11 @@
 // The screen as a whole, and what each key does.
 import extra/term_ui as ui
 import extra/tui { Run, Style }
-import ./app { App, Page }
+import ./app { App }
 import ./dialogs
 import ./form { Form }
 import ./pages
+import ./shown_sheet { Page }
 import ./strip
 
 // This runs again after every key, so the state changes only inside a handler.
@@ -32,8 +33,8 @@ pub fn show(edit state: App) {
 }
 
 fn title_line(state: App) {
-  current = state.contents.sheet
-  samples = state.contents.samples.size
+  current = state.shown.sheet
+  samples = state.shown.samples.size
   counts = [
     samples.with_noun("sample", "samples"),
     (current.bags.size - samples).with_noun("check", "checks"),
@@ -48,8 +49,8 @@ fn title_line(state: App) {
 
 fn page_tabs(state: App) {
   runs = Page.all.map(page => Run {
-    text: " {Int(page) + 1} {page.title} ({state.row_count(page)}) ",
-    style: Style { reverse: page == state.page },
+    text: " {Int(page) + 1} {page.title} ({state.shown.row_count(page)}) ",
+    style: Style { reverse: page == state.selection.page },
   })
 
   ui.with_size(height: :fit, (columns, _) => {
@@ -69,7 +70,7 @@ fn page_tabs(state: App) {
 const up_to_date_label = "lists are up to date "
 
 fn list_state_label(state: App) {
-  has_something_to_list = Page.all.any(page => state.row_count(page) > 0)
+  has_something_to_list = Page.all.any(page => state.shown.row_count(page) > 0)
   if state.folder.list_state is :up_to_date {
     ui.label(up_to_date_label, style: Style { color: :green }, align: :right)
   } else if state.folder.list_state is :out_of_date or has_something_to_list {
@@ -84,22 +85,24 @@ fn notice_line(state: App) {
 
 fn page_keys(edit state: App) {
   for at, digit in ['1', '2', '3', '4'] {
-    if ui.is_pressed(:char(digit)) { state.page = Page.all[at] }
+    if ui.is_pressed(:char(digit)) { state.selection.page = Page.all[at] }
   }
 
-  if ui.is_pressed(:tab) or ui.is_pressed(:right) { state.turn_page(1) }
-  if ui.is_pressed(:tab, mods: :shift) or ui.is_pressed(:left) { state.turn_page(-1) }
+  if ui.is_pressed(:tab) or ui.is_pressed(:right) { state.selection.turn_page(1) }
+  if ui.is_pressed(:tab, mods: :shift) or ui.is_pressed(:left) { state.selection.turn_page(-1) }
 }
 
 fn log_keys(edit state: App) {
-  record = state.contents.sheet.record
+  record = state.shown.sheet.record
   if ui.is_pressed(:char('r'), help: "rock") { state.dialog = :form(Form.new_entry(:rock, record)) }
   if ui.is_pressed(:char('z'), help: "zone") { state.dialog = :form(Form.new_entry(:zone, record)) }
   if ui.is_pressed(:char('l'), help: "lost") { state.dialog = :form(Form.new_entry(:lost, record)) }
   if ui.is_pressed(:char('p'), help: "pref") { state.dialog = :form(Form.setup(record)) }
-  if state.page is :log and ui.is_pressed(:char('u'), help: "undo") { state.ask_to_take_back() }
+  if state.selection.page is :log and ui.is_pressed(:char('u'), help: "undo") {
+    state.ask_to_take_back()
+  }
 
-  row = state.selected_entry() else return
+  row = state.selection.entry(state.shown) else return
   if ui.is_pressed(:char('e'), help: "edit") or ui.is_pressed(:enter) {
     state.dialog = :form(Form.edit_entry(row.layer, row.entry))
   }
@@ -108,13 +111,13 @@ fn log_keys(edit state: App) {
 }
 
 fn bag_keys(edit state: App) {
-  bag = state.selected_bag() else return
+  bag = state.selection.bag(state.shown) else return
   if ui.is_pressed(:char('s'), help: "seal") { state.seal(bag) }
   if ui.is_pressed(:char('a'), help: "above") { state.ask_to_seal_through(bag) }
   if ui.is_pressed(:char('o'), help: "open") { state.ask_to_reopen(bag) }
 }
 
 fn shipment_keys(edit state: App) {
-  if state.selected_shipment() is none { return }
+  if state.selection.shipment(state.shown) is none { return }
   if ui.is_pressed(:char('d'), help: "cancel") or ui.is_pressed(:delete) { state.ask_to_cancel() }
 }

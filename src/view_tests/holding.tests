@@ -29,7 +29,7 @@ fn Window.checks(self) -> List<Bag> { @sheet().bags.filter(bag => bag.kind() is 
 
 fn Window.select_blank(edit self, after: Int = 0) {
   row = @sheet().bags.find_where(bag => bag.number > after and bag.kind() is :blank)
-  @state.select(row else panic("there's no blank"))
+  @state.selection.select(row else panic("there's no blank"))
 }
 
 test "a warns of checks in a block that isn't full, and h holds them open" {
@@ -78,7 +78,7 @@ test "holding a reopened check seals nothing, and leaves the lists up to date" (
     Window.before_first_list(Sheet.new(Record { hole: "DH-7", numbering: Numbering { seed } }))
   _ = window.press("z0\r1\r\r2{last_row}ay")
   window.select_blank()
-  blank = window.state.selected_bag() else panic("it's selected")
+  blank = window.state.selection.bag(window.state.shown) else panic("it's selected")
   question = window.press("oyw{last_row}a")
   expect question.contains("Seal 1 bag?")
   expect question.contains("That includes 1 check whose block isn't full.")
@@ -151,7 +151,7 @@ test "a key warns just when it would seal a check in a block that isn't full" (s
     )
     before = window.sheet()
     bag = rng.choice(before.bags) else continue
-    window.state.select(before.bags.find(bag) else panic("it's one of them"))
+    window.state.selection.select(before.bags.find(bag) else panic("it's one of them"))
 
     is_single = rng.below(2) == 0
     all_sealed = before.after(:seal(if is_single { bag.number } else { 1 }, bag.number))

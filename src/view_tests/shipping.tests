@@ -61,13 +61,13 @@ test "a block waits for its last check, and shipping it changes no bag" (seed: u
   blank = before.find_where(bag => bag.kind() is :blank) else panic("there's no blank")
   later = before.find_where(bag => bag.sample()?.from == 1700) else panic("there's no such sample")
   for row in List.filled_by(20, at => at) + [later] {
-    window.state.select(row)
+    window.state.selection.select(row)
     if row != blank { _ = window.press("s") }
   }
 
   expect window.press("x")
     .contains("No block is ready to ship. The lowest open bag is {before[blank].number}.")
-  window.state.select(blank)
+  window.state.selection.select(blank)
   expect window.press("sx").contains("20 bags will go, 1001 to 1020, and 1 sealed bag will wait.")
   _ = window.press("Assay North\r2027-01-07\rw")
   expect window.sheet().bags == before
@@ -104,7 +104,7 @@ test "a shipment needs a laboratory and a real day" {
 test "a sent bag can't be reopened or spoiled, and outlasts its zone" {
   var window = shipped_window()
   (list, before) = (io.read_text("shipment-1.csv"), window.sheet().bags)
-  window.state.select(4)
+  window.state.selection.select(4)
   screen = window.press("o")
   expect screen.contains("Bag 1005 was sent in shipment 1") and not screen.contains("y yes")
 

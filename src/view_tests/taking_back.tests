@@ -25,7 +25,7 @@ fn basalt_before_first_list() -> Window {
 }
 
 fn Window.samples(self) -> List<(Int, Int)> {
-  @state.contents.samples.map(sample => (Int(sample.span.from), Int(sample.span.to)))
+  @state.shown.samples.map(sample => (Int(sample.span.from), Int(sample.span.to)))
 }
 
 test "u takes back an added zone after y, and the bags get their numbers back" {

@@ -59,7 +59,7 @@ pub fn Window.press(edit self, keys: Str) -> Text {
   @render().text().lines().map(line => line.words().list().join(" ")).join("\n")
 }
 
-pub fn Window.sheet(self) -> Sheet { @state.contents.sheet }
+pub fn Window.sheet(self) -> Sheet { @state.shown.sheet }
 
 // Whether the hole would open again just as it's shown.
 pub fn Window.is_saved(self) -> Bool {
