@@ -13,11 +13,14 @@ import ./shown_sheet { LogRow, ShownSheet }
 // `take_back` reverses the latest change to the log.
 pub type Action = make(Change) | take_back
 
-// A third answer to a question, whose change leaves these checks open.
-pub data Hold { change: Change, checks: List<Number> }
+// A key that answers a question. `notice` is shown once its action has been carried out.
+pub data Answer { key: Char, help: Text, action: Action, notice: Notice? = none }
 
-// An action that could do harm by accident waits for a yes.
-pub data Question { title: Text, text: Text, action: Action, hold: Hold? = none }
+fn yes(take action: Action) -> Answer { Answer { key: 'y', help: "yes", action } }
+
+// An action that could do harm by accident waits for an answer. No is always one, so it isn't
+// listed.
+pub data Question { title: Text, text: Text, answers: List<Answer> }
 
 pub type Dialog = closed | form(Form) | question(Question)
 
@@ -160,7 +163,7 @@ pub fn App.ask_to_delete(edit self, row: LogRow) {
   @dialog = :question(Question {
     title: "Delete this {row.layer.title}?",
     text: "{row.entry.span.text()}  {row.entry.note}",
-    action: :make(:remove_entry(row.layer, row.entry.span)),
+    answers: [yes(:make(:remove_entry(row.layer, row.entry.span)))],
   })
 }
 
@@ -182,7 +185,8 @@ pub fn App.ask_to_take_back(edit self) {
     )
   }
 
-  @dialog = :question(Question { title: "Take back the {subject}?", text, action: :take_back })
+  @dialog =
+    :question(Question { title: "Take back the {subject}?", text, answers: [yes(:take_back)] })
 }
 
 // Returns false, and tells the user why, if the change wasn't made.
@@ -195,16 +199,9 @@ fn App.attempt(edit self, action: Action) -> Bool {
   true
 }
 
-pub fn App.answer_yes(edit self) {
-  :question(question) = replace(edit @dialog, :closed) else panic("a question is open")
-  _ = @attempt(question.action)
-}
-
-pub fn App.answer_hold(edit self, hold: Hold) {
+pub fn App.answer(edit self, chosen: Answer) {
   @dialog = :closed
-  if @attempt(:make(hold.change)) {
-    @notice = Notice { text: "Held {in_words(hold.checks)} open. Leave a held bag unfilled." }
-  }
+  if @attempt(chosen.action) { @notice = chosen.notice }
 }
 
 // Gives "1", "1 and 2" or "1, 2 and 3".
@@ -247,7 +244,7 @@ pub fn App.ask_to_seal_through(edit self, last: Bag) {
   var question = Question {
     title: "Seal {to_seal.size.with_noun("bag", "bags")}?",
     text: "The first is {lowest}, and the last is {highest}.",
-    action: :make(:seal(1, last.number)),
+    answers: [yes(:make(:seal(1, last.number)))],
   }
 
   checks = to_seal.filter(bag => @shown.sheet.is_early_check(bag)).map(bag => bag.number)
@@ -255,7 +252,12 @@ pub fn App.ask_to_seal_through(edit self, last: Bag) {
     count = checks.size.with_noun("check", "checks")
     question.text += "\nThat includes {count} whose block isn't full.\n{bunch_warning}"
       + "\nPress h to hold the {count} open, and seal the rest."
-    question.hold = Hold { change: :seal_and_hold(1, last.number), checks }
+    question.answers.push(Answer {
+      key: 'h',
+      help: "hold",
+      action: :make(:seal_and_hold(1, last.number)),
+      notice: Notice { text: "Held {in_words(checks)} open. Leave a held bag unfilled." },
+    })
   }
 
   @dialog = :question(question)
@@ -276,7 +278,7 @@ pub fn App.ask_to_reopen(edit self, bag: Bag) {
   @dialog = :question(Question {
     title: "Reopen {reopened.map(each => "{each.number}").join(" and ")}?",
     text: "An open bag's number can go to another sample. Don't reopen one that has been sent.",
-    action: :make(:reopen(bag.number)),
+    answers: [yes(:make(:reopen(bag.number)))],
   })
 }
 
@@ -291,7 +293,7 @@ pub fn App.ask_to_cancel(edit self) {
     title: "Cancel shipment {shipment.number}?",
     text: "Its {shipment.bags.size} bags will be merely sealed again.\n"
       + "Open bags may be renumbered.\nDon't cancel a shipment that has left.",
-    action: :make(:cancel(shipment.number)),
+    answers: [yes(:make(:cancel(shipment.number)))],
   })
 }
 

@@ -41,9 +41,8 @@ fn form_dialog(edit state: App, title: Str) {
 fn question_dialog(edit state: App, question: Question) {
   ui.dialog("question", question.title, width: width, gap: 1, () => {
     ui.text(question.text)
-    if ui.is_pressed(:char('y'), help: "yes") { state.answer_yes() }
-    if question.hold is some(hold) and ui.is_pressed(:char('h'), help: "hold") {
-      state.answer_hold(hold)
+    for answer in question.answers {
+      if ui.is_pressed(:char(answer.key), help: answer.help) { state.answer(answer) }
     }
 
     if ui.is_pressed(:char('n'), help: "no") or ui.is_pressed(:escape) { state.dialog = :closed }
