@@ -1,8 +1,9 @@
 // The boxes that open over the screen.
 import extra/term_ui as ui
 import extra/tui { Style }
-import ./app { App, Question }
+import ./app { App }
 import ./form { Form }
+import ./questions { Question }
 
 const width: ui.Length = :fixed(64)
 

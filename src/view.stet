@@ -6,6 +6,7 @@ import ./dialogs
 import ./form { Form }
 import ./pages
 import ./shown_sheet { Page }
+import ./questions
 import ./strip
 
 // This runs again after every key, so the state changes only inside a handler.
@@ -99,7 +100,7 @@ fn log_keys(edit state: App) {
   if ui.is_pressed(:char('l'), help: "lost") { state.dialog = :form(Form.new_entry(:lost, record)) }
   if ui.is_pressed(:char('p'), help: "pref") { state.dialog = :form(Form.setup(record)) }
   if state.selection.page is :log and ui.is_pressed(:char('u'), help: "undo") {
-    state.ask_to_take_back()
+    state.prompt(questions.take_back(state.history.latest()))
   }
 
   row = state.selection.entry(state.shown) else return
@@ -107,17 +108,26 @@ fn log_keys(edit state: App) {
     state.dialog = :form(Form.edit_entry(row.layer, row.entry))
   }
 
-  if ui.is_pressed(:char('d'), help: "del") or ui.is_pressed(:delete) { state.ask_to_delete(row) }
+  if ui.is_pressed(:char('d'), help: "del") or ui.is_pressed(:delete) {
+    state.prompt(questions.delete(row))
+  }
 }
 
 fn bag_keys(edit state: App) {
   bag = state.selection.bag(state.shown) else return
   if ui.is_pressed(:char('s'), help: "seal") { state.seal(bag) }
-  if ui.is_pressed(:char('a'), help: "above") { state.ask_to_seal_through(bag) }
-  if ui.is_pressed(:char('o'), help: "open") { state.ask_to_reopen(bag) }
+  if ui.is_pressed(:char('a'), help: "above") {
+    state.prompt(questions.seal_through(bag, state.shown.sheet))
+  }
+
+  if ui.is_pressed(:char('o'), help: "open") {
+    state.prompt(questions.reopen(bag, state.shown.sheet))
+  }
 }
 
 fn shipment_keys(edit state: App) {
-  if state.selection.shipment(state.shown) is none { return }
-  if ui.is_pressed(:char('d'), help: "cancel") or ui.is_pressed(:delete) { state.ask_to_cancel() }
+  shipment = state.selection.shipment(state.shown) else return
+  if ui.is_pressed(:char('d'), help: "cancel") or ui.is_pressed(:delete) {
+    state.prompt(questions.cancel(shipment))
+  }
 }
