@@ -1,5 +1,8 @@
 // Gives each sample a numbered bag, and slips the quality checks in among them.
 import random
+import ./blocks {
+  block_holds_its_numbers, block_of, is_block_start, later_block_starts, share_block,
+}
 import ./depth { Span }
 import ./shipments { Sent }
 
@@ -12,7 +15,6 @@ const max_number = 999_999_999_999
 
 pub type Number = Int where 1 <= it <= max_number
 pub type FirstNumber = Int where 1 <= it <= max_typed_number
-
 pub type BlockSize = Int where min_block_size <= it <= max_typed_number
 
 // The numbers are taken in blocks, and each block has one check of each kind. `seed` decides where
@@ -93,41 +95,6 @@ pub spec fn has_original(bag: Bag, others: [Bag]) -> Bool {
   any other in others { other.number == original and other.contents == :core(span) }
 }
 
-spec fn block_of(number: Int, numbering: Numbering) -> Int {
-  (number - numbering.first) / numbering.block_size
-}
-
-pub spec fn share_block(one: Bag, other: Bag, numbering: Numbering) -> Bool {
-  block_of(one.number, numbering) == block_of(other.number, numbering)
-}
-
-// Whether these bags have a sample, a duplicate, a blank and a reference in this one's block.
-pub spec fn is_in_complete_block(bag: Bag, bags: [Bag], numbering: Numbering) -> Bool {
-  (any other in bags {
-    share_block(bag, other, numbering) and other.contents is :core(_)
-  })
-    and (any other in bags {
-      share_block(bag, other, numbering) and other.contents is :duplicate(_, _)
-    })
-    and (any other in bags {
-      share_block(bag, other, numbering) and other.contents is :blank
-    })
-    and any other in bags {
-      share_block(bag, other, numbering) and other.contents is :reference
-    }
-}
-
-// Whether `block` is all of `bags` that are in one block.
-pub spec fn is_block_of(block: [Bag], bags: [Bag], numbering: Numbering) -> Bool {
-  (every bag in block { bags.has(bag) }) and every bag in block {
-    every other in bags { block.has(other) == share_block(bag, other, numbering) }
-  }
-}
-
-spec fn is_block_start(number: Int, numbering: Numbering) -> Bool {
-  number >= numbering.first and (number - numbering.first) % numbering.block_size == 0
-}
-
 // Whether these bags have both numbers, and every one between them.
 spec fn are_in_one_run(one: Int, other: Int, bags: [Bag]) -> Bool {
   every number in min(one, other)..=max(one, other) { count_numbered(bags, number) > 0 }
@@ -184,11 +151,6 @@ proof fn run_has_sample(start: Int, anchor: Int, block: [Bag], numbering: Number
   }
 }
 
-proof fn later_block_starts(start: Int, blocks: Int, numbering: Numbering) {
-  require is_block_start(start, numbering), blocks >= 0
-  claim is_block_start(start + blocks * numbering.block_size, numbering)
-}
-
 proof fn more_bags_break_no_run(fewer: [Bag], more: [Bag], numbering: Numbering) {
   require every bag in fewer { more.has(bag) }
   claim every bag: Bag {
@@ -205,70 +167,6 @@ pub fn find_bag(sorted: [Bag], number: Number) -> Bag? {
 
   bag = try sorted.get(sorted.partition_point(each => each.number < number))
   if bag.number == number { bag } else { none }
-}
-
-// Whether these bags use all the numbers of this one's block.
-pub spec fn fill_block_of(bag: Bag, bags: [Bag], numbering: Numbering) -> Bool {
-  start = numbering.first + block_of(bag.number, numbering) * numbering.block_size
-  uses_all(start, start + numbering.block_size, bags)
-}
-
-spec fn uses_all(start: Int, end: Int, bags: [Bag]) -> Bool {
-  every number in start..end { count_numbered(bags, number) > 0 }
-}
-
-pub fn is_in_full_block(bag: Bag, sorted: [Bag], numbering: Numbering) -> Bool {
-  proved require is_ascending(sorted)
-  claim result == fill_block_of(bag, sorted, numbering)
-
-  size = numbering.block_size
-  start = numbering.first + (bag.number - numbering.first) / size * size
-  at = sorted.partition_point(each => each.number < start)
-  proof last_number_decides_run(sorted, at, start, size)
-  sorted.get(at + size - 1)?.number == start + size - 1
-}
-
-// `at` is the position of the first bag from `start` up.
-proof fn last_number_decides_run(sorted: [Bag], at: Size, start: Int, size: Int) {
-  require is_ascending(sorted), size >= 1, at <= sorted.size
-  require every i in 0..sorted.size { (i < at) == (sorted[i].number < start) }
-  claim if at + size <= sorted.size { sorted[at + size - 1].number >= start + size - 1 }
-  claim uses_all(start, start + size, sorted)
-    == (at + size <= sorted.size and sorted[at + size - 1].number == start + size - 1)
-
-  if size > 1 { last_number_decides_run(sorted, at, start, size - 1) }
-}
-
-// Divides bags that are in order of number into their blocks.
-pub fn blocks(sorted: [Bag], numbering: Numbering) -> List<[Bag]> {
-  proved require is_ascending(sorted)
-  claim every block in result { block.size > 0 and is_block_of(block, sorted, numbering) }
-  claim every bag in sorted {
-    any block in result { block.has(bag) }
-  }
-
-  proof runs_are_blocks(sorted, numbering)
-  sorted.chunks_by(bag => (bag.number - numbering.first) / numbering.block_size)
-}
-
-proof fn runs_are_blocks(sorted: [Bag], numbering: Numbering) {
-  require is_ascending(sorted)
-  claim every run in sorted.chunks_by(bag => block_of(bag.number, numbering)) {
-    is_block_of(run, sorted, numbering)
-  }
-
-  runs = sorted.chunks_by(bag => block_of(bag.number, numbering))
-  if sorted.size > 0 {
-    size = runs[0].size
-    rest = sorted[size..]
-    runs_are_blocks(rest, numbering)
-    prove runs[0] == sorted[..size]
-    prove runs[1..] == rest.chunks_by(bag => block_of(bag.number, numbering))
-    prove every i in 0..size { share_block(sorted[0], sorted[i], numbering) }
-    prove every i in size..sorted.size { not share_block(sorted[0], sorted[i], numbering) }
-    prove is_block_of(runs[0], sorted, numbering)
-    prove every run in runs[1..] { is_block_of(run, sorted, numbering) }
-  }
 }
 
 // Whether every number from `low` to `high` is one of these, or else is sealed.
@@ -506,16 +404,6 @@ fn fill_block(
 pub spec fn avoids_sent(bag: Bag, sealed: [Bag], sent: Sent, numbering: Numbering) -> Bool {
   every other in sealed {
     not (sent.has(other.number) and share_block(bag, other, numbering))
-  }
-}
-
-proof fn block_holds_its_numbers(start: Int, numbering: Numbering) {
-  require is_block_start(start, numbering)
-  claim every number: Number {
-    if number >= numbering.first {
-      (block_of(number, numbering) == block_of(start, numbering))
-        == (start <= number < start + numbering.block_size)
-    }
   }
 }
 

@@ -1,6 +1,7 @@
 // What each change has to do, and why one may be refused. `Sheet.after` is proved against these
 // terms, so they mustn't call the helpers that it uses.
-import ./bags { Bag, Number, is_in_complete_block, share_block }
+import ./bags { Bag, Number }
+import ./blocks { is_in_complete_block, share_block }
 import ./depth { Span }
 import ./log { Entry, Layer, Log, Obstacle, entries_decide_track }
 import ./sheet { Change, Record, Refusal }
@@ -58,7 +59,7 @@ pub spec fn should_be_sealed(bag: Bag, before: Record, all: [Bag], change: Chang
     :seal(first, last) => sealed.has(bag) or is_chosen(bag, first, last, all)
     :seal_and_hold(first, last) => sealed.has(bag)
       or (is_chosen(bag, first, last, all)
-        and (bag.contents is :core(_) or bags.fill_block_of(bag, all, before.numbering)))
+        and (bag.contents is :core(_) or blocks.is_every_number_used(bag, all, before.numbering)))
     :reopen(number) => sealed.has(bag) and bag.number != number and not repeats(bag, number)
     else => sealed.has(bag)
   }

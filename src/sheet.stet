@@ -1,6 +1,7 @@
 // The sample sheet of one hole: what the geologist has entered, and the plan that follows from it.
 import time
 import ./bags { Bag, BlockSize, FirstNumber, Number, Numbering, count_numbered, times_bagged }
+import ./blocks
 import ./changes
 import ./cuts { Piece, is_justified }
 import ./depth { Span }
@@ -322,7 +323,7 @@ pub fn Sheet.bags_to_seal(self, first: Number, last: Number) -> List<Bag> {
 // Whether this is a check in a block that isn't full. Sealing it would keep it among the block's
 // first numbers, however many samples came later.
 pub fn Sheet.is_early_check(self, bag: Bag) -> Bool {
-  bag.kind() is not :core and not bags.is_in_full_block(bag, @bags, @record.numbering)
+  bag.kind() is not :core and not blocks.is_in_full_block(bag, @bags, @record.numbering)
 }
 
 // Reopening a sample reopens its duplicate too.
@@ -351,16 +352,16 @@ pub fn Sheet.refusal_to_reopen(self, number: Number) -> Refusal? {
 }
 
 fn Sheet.is_ready(self, block: [Bag]) -> Bool {
-  proved require bags.is_block_of(block, @bags, @record.numbering)
+  proved require blocks.is_block_of(block, @bags, @record.numbering)
   claim every bag in block { result == changes.is_ready(bag, @record, @bags) }
 
   prove every bag in block { @is_sealed(bag.number) == @record.sealed.has(bag) }
   prove every bag in block {
-    shipments.has_every_kind(block) == bags.is_in_complete_block(bag, @bags, @record.numbering)
+    blocks.has_every_kind(block) == blocks.is_in_complete_block(bag, @bags, @record.numbering)
   }
 
   block.all(bag => @is_sealed(bag.number) and not @sent.has(bag.number))
-    and shipments.is_complete(block)
+    and blocks.is_complete(block)
 }
 
 // Returns the numbers of the bags that the next shipment would take, in order.
@@ -368,15 +369,15 @@ pub fn Sheet.bags_to_ship(self) -> List<Number> {
   claim changes.are_ready_numbers(result, @record, @bags)
 
   var numbers = List<Number>()
-  blocks = bags.blocks(@bags, @record.numbering)
-  for at, block in blocks {
+  all_blocks = blocks.divide(@bags, @record.numbering)
+  for at, block in all_blocks {
     invariant every number in numbers {
       any bag in @bags {
         bag.number == number and changes.is_ready(bag, @record, @bags)
       }
     }
 
-    invariant every earlier in blocks[..at] {
+    invariant every earlier in all_blocks[..at] {
       every bag in earlier {
         if changes.is_ready(bag, @record, @bags) { numbers.has(bag.number) }
       }

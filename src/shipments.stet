@@ -1,6 +1,7 @@
 // The truckloads of bags that have gone to a laboratory.
 import time
-import ./bags { Bag, Kind, Number, Numbering, is_in_complete_block, share_block }
+import ./bags { Bag, Number, Numbering }
+import ./blocks { is_in_complete_block, share_block }
 
 pub type ShipmentNumber = Int where it >= 1
 
@@ -100,20 +101,6 @@ pub fn Contradiction.message(self) -> Text {
   }
 }
 
-pub spec fn has_every_kind(block: [Bag]) -> Bool {
-  (any bag in block { bag.contents is :core(_) })
-    and (any bag in block { bag.contents is :duplicate(_, _) })
-    and (any bag in block { bag.contents is :blank })
-    and any bag in block { bag.contents is :reference }
-}
-
-// Whether a block has a sample and all three checks.
-pub fn is_complete(block: [Bag]) -> Bool {
-  claim result == has_every_kind(block)
-
-  Kind.all.all(kind => block.any(bag => bag.kind() == kind))
-}
-
 fn sent_bags(shipments: [Shipment]) -> Sent {
   claim succeeds == (are_numbered_in_order(shipments) and share_no_bag(shipments))
   claim if succeeds { is_index_of(result, shipments) }
@@ -145,7 +132,7 @@ fn sent_bags(shipments: [Shipment]) -> Sent {
 spec fn is_whole_or_unsent(block: [Bag], sent: Sent) -> Bool {
   every bag in block {
     if sent.has(bag.number) {
-      has_every_kind(block)
+      blocks.has_every_kind(block)
         and every other in block { sent.get(other.number) == sent.get(bag.number) }
     }
   }
@@ -160,7 +147,7 @@ fn check_block(block: [Bag], sent: Sent) {
     fail Contradiction.split_block(gone.number)
   }
 
-  if not is_complete(block) { fail Contradiction.incomplete_block(gone.number) }
+  if not blocks.is_complete(block) { fail Contradiction.incomplete_block(gone.number) }
 }
 
 spec fn went_with_block(bag: Bag, sent: Sent, sealed: [Bag], numbering: Numbering) -> Bool {
@@ -171,12 +158,12 @@ spec fn went_with_block(bag: Bag, sent: Sent, sealed: [Bag], numbering: Numberin
 }
 
 proof fn block_decides(block: [Bag], sent: Sent, sealed: [Bag], numbering: Numbering) {
-  require bags.is_block_of(block, sealed, numbering)
+  require blocks.is_block_of(block, sealed, numbering)
   claim is_whole_or_unsent(block, sent)
     == every bag in block { went_with_block(bag, sent, sealed, numbering) }
 
   prove every bag in block {
-    has_every_kind(block) == is_in_complete_block(bag, sealed, numbering)
+    blocks.has_every_kind(block) == is_in_complete_block(bag, sealed, numbering)
   }
 }
 
@@ -191,7 +178,7 @@ pub fn check(shipments: [Shipment], sealed: [Bag], numbering: Numbering) -> Sent
     if bags.find_bag(sealed, number) is none { fail Contradiction.not_sealed(number) }
   }
 
-  for block in bags.blocks(sealed, numbering) {
+  for block in blocks.divide(sealed, numbering) {
     proof block_decides(block, sent, sealed, numbering)
     check_block(block, sent)
   }

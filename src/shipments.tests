@@ -1,3 +1,4 @@
+import ./bags { Kind }
 import ./depth { Span }
 import ./fixtures { basalt_hole, day, new_entry }
 import ./sheet { Record, Sheet }
@@ -65,7 +66,8 @@ test "later samples pass over a sent block's unused numbers, and get their own c
   later = with_shipments([shipment(1, 1001, 1031)]).after(new_entry(:zone, 3000, 3900))
   expect later.bags[..31] == sealed_hole().bags
   expect later.bags[31..].map(bag => Int(bag.number)) == List.filled_by(12, at => 1041 + at)
-  expect later.bags[31..].count(bag => bag.kind() is :core) == 9 and is_complete(later.bags[31..])
+  expect later.bags[31..].count(bag => bag.kind() is :core) == 9
+    and blocks.is_complete(later.bags[31..])
 }
 
 test "a sent bag can't be reopened, and one that's merely sealed can" {
