@@ -4,7 +4,8 @@
 // - It's *complete* if it has a sample and all three checks. Only then can it be shipped.
 //
 // So a hole's short last block is complete, though it isn't full.
-import ./bags { Bag, Kind, Number, Numbering, count_numbered, is_ascending }
+import ./bags { Bag, Kind, Number, count_numbered, is_ascending }
+import ./numbering { Numbering }
 
 pub spec fn block_of(number: Int, numbering: Numbering) -> Int {
   (number - numbering.first) / numbering.block_size

@@ -1,9 +1,10 @@
 // A plain model of what each change does, and of why one may be refused. It's written from
 // NOTES.md, and shares no logic with the code.
-import ./bags { Bag, Number, Numbering }
+import ./bags { Bag, Number }
 import ./depth { Span }
 import ./inspect { block_with, shipment_with }
 import ./log { Entry, Layer, Obstacle }
+import ./numbering { Numbering }
 import ./random_holes { random_steps }
 import ./sheet { Change, Record, Refusal, Sheet }
 import ./shipments { Shipment }

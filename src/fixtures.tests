@@ -1,8 +1,8 @@
 // Sheets for the other tests to start from.
 import time
-import ./bags { Numbering }
 import ./depth { Depth, Span }
 import ./log { Entry, Layer }
+import ./numbering { Numbering }
 import ./sheet { Change, Record, Sheet }
 
 pub fn new_entry(layer: Layer, from: Depth, to: Depth, note: Str = "") -> Change {

@@ -1,9 +1,10 @@
 // The forms that the geologist fills in, and how their text becomes a change to the sheet.
 import time
 import unicode
-import ./bags { Number, max_typed_number, min_block_size }
+import ./bags { Number }
 import ./depth { Depth, Length, Span, max_depth, meters, parse_depth }
 import ./log { Entry, Layer }
+import ./numbering { max_typed_number, min_block_size }
 import ./sheet { Change, Record, Setup }
 import ./stretch { Limits }
 

@@ -1,5 +1,5 @@
-import ./bags { BlockSize, FirstNumber, Numbering }
 import ./fixtures { logged_sheet, new_entry }
+import ./numbering { BlockSize, FirstNumber, Numbering }
 
 fn filled(take form: Form, field: Size, value: Str) -> Form {
   var changed = form

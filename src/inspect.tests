@@ -1,6 +1,7 @@
 // Plain ways for tests to look at a sheet's bags and its log, which share no logic with the code.
-import ./bags { Bag, Kind, Number, Numbering }
+import ./bags { Bag, Kind, Number }
 import ./log { Track }
+import ./numbering { Numbering }
 import ./sheet { Record, Sheet }
 
 // Returns the position of the entry that has this centimeter.

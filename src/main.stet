@@ -8,9 +8,9 @@ import screen_io { ScreenIo }
 import terminal
 import extra/term_ui as ui
 import ./app { App }
-import ./bags { Numbering }
 import ./earlier_lists
 import ./hole_folder { Hole, HoleFolder }
+import ./numbering { Numbering }
 import ./sheet { Record, Sheet }
 import ./sheet_file
 import ./view

@@ -1,9 +1,9 @@
 // Random changes to a short hole, for the tests that check a rule after each of them.
 import random { Rng }
-import ./bags { Numbering }
 import ./depth { Span }
 import ./fixtures { day }
 import ./log { Entry, Layer }
+import ./numbering { Numbering }
 import ./sheet { Change, Record, Setup, Sheet }
 import ./stretch { Limits }
 

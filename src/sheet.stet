@@ -1,11 +1,12 @@
 // The sample sheet of one hole: what the geologist has entered, and the plan that follows from it.
 import time
-import ./bags { Bag, BlockSize, FirstNumber, Number, Numbering, count_numbered, times_bagged }
+import ./bags { Bag, Number, count_numbered, times_bagged }
 import ./blocks
 import ./changes
 import ./cuts { Piece, is_justified }
 import ./depth { Span }
 import ./log { Entry, Layer, Log, Obstacle, Track }
+import ./numbering { BlockSize, FirstNumber, Numbering, is_in_run_with_sample, number_bags }
 import ./shipments { Contradiction, Sent, Shipment, ShipmentNumber }
 import ./stretch { Limits }
 
@@ -112,7 +113,7 @@ pub type Sheet {
   claim every bag in @record.sealed { bags.has_original(bag, @record.sealed) }
   // No open check is cut off from all the samples of its block by unused numbers.
   claim every bag in @bags {
-    @record.sealed.has(bag) or bags.is_in_run_with_sample(bag, @bags, @record.numbering)
+    @record.sealed.has(bag) or is_in_run_with_sample(bag, @bags, @record.numbering)
   }
   // Shipments are numbered from 1, and a bag is in at most one that isn't canceled.
   claim shipments.are_numbered_in_order(@record.shipments)
@@ -269,7 +270,7 @@ pub fn Sheet.new(take record: Record) -> Sheet {
   }
 
   samples = cuts.samples_in(pieces)
-  numbered = bags.number_bags(samples, record.sealed, record.numbering, sent)
+  numbered = number_bags(samples, record.sealed, record.numbering, sent)
 
   // Closed blocks get no new bags, so they're still as they were sent.
   proof shipments.blocks_stay_whole(record.shipments, record.sealed, numbered, record.numbering)

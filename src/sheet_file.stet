@@ -1,9 +1,10 @@
 // Reads and saves a hole's sheet.json.
 import io
 import json { Json }
-import ./bags { Bag, Kind, Numbering }
+import ./bags { Bag, Kind }
 import ./list_writer { byte_order_mark }
 import ./log { Log }
+import ./numbering { Numbering }
 import ./sheet { Record, Sheet }
 import ./shipments { Shipment }
 import ./stretch { Limits }

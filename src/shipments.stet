@@ -1,7 +1,8 @@
 // The truckloads of bags that have gone to a laboratory.
 import time
-import ./bags { Bag, Number, Numbering }
+import ./bags { Bag, Number }
 import ./blocks { is_in_complete_block, share_block }
+import ./numbering { Numbering }
 
 pub type ShipmentNumber = Int where it >= 1
 

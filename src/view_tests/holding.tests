@@ -2,11 +2,12 @@
 import io
 import random
 import system { FakeDisk }
-import ../bags { Bag, Numbering }
+import ../bags { Bag }
 import ../depth { Span }
 import ../disk { is_on_disk, save_sheet }
 import ../fixtures { basalt_hole, empty_sheet, new_entry }
 import ../inspect { expect_scattered_checks, is_check_in_short_block }
+import ../numbering { Numbering }
 import ../sheet { Record, Sheet }
 import ./window { Window, last_row, ship_north }
 

@@ -7,7 +7,12 @@ fn meter_samples(count: Int) -> List<Span> {
   List.filled_by(count, at => Span { from: at * 100, to: at * 100 + 100 })
 }
 
-test "no samples need no bags" { expect number_bags([], [], Numbering { seed: 1 }) == [] }
+// Numbers a hole that hasn't shipped anything.
+fn unsent_bags(samples: [Span], sealed: [Bag], numbering: Numbering) -> List<Bag> {
+  number_bags(samples, sealed, numbering, Sent())
+}
+
+test "no samples need no bags" { expect unsent_bags([], [], Numbering { seed: 1 }) == [] }
 
 test "samples are numbered in order, and every block has one check of each kind" (
   count: SampleCount,
@@ -15,7 +20,7 @@ test "samples are numbered in order, and every block has one check of each kind"
   first: FirstNumber,
   seed: u32,
 ) {
-  bags = number_bags(meter_samples(count), [], Numbering { first, block_size, seed })
+  bags = unsent_bags(meter_samples(count), [], Numbering { first, block_size, seed })
   expect bags.filter_map(bag => bag.sample()) == meter_samples(count)
   for at, bag in bags { expect bag.number == first + at }
   for block in bags.chunks(block_size) {
@@ -24,7 +29,7 @@ test "samples are numbered in order, and every block has one check of each kind"
 }
 
 test "a duplicate repeats the sample before it in its block, or else the one after" (seed: u32) {
-  bags = number_bags(meter_samples(12), [], Numbering { block_size: 6, seed })
+  bags = unsent_bags(meter_samples(12), [], Numbering { block_size: 6, seed })
   for block in bags.chunks(6) {
     at = block.find_where(bag => bag.kind() is :duplicate) else panic("there's no duplicate")
     original = block[..at].last_where(bag => bag.kind() is :core)
@@ -37,7 +42,7 @@ test "a duplicate repeats the sample before it in its block, or else the one aft
 }
 
 test "a check is about as likely at one place in a block as at any other" {
-  bags = number_bags(meter_samples(7 * 2000), [], Numbering { block_size: 10, seed: each(0, 77) })
+  bags = unsent_bags(meter_samples(7 * 2000), [], Numbering { block_size: 10, seed: each(0, 77) })
   for kind in check_kinds {
     for place in 0..10 {
       expect 140 < bags.count(bag => bag.kind() == kind and bag.number % 10 == place) < 260
@@ -47,8 +52,8 @@ test "a check is about as likely at one place in a block as at any other" {
 
 test "another sheet has its checks in other places" {
   samples = meter_samples(40)
-  expect number_bags(samples, [], Numbering { seed: 1 })
-    != number_bags(samples, [], Numbering { seed: 2 })
+  expect unsent_bags(samples, [], Numbering { seed: 1 })
+    != unsent_bags(samples, [], Numbering { seed: 2 })
 }
 
 test "new samples take the numbers that sealed bags leave free" {
@@ -57,20 +62,20 @@ test "new samples take the numbers that sealed bags leave free" {
     Bag { number: 1003, contents: :blank },
   ]
 
-  bags = number_bags(meter_samples(2), sealed, Numbering { seed: 1 })
+  bags = unsent_bags(meter_samples(2), sealed, Numbering { seed: 1 })
   expect bags.map(bag => bag.number) == [1001, 1002, 1003, 1004, 1005, 1006]
   expect bags[1..3] == sealed and bags.count(bag => bag.kind() is :blank) == 1
 }
 
 test "a sealed sample far ahead keeps its number, and its block still gets checks" {
   sealed = [Bag { number: 900_000_000_001, contents: :core(Span { from: 0, to: 100 }) }]
-  bags = number_bags([], sealed, Numbering { seed: 1 })
+  bags = unsent_bags([], sealed, Numbering { seed: 1 })
   expect bags.size == 4 and bags[0] == sealed[0]
 }
 
 test "a block with no room for a sample gets no more checks" {
   sealed = [Bag { number: 1001, contents: :blank }, Bag { number: 1002, contents: :blank }]
-  bags = number_bags(meter_samples(1), sealed, Numbering { block_size: 4, seed: 1 })
+  bags = unsent_bags(meter_samples(1), sealed, Numbering { block_size: 4, seed: 1 })
   expect bags.filter_map(bag => bag.sample()) == meter_samples(1)
   expect bags.filter(bag => bag.number <= 1004) == sealed
 }
@@ -112,11 +117,11 @@ test "open bags leave the lowest numbers only if checks would be alone, and seal
   var rng = random.new(seed)
   one_in = 2 + rng.below(6)
   sealed =
-    number_bags(meter_samples(block_size - 3), [], numbering).filter(_ => rng.below(one_in) == 0)
+    unsent_bags(meter_samples(block_size - 3), [], numbering).filter(_ => rng.below(one_in) == 0)
   room = block_size - 3 - sealed.count(bag => bag.kind() is :core)
   for count in [0, min(1, room), rng.below(room + 1)] {
     samples = copy meter_samples(block_size + count)[block_size..]
-    bags = number_bags(samples, sealed, numbering)
+    bags = unsent_bags(samples, sealed, numbering)
     lowest = on_lowest_numbers(samples, sealed, numbering)
     expect not has_lone_checks(bags, sealed)
     expect bags == lowest or has_lone_checks(lowest, sealed)
@@ -125,7 +130,7 @@ test "open bags leave the lowest numbers only if checks would be alone, and seal
     for bag in bags {
       still_open = samples.filter(span => span != bag.sample())
       now_sealed = bags.filter(other => other == bag or sealed.has(other))
-      expect number_bags(still_open, now_sealed, numbering) == bags
+      expect unsent_bags(still_open, now_sealed, numbering) == bags
     }
   }
 }
