@@ -66,15 +66,15 @@ pub spec fn should_be_sealed(bag: Bag, before: Record, all: [Bag], change: Chang
 }
 
 pub spec fn are_preferences_as_asked(before: Record, change: Change, after: Record) -> Bool {
-  :set_up(setup) = change
+  :set_preferences(preferences) = change
     else return after.hole == before.hole
       and after.limits == before.limits
       and after.numbering == before.numbering
 
-  after.hole == setup.hole
-    and after.limits == setup.limits
-    and after.numbering.first == setup.first
-    and after.numbering.block_size == setup.block_size
+  after.hole == preferences.hole
+    and after.limits == preferences.limits
+    and after.numbering.first == preferences.first
+    and after.numbering.block_size == preferences.block_size
     and after.numbering.seed == before.numbering.seed
 }
 
@@ -156,9 +156,10 @@ pub spec fn is_fair(refusal: Refusal, before: Record, all: [Bag], change: Change
       and any bag in before.sealed {
         bag.number == number and (number == asked or repeats(bag, asked))
       }
-    :numbering_is_fixed => change is :set_up(setup)
+    :numbering_is_fixed => change is :set_preferences(preferences)
       and before.sealed.size > 0
-      and (setup.first != before.numbering.first or setup.block_size != before.numbering.block_size)
+      and (preferences.first != before.numbering.first
+        or preferences.block_size != before.numbering.block_size)
     :nothing_ready => change is :ship(_, _) and every bag in all { not is_ready(bag, before, all) }
     :out_of_order(_) | :sampled_twice(_) | :no_original(_) | :contradiction(_) => false
   }

@@ -60,9 +60,10 @@ fn wanted(current: Sheet, change: Change) -> Model {
     }
     :remove_entry(layer, span) =>
       model.log.retain(logged => logged.layer != layer or logged.entry.span != span)
-    :set_up(setup) => {
-      (model.hole, model.limits) = (setup.hole, setup.limits)
-      (model.numbering.first, model.numbering.block_size) = (setup.first, setup.block_size)
+    :set_preferences(preferences) => {
+      (model.hole, model.limits) = (preferences.hole, preferences.limits)
+      (model.numbering.first, model.numbering.block_size) =
+        (preferences.first, preferences.block_size)
     }
     :seal(first, last) | :seal_and_hold(first, last) => {
       chosen = current.bags.filter(bag => first <= bag.number <= last)

@@ -5,10 +5,10 @@ import ./bags { Number }
 import ./depth { Depth, Length, Span, max_depth, meters, parse_depth }
 import ./log { Entry, Layer }
 import ./numbering { max_typed_number, min_block_size }
-import ./sheet { Change, Record, Setup }
+import ./sheet { Change, Record, Preferences }
 import ./stretch { Limits }
 
-pub type Purpose = entry(layer: Layer, replaced: Span?) | setup | shipment
+pub type Purpose = entry(layer: Layer, replaced: Span?) | preferences | shipment
 
 // `suggestion` is used if nothing is typed.
 pub data Field { label: Text, value: Text = "", suggestion: Text = "" }
@@ -51,7 +51,7 @@ pub fn Form.edit_entry(layer: Layer, entry: Entry) -> Form {
   }
 }
 
-pub fn Form.setup(record: Record) -> Form {
+pub fn Form.preferences(record: Record) -> Form {
   fields: List<Field> = [
     Field { label: "Hole", value: record.hole },
     Field { label: "Shortest sample (m)", value: meters(record.limits.shortest) },
@@ -61,7 +61,7 @@ pub fn Form.setup(record: Record) -> Form {
     Field { label: "Bags per 3 checks", value: "{record.numbering.block_size}" },
   ]
 
-  Form { title: "Preferences", purpose: :setup, fields }
+  Form { title: "Preferences", purpose: :preferences, fields }
 }
 
 // `going` has the bags that will go, in order. `waiting` counts the sealed ones that won't.
@@ -119,7 +119,7 @@ fn Form.read_entry(self, layer: Layer) -> Entry {
   Entry { span: Span { from, to }, note }
 }
 
-fn Form.read_setup(self) -> Setup {
+fn Form.read_preferences(self) -> Preferences {
   if @text(0).is_empty() { fail Mistake { field: 0, message: "Name the hole." } }
 
   (shortest, preferred, longest) = (@length(1), @length(2), @length(3))
@@ -128,7 +128,7 @@ fn Form.read_setup(self) -> Setup {
   }
 
   (first, block_size) = (@number(4, 1), @number(5, min_block_size))
-  Setup { hole: @text(0), limits: Limits { shortest, preferred, longest }, first, block_size }
+  Preferences { hole: @text(0), limits: Limits { shortest, preferred, longest }, first, block_size }
 }
 
 fn Form.read_shipment(self) -> Change {
@@ -142,7 +142,7 @@ fn Form.read_shipment(self) -> Change {
 pub fn Form.change(self) -> Change {
   match @purpose {
     :entry(layer, replaced) => :put_entry(layer, replaced, @read_entry(layer))
-    :setup => :set_up(@read_setup())
+    :preferences => :set_preferences(@read_preferences())
     :shipment => @read_shipment()
   }
 }

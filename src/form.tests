@@ -27,12 +27,12 @@ test "a mistake in an entry names its field" {
 
 test "preferences that aren't edited change nothing" {
   logged = logged_sheet()
-  expect logged.after(Form.setup(logged.record).change()) == logged
+  expect logged.after(Form.preferences(logged.record).change()) == logged
 }
 
 test "a mistake in the preferences names its field" {
   (field, value) = each((0, ""), (1, "0"), (2, "0.2"), (2, "2"), (4, "0"), (4, "A1"), (5, "3"))
-  expect wrong_field(filled(Form.setup(logged_sheet().record), field, value)) == field
+  expect wrong_field(filled(Form.preferences(logged_sheet().record), field, value)) == field
 }
 
 test "any preferences are shown as they are, and read as they're typed" (
@@ -41,12 +41,12 @@ test "any preferences are shown as they are, and read as they're typed" (
   block_size: BlockSize,
 ) {
   hole = "Rio Tinto Ñ-{first}"
-  asked = Change.set_up(Setup { hole, limits, first, block_size })
+  asked = Change.set_preferences(Preferences { hole, limits, first, block_size })
   numbering = Numbering { first, block_size, seed: 5 }
-  expect Form.setup(Record { hole, limits, numbering }).change() == asked
+  expect Form.preferences(Record { hole, limits, numbering }).change() == asked
 
   lengths = [limits.shortest, limits.preferred, limits.longest].map(length => meters(length))
-  var typed = Form.setup(logged_sheet().record)
+  var typed = Form.preferences(logged_sheet().record)
   for field, value in [hole] + lengths + ["{first}", "{block_size}"] {
     typed = filled(typed, field, value)
   }
@@ -63,5 +63,5 @@ test "a pasted or wide space is ignored like any other" {
   space = each("\u{a0}", "\u{3000}")
   expect filled(rock_form(), 1, "12.5{space}").change() == rock_form().change()
   expect wrong_field(filled(rock_form(), 2, space)) == 2
-  expect wrong_field(filled(Form.setup(logged_sheet().record), 0, space)) == 0
+  expect wrong_field(filled(Form.preferences(logged_sheet().record), 0, space)) == 0
 }

@@ -26,7 +26,12 @@ fn step_of(log: Log, change: Change) -> Step? {
       if before == entry { none } else { :edited(layer, before, entry) }
     }
     :remove_entry(layer, span) => :deleted(layer, try entry_with(log.track(layer), span))
-    :set_up(_) | :seal(_, _) | :seal_and_hold(_, _) | :reopen(_) | :ship(_, _) | :cancel(_) => none
+    :set_preferences(_)
+      | :seal(_, _)
+      | :seal_and_hold(_, _)
+      | :reopen(_)
+      | :ship(_, _)
+      | :cancel(_) => none
   }
 }
 

@@ -4,7 +4,7 @@ import ./depth { Span }
 import ./fixtures { day }
 import ./log { Entry, Layer }
 import ./numbering { Numbering }
-import ./sheet { Change, Record, Setup, Sheet }
+import ./sheet { Change, Record, Preferences, Sheet }
 import ./stretch { Limits }
 
 pub const hole_depth = 80
@@ -23,8 +23,8 @@ fn random_limits(edit rng: Rng) -> Limits {
 }
 
 // Most keep the numbering, since they'd be refused if a bag is sealed.
-fn random_setup(edit rng: Rng, numbering: Numbering) -> Setup {
-  Setup {
+fn random_preferences(edit rng: Rng, numbering: Numbering) -> Preferences {
+  Preferences {
     hole: "DH-{rng.below(9)}",
     limits: random_limits(edit rng),
     first: if rng.below(4) == 0 { 1 + rng.below(3) } else { numbering.first },
@@ -43,7 +43,7 @@ fn random_change(edit rng: Rng, current: Sheet) -> Change {
     3 => :put_entry(layer, existing, Entry { span, note })
     4 => :put_entry(layer, existing, Entry { span: existing else span, note })
     5 => :remove_entry(layer, existing else span)
-    6 => :set_up(random_setup(edit rng, current.record.numbering))
+    6 => :set_preferences(random_preferences(edit rng, current.record.numbering))
     7 | 8 => :seal(number, number + rng.below(3))
     9 => :seal(1, number)
     10 | 11 => :ship("Laboratory {rng.below(9)}", day(1 + rng.below(31)))

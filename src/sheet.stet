@@ -20,12 +20,12 @@ pub data Record {
   shipments: List<Shipment> = [],
 }
 
-pub data Setup { hole: Text, limits: Limits, first: FirstNumber, block_size: BlockSize }
+pub data Preferences { hole: Text, limits: Limits, first: FirstNumber, block_size: BlockSize }
 
 pub type Change =
   | put_entry(layer: Layer, replaced: Span?, entry: Entry)
   | remove_entry(layer: Layer, span: Span)
-  | set_up(Setup)
+  | set_preferences(Preferences)
   | seal(first: Number, last: Number)
   // The same, but a check stays open if its block isn't full.
   | seal_and_hold(first: Number, last: Number)
@@ -390,10 +390,15 @@ pub fn Sheet.bags_to_ship(self) -> List<Number> {
   numbers
 }
 
-fn Record.set_up(edit self, setup: Setup) {
-  numbering = Numbering { ..@numbering, first: setup.first, block_size: setup.block_size }
+fn Record.set_preferences(edit self, preferences: Preferences) {
+  numbering = Numbering {
+    ..@numbering,
+    first: preferences.first,
+    block_size: preferences.block_size,
+  }
+
   if numbering != @numbering and not @sealed.is_empty() { fail Refusal.numbering_is_fixed }
-  (@hole, @limits, @numbering) = (setup.hole, setup.limits, numbering)
+  (@hole, @limits, @numbering) = (preferences.hole, preferences.limits, numbering)
 }
 
 // Returns the sheet as it is after this change, or fails with a Refusal.
@@ -458,7 +463,7 @@ pub fn Sheet.after(self, change: Change) -> Sheet {
       track.add(entry) catch e { fail Refusal.overlap(layer, e.existing.span) }
     }
     :remove_entry(layer, span) => record.log.track(layer).remove(span)
-    :set_up(setup) => record.set_up(setup)
+    :set_preferences(preferences) => record.set_preferences(preferences)
     :seal(first, last) | :seal_and_hold(first, last) => {
       var chosen = @bags_to_seal(first, last)
       if change is :seal_and_hold(_, _) { chosen.retain(bag => not @is_early_check(bag)) }

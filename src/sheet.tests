@@ -28,8 +28,12 @@ test "a sealed bag outlasts its zone and the limits that it was cut to" {
   sealed = logged_sheet().with_sealed(bag)
   limits = Limits { shortest: 10, preferred: 20, longest: 30 }
   expect sealed.after(:remove_entry(:zone, Span { from: 100, to: 700 })).bags.has(bag)
-  expect sealed.after(:set_up(Setup { hole: "", limits, first: 1001, block_size: 20 })).bags
-    .has(bag)
+  expect sealed.after(:set_preferences(Preferences {
+    hole: "",
+    limits,
+    first: 1001,
+    block_size: 20,
+  })).bags.has(bag)
 }
 
 test "an edit that would spoil a sealed sample is refused until the bag is reopened" {
@@ -52,7 +56,8 @@ test "an overlap is refused" {
 
 test "the numbering is fixed once a bag is sealed" {
   (first, block_size) = each((2001, 20), (1001, 10))
-  change = Change.set_up(Setup { hole: "DH-7", limits: Limits {}, first, block_size })
+  change =
+    Change.set_preferences(Preferences { hole: "DH-7", limits: Limits {}, first, block_size })
   expect logged_sheet().after(change).bags[0].number == first
   expect logged_sheet().after(:seal(1001, 1001)).after(change) fails :numbering_is_fixed
 }

@@ -19,7 +19,7 @@ fn with_shipments(take shipments: List<Shipment>) -> Sheet {
   Sheet.new(Record { ..sealed_hole().record, shipments })
 }
 
-fn refusal_of(shipments: List<Shipment>) -> Text? {
+fn message_about(shipments: List<Shipment>) -> Text? {
   _ = with_shipments(shipments) catch refusal { return refusal.message() }
   none
 }
@@ -47,7 +47,7 @@ test "shipments that contradict each other or the bags are refused" {
       "Only part of the block of bag 1021 is in its shipment.",
     ),
   ] {
-    expect refusal_of(shipments) == reason
+    expect message_about(shipments) == reason
   }
 }
 

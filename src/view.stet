@@ -98,7 +98,7 @@ fn log_keys(edit state: App) {
   if ui.is_pressed(:char('r'), help: "rock") { state.dialog = :form(Form.new_entry(:rock, record)) }
   if ui.is_pressed(:char('z'), help: "zone") { state.dialog = :form(Form.new_entry(:zone, record)) }
   if ui.is_pressed(:char('l'), help: "lost") { state.dialog = :form(Form.new_entry(:lost, record)) }
-  if ui.is_pressed(:char('p'), help: "pref") { state.dialog = :form(Form.setup(record)) }
+  if ui.is_pressed(:char('p'), help: "pref") { state.dialog = :form(Form.preferences(record)) }
   if state.selection.page is :log and ui.is_pressed(:char('u'), help: "undo") {
     state.prompt(questions.take_back(state.history.latest()))
   }
