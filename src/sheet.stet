@@ -1,4 +1,5 @@
 // The sample sheet of one hole: what the geologist has entered, and the plan that follows from it.
+import json { Json }
 import time
 import ./bags { Bag, Number, count_numbered, times_bagged }
 import ./blocks
@@ -19,6 +20,9 @@ pub data Record {
   sealed: List<Bag> = [],
   shipments: List<Shipment> = [],
 }
+
+// A new field has to be added to `SavedSheet` in sheet_file.stet too, which reads this back.
+pub Record is Json
 
 pub data Preferences { hole: Text, limits: Limits, first: FirstNumber, block_size: BlockSize }
 

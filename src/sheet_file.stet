@@ -102,15 +102,12 @@ pub fn check_unchanged(folder: Path, shown: Sheet, has_written_list: Bool) -> Pr
   :present
 }
 
-fn SavedSheet.new(record: Record, has_written_list: Bool) -> SavedSheet {
-  // With no `..` here, a new field of Record can't be left out of the file.
-  Record { hole, limits, numbering, log, sealed, shipments } = record
-  SavedSheet { hole, limits, numbering, log, sealed, shipments, has_written_list }
-}
-
+// Building a SavedSheet would copy every sealed bag, so this adds to the record's own JSON.
 pub fn saved_text(current: Sheet, has_written_list: Bool) -> Text {
-  compact = json.encode(SavedSheet.new(current.record, has_written_list))
-  json.pretty(compact) + "\n"
+  var text = json.encode(current.record)
+  _ = text.pop()  // the closing brace
+  text.add(",\"has_written_list\":{has_written_list}}")
+  json.pretty(text) + "\n"
 }
 
 pub spec fn was_saved(folder: Path, name: Str) -> Bool {

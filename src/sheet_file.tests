@@ -7,7 +7,11 @@ with Fs, Disk, FileInfo, FileControl = FakeDisk.new()
 
 // What's saved of `shipped_sheet`, less its spaces.
 fn shipped_json() -> Text {
-  json.encode(SavedSheet.new(shipped_sheet().record, has_written_list: true))
+  json.encode(json.decode_saved<SavedSheet>(saved_text(shipped_sheet(), has_written_list: true)))
+}
+
+test "a sheet is saved with just the fields of SavedSheet, in their order" {
+  expect saved_text(shipped_sheet(), has_written_list: true) == json.pretty(shipped_json()) + "\n"
 }
 
 test "a saved sheet comes back with the same plan" {
