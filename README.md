@@ -1,51 +1,86 @@
 # Drill Core Sample Sheet
 
-A logging form for the terminal. Describe a drill hole by depth, and it divides the promising zones
-into laboratory samples along the rock's own boundaries, numbers the bags, and slips blanks,
-duplicates and reference samples in among them. It also records which bags went to the laboratory,
-and when.
+This is a logging form for an exploration geologist, and it runs in a terminal. You describe a drill
+hole by depth: its rocks, the zones that you want sampled, and any core that was lost. The program
+divides those zones into laboratory samples along the rock's own boundaries, and gives each a
+numbered bag. It writes a cutting list for the shed and a list for each shipment to the laboratory,
+and it records which bags went, and when.
+
+## Checks, blocks and sealing
+A **check** is a bag that tests the laboratory. There are three kinds. A *blank* is barren rock, a
+*reference* has a known grade, and a *duplicate* is a second piece of one of your samples, which is
+called its original. Checks are numbered among the samples, so that the laboratory can't pick them
+out.
+
+A **block** is a run of bag numbers, which is 20 long unless you change that. Every block with a
+sample gets one check of each kind, in places that are drawn at random for each hole. A block is
+**full** when all its numbers are used. Bags are shipped in whole blocks, full or not, so that
+samples travel with their checks.
+
+**Sealing** a bag tells the program that the shed has filled and closed it. Until then the bag is
+**open**, and editing the log can change its number or what goes in it. A sealed bag keeps both, so
+seal the ones that are cut before you edit.
+
+## A first hole
+Build the program, and open a hole called DH-7:
 
     stet build
     tmp/main DH-7
 
-DH-7 is the hole's folder, which is made if it's missing. Every change is saved there at once.
-If its sheet.json is gone and its lists still have bags in them, the folder is refused. Put
-sheet.json back, or move the lists away to start a new hole. Until a hole has written a list, any
-that has rows is taken for an earlier hole's, and `w` is refused until it's moved away.
+DH-7 is the hole's folder, which is made if it's missing. Every change is saved there at once, in
+sheet.json. In a form, Enter goes to the next field, and saves after the last. Depths are in meters.
 
-**Copy the lists elsewhere before you restore an older sheet.json.** An older sheet forgets later
-shipments. The hole still opens, but new shipments take those numbers again, and `w` then replaces
-their lists. It also forgets later seals, so a sent bag's number can go to other core. And if it's
-from before the hole's first `w`, the lists have to be moved away before `w` will write any.
-
-The lists aren't watched while a hole is open, so one that's altered or deleted is noticed only when
-the hole is next opened. A sheet.json that's synced or copied in during a save can be lost.
-
-## A first hole
-In a form, Enter goes to the next field, and saves after the last. Depths are in meters.
-
-1. Every hole starts at bag 1001, so press `p`, and set a first bag number that no other hole uses.
-   Do that before sealing, since it can't change while a bag is sealed.
-2. Press `r` to log a rock: `0`, `3`, `Basalt`. Log two more: `3`, `3.2`, `Quartz vein`, and `3.2`,
-   `9`, `Schist`. If From is left empty, a rock starts where the deepest one ends.
-3. Press `z` to mark a zone for sampling: `1`, `7`, `Pyrite`.
-4. Press `l` to note lost core: `4.2`, `5`, `Washed out`.
+1. Press `p` for the preferences, and press Enter four times to reach "First bag number". Clear it
+   with Ctrl-U, type `7001`, and press Enter twice. Every hole starts at bag 1001, so give each one
+   numbers that no other hole uses. Do that first, since it can't change while a bag is sealed.
+2. Press `r` to log a rock, and enter `0`, `3` and `Basalt`. Log two more in the same way: `3`,
+   `3.2` and `Quartz vein`, and then `3.2`, `9` and `Schist`.
+3. Press `z` to mark a zone for sampling, and enter `1`, `7` and `Pyrite`.
+4. Press `l` to note lost core, and enter `4.2`, `5` and `Washed out`.
 5. Press `2` to see five samples and three checks, and `3` to see that the vein is too short.
-6. Press `w`, and take DH-7/cutting-list.csv to the shed.
-7. As each bag is closed, select it on page 2 and press `s`. The checks bring a warning, which
-   matters only if more core is coming (see "Sealing as you log").
-8. When all eight are sealed, press `x` to ship them: `Assay North`, and an empty Date for today.
-9. Press `w` again, and send **DH-7/shipment-1.csv** to the laboratory with the bags.
+6. Press `w`, and take DH-7/cutting-list.csv to the shed. It will look like this, except that
+   **your checks will be in other places,** so the samples' numbers and the duplicate's original
+   can differ too.
 
-A shipment takes whole blocks of numbers, so that samples travel with their checks. A block waits
-until all its bags are sealed, and once it's sent, later samples pass over its unused numbers.
-dispatch-list.csv has the sealed bags that are still waiting, so it doesn't go with the truck. If
-the truck doesn't leave, cancel the shipment on page 4, and press `w`.
+       Hole,Bag,Contents,From (m),To (m),Length (m),Rock,Zone,Sealed,Shipment
+       DH-7,7001,core,1.00,2.00,1.00,Basalt,Pyrite,no,
+       DH-7,7002,core,2.00,3.00,1.00,Basalt,Pyrite,no,
+       DH-7,7003,core,3.20,4.20,1.00,Schist,Pyrite,no,
+       DH-7,7004,duplicate of 7003,3.20,4.20,1.00,Schist,Pyrite,no,
+       DH-7,7005,blank,,,,,,no,
+       DH-7,7006,core,5.00,6.00,1.00,Schist,Pyrite,no,
+       DH-7,7007,core,6.00,7.00,1.00,Schist,Pyrite,no,
+       DH-7,7008,reference,,,,,,no,
+       DH-7,,too short to sample,3.00,3.20,0.20,Quartz vein,Pyrite,,
+       DH-7,,lost core,4.20,5.00,0.80,Schist,Pyrite,,
 
-Keep sheet.json and the cutting list from the laboratory, since both say which bags are checks.
-Editing the log can renumber bags that aren't sealed, so seal the ones that are cut before you edit.
-The cutting list has today's names, even for sent bags, so match it to a shipment by bag number.
+7. Press `2`, and then `s` as each of the eight bags is closed. That seals the selected bag, and
+   moves to the next. The checks bring a warning, which matters only if more core is coming (see
+   "Sealing as you log").
+8. Press `x` to ship the bags. Enter `Assay North`, and leave the Date empty for today.
+9. Press `w` again, and send **DH-7/shipment-1.csv** to the laboratory with the bags. Yours will
+   have today's date.
 
+       Hole,Shipment,Laboratory,Date,Sample
+       DH-7,1,Assay North,2027-01-08,7001
+       DH-7,1,Assay North,2027-01-08,7002
+       DH-7,1,Assay North,2027-01-08,7003
+       DH-7,1,Assay North,2027-01-08,7004
+       DH-7,1,Assay North,2027-01-08,7005
+       DH-7,1,Assay North,2027-01-08,7006
+       DH-7,1,Assay North,2027-01-08,7007
+       DH-7,1,Assay North,2027-01-08,7008
+
+10. Press `q` to quit.
+
+`w` also writes dispatch-list.csv, which has the numbers of the sealed bags that are still waiting,
+so it doesn't go with the truck. Here every bag has gone, so it has only its heading:
+
+    Sample
+
+**Keep sheet.json and the cutting list from the laboratory,** since both say which bags are checks.
+
+## The keys
 | Key | What it does |
 |-|-|
 | `1` `2` `3` `4`, Tab, ← → | Show the log, the bags, the parts of zones that are left out, or the shipments |
@@ -62,22 +97,31 @@ The cutting list has today's names, even for sent bags, so match it to a shipmen
 | `w` | Write the cutting list, the dispatch list and each shipment's list |
 | `q` | Quit |
 
-At first, samples are 0.30 to 1.50 m long, with 1.00 m preferred, bags start at 1001, and every 20
-bags have one check of each kind. The picture under the table shows the core around the selected
-row, where `x` is lost core and `!` is too short to sample.
+At first, samples are 0.30 to 1.50 m long, with 1.00 m preferred. If a new rock's From is left
+empty, it starts where the deepest one ends. The picture under the table shows the core around the
+selected row, where `x` is lost core and `!` is too short to sample.
 
 ## Sealing as you log
-A block is full when all its numbers are used. Until then its checks are among its few bags, and
-sealing them keeps them there, so they'll bunch at the start of the block if it fills later. `a` and
-`s` warn of that.
+Until a block is full, its checks are among its few bags. Sealing them keeps them there, so they'll
+bunch at the start of the block if it fills later. `a` and `s` warn of that.
 
 **If more core is coming, answer `a` with `h`.** That holds those checks open, seals the rest, and
 names the ones held. **The shed must leave held bags unfilled,** since their numbers can change, and
 go to samples, as you log more. Press `w` for a new cutting list each time. Once the block is full,
 `a` seals its checks with no warning.
 
+Holding has two costs. Bag numbers can end up out of order of depth, since a deeper sample can take
+a number that a held check had. And a held duplicate usually repeats a sample that's already sealed,
+so **the shed must keep that core at hand** until the block's checks are sealed.
+
 A block can't be shipped while its checks are held. So at the end of the hole, or if the truck can't
 wait, answer `y`, which seals everything.
+
+## Shipping
+A block waits until all its bags are sealed, and once it's sent, later samples pass over its unused
+numbers. If the truck doesn't leave, cancel the shipment on page 4, and press `w`. The cutting list
+has today's names for the hole, rocks and zones, even for sent bags, so match it to a shipment by
+bag number.
 
 ## Taking back a slip
 On page 1, `u` says which entry you last added, edited or deleted, and `y` puts the log back as it
@@ -89,6 +133,19 @@ Only the log goes back. The preferences, sealed bags and shipments stay as they 
 have changed since, the samples and numbers may differ. Like an edit, taking back is refused if it
 would put a rock boundary or lost core in a sealed bag. Whenever it fails, the screen says why, and
 that change is still the next to be taken back.
+
+## Restoring or syncing a folder
+If a hole's sheet.json is gone and its lists still have bags in them, the folder is refused. Put
+sheet.json back, or move the lists away to start a new hole. Until a hole has written a list, any
+that has rows is taken for an earlier hole's, and `w` is refused until it's moved away.
+
+**Copy the lists elsewhere before you restore an older sheet.json.** An older sheet forgets later
+shipments. The hole still opens, but new shipments take those numbers again, and `w` then replaces
+their lists. It also forgets later seals, so a sent bag's number can go to other core. And if it's
+from before the hole's first `w`, the lists have to be moved away before `w` will write any.
+
+The lists aren't watched while a hole is open, so one that's altered or deleted is noticed only when
+the hole is next opened. A sheet.json that's synced or copied in during a save can be lost.
 
 ## Text in the lists
 Names and notes are written as typed, with one limit. If a spreadsheet could run what's at the start
@@ -115,79 +172,59 @@ apart there, as a sample would. Held checks leave gaps in it, and some may end u
 so don't show it to the laboratory while you hold any.
 
 ## What's proved
-Each rule is about one hole's sheet, and what this program does to it. None compares two holes, or a
-sheet with an older copy that's put in its place, so those can give one number to different bags.
+The proofs are about one hole's sheet. Two holes, or a sheet and an older copy that's put in its
+place, can give one number to different bags. The proofs start at a change, and end at the sheet or
+the call that saves a file, so they leave out how keys become a change and how a sheet becomes text.
+Nor do they rule out a hang or a panic.
 
-These hold for every sheet, whether it was typed in or read from a file:
-- No sample or duplicate crosses a rock boundary or includes lost core.
-- No centimeter is in two samples, apart from duplicates. Every selected centimeter that wasn't lost
-  is in a sample, or else in a piece that's reported as too short and is under the shortest length.
-- Core is reported as too short only if it has to be. A cut has to be made at each end of a rock, a
-  zone, lost core or a sealed sample. Between two such cuts there's at most one sliver, and no other
-  samples within the limits would leave less. Slivers on either side of such a cut can still touch.
-- Core that's reported as lost was logged as lost.
-- A sample that isn't sealed yet is inside a zone, and within the length limits.
-- No two bags have the same number.
-- No open check is cut off from all the samples of its block by unused numbers.
-- A duplicate names a bag that holds the same core, and is never sealed unless that bag is.
-- Shipments are numbered in order from 1. A bag is in at most one that isn't canceled, and is then
+**Every sheet** keeps these rules, whether it was typed in or read from a file:
+- No sample or duplicate crosses a rock boundary or includes lost core. An open sample is inside a
+  zone and within the length limits.
+- No two samples overlap. Each centimeter of a zone that wasn't lost is sampled, or is reported in a
+  sliver that's under the shortest length. Core that's reported as lost was logged as lost.
+- Each end of a rock, a zone, lost core or a sealed sample forces a cut. Between two such cuts
+  there's at most one sliver, and no other samples within the limits would leave less. Slivers on
+  either side of a cut can still touch.
+- No two bags share a number, and no open check is cut off from all its block's samples by unused
+  numbers. A duplicate names an original with the same core, and is sealed only if that is.
+- Shipments are numbered in order from 1. A bag is in at most one that isn't canceled. It's then
+  sealed, and is there with its whole block, which has a sample and all three checks.
+- The dispatch list depends only on which numbers are sealed and sent. A shipment's list is made
+  from the shipment alone, which has nothing of its bags but their numbers.
+
+**Every change** keeps these:
+- It does what was asked to the log and the preferences, and nothing else to them.
+- Only sealing seals a bag, and it seals just the chosen bags and their originals. Holding does the
+  same, but leaves open every check whose block isn't full.
+- A sealed bag keeps its number, kind and depths until it or its original is reopened. Meanwhile,
+  the first number and the block size are fixed.
+- Only shipping adds a shipment, with the hole's name and the given laboratory and date. It takes
+  just the ready blocks, which are unsent and have a sample, all three checks and no open bag.
+- Nothing alters a shipment or its bags until it's canceled, which only marks it, and leaves them
   sealed.
-- A sent bag's whole block is in the same shipment, and has a sample, a blank, a duplicate and a
-  reference. So no later bag takes a sent block's unused numbers.
-- The dispatch list depends only on which numbers are sealed and sent, and not on what the bags
-  hold. A shipment's list is made from the shipment alone, which has nothing of its bags but their
-  numbers. The numbers themselves can still hint at the checks, as described above.
+- If it can be saved, it's refused only if it would overlap another entry, put a rock boundary or
+  lost core in a sealed bag, reopen a sent bag, alter fixed numbering, or ship with no block ready.
+  Whatever a refusal names really is in the way.
 
-These hold for every change:
-- It does what was asked to the log and the preferences, and leaves the rest of them as they were.
-- Only sealing seals a bag, and it seals just the chosen bags and the originals of their duplicates.
-  Holding seals the same bags, except that it leaves open every check whose block isn't full.
-- A sealed bag keeps its number and what it holds, until it's reopened. A duplicate is also reopened
-  with its original. What a bag holds means its depths, or which check it is. The names of its hole,
-  rock and zone can still be edited, and the cutting list then has the new ones.
-- The first number and the block size can't change while a bag is sealed. Open bags can still be
-  renumbered.
-- Only shipping adds a shipment, with the hole's name and the laboratory and date that were given.
-  It takes all the ready blocks and no other bag. A block is ready if it isn't sent yet, has a
-  sample and all three checks, and has no open bag.
-- Until a shipment is canceled, nothing changes it, its bags or what they hold. Canceling it only
-  marks it as canceled, and leaves its bags sealed.
-- A change that can be saved is refused only if it would overlap another entry, put a rock boundary
-  or lost core in a sealed bag, reopen a sent bag, alter the first number or block size while a bag
-  is sealed, or ship when no block is ready. The entry, bag or shipment that a refusal names really
-  is in the way.
+**Taking back** is such a change. Just the changes that alter the log are remembered, and no other
+change makes it forget one. Taking one back restores the log exactly, leaves the preferences, sealed
+bags and shipments alone, and makes the one before it the next. If that fails, the sheet on the
+screen and the next change stay the same.
 
-Taking back is such a change, so all of those hold for it, and so do these:
-- Every change that alters the log is remembered. Sealing, reopening, shipping, canceling and setting
-  the preferences don't count, or make it forget one. That `w` doesn't either is only tested.
-- Once a change is taken back, the log is exactly as it was before that change, notes and all, and
-  the change before it is the next. The preferences, sealed bags and shipments stay as they are.
-- If taking back fails, the sheet on the screen is the same, and that change is still the next.
-- A change that's taken straight back leaves the same log, preferences, sealed bags and shipments as
-  before. That those give the same lists again is only tested.
-
-And of the program as it runs:
-- A change is shown only after it has been saved to sheet.json.
-- Once the sheet changes, the lists aren't marked up to date until all have been written again.
-- Only the dispatch list is written to dispatch-list.csv, only the cutting list to cutting-list.csv,
-  and only shipment 1's list to shipment-1.csv, and so on.
-- No list is written until sheet.json has been found to hold the sheet on the screen, or has been
-  found missing and then saved.
-- A new hole counts as having written no list, and only writing its cutting list changes that, or
-  finding that list in place after its save has failed. Until then, `w` writes nothing unless it has
-  just looked at the folder's lists and judged that none has rows.
-- A folder is taken for a new hole only if each list was found to be missing, or was read and judged
-  to have nothing but headings. That judgment is only tested, as is telling which files are
-  shipments' lists.
-- Each new hole draws a random seed, one of some four billion, and no change alters it. That the
-  seed scatters the checks among the numbers is only tested.
-
-The proofs start at a change and end at the sheet, or at the call that saves a file. They don't
-cover how keys become a change, or how a sheet becomes text. They also don't rule out a hang, or a
-panic: an index or a sum that couldn't be proved safe is checked at run time.
+**In the folder,** these hold:
+- A change is shown only after it has been saved to sheet.json. If the last save that a key makes
+  succeeds, that sheet is the one on the screen.
+- Each list goes only to its own file, and only once sheet.json has been found to hold the sheet on
+  the screen, or has been saved with it. After the sheet changes, the lists aren't marked up to date
+  until all have been written again.
+- A new hole starts only if each list was found missing, or was read and judged to have no rows. The
+  same look comes before its `w` writes a list, until it has written its cutting list, or has found
+  that list in place.
+- Each new hole draws one of some four billion seeds for its checks' places, and no change alters
+  it.
 
 ## What's only tested
-Most of the first five are checked on random holes, after random changes.
+Tests check the following, and try most of the first five on random holes, after random changes:
 - That cuts are as close to the preferred length as they can be, and that all the lost core in a
   zone is reported.
 - That each block of numbers has its three checks, in places that are scattered and differ from hole
@@ -202,10 +239,13 @@ Most of the first five are checked on random holes, after random changes.
   that's merely sealed.
 - That a change to the log is never refused when it's taken straight back, unless saving fails, and
   that the lists are then the same byte for byte. Also what `u` asks, and which entry it selects.
-- That only `w` writes the lists, and that all are compared with the sheet when a hole is opened.
+- That only `w` writes the lists, that it doesn't affect what `u` takes back, and that all the lists
+  are compared with the sheet when a hole is opened.
+- Judging that a list has no rows, and telling which files are shipments' lists.
 - That a hole still knows whether it has written a list when it's opened again. Once it has, or if
   an earlier version saved it, any lists in its folder are taken for its own.
-- That a saved sheet reads back the same, and what a full disk, a failing disk or a power cut leaves.
+- That a saved sheet reads back the same, and what a full disk, a failing disk or a power cut
+  leaves.
 - That a second window is kept out of a hole, and that a sheet.json which another program has
   replaced isn't written over. One that's replaced during a save can still be lost.
 - That a sheet which a newer version may have saved is told apart from a damaged one.
