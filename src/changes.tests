@@ -1,5 +1,5 @@
 // A plain model of what each change does, and of why one may be refused. It's written from
-// NOTES.md, and shares no logic with the code.
+// README.md and NOTES.md, and shares no logic with the code.
 import ./bags { Bag, Number }
 import ./depth { Span }
 import ./inspect { block_with, shipment_with }
