@@ -2,14 +2,14 @@
 import io
 import ./list_files
 import ./lists { ListId }
-import ./sheet_file { path_of }
+import ./sheet_file { path_of, sheet_name }
 
 // A new hole mustn't replace the lists, since they may be the last record of an earlier one's bags.
 pub data EarlierLists {}
 
 pub EarlierLists is Shown {
   fn text(self) -> Text {
-    "the folder has an earlier hole's lists. Move them away, or quit and put its {sheet_file.sheet_name} back."
+    "the folder has an earlier hole's lists. Move them away, or quit and put its {sheet_name} back."
   }
 }
 

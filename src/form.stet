@@ -5,7 +5,7 @@ import ./bags { Number }
 import ./depth { Depth, Length, Span, max_depth, meters, parse_depth }
 import ./log { Entry, Layer }
 import ./numbering { max_typed_number, min_block_size }
-import ./sheet { Change, Record, Preferences }
+import ./sheet { Change, Preferences, Record }
 import ./stretch { Limits }
 
 pub type Purpose = entry(layer: Layer, replaced: Span?) | preferences | shipment

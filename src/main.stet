@@ -42,6 +42,7 @@ claim never uses files except [
   HoleFolder.write_lists,
 ]
 
+// No save gets around the folder's checks.
 claim never uses sheet_file.save except [HoleFolder.save_change, HoleFolder.write_lists]
 
 // Two windows on one hole would give the same number to different samples.

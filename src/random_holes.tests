@@ -4,7 +4,7 @@ import ./depth { Span }
 import ./fixtures { day }
 import ./log { Entry, Layer }
 import ./numbering { Numbering }
-import ./sheet { Change, Record, Preferences, Sheet }
+import ./sheet { Change, Preferences, Record, Sheet }
 import ./stretch { Limits }
 
 pub const hole_depth = 80

@@ -28,12 +28,8 @@ test "a sealed bag outlasts its zone and the limits that it was cut to" {
   sealed = logged_sheet().with_sealed(bag)
   limits = Limits { shortest: 10, preferred: 20, longest: 30 }
   expect sealed.after(:remove_entry(:zone, Span { from: 100, to: 700 })).bags.has(bag)
-  expect sealed.after(:set_preferences(Preferences {
-    hole: "",
-    limits,
-    first: 1001,
-    block_size: 20,
-  })).bags.has(bag)
+  preferences = Preferences { hole: "", limits, first: 1001, block_size: 20 }
+  expect sealed.after(:set_preferences(preferences)).bags.has(bag)
 }
 
 test "an edit that would spoil a sealed sample is refused until the bag is reopened" {
